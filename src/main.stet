@@ -1,16 +1,20 @@
 import cli
 import io
-import ./sources
+import ./workspace { Workspace }
 
 // Picks typical examples of how a Go library's functions are called.
 data Options {
   folder: cli.File,  // a folder that holds the library and its callers
+  library: Text?,    // the library's import path (default: the folder's most imported package)
 }
 
-Options is cli.Cli { folder as "FOLDER" }
+Options is cli.Cli { folder as "FOLDER", library as "-l --library PATH" }
 
 fn run(options: Options) {
-  for path, _ in sources.scan(options.folder.path()).packages { Console.print(path) }
+  var code = Workspace.open(options.folder.path())
+  library = options.library else code.likely_library()
+  code.load_library(library)
+  Console.print(library)
 }
 
 fn main() -> u8 {

@@ -1,15 +1,51 @@
 // These tests run the real main on a simulated machine.
 import server/scenarios { CommandResult, run_command }
+import ./fixtures { with_code }
 
-test "lists the packages in a folder" with scenarios {
-  files: List<(Str, [u8])> = [
-    ("code/kv/go.mod", "module x.org/kv"),
-    ("code/kv/kv.go", "package kv"),
-    ("code/kv/testdata/bad.go", "package bad"),
-  ]
-  scenarios.run(main, autostart: false, files: files, () => {
-    expect run_command("code") == CommandResult { stdout: "x.org/kv\n" }
-    expect run_command("x")
-      == CommandResult { exit_code: 2, stderr: "usage-picker: \"x\": no such file or folder\n" }
+fn refusal(message: Str) -> CommandResult {
+  CommandResult { exit_code: 2, stderr: "usage-picker: {message}\n" }
+}
+
+test "the library is the package that most others import" with scenarios {
+  with_code(
+    [
+      ("a/a.go", `package a; import (_ "example.com/kv"; _ "b"; _ "log")`),
+      ("b/b.go", `package b; import (_ "example.com/kv"; _ "log")`),
+      ("b/ignored.go", "//go:build ignore\n\npackage b; import _ \"a\""),
+      ("log/log.go", `package log`),
+    ],
+    () => {
+      expect run_command("code") == CommandResult { stdout: "example.com/kv\n" }
+      expect run_command("code --library time") == CommandResult { stdout: "time\n" }
+    },
+  )
+}
+
+test "a tie for the library is left to the user" with scenarios {
+  with_code(
+    [("a/a.go", `package a; import (_ "example.com/kv"; _ "b")`), ("b/b.go", "package b")],
+    () => {
+      expect run_command("code")
+        == refusal("b and example.com/kv have as many importers: choose one with --library")
+    },
+  )
+}
+
+test "what can't be found is named" with scenarios {
+  with_code([], () => {
+    expect run_command("x") == refusal("\"x\": no such file or folder")
+    expect run_command("code")
+      == refusal("no package in the folder imports another: name one with --library")
+    expect run_command("code --library ../kv") == refusal("no package has the import path ../kv")
+    expect run_command("GOROOT=nowhere code")
+      == refusal("can't find Go's standard library: set GOROOT to what `go env GOROOT` prints")
+  })
+}
+
+test "a library with errors is used, with a warning" with scenarios {
+  with_code([("kv/bad.go", "package kv\nvar x y")], () => {
+    expect run_command("code -l example.com/kv").stderr
+      == "usage-picker: warning: example.com/kv has 1 error, so calls may be missed: "
+        + "kv/bad.go:2:7: undefined: y\n"
   })
 }

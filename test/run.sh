@@ -1,7 +1,8 @@
 #!/bin/sh
 # Tests the output and exit codes of the built program, $PROGRAM. It runs in an empty folder.
 set -eu
+GOROOT=$(go env GOROOT)
+export GOROOT
 
-mkdir -p code/kv
-echo 'package kv' > code/kv/kv.go
-test "$("$PROGRAM" code)" = kv
+code=$(dirname "$0")/code
+test "$("$PROGRAM" "$code" --library example.com/kv 2>&1)" = example.com/kv
