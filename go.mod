@@ -1,3 +1,3 @@
-module glue
+module usagepicker
 
 go 1.23

@@ -1,14 +1,15 @@
 // Go's own parser and type checker. golang.go answers the port. It's given the text of each file,
 // so it needs no access to the disk.
+import ./outline { Function }
 
 pub data SourceFile { name: Text, contents: List<u8> }
 
-pub data Source {
-  path: Text,
-  files: List<SourceFile>,
-  // For each import as it's written, the path of the package that it stands for.
-  imports: Map<Text, Text>,
-}
+// For each import as it's written, the path of the package that it stands for.
+pub type Imports = Map<Text, Text>
+
+pub data Source { path: Text, files: List<SourceFile>, imports: Imports }
+
+pub data Analysis { functions: List<Function>, problems: List<Text> }
 
 // Remembers the packages that it has checked, so that later ones can import them.
 pub foreign type Checker
@@ -21,4 +22,7 @@ pub port Go {
 
   // Checks a package's declarations, and returns its errors. What it imports has to come first.
   Checker.declare(edit self, source: Source) -> List<Text>
+
+  // Checks all of a package, and also outlines each of its functions that calls the library.
+  Checker.analyze(edit self, source: Source, library: Str) -> Analysis
 }

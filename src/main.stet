@@ -13,7 +13,14 @@ Options is cli.Cli { folder as "FOLDER", library as "-l --library PATH" }
 fn run(options: Options) {
   var code = Workspace.open(options.folder.path())
   library = options.library else code.likely_library()
-  code.load_library(library)
+  code.find_callers(library, (_, function) => {
+    for statement in function.statements {
+      for call in statement.operations {
+        if call.is_library_call() { Console.print("{function.file}:{call.line} {call.name}") }
+      }
+    }
+  })
+
   Console.print(library)
 }
 

@@ -49,3 +49,47 @@ test "a library with errors is used, with a warning" with scenarios {
         + "kv/bad.go:2:7: undefined: y\n"
   })
 }
+
+test "finds calls however they're written, and nothing else" with scenarios {
+  app = `
+    package app
+    import (
+      store "example.com/kv"
+      . "example.com/kv"
+    )
+    var seed = store.Hash("a")
+    type wrapper struct{ *store.DB }
+    func Shared() *store.DB { return nil }
+    func hash() {}
+    func f(w wrapper, g Getter) {
+      hash()  // Hash("b")
+    //line elsewhere.go:900
+      w.Close()
+      go func() { g.Get("Hash()") }()
+      NewSet[int]().
+        Has(1)
+    }
+    `
+  with_code(
+    [
+      ("app/app.go", app),
+      ("app/app_test.go", `package app; import "example.com/kv"; var _ = kv.Hash("")`),
+      ("app/vendor/v/v.go", `package v; import "example.com/kv"; var _ = kv.Hash("")`),
+      ("kv/inside.go", `package kv; var _ = Hash("")`),
+      ("user/user.go", `package user; import ("app"; _ "v"); var _ = app.Shared().Close()`),
+    ],
+    () => {
+      result = run_command("code -l example.com/kv")
+      expect result.stderr == ""
+      expect result.stdout.lines() == [
+        "app/app.go:6 Hash",
+        "app/app.go:13 DB.Close",
+        "app/app.go:14 Getter.Get",
+        "app/app.go:15 NewSet",
+        "app/app.go:16 Set.Has",
+        "user/user.go:1 DB.Close",
+        "example.com/kv",
+      ]
+    },
+  )
+}

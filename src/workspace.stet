@@ -1,8 +1,9 @@
 // The packages of a folder and of the standard library, which are given to Go's type checker in the
 // order of their imports.
 import system
-import ./golang { Checker, Go, Source }
+import ./golang { Checker, Go, Imports, Source, SourceFile }
 import ./layout { Package }
+import ./outline { Function }
 import ./sources { StandardLibrary }
 
 pub type Workspace {
@@ -62,37 +63,59 @@ fn Workspace.is_own(self, path: Str) -> Bool {
   @packages.get(path) is some(package) and not package.is_vendored
 }
 
-pub fn Workspace.load_library(edit self, library: Str) {
+// Passes `found` each function that calls the library, with the import path of its package.
+pub fn Workspace.find_callers(edit self, library: Str, found: fn(Str, Function)) {
   if not @packages.has(library) and @standard.files(library).is_empty() {
     fail LibraryProblem.not_found(library)
   }
 
-  warn_of(library, @load(library))
-}
-
-// Checks a package after all that it imports, unless that's been done. Returns its errors.
-fn Workspace.load(edit self, path: Str) -> List<Text> {
-  if path == "unsafe" or @visited.has(path) { return [] }
-  @visited.add(path)
-
-  source = @source(path)
-  for _, imported in source.imports { _ = @load(imported) }
-  @checker.declare(source)
-}
-
-fn Workspace.source(self, path: Str) -> Source {
-  if @packages.get(path) is some(package) {
-    imports = Map.of(@imports[path], each => (each, each))
-    return Source { path, files: sources.read(@folder, package.files), imports }
+  var order = Map<Text, Imports>()
+  @add_in_order(library, edit order)
+  for path in @packages.keys() {
+    if @is_own(path) { @add_in_order(path, edit order) }
   }
 
+  // A package can call the library's methods without importing it, on a value from one that does.
+  var reaches_library = Set.of(["{library}"])
+  for path, imports in order {
+    if imports.any((_, imported) => reaches_library.has(imported)) { reaches_library.add(path) }
+    source = Source { path, files: @files(path), imports }
+    if path == library {
+      warn_of(path, @checker.declare(source))
+    } else if reaches_library.has(path) and @is_own(path) {
+      analysis = @checker.analyze(source, library)
+      warn_of(path, analysis.problems)
+      for function in analysis.functions { found(path, function) }
+    } else {
+      _ = @checker.declare(source)
+    }
+  }
+}
+
+// Adds a package to `order` after all that it imports, unless it's been reached before.
+fn Workspace.add_in_order(edit self, path: Str, edit order: Map<Text, Imports>) {
+  if path == "unsafe" or @visited.has(path) { return }
+  @visited.add(path)
+  imports = @resolve_imports(path)
+  for _, imported in imports { @add_in_order(imported, edit order) }
+  order[path] = imports
+}
+
+fn Workspace.resolve_imports(self, path: Str) -> Imports {
+  if @imports.get(path) is some(imports) { return Map.of(imports, each => (each, each)) }
+
   // The standard library keeps its own copies of what it imports from elsewhere.
-  files = sources.read(@standard.folder, @standard.files(path))
-  imports = Map.of(Go.imports(files), each => {
+  Map.of(Go.imports(@files(path)), each => {
     (each, if each.cut('/').0.contains(".") { "vendor/{each}" } else { each })
   })
+}
 
-  Source { path, files, imports }
+// A package that's missing has no files.
+fn Workspace.files(self, path: Str) -> List<SourceFile> {
+  match @packages.get(path) {
+    some(package) => sources.read(@folder, package.files)
+    none => sources.read(@standard.folder, @standard.files(path))
+  }
 }
 
 fn warn_of(path: Str, problems: [Text]) {

@@ -1,0 +1,135 @@
+// Package gotypes answers small questions about checked Go code, for golang.go.
+package gotypes
+
+import (
+	"go/ast"
+	"go/types"
+	"strconv"
+	"strings"
+	"unicode"
+)
+
+// Callee returns the function or method that a call names. It's nil for a conversion, a builtin, or
+// a function that's held in a variable.
+func Callee(info *types.Info, call *ast.CallExpr) *types.Func {
+	name, _ := calleeParts(call)
+	if callee, ok := info.Uses[name].(*types.Func); ok && callee.Pkg() != nil {
+		return callee
+	}
+	return nil
+}
+
+// calleeParts returns the name that's called, and the selector that it ends, if there is one.
+func calleeParts(call *ast.CallExpr) (*ast.Ident, *ast.SelectorExpr) {
+	switch function := WithoutTypeArguments(ast.Unparen(call.Fun)).(type) {
+	case *ast.Ident:
+		return function, nil
+	case *ast.SelectorExpr:
+		return function.Sel, function
+	}
+	return nil, nil
+}
+
+// WithoutTypeArguments returns f for f[A] or f[A, B].
+func WithoutTypeArguments(expression ast.Expr) ast.Expr {
+	switch indexed := expression.(type) {
+	case *ast.IndexExpr:
+		return indexed.X
+	case *ast.IndexListExpr:
+		return indexed.X
+	}
+	return expression
+}
+
+// CalleeName returns a name such as Open or DB.Get, for a call that has a Callee.
+func CalleeName(info *types.Info, call *ast.CallExpr) string {
+	callee := Callee(info, call)
+	receiver := callee.Signature().Recv()
+	if receiver == nil {
+		return callee.Name()
+	}
+	owner := NameOf(receiver.Type())
+	if owner == nil || !owner.Exported() {
+		// Users know a method of a private type by the public type that embeds it.
+		if _, selector := calleeParts(call); selector != nil {
+			if outer := NameOf(info.TypeOf(selector.X)); outer != nil && outer.Pkg() == callee.Pkg() {
+				owner = outer
+			}
+		}
+	}
+	if owner == nil {
+		return "interface." + callee.Name()
+	}
+	return owner.Name() + "." + callee.Name()
+}
+
+// NameOf returns the name of a type T or *T, or nil if it has none.
+func NameOf(t types.Type) *types.TypeName {
+	if pointer, ok := types.Unalias(t).(*types.Pointer); ok {
+		t = pointer.Elem()
+	}
+	if named, ok := types.Unalias(t).(*types.Named); ok {
+		return named.Obj()
+	}
+	return nil
+}
+
+func IsError(t types.Type) bool { return types.Identical(t, types.Universe.Lookup("error").Type()) }
+
+func CanFail(function *types.Func) bool {
+	results := function.Signature().Results()
+	return results.Len() > 0 && IsError(results.At(results.Len()-1).Type())
+}
+
+func MakesObject(function *types.Func) bool {
+	results := function.Signature().Results()
+	if results.Len() == 0 || IsError(results.At(0).Type()) {
+		return false
+	}
+	switch results.At(0).Type().Underlying().(type) {
+	case *types.Pointer, *types.Struct, *types.Interface:
+		return true
+	}
+	return false
+}
+
+// Stops guesses from its name whether a call never returns.
+func Stops(call *ast.CallExpr) bool {
+	name, _ := calleeParts(call)
+	if name == nil {
+		return false
+	}
+	lower := strings.ToLower(name.Name)
+	return lower == "exit" || strings.HasPrefix(lower, "fatal") || strings.HasPrefix(lower, "panic")
+}
+
+// CanOmitElements reports whether an example may leave out some of a literal's elements. The fields
+// of the library's structs are kept, since they're what a reader has come to see.
+func CanOmitElements(info *types.Info, literal *ast.CompositeLit, library *types.Package) bool {
+	t := info.TypeOf(literal)
+	if t == nil {
+		return true
+	}
+	if pointer, ok := t.Underlying().(*types.Pointer); ok {
+		t = pointer.Elem()
+	}
+	if _, isStruct := t.Underlying().(*types.Struct); !isStruct {
+		return true
+	}
+	_, hasKeys := literal.Elts[0].(*ast.KeyValueExpr)
+	name := NameOf(t)
+	return hasKeys && (name == nil || name.Pkg() != library)
+}
+
+// Printable returns a literal's text, with escapes for anything that could control a terminal.
+func Printable(literal *ast.BasicLit) string {
+	isUnsafe := func(r rune) bool { return !unicode.IsPrint(r) && r != '\n' && r != '\t' }
+	if !strings.ContainsFunc(literal.Value, isUnsafe) {
+		return literal.Value
+	}
+	value, _ := strconv.Unquote(literal.Value) // The parser has checked it.
+	if literal.Value[0] == '\'' {
+		return strconv.QuoteRune([]rune(value)[0])
+	}
+	return strconv.Quote(value)
+}

@@ -1,0 +1,52 @@
+// What Go's type checker found out about one of a caller's functions. It's flat, so that any of its
+// statements can be left out. A number here is a position in one of the Function's lists.
+
+// A function, or a variable that's declared outside any function.
+pub data Function {
+  file: Text,
+  statements: List<Statement>,  // In source order, so each comes before those inside it.
+  blocks: List<Block>,          // The first is the function's body.
+}
+
+// A case of a switch and an element of a long literal count as statements too. A whole chain of
+// `if` and `else` is one statement, with a block for each branch.
+pub data Statement {
+  kind: StatementKind,
+  block: Size,  // The block that it's in.
+  pieces: List<Piece>,
+  operations: List<Operation>,  // In the order that they run. Those of its blocks aren't here.
+}
+
+pub type StatementKind =
+  | simple
+  | deferred
+  | spawned  // A `go` statement.
+  | branch   // An `if`, a `switch` or a `select`.
+  | looping
+  | returning
+  | stopping            // A call such as panic or log.Fatal.
+  | jump(target: Size)  // A `break` or a `continue`.
+  | far_jump            // A jump to a label, or a `fallthrough`.
+
+pub data Block { kind: BlockKind, owner: Size?, statements: List<Size> }
+
+pub type BlockKind = code | clauses | elements | body
+
+// A part of a statement's text. Comments are left out.
+pub type Piece = code(Text) | block(Size)
+
+// A use of another package. One that isn't a call is only noted if it's of the library.
+pub data Operation {
+  name: Text,  // Such as Open or DB.Get. Outside the library it has its package, as in os.Open.
+  kind: OperationKind,
+  is_library: Bool,
+  can_fail: Bool,      // Its last result is an error.
+  makes_object: Bool,  // Its first result is more than a number, a string or a list.
+  line: Size,
+  start: Size,  // It's made of the statement's pieces[start..end].
+  end: Size,
+}
+
+pub type OperationKind = call | literal | set_field
+
+pub fn Operation.is_library_call(self) -> Bool { @is_library and @kind == :call }
