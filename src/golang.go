@@ -71,7 +71,7 @@ func (c *Checker) Analyze(source Source, library string) Analysis {
 
 func isBuilt(file SourceFile) bool {
 	context := build.Default
-	context.CgoEnabled = false
+	context.CgoEnabled = true // A file that imports C is always read, so its fallback mustn't be.
 	context.OpenFile = func(string) (io.ReadCloser, error) {
 		return io.NopCloser(bytes.NewReader(file.Contents)), nil
 	}

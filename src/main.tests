@@ -93,3 +93,14 @@ test "finds calls however they're written, and nothing else" with scenarios {
     },
   )
 }
+
+test "a cgo file is read, and not its fallback" with scenarios {
+  with_code(
+    [
+      ("app/c.go", `package app; import ("C"; "example.com/kv"); var x = kv.Hash("")`),
+      ("app/plain.go", "//go:build !cgo\n\npackage app; var x = 0"),
+    ],
+    () => expect run_command("code")
+      == CommandResult { stdout: "app/c.go:1 Hash\nexample.com/kv\n" },
+  )
+}
