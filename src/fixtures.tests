@@ -1,21 +1,37 @@
-// A simulated machine with a small library in code/kv, and a stand-in for Go's standard library.
+// A small library for tests to call, and a stand-in for Go's standard library.
 import server/scenarios
+import ./golang { Checker, Source, SourceFile }
 import ./main
+import ./outline { Function }
 
 const kv: [u8] = embed "../test/code/kv/kv.go"
 
-const installed: List<(Text, Text)> = [
-  ("code/kv/go.mod", "module example.com/kv"),
-  ("go/src/time/time.go", `package time; type Duration int64; const Second Duration = 1e9`),
-  ("go/src/log/log.go", `package log; func Fatal(v ...any) {}; func Print(v ...any) {}`),
-  ("go/src/os/os.go", `package os; func Getenv(key string) string; func Exit(code int)`),
+const standard: List<(Text, Text)> = [
+  ("time", `package time; type Duration int64; const Second Duration = 1e9`),
+  ("log", `package log; func Fatal(v ...any) {}; func Print(v ...any) {}`),
+  ("os", `package os; func Getenv(key string) string; func Exit(code int)`),
 ]
 
-// Runs a scene with these files added to the folder named code.
+// Runs a scene on a simulated machine, whose folder named code has the library and these files.
 pub fn with_code(files: [(Text, Text)], scene: fn()) {
-  added = files.map(((name, text)) => ("code/{name}", text))
-  var disk: List<(Str, [u8])> = [("code/kv/kv.go", kv)]
-  for (name, text) in installed { disk.push((name, text.bytes)) }
-  for (name, text) in added { disk.push((name, text.bytes)) }
+  texts = standard.map(((name, text)) => ("go/src/{name}/{name}.go", text))
+    + files.map(((name, text)) => ("code/{name}", text))
+  var disk: List<(Str, [u8])> = [("code/kv/kv.go", kv), ("code/kv/go.mod", "module example.com/kv")]
+  for (name, text) in texts { disk.push((name, text.bytes)) }
   scenarios.run(main.main, autostart: false, settings: ["GOROOT=go"], files: disk, scene)
+}
+
+fn source(path: Str, contents: [u8]) -> Source {
+  paths: List<Text> = ["example.com/kv", "log", "os", "time"]
+  imports = Map.of(paths, each => (each, each))
+  Source { path, files: [SourceFile { name: "{path}/x.go", contents }], imports }
+}
+
+// Outlines the last function in `code` that calls the library. It can use any of the packages here.
+pub fn outline_of(edit checker: Checker, code: Str) -> Function {
+  for (name, text) in standard { _ = checker.declare(source(name, text)) }
+  _ = checker.declare(source("example.com/kv", kv))
+  header = `package app; import ("example.com/kv"; "log"; "os"; "time"); `
+  analysis = checker.analyze(source("app", header + code), "example.com/kv")
+  analysis.functions.last() else panic("nothing calls the library: {analysis.problems}")
 }

@@ -3,6 +3,7 @@ package main
 
 import (
 	"bytes"
+	"cmp"
 	"errors"
 	"go/ast"
 	"go/build"
@@ -56,6 +57,8 @@ func (c *Checker) Analyze(source Source, library string) Analysis {
 		Types:      map[ast.Expr]types.TypeAndValue{},
 		Defs:       map[*ast.Ident]types.Object{},
 		Uses:       map[*ast.Ident]types.Object{},
+		Implicits:  map[ast.Node]types.Object{},
+		Instances:  map[*ast.Ident]types.Instance{},
 		Selections: map[*ast.SelectorExpr]*types.Selection{},
 	}
 	files, problems := c.check(source, info)
@@ -131,22 +134,23 @@ type callerFile struct {
 }
 
 func (f *callerFile) outlines(file *ast.File) (functions []Function) {
-	add := func(body ...ast.Stmt) {
+	add := func(signature *types.Signature, body ...ast.Stmt) {
 		if slices.ContainsFunc(body, f.callsLibrary) {
-			o := &outliner{callerFile: f, Function: Function{File: f.positions.Name()}}
-			o.addBlock(BlockKindBody, nil, nodesOf(body))
+			o := &outliner{callerFile: f, signature: signature, symbols: map[any]int{}}
+			o.File = f.positions.Name()
+			o.addBlock(o.body(signature), nil, nodesOf(body))
 			functions = append(functions, o.Function)
 		}
 	}
 	for _, declaration := range file.Decls {
 		switch d := declaration.(type) {
 		case *ast.FuncDecl:
-			if d.Body != nil {
-				add(d.Body.List...)
+			if function, ok := f.info.Defs[d.Name].(*types.Func); ok && d.Body != nil {
+				add(function.Signature(), d.Body.List...)
 			}
 		case *ast.GenDecl:
 			for _, spec := range d.Specs {
-				add(&ast.DeclStmt{Decl: &ast.GenDecl{Tok: d.Tok, Specs: []ast.Spec{spec}}})
+				add(new(types.Signature), &ast.DeclStmt{Decl: &ast.GenDecl{Tok: d.Tok, Specs: []ast.Spec{spec}}})
 			}
 		}
 	}
@@ -189,7 +193,10 @@ func nodesOf(statements []ast.Stmt) (nodes []ast.Node) {
 type outliner struct {
 	*callerFile
 	Function
-	breaks, continues int // The statements that `break` and `continue` would leave.
+	signature         *types.Signature
+	symbols           map[any]int  // Positions in Symbols.
+	results           *types.Tuple // Those of the function or literal that's being visited.
+	breaks, continues int          // The statements that `break` and `continue` would leave.
 }
 
 func (o *outliner) addBlock(kind BlockKind, owner *int, nodes []ast.Node) int {
@@ -203,7 +210,7 @@ func (o *outliner) addBlock(kind BlockKind, owner *int, nodes []ast.Node) int {
 }
 
 func (o *outliner) addStatement(block int, node ast.Node) {
-	w := &writer{outliner: o, index: len(o.Statements), copied: node.Pos()}
+	w := &writer{outliner: o, index: len(o.Statements), copied: node.Pos(), roles: map[ast.Expr]Role{}}
 	o.Statements = append(o.Statements, Statement{Kind: o.kindOf(node), Block: block})
 
 	breaks, continues := o.breaks, o.continues
@@ -260,6 +267,7 @@ type writer struct {
 	copied     token.Pos // The text before this has been dealt with.
 	pieces     []Piece
 	operations []Operation
+	roles      map[ast.Expr]Role // For the names ahead that aren't just read.
 }
 
 // A literal with more elements than this is made a block, so that an example can leave some out.
@@ -267,11 +275,19 @@ const shortLiteral = 4
 
 func (w *writer) visit(node ast.Node) {
 	start := len(w.pieces)
+	w.noteRoles(node)
 	switch n := node.(type) {
+	case *ast.Ident:
+		w.name(n)
+	case *ast.SelectorExpr:
+		w.selector(n)
+	case *ast.BranchStmt: // A label isn't a symbol.
+	case *ast.ReturnStmt:
+		w.returning(n)
 	case *ast.BasicLit:
 		w.replace(n.Pos(), n.End(), PieceCode{gotypes.Printable(n)})
 	case *ast.BlockStmt:
-		w.block(BlockKindCode, n.Lbrace+1, n.Rbrace, nodesOf(n.List))
+		w.block(BlockKindCode{}, n.Lbrace+1, n.Rbrace, nodesOf(n.List))
 	case *ast.CaseClause:
 		w.clause(n, n.Colon, n.Body)
 	case *ast.CommClause:
@@ -284,7 +300,10 @@ func (w *writer) visit(node ast.Node) {
 		w.clauses(n, n.Body)
 	case *ast.FuncLit:
 		w.visit(n.Type)
-		w.block(BlockKindBody, n.Body.Lbrace+1, n.Body.Rbrace, nodesOf(n.Body.List))
+		signature, _ := w.info.TypeOf(n).(*types.Signature)
+		outer := w.results
+		w.block(w.body(cmp.Or(signature, new(types.Signature))), n.Body.Lbrace+1, n.Body.Rbrace, nodesOf(n.Body.List))
+		w.results = outer
 	case *ast.CompositeLit:
 		w.literal(n)
 	default:
@@ -305,12 +324,15 @@ func (w *writer) visitParts(node ast.Node, end token.Pos) {
 
 func (w *writer) clauses(statement ast.Stmt, body *ast.BlockStmt) {
 	w.visitParts(statement, body.Lbrace)
-	w.block(BlockKindClauses, body.Lbrace+1, body.Rbrace, nodesOf(body.List))
+	w.block(BlockKindClauses{}, body.Lbrace+1, body.Rbrace, nodesOf(body.List))
 }
 
 func (w *writer) clause(clause ast.Stmt, colon token.Pos, body []ast.Stmt) {
 	w.visitParts(clause, colon)
-	w.block(BlockKindCode, colon+1, clause.End(), nodesOf(body))
+	if variable := w.info.Implicits[clause]; variable != nil {
+		w.pieces = append(w.pieces, PieceName{w.symbolOf(variable), RoleImplied})
+	}
+	w.block(BlockKindCode{}, colon+1, clause.End(), nodesOf(body))
 }
 
 func (w *writer) literal(literal *ast.CompositeLit) {
@@ -323,7 +345,7 @@ func (w *writer) literal(literal *ast.CompositeLit) {
 	for _, element := range literal.Elts {
 		elements = append(elements, element)
 	}
-	w.block(BlockKindElements, literal.Lbrace+1, literal.Rbrace, elements)
+	w.block(BlockKindElements{}, literal.Lbrace+1, literal.Rbrace, elements)
 }
 
 func (w *writer) block(kind BlockKind, from, to token.Pos, nodes []ast.Node) {
@@ -390,3 +412,207 @@ func (w *writer) copyTo(end token.Pos) {
 }
 
 func (w *writer) code(text string) { w.pieces = append(w.pieces, PieceCode{text}) }
+
+// Names
+
+// noteRoles records which of a node's parts it writes to.
+func (w *writer) noteRoles(node ast.Node) {
+	write := func(target ast.Expr, role Role) {
+		for part := range gotypes.Containers(target) {
+			w.roles[part] = RoleChange
+		}
+		w.roles[ast.Unparen(target)] = role
+	}
+	switch n := node.(type) {
+	case *ast.AssignStmt:
+		for at, target := range n.Lhs {
+			switch {
+			case n.Tok == token.DEFINE && gotypes.CouldDeclare(w.info, n, at):
+				write(target, RoleDeclare)
+			case n.Tok == token.DEFINE || n.Tok == token.ASSIGN:
+				write(target, RoleAssign)
+			default:
+				write(target, RoleChange)
+			}
+		}
+	case *ast.RangeStmt:
+		if n.Tok == token.ASSIGN {
+			write(n.Key, RoleAssign)
+			write(n.Value, RoleAssign)
+		}
+	case *ast.IncDecStmt:
+		write(n.X, RoleChange)
+	case *ast.UnaryExpr:
+		if n.Op == token.AND {
+			write(n.X, RoleChange)
+		}
+	case *ast.ExprStmt:
+		// A method whose results are dropped must be called for what it does.
+		if receiver := gotypes.Receiver(w.info, n.X); receiver != nil {
+			write(receiver, RoleChange)
+		}
+	case *ast.CallExpr:
+		if receiver := gotypes.Receiver(w.info, n); receiver != nil && gotypes.GivesNoValue(w.info, n) {
+			write(receiver, RoleChange)
+		}
+	case *ast.Field:
+		for _, name := range n.Names {
+			write(name, RoleParameter)
+		}
+	}
+}
+
+func (w *writer) name(name *ast.Ident) {
+	object, role := w.info.Uses[name], RoleRead
+	if object == nil {
+		defined, isDefinition := w.info.Defs[name]
+		if name.Name == "_" || isDefinition && defined == nil {
+			return // The second is a type switch's variable, which each case declares.
+		}
+		object, role = defined, RoleDeclare
+	}
+	switch {
+	case gotypes.IsMember(object):
+	case object != nil && object.Pkg() != nil && object.Pkg() != w.own: // It came by a dot import.
+		w.replace(name.Pos(), name.End(), w.reference(object)...)
+	default:
+		w.replace(name.Pos(), name.End(), PieceName{w.symbolOf(object), cmp.Or(w.roles[name], role)})
+	}
+}
+
+func (w *writer) selector(selector *ast.SelectorExpr) {
+	w.visit(selector.X)
+	if w.info.Uses[selector.Sel] == nil {
+		w.name(selector.Sel)
+	}
+}
+
+// returning spells out a bare return, since an example's results have no names.
+func (w *writer) returning(statement *ast.ReturnStmt) {
+	w.visitParts(statement, statement.End())
+	if len(statement.Results) > 0 {
+		return
+	}
+	w.copyTo(statement.End())
+	for at := range w.results.Len() {
+		w.code(separator(at))
+		if result := w.results.At(at); result.Name() == "_" {
+			w.pieces = append(w.pieces, w.zeroValue(result.Type())...)
+		} else {
+			w.pieces = append(w.pieces, w.reference(result)...)
+		}
+	}
+}
+
+func separator(at int) string {
+	if at == 0 {
+		return " "
+	}
+	return ", "
+}
+
+// body describes the function whose body is visited next.
+func (o *outliner) body(signature *types.Signature) BlockKind {
+	o.results = signature.Results()
+	var results Results
+	for at := range o.results.Len() {
+		t := o.results.At(at).Type()
+		results.Types = append(append(results.Types, PieceCode{separator(at)}), o.spell(gotypes.Type(t))...)
+		results.ZeroValues = append(append(results.ZeroValues, PieceCode{separator(at)}), o.zeroValue(t)...)
+	}
+	return BlockKindBody{results}
+}
+
+func (o *outliner) zeroValue(t types.Type) []Piece { return o.spell(gotypes.ZeroValue(t)) }
+
+// spell turns words into pieces.
+func (o *outliner) spell(words gotypes.Words) (pieces []Piece) {
+	for _, word := range words {
+		switch {
+		case word.IsInvalid:
+			pieces = append(pieces, PieceName{o.symbolOf(nil), RoleRead})
+		case word.Object == nil || gotypes.IsMember(word.Object):
+			pieces = append(pieces, PieceCode{word.Text})
+		default:
+			pieces = append(pieces, o.reference(word.Object)...)
+		}
+	}
+	return pieces
+}
+
+// reference returns the pieces that name an object, from whatever package.
+func (o *outliner) reference(object types.Object) []Piece {
+	if object.Pkg() == nil || object.Pkg() == o.own {
+		return []Piece{PieceName{o.symbolOf(object), RoleRead}}
+	}
+	return []Piece{PieceName{o.packageSymbol(object.Pkg()), RoleRead}, PieceCode{"." + object.Name()}}
+}
+
+// symbol returns the position of the symbol that has this key, and adds it if it's new.
+func (o *outliner) symbol(key any, describe func() Symbol) int {
+	at, found := o.symbols[key]
+	if !found {
+		// Its place is taken first, since a type's declaration may name that type.
+		at = len(o.Symbols)
+		o.symbols[key] = at
+		o.Symbols = append(o.Symbols, Symbol{})
+		described := describe()
+		o.Symbols[at] = described
+	}
+	return at
+}
+
+func (o *outliner) packageSymbol(imported *types.Package) int {
+	return o.symbol(imported, func() Symbol {
+		if o.checker.packages[imported.Path()] != imported {
+			return Symbol{Kind: SymbolKindUnknown{}}
+		}
+		return Symbol{Name: imported.Name(), Kind: SymbolKindPackage{imported.Path()}}
+	})
+}
+
+func (o *outliner) symbolOf(object types.Object) int {
+	if name, ok := object.(*types.PkgName); ok {
+		return o.packageSymbol(name.Imported())
+	}
+	return o.symbol(object, func() Symbol {
+		switch {
+		case object == nil:
+			return Symbol{Kind: SymbolKindUnknown{}}
+		case object.Pkg() == nil:
+			return Symbol{Name: object.Name(), Kind: SymbolKindBuiltin{}}
+		}
+		switch object := object.(type) {
+		case *types.Const:
+			return o.declared(object.Name(), SymbolKindConstant{}, gotypes.Constant(object))
+		case *types.TypeName:
+			if object.Parent() == o.own.Scope() {
+				return Symbol{Name: object.Name(), Kind: SymbolKindOwnType{}}
+			}
+			if parameter, ok := object.Type().(*types.TypeParam); ok && !object.IsAlias() {
+				return o.declared(object.Name(), SymbolKindTypeParameter{}, gotypes.Type(parameter.Constraint()))
+			}
+			return o.declared(object.Name(), SymbolKindLocalType{}, gotypes.Definition(object))
+		case *types.Func:
+			return o.variable(object.Name(), SymbolKindStandIn{}, object.Type())
+		}
+		return o.variable(object.Name(), SymbolKindVariable{}, object.Type())
+	})
+}
+
+func (o *outliner) variable(name string, kind SymbolKind, t types.Type) Symbol {
+	symbol := o.declared(name, kind, gotypes.Type(t))
+	symbol.IsError = gotypes.IsError(t)
+	return symbol
+}
+
+func (o *outliner) declared(name string, kind SymbolKind, words gotypes.Words) Symbol {
+	switch {
+	case !words.AreKnown():
+		return Symbol{Name: name, Kind: SymbolKindUnknown{}}
+	case !words.AreVisibleFrom(o.own):
+		return Symbol{Name: name, Kind: kind}
+	}
+	declaration := o.spell(words)
+	return Symbol{Name: name, Kind: kind, Declaration: &declaration}
+}

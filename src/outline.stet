@@ -4,6 +4,7 @@
 // A function, or a variable that's declared outside any function.
 pub data Function {
   file: Text,
+  symbols: List<Symbol>,
   statements: List<Statement>,  // In source order, so each comes before those inside it.
   blocks: List<Block>,          // The first is the function's body.
 }
@@ -30,10 +31,47 @@ pub type StatementKind =
 
 pub data Block { kind: BlockKind, owner: Size?, statements: List<Size> }
 
-pub type BlockKind = code | clauses | elements | body
+pub type BlockKind = code | clauses | elements | body(Results)
+
+// What a function returns. Both lists are empty if that's nothing.
+pub data Results { types: List<Piece>, zero_values: List<Piece> }
 
 // A part of a statement's text. Comments are left out.
-pub type Piece = code(Text) | block(Size)
+pub type Piece = code(Text) | name(symbol: Size, role: Role) | block(Size)
+
+pub table Role | defines: Bool | reads: Bool | writes: Bool | replaces: Bool {
+  declare      | true          | false       | true         | true
+  // The variable of a type switch, which each case declares again without naming it.
+  implied      | true          | false       | true         | true
+  // Go doesn't mind if a parameter is unused, so this counts as reading it.
+  parameter    | true          | true        | true         | true
+  assign       | false         | false       | true         | true
+  // As in x.field = 1, &x or x.Reset().
+  change       | false         | true        | true         | false
+  read         | false         | true        | false        | false
+}
+
+// What a name stands for.
+pub data Symbol {
+  name: Text,
+  kind: SymbolKind,
+  // What follows the name where it's declared, which for a variable is its type. It's none if the
+  // caller couldn't write that, as when the type is private to the library.
+  declaration: List<Piece>?,
+  is_error: Bool,
+}
+
+pub type SymbolKind =
+  | variable
+  // A variable that takes the place of something of the caller's, such as s.path or a function.
+  | stand_in
+  | constant
+  | local_type
+  | type_parameter
+  | own_type  // A type that the caller declares outside any function.
+  | builtin
+  | package(path: Text)
+  | unknown  // The type checker couldn't tell, as when a package is missing.
 
 // A use of another package. One that isn't a call is only noted if it's of the library.
 pub data Operation {

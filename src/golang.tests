@@ -1,0 +1,68 @@
+import ./fixtures { outline_of }
+import ./outline { Piece }
+
+fn text_of(function: Function, pieces: [Piece]) -> Text {
+  texts = pieces.map(piece => match piece {
+    :code(text) => text
+    :name(symbol, _) => function.symbols[symbol].name
+    :block(_) => "…"
+  })
+
+  texts.join("")
+}
+
+// Returns the declaration that the outline has for x.
+fn declaration_of_x(code: Str) -> Text? {
+  var checker = Checker.new()
+  function = outline_of(edit checker, code)
+  x = function.symbols.first_where(symbol => symbol.name == "x") else panic("there's no x")
+  text_of(function, try x.declaration)
+}
+
+test "a variable's type is spelled as it was declared" {
+  written = each(
+    "map[string][]*kv.DB",
+    "[3]time.Duration",
+    "chan (<-chan error)",
+    "*kv.Set[int]",
+    "func(int, ...string) (any, error)",
+    `struct{kv.Options; Name string "json:\"name\""}`,
+    "interface\{kv.Getter; Close() (error)}",
+  )
+  expect declaration_of_x("func f(x {written}) \{ kv.Encode(x) }") == written
+}
+
+test "a constant keeps its type and its value" {
+  (written, declared) = each(
+    ("2 * time.Second", "time.Duration = 2000000000"),
+    ("1.0 / 2", " = 0.5"),
+    ("4.0", " = 4.0"),
+    ("'a' + 1", " = 'b'"),
+    (`"a" + "\n"`, ` = "a\n"`),
+  )
+  expect declaration_of_x("const x = {written}; var _ = kv.Encode(x)") == declared
+}
+
+test "a type that's private to the library can't be declared" {
+  expect declaration_of_x(`func f() { x := kv.NewToken(1); kv.Redeem(x) }`) is none
+}
+
+test "each mention of a variable has its role" {
+  (statement, roles) = each(
+    ("x = nil", "assign"),
+    ("x, y := kv.Open(``, nil)", "declare"),
+    ("x, y := x, 1", "assign read"),
+    ("x.Close()", "change"),
+    ("_, _ = x.Get(``)", "read"),
+    ("kv.Encode(&x)", "change"),
+    ("_ = func(x int) \{}", "parameter"),
+  )
+  var checker = Checker.new()
+  function = outline_of(edit checker, "func f(x *kv.DB) \{ {statement}; kv.Hash(``) }")
+  found = function.statements[0].pieces.filter_map(piece => {
+    :name(symbol, role) = piece else return none
+    if function.symbols[symbol].name == "x" { role.name } else { none }
+  })
+
+  expect found.join(" ") == roles
+}

@@ -1,0 +1,86 @@
+package gotypes
+
+import (
+	"go/ast"
+	"go/types"
+	"iter"
+)
+
+// IsMember reports whether an object is a field or a method, and so isn't in any scope.
+func IsMember(object types.Object) bool {
+	switch object := object.(type) {
+	case *types.Var:
+		return object.IsField()
+	case *types.Func:
+		return object.Signature().Recv() != nil
+	}
+	return false
+}
+
+// Containers yields what an expression is a part of: for a.b[i].c, that's a.b[i], a.b and a.
+func Containers(part ast.Expr) iter.Seq[ast.Expr] {
+	return func(yield func(ast.Expr) bool) {
+		for {
+			switch e := ast.Unparen(part).(type) {
+			case *ast.SelectorExpr:
+				part = e.X
+			case *ast.IndexExpr:
+				part = e.X
+			case *ast.StarExpr:
+				part = e.X
+			default:
+				return
+			}
+			if !yield(ast.Unparen(part)) {
+				return
+			}
+		}
+	}
+}
+
+// Receiver returns x for a call x.Method(), and otherwise nil.
+func Receiver(info *types.Info, expression ast.Expr) ast.Expr {
+	if call, ok := expression.(*ast.CallExpr); ok {
+		_, selector := calleeParts(call)
+		if selection := info.Selections[selector]; selection != nil && selection.Kind() == types.MethodVal {
+			return selector.X
+		}
+	}
+	return nil
+}
+
+// GivesNoValue reports whether a call returns nothing, or just an error.
+func GivesNoValue(info *types.Info, call *ast.CallExpr) bool {
+	result := info.Types[call]
+	return result.IsVoid() || result.Type != nil && IsError(result.Type)
+}
+
+// AssignedType returns the type of the value that an assignment gives to one of its targets.
+func AssignedType(info *types.Info, assignment *ast.AssignStmt, at int) types.Type {
+	if len(assignment.Rhs) == len(assignment.Lhs) {
+		return info.TypeOf(assignment.Rhs[at])
+	}
+	if results, ok := info.TypeOf(assignment.Rhs[0]).(*types.Tuple); ok && at < results.Len() {
+		return results.At(at).Type()
+	}
+	return nil
+}
+
+// CouldDeclare reports whether a := would give one of its targets the type that it has, even with no
+// earlier declaration. That's so of the err in most lines like `x, err := f()`.
+func CouldDeclare(info *types.Info, assignment *ast.AssignStmt, at int) bool {
+	name, _ := assignment.Lhs[at].(*ast.Ident)
+	reused := info.Uses[name]
+	if reused == nil {
+		return true
+	}
+	for _, value := range assignment.Rhs {
+		for node := range ast.Preorder(value) {
+			if used, ok := node.(*ast.Ident); ok && info.Uses[used] == reused {
+				return false
+			}
+		}
+	}
+	assigned := AssignedType(info, assignment, at)
+	return assigned != nil && types.Identical(assigned, reused.Type())
+}
