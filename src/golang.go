@@ -7,6 +7,7 @@ import (
 	"errors"
 	"go/ast"
 	"go/build"
+	"go/format"
 	"go/parser"
 	"go/token"
 	"go/types"
@@ -70,6 +71,29 @@ func (c *Checker) Analyze(source Source, library string) Analysis {
 		analysis.Functions = append(analysis.Functions, in.outlines(file)...)
 	}
 	return analysis
+}
+
+func (c *Checker) Format(source, caller string, ownTypes []string) (string, error) {
+	const clause = "package example\n\n"
+	formatted, err := format.Source([]byte(clause + source))
+	if err != nil {
+		return "", err
+	}
+	file, err := parser.ParseFile(c.fset, "example.go", formatted, parser.SkipObjectResolution)
+	if err != nil {
+		return "", err
+	}
+
+	// With the caller's path it can use private fields, yet it sees none of the caller's variables.
+	example := types.NewPackage(caller, "example")
+	for _, name := range ownTypes {
+		example.Scope().Insert(c.packages[caller].Scope().Lookup(name))
+	}
+	config := types.Config{Importer: importer(func(path string) *types.Package { return c.packages[path] })}
+	if err := types.NewChecker(&config, c.fset, example, nil).Files([]*ast.File{file}); err != nil {
+		return "", err
+	}
+	return strings.TrimPrefix(string(formatted), clause), nil
 }
 
 func isBuilt(file SourceFile) bool {

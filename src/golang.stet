@@ -1,5 +1,6 @@
 // Go's own parser and type checker. golang.go answers the port. It's given the text of each file,
 // so it needs no access to the disk.
+import glue
 import ./outline { Function }
 
 pub data SourceFile { name: Text, contents: List<u8> }
@@ -25,4 +26,9 @@ pub port Go {
 
   // Checks all of a package, and also outlines each of its functions that calls the library.
   Checker.analyze(edit self, source: Source, library: Str) -> Analysis
+
+  // Checks an example, which can name these types of the analyzed package `caller`, and returns it
+  // as go/format prints it. Fails if it doesn't compile.
+  Checker.format(self, source: Str, caller: Str, own_types: [Text]) readonly -> Text
+    fails glue.LibraryError
 }

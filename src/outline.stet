@@ -88,3 +88,18 @@ pub data Operation {
 pub type OperationKind = call | literal | set_field
 
 pub fn Operation.is_library_call(self) -> Bool { @is_library and @kind == :call }
+
+pub fn Symbol.is_variable(self) -> Bool { @kind is :variable | :stand_in }
+
+// Whether control never passes from this statement to the next.
+pub fn Statement.is_exit(self) -> Bool { @kind is :returning | :stopping | :jump(_) | :far_jump }
+
+// Returns the statement that this one is directly inside.
+pub fn Function.parent(self, statement: Size) -> Size? {
+  @blocks[@statements[statement].block].owner
+}
+
+// Whether this is a case or an element, which can't stand without its parent.
+pub fn Function.is_part(self, statement: Size) -> Bool {
+  @blocks[@statements[statement].block].kind is :clauses | :elements
+}

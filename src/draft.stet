@@ -1,0 +1,78 @@
+// Makes an excerpt into Go source that stands by itself, with its imports and placeholders.
+import ./excerpt { Excerpt }
+import ./names { Names }
+import ./outline { Function, Piece, Symbol }
+import ./placeholders
+
+// An example that hasn't been checked or formatted yet.
+pub data Draft {
+  source: Text,           // It has no package clause.
+  own_types: List<Text>,  // The calling package's types that it names.
+  placeholder_count: Size,
+}
+
+// Returns none if the statements name something that can't be declared.
+pub fn Draft.of(function: Function, kept: Set<Size>) -> Draft? {
+  symbols = function.symbols
+  excerpt = Excerpt.of(function, kept)
+  variables = placeholders.needed_by(symbols, excerpt.body) catch _ { return none }
+
+  var used = List<Size>(), seen = Set<Size>()
+  for variable in variables { gather(symbols, variable.spelled_type, edit used, edit seen) }
+  gather(symbols, excerpt.results + excerpt.body, edit used, edit seen)
+
+  outer = Set.of(variables.map(variable => variable.symbol) + excerpt.outer_variables)
+  names = Names.choose(symbols, used, outer)
+
+  var imports = List<Text>(), own_types = List<Text>(), type_parameters = List<Text>()
+  var declarations = ""
+  for at in used {
+    symbol = symbols[at]
+    name = names.of_symbol[at]
+    match symbol.kind {
+      :package(path) => imports.push("{if name == symbol.name { "" } else { name }} \"{path}\"")
+      :own_type => own_types.push(name)
+      :type_parameter => type_parameters.push(try names.declare(at, symbol))
+      :local_type => declarations.add("\ntype {try names.declare(at, symbol)}")
+      :constant => declarations.add("\nconst {try names.declare(at, symbol)}")
+      :variable | :stand_in | :builtin => {}
+      :unknown => return none
+    }
+  }
+
+  for variable in variables {
+    name = names.of_symbol[variable.symbol]
+    declarations.add("\nvar {name} {names.text(variable.spelled_type)} // placeholder")
+  }
+
+  var source = match imports {
+    [] => ""
+    [only] => "import {only}\n\n"
+    else => "import (\n{imports.join("\n")}\n)\n\n"
+  }
+
+  if not own_types.is_empty() {
+    source.add("// Types of the calling package: {own_types.join(", ")}.\n")
+  }
+
+  source.add("func {names.function}")
+  if not type_parameters.is_empty() { source.add("[{type_parameters.join(", ")}]") }
+  source.add("() ({names.text(excerpt.results)}) \{")
+  if not declarations.is_empty() { source.add("{declarations}\n") }
+  source.add("{names.text(excerpt.body)}\n}\n")
+  Draft { source, own_types, placeholder_count: variables.size }
+}
+
+// Adds the symbols that the pieces name to `used`, each after those that its declaration needs.
+fn gather(symbols: [Symbol], pieces: [Piece], edit used: List<Size>, edit seen: Set<Size>) {
+  for piece in pieces {
+    :name(at, _) = piece else continue
+    if seen.has(at) { continue }
+    seen.add(at)
+    if not symbols[at].is_variable() and symbols[at].declaration is some(declaration) {
+      gather(symbols, declaration, edit used, edit seen)
+    }
+
+    used.push(at)
+  }
+}

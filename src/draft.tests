@@ -1,0 +1,118 @@
+import ./fixtures { outline_of }
+import ./golang { Checker }
+
+// Makes an example of the statements at these positions, counting in source order.
+fn example_of(kept: [Size], code: Str) -> Text? {
+  var checker = Checker.new()
+  draft = try Draft.of(outline_of(edit checker, code), Set.of(kept))
+  checker.format(draft.source, "app", draft.own_types).replace("\t", "  ").trim_end()
+}
+
+test "what isn't defined is a placeholder, and what isn't read is discarded" {
+  code = `
+    const limit = 2 * time.Second
+    func f(path string) (n int, err error) {
+      wait := time.Second
+      db, err := kv.Open(path /* a comment */, &kv.Options{Timeout: min(wait, limit)})
+      if err != nil { log.Print("// no"); return }
+      return kv.Hash(path), db.Close()
+    }
+    `
+  expect example_of([1, 2, 4], code) == `
+    import (
+      "example.com/kv"
+      "time"
+    )
+
+    func example() (int, error) {
+      const limit time.Duration = 2000000000
+      var path string        // placeholder
+      var wait time.Duration // placeholder
+      var n int              // placeholder
+
+      db, err := kv.Open(path, &kv.Options{Timeout: min(wait, limit)})
+      if err != nil {
+        // ...
+        return n, err
+      }
+      _ = db
+      return 0, nil
+    }
+    `
+}
+
+test "the caller's functions, types and type parameters are accounted for" {
+  code = `
+    type config struct{ name string }
+    func label(config) string { return "" }
+    func f[K ~int | ~string](key K, c config) {
+      type pair struct{ key K; next *pair }
+      kv.NewSet(pair{key: key}).Has(pair{})
+      kv.Hash(label(c))
+    }
+    `
+  expect example_of([0, 1], code) == `
+    import "example.com/kv"
+
+    // Types of the calling package: config.
+    func example[K ~int | ~string]() {
+      type pair struct {
+        key  K
+        next *pair
+      }
+      var key K                     // placeholder
+      var label func(config) string // placeholder
+      var c config                  // placeholder
+
+      kv.NewSet(pair{key: key}).Has(pair{})
+      kv.Hash(label(c))
+    }
+    `
+}
+
+test "names that were in different scopes don't clash" {
+  code = `
+    func f(wait time.Duration, x string) {
+      {
+        time := kv.Hash(x)
+        x := []any{time, wait}
+        for _, x := range x { kv.Encode(x) }
+      }
+    }
+    `
+  expect example_of([1, 2, 3, 4], code) == `
+    import (
+      "example.com/kv"
+      "time"
+    )
+
+    func example() {
+      var x string           // placeholder
+      var wait time.Duration // placeholder
+
+      time2 := kv.Hash(x)
+      x2 := []any{time2, wait}
+      for _, x := range x2 {
+        kv.Encode(x)
+      }
+    }
+    `
+}
+
+test "a type switch's variable has its case's type" {
+  code = `func f(value any) { switch v := value.(type) { case int: log.Print(v); case string: kv.Hash(v) } }`
+  expect example_of([4], code)?.contains("var v string // placeholder\n\n  kv.Hash(v)") == true
+  expect example_of([0, 3, 4], code)?.contains("// ...\n  case string:\n    kv.Hash(v)\n  }")
+    == true
+  expect example_of([0, 1], code)?.contains("case int:\n    // ...\n    _ = v\n") == true
+}
+
+test "there's no example if a placeholder's type can't be written" {
+  code = `func f() { token := kv.NewToken(1); kv.Redeem(token) }`
+  expect example_of([1], code) is none
+  expect example_of([0, 1], code) is not none
+}
+
+test "an example that doesn't compile is refused" {
+  expect example_of([0], `func f() { kv.Hash(1) }`) fails _
+}

@@ -1,0 +1,136 @@
+// Strings some of a function's statements together as the body of a new function.
+import ./outline { Function, Piece, Results }
+
+pub data Excerpt {
+  body: List<Piece>,  // It has no :block pieces.
+  results: List<Piece>,
+  // The variables that are declared at its top level, and not inside one of its statements.
+  outer_variables: List<Size>,
+}
+
+type Builder {
+  function: read Function,
+  kept: read Set<Size>,
+  read_symbols: Set<Size> = Set(),
+  pieces: List<Piece> = [],
+}
+
+// A kept statement whose parent isn't kept moves to the top level. `kept` can't be empty.
+pub fn Excerpt.of(function: Function, kept: Set<Size>) -> Excerpt {
+  var builder = Builder { function, kept }
+  statements = kept.keys().sorted()
+  for statement in statements {
+    for piece in function.statements[statement].pieces {
+      :name(symbol, role) = piece else continue
+      if role.reads { builder.read_symbols.add(symbol) }
+    }
+  }
+
+  top = statements.filter(each => not (function.parent(each) is some(parent) and kept.has(parent)))
+  results = results_around(function, top[0])
+  outer_variables = builder.add_lines(top, assigned_only(function, statements), results)
+  Excerpt { body: builder.pieces, results: results.types, outer_variables }
+}
+
+// Returns what the innermost function or literal around a statement returns.
+fn results_around(function: Function, statement: Size) -> Results {
+  block = function.blocks[function.statements[statement].block]
+  if block.kind is :body(results) { return results }
+  results_around(function, block.owner else panic("the outermost block is a body"))
+}
+
+// Returns the variables that these statements assign to, but don't declare.
+fn assigned_only(function: Function, statements: [Size]) -> List<Size> {
+  var assigned = Set<Size>(), declared = Set<Size>()
+  for statement in statements {
+    for piece in function.statements[statement].pieces {
+      :name(symbol, role) = piece else continue
+      if role.defines { declared.add(symbol) } else if role.writes { assigned.add(symbol) }
+    }
+  }
+
+  assigned.difference(declared).keys()
+}
+
+// Adds a block's kept statements, and marks the gaps. `in_scope` is the variables that its header
+// declares. Returns those and the ones that its own statements declare.
+fn Builder.add_lines(
+  edit self,
+  statements: [Size],
+  take in_scope: List<Size>,
+  results: Results?,
+) -> List<Size> {
+  last = statements.last()
+  ending = if last is some(at) and @kept.has(at) and @function.statements[at].is_exit() {
+    last
+  } else {
+    none
+  }
+
+  @add_each(
+    if ending is none { statements } else { statements[..statements.size - 1] },
+    edit in_scope,
+  )
+
+  // Go refuses a variable that's never read.
+  for symbol in in_scope {
+    if @read_symbols.has(symbol) { continue }
+    @read_symbols.add(symbol)
+    @pieces.append([:code("\n_ = "), :name(symbol, :read)])
+  }
+
+  if ending is some(exit) { @add_each([exit], edit in_scope) }
+  has_returned = ending is some(exit) and @function.statements[exit].kind == :returning
+  if results is some(needed) and not needed.zero_values.is_empty() and not has_returned {
+    @pieces.push(:code("\nreturn"))
+    @pieces.extend(needed.zero_values)
+  }
+
+  in_scope
+}
+
+fn Builder.add_each(edit self, statements: [Size], edit in_scope: List<Size>) {
+  var is_in_gap = false
+  for statement in statements {
+    if @kept.has(statement) {
+      @pieces.push(:code("\n"))
+      @add_statement(statement, edit in_scope)
+    } else if not is_in_gap {
+      @pieces.push(:code("\n// ..."))
+    }
+
+    is_in_gap = not @kept.has(statement)
+  }
+}
+
+fn Builder.add_statement(edit self, statement: Size, edit in_scope: List<Size>) {
+  function = @function
+
+  // A case takes over what its switch declares, since that has no other place to read it.
+  var declared = if function.is_part(statement) { replace(edit in_scope, []) } else { [] }
+  for piece in function.statements[statement].pieces {
+    :block(at) = piece else {
+      if piece is :name(symbol, :declare | :implied) { declared.push(symbol) }
+      @pieces.push(piece)
+      continue
+    }
+
+    block = function.blocks[at]
+    size_before = @pieces.size
+    match block.kind {
+      :code => _ = @add_lines(block.statements, replace(edit declared, []), none)
+      :body(results) => _ = @add_lines(block.statements, [], results)
+      :clauses => {
+        var header = replace(edit declared, [])
+        @add_each(block.statements, edit header)
+      }
+      :elements => @add_each(block.statements, edit declared)
+    }
+
+    // A brace follows, unless this is the block of a case.
+    is_case = block.kind == :code and function.is_part(statement)
+    if @pieces.size > size_before and not is_case { @pieces.push(:code("\n")) }
+  }
+
+  in_scope.append(declared)
+}

@@ -1,0 +1,57 @@
+// Finds the variables that an example uses but doesn't define.
+import ./outline { Piece, Symbol }
+
+pub data Placeholder { symbol: Size, spelled_type: List<Piece> }
+
+// A variable needs a placeholder, but its type can't be written.
+pub data NoType { symbol: Size }
+
+spec fn defines(piece: Piece, symbol: Size) -> Bool {
+  piece is :name(named, role) and named == symbol and role is :declare | :implied | :parameter
+}
+
+// Whether the piece at `at` names this variable, and nothing up to there has defined it.
+spec fn is_undefined_at(symbols: [Symbol], body: [Piece], at: Int, symbol: Size) -> Bool {
+  0 <= at < body.size
+    and body[at] is :name(named, _)
+    and named == symbol
+    and symbol < symbols.size
+    and symbols[symbol].kind is :variable | :stand_in
+    and every before in 0..=at { not defines(body[before], symbol) }
+}
+
+pub fn needed_by(symbols: [Symbol], body: [Piece]) -> List<Placeholder> {
+  // Every variable is defined before it's used, or else has a placeholder.
+  claim if succeeds {
+    every at, piece in body {
+      if piece is :name(symbol, _) and is_undefined_at(symbols, body, at, symbol) {
+        any placeholder in result { placeholder.symbol == symbol }
+      }
+    }
+  }
+
+  // A placeholder has its variable's own type.
+  claim if succeeds {
+    every placeholder in result {
+      placeholder.symbol < symbols.size
+        and symbols[placeholder.symbol].declaration == placeholder.spelled_type
+    }
+  }
+
+  // It only gives up on a variable that has no type to write.
+  claim if fails {
+    any symbol in symbols { symbol.declaration is none }
+  }
+
+  var placeholders = List<Placeholder>(), seen = Set<Size>()
+  for piece in body {
+    :name(symbol, role) = piece else continue
+    if seen.has(symbol) or not symbols[symbol].is_variable() { continue }
+    seen.add(symbol)
+    if role.defines { continue }
+    spelled_type = symbols[symbol].declaration else fail NoType { symbol }
+    placeholders.push(Placeholder { symbol, spelled_type })
+  }
+
+  placeholders
+}
