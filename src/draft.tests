@@ -116,3 +116,36 @@ test "there's no example if a placeholder's type can't be written" {
 test "an example that doesn't compile is refused" {
   expect example_of([0], `func f() { kv.Hash(1) }`) fails _
 }
+
+test "the caller's fields, methods and generic functions get stand-ins" {
+  code = `
+    type settings struct{ URLPath, Type string }
+    type server struct{ *kv.DB; settings settings; spare *kv.DB }
+    func (*server) key(n int) string { return "" }
+    func first[T any](items ...T) T { return items[0] }
+    func (s *server) f(other *server) {
+      s.spare, _ = kv.Open(s.settings.URLPath+other.settings.URLPath, nil)
+      s.Put(s.key(first[int](1)), nil)
+      s.Get(first(s.settings.Type))
+    }
+    `
+  expect example_of([0, 1, 2], code) == `
+    import "example.com/kv"
+
+    func example() {
+      var spare *kv.DB                  // placeholder
+      var urlPath string                // placeholder
+      var urlPath2 string               // placeholder
+      var db *kv.DB                     // placeholder
+      var key func(int) string          // placeholder
+      var first func(...int) int        // placeholder
+      var first2 func(...string) string // placeholder
+      var typeValue string              // placeholder
+
+      spare, _ = kv.Open(urlPath+urlPath2, nil)
+      db.Put(key(first(1)), nil)
+      db.Get(first2(typeValue))
+      _ = spare
+    }
+    `
+}

@@ -300,6 +300,9 @@ const shortLiteral = 4
 func (w *writer) visit(node ast.Node) {
 	start := len(w.pieces)
 	w.noteRoles(node)
+	if expression, ok := node.(ast.Expr); ok && w.standIn(expression) {
+		return
+	}
 	switch n := node.(type) {
 	case *ast.Ident:
 		w.name(n)
@@ -486,6 +489,53 @@ func (w *writer) noteRoles(node ast.Node) {
 	}
 }
 
+// standIn puts a variable in the place of an expression that means nothing outside the caller, and
+// reports whether it did.
+func (w *writer) standIn(expression ast.Expr) bool {
+	replace := func(end token.Pos, name string, t types.Type, role Role) bool {
+		key := [2]string{types.ExprString(expression), types.TypeString(t, nil)}
+		if end != expression.End() { // It stands for the embedded field, whichever member follows.
+			key[0] = types.ExprString(expression.(*ast.SelectorExpr).X) + "." + name
+		}
+		symbol := w.symbol(key, func() Symbol { return w.variable(gotypes.VariableName(name), SymbolKindStandIn{}, t) })
+		w.replace(expression.Pos(), end, PieceName{symbol, cmp.Or(role, RoleRead)})
+		return true
+	}
+
+	if name, ok := gotypes.WithoutTypeArguments(expression).(*ast.Ident); ok {
+		if function, ok := w.info.Uses[name].(*types.Func); ok && function.Pkg() == w.own {
+			return replace(expression.End(), name.Name, cmp.Or(w.info.Instances[name].Type, function.Type()), RoleRead)
+		}
+	}
+	selector, _ := expression.(*ast.SelectorExpr)
+	selection := w.info.Selections[selector]
+	if selection == nil || !w.comesFromOutside(selector.X) {
+		return false
+	}
+	if selection.Obj().Pkg() == w.own {
+		return replace(selector.End(), selector.Sel.Name, cmp.Or(w.info.TypeOf(selector), selection.Type()), w.roles[selector])
+	}
+	if field := gotypes.EmbeddedField(selection, w.own); field != nil {
+		return replace(selector.X.End(), field.Name(), field.Type(), w.roles[selector.X])
+	}
+	return false
+}
+
+// comesFromOutside reports whether an expression is a receiver, a parameter or a global, or a field
+// of one. The fields of a local variable are left alone, since an example may show it being made.
+func (w *writer) comesFromOutside(expression ast.Expr) bool {
+	switch e := expression.(type) {
+	case *ast.SelectorExpr:
+		return w.comesFromOutside(e.X)
+	case *ast.Ident:
+		variable, ok := w.info.Uses[e].(*types.Var)
+		return ok && (variable.Parent() == w.own.Scope() ||
+			variable == w.signature.Recv() ||
+			slices.Contains(slices.Collect(w.signature.Params().Variables()), variable))
+	}
+	return false
+}
+
 func (w *writer) name(name *ast.Ident) {
 	object, role := w.info.Uses[name], RoleRead
 	if object == nil {
@@ -617,8 +667,6 @@ func (o *outliner) symbolOf(object types.Object) int {
 				return o.declared(object.Name(), SymbolKindTypeParameter{}, gotypes.Type(parameter.Constraint()))
 			}
 			return o.declared(object.Name(), SymbolKindLocalType{}, gotypes.Definition(object))
-		case *types.Func:
-			return o.variable(object.Name(), SymbolKindStandIn{}, object.Type())
 		}
 		return o.variable(object.Name(), SymbolKindVariable{}, object.Type())
 	})

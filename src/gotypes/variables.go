@@ -2,8 +2,11 @@ package gotypes
 
 import (
 	"go/ast"
+	"go/token"
 	"go/types"
 	"iter"
+	"strings"
+	"unicode"
 )
 
 // IsMember reports whether an object is a field or a method, and so isn't in any scope.
@@ -83,4 +86,35 @@ func CouldDeclare(info *types.Info, assignment *ast.AssignStmt, at int) bool {
 	}
 	assigned := AssignedType(info, assignment, at)
 	return assigned != nil && types.Identical(assigned, reused.Type())
+}
+
+// EmbeddedField returns the last of a package's embedded fields that a selection passes through.
+func EmbeddedField(selection *types.Selection, owner *types.Package) (last *types.Var) {
+	t, path := selection.Recv(), selection.Index()
+	for _, at := range path[:len(path)-1] {
+		if pointer, ok := t.Underlying().(*types.Pointer); ok {
+			t = pointer.Elem()
+		}
+		record, ok := t.Underlying().(*types.Struct)
+		if !ok || record.Field(at).Pkg() != owner {
+			break
+		}
+		last, t = record.Field(at), record.Field(at).Type()
+	}
+	return last
+}
+
+// VariableName makes a local name from a field's or a function's, as urlPath from URLPath.
+func VariableName(name string) string {
+	letters := []rune(name)
+	for at := 0; at < len(letters) && unicode.IsUpper(letters[at]); at++ {
+		if at > 0 && at+1 < len(letters) && unicode.IsLower(letters[at+1]) {
+			break
+		}
+		letters[at] = unicode.ToLower(letters[at])
+	}
+	if lower := string(letters); !token.IsKeyword(lower) && types.Universe.Lookup(lower) == nil {
+		return lower
+	}
+	return strings.ToLower(name) + "Value"
 }
