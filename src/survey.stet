@@ -1,0 +1,83 @@
+// Facts about a function's statements that are worked out once, and shared by all of its calls.
+import ./outline { Function, Piece, Symbol }
+
+// How one statement uses one variable, not counting the statements inside it.
+pub data Mention {
+  statement: Size,
+  defines: Bool = false,
+  reads: Bool = false,
+  writes: Bool = false,
+  replaces: Bool = false,
+}
+
+// How well a statement would read in an example, from best to worst.
+pub type Clarity =
+  | plain
+  | needs_caller  // It names one of the caller's own functions, fields or types.
+  | unshowable    // It couldn't compile.
+
+pub type Survey {
+  pub readonly mentions: List<List<Mention>>,  // For each symbol, in source order.
+  pub readonly clarity: List<Clarity>,         // For each statement.
+}
+
+pub fn Survey.of(function: Function) -> Survey {
+  var mentions = List.filled(function.symbols.size, List<Mention>())
+  for at, statement in function.statements {
+    for piece in statement.pieces {
+      :name(symbol, role) = piece else continue
+      if not function.symbols[symbol].is_variable() { continue }
+      edit list = mentions[symbol]
+      if list.last()?.statement != at { list.push(Mention { statement: at }) }
+      edit mention = list[list.size - 1]
+      mention.defines = mention.defines or role.defines
+      mention.reads = mention.reads or role.reads
+      mention.writes = mention.writes or role.writes
+      mention.replaces = mention.replaces or role.replaces
+    }
+  }
+
+  clarity = function.statements.map(statement => {
+    named = symbols_in(statement.pieces).map(at => function.symbols[at])
+    if statement.kind == :far_jump or named.any(symbol => symbol.kind == :unknown) {
+      Clarity.unshowable
+    } else if named.any(symbol => needs_caller(function, symbol)) {
+      :needs_caller
+    } else {
+      :plain
+    }
+  })
+
+  Survey { mentions, clarity }
+}
+
+fn needs_caller(function: Function, symbol: Symbol) -> Bool {
+  if is_callers(symbol) { return true }
+  declaration = symbol.declaration else return false
+  symbols_in(declaration).any(at => is_callers(function.symbols[at]))
+}
+
+fn is_callers(symbol: Symbol) -> Bool { symbol.kind is :stand_in | :own_type | :local_type }
+
+// Returns the symbols that the pieces name, each once.
+pub fn symbols_in(pieces: [Piece]) -> List<Size> {
+  var symbols = Set<Size>()
+  for piece in pieces {
+    if piece is :name(symbol, _) { symbols.add(symbol) }
+  }
+
+  symbols.keys()
+}
+
+pub fn Survey.before(self, symbol: Size, statement: Size) -> [Mention] {
+  @mentions[symbol][..@mentions[symbol].partition_point(each => each.statement < statement)]
+}
+
+pub fn Survey.after(self, symbol: Size, statement: Size) -> [Mention] {
+  @mentions[symbol][@mentions[symbol].partition_point(each => each.statement <= statement)..]
+}
+
+pub fn Survey.mention(self, symbol: Size, statement: Size) -> Mention? {
+  next = try @mentions[symbol].get(@before(symbol, statement).size)
+  if next.statement == statement { next } else { none }
+}

@@ -1,0 +1,168 @@
+// Chooses the statements that belong in the example of one call, and names their steps.
+//
+// The statement that holds the call is its anchor. The statements that enclose the anchor are left
+// out unless they matter, and what's kept from inside them moves up to the example's top level.
+part preparation
+
+import ./outline { Function, Operation }
+import ./survey { Mention, Survey, symbols_in }
+
+pub data Trimmed { kept: Set<Size>, steps: List<Text> }
+
+type Trimmer {
+  function: read Function,
+  survey: read Survey,
+  anchor: Size,
+  path: List<Size>,        // The anchor and the statements around it, from the inside out.
+  open_blocks: Set<Size>,  // The blocks that those are in.
+  kept: Set<Size> = Set(),
+  steps: Map<Size, List<Text>> = Map(),
+  shown_operations: Set<Text> = Set(),
+  prepared: Set<Size> = Set(),
+}
+
+// `call` is one of the operations of the statement `anchor`.
+pub fn trim(function: Function, survey: Survey, anchor: Size, call: Operation) -> Trimmed {
+  var path: List<Size> = [anchor]
+  while function.parent(path[path.size - 1]) is some(parent) { path.push(parent) }
+  open_blocks = Set.of(path.map(each => function.statements[each].block))
+  var trimmer = Trimmer { function, survey, anchor, path, open_blocks }
+
+  // The anchor is kept even if it can't compile, since its call still counts.
+  trimmer.kept.add(anchor)
+  for inner in path {
+    if not function.is_part(inner) { break }
+    trimmer.kept.add(function.parent(inner) else panic("a part has a parent"))
+  }
+
+  statement = function.statements[anchor]
+  trimmer.add_steps(anchor, statement.operations.filter(each => {
+    is_inside(each, call) or (each.is_library and is_inside(call, each))
+  }))
+
+  trimmer.prepare(symbols_in(statement.pieces[call.start..call.end]), anchor, is_direct: true)
+  trimmer.finish()
+}
+
+fn is_inside(inner: Operation, outer: Operation) -> Bool {
+  outer.start <= inner.start and inner.end <= outer.end
+}
+
+fn Trimmer.finish(self) -> Trimmed {
+  // If a function literal around the call is left out, the example takes its place, and so can't
+  // have statements from outside it: they'd return from a different function.
+  literal =
+    @path.find_where(each => @is_body(each) and not @kept.has(@function.parent(each) else each))
+  kept = @kept.keys().sorted().filter(each => {
+    literal is not some(at) or @is_within(each, @function.statements[@path[at]].block)
+  })
+
+  var steps = List<Text>()
+  for statement in kept {
+    for step in @steps.get(statement) else [] { steps.push_unique(step) }
+  }
+
+  Trimmed { kept: Set.of(kept), steps }
+}
+
+fn Trimmer.is_body(self, statement: Size) -> Bool {
+  @function.blocks[@function.statements[statement].block].kind is :body(_)
+}
+
+fn Trimmer.is_within(self, statement: Size, block: Size) -> Bool {
+  if @function.statements[statement].block == block { return true }
+  @function.parent(statement) is some(parent) and @is_within(parent, block)
+}
+
+// Returns the statement, or the one around it, that's directly in one of the open blocks.
+fn Trimmer.top_of(self, statement: Size) -> Size {
+  if @open_blocks.has(@function.statements[statement].block) { return statement }
+  @top_of(@function.parent(statement) else panic("the function's body is open"))
+}
+
+// Whether the statement is in another branch than the call, so that only one of the two runs.
+fn Trimmer.is_elsewhere(self, statement: Size) -> Bool {
+  top = @top_of(statement)
+  if @path.has(top) { top != statement and top != @anchor } else { @function.is_part(top) }
+}
+
+// Whether the statement runs whenever the call does, jumps aside.
+fn Trimmer.is_in_line(self, statement: Size) -> Bool {
+  @top_of(statement) == statement and not @is_elsewhere(statement)
+}
+
+// Keeps a statement, and the ones that it needs around it. Returns false, and keeps nothing, if
+// any of those can't be shown.
+fn Trimmer.keep(edit self, statement: Size) -> Bool {
+  var needed = List<Size>()
+  @add_surroundings(statement, edit needed)
+  if @function.statements[statement].kind is :jump(target) {
+    @add_surroundings(target, edit needed)
+  }
+
+  if needed.any(each => not @kept.has(each) and @survey.clarity[each] == :unshowable) {
+    return false
+  }
+
+  @kept.extend(needed)
+  true
+}
+
+fn Trimmer.add_surroundings(self, statement: Size, edit needed: List<Size>) {
+  needed.push(statement)
+
+  // Inside a statement that's kept, the call stays as deep as it was.
+  if @path.find(statement) is some(at) { needed.extend(@path[..at]) }
+  if @top_of(statement) != statement or @function.is_part(statement) {
+    @add_surroundings(@function.parent(statement) else panic("it's nested"), edit needed)
+  }
+}
+
+fn Trimmer.uses_library(self, statement: Size) -> Bool {
+  @function.statements[statement].operations.any(each => each.is_library)
+}
+
+// Whether the statement does something with the library that the example doesn't show yet. Leaving
+// out repeats keeps it short, and gives a call the same steps however often it's repeated.
+fn Trimmer.is_new(self, statement: Size) -> Bool {
+  @function.statements[statement].operations.any(each => {
+    each.is_library and not @shown_operations.has(each.name)
+  })
+}
+
+// Keeps a statement, and makes steps of its operations.
+fn Trimmer.show(edit self, statement: Size) -> Bool {
+  if not @keep(statement) { return false }
+  @add_steps(statement, @function.statements[statement].operations)
+  true
+}
+
+fn Trimmer.add_steps(edit self, statement: Size, operations: [Operation]) {
+  kind = @function.statements[@top_of(statement)].kind
+  for operation in operations {
+    // Another package's call is a step if it makes an object for the call, or cleans up after it.
+    is_step = operation.is_library
+      or (statement <= @anchor and operation.makes_object)
+      or (statement > @anchor and kind == :deferred)
+    if not is_step { continue }
+    @shown_operations.add(operation.name)
+
+    // The arguments of a deferred call run at once, and only its last operation waits.
+    is_delayed = @top_of(statement) != statement or operation == operations[operations.size - 1]
+    prefix = match kind {
+      :deferred if is_delayed => "defer "
+      :spawned if is_delayed => "go "
+      else => ""
+    }
+
+    @add_step(statement, match operation.kind {
+      :call => "{prefix}{operation.name}"
+      :literal => "{operation.name}\{}"
+      :set_field => "set {operation.name}"
+    })
+  }
+}
+
+fn Trimmer.add_step(edit self, statement: Size, take step: Text) {
+  @steps.get_or_insert(statement, []).push(step)
+}
