@@ -2,9 +2,9 @@
 //
 // The statement that holds the call is its anchor. The statements that enclose the anchor are left
 // out unless they matter, and what's kept from inside them moves up to the example's top level.
-part preparation
+part preparation, handling
 
-import ./outline { Function, Operation }
+import ./outline { Block, Function, Operation, StatementKind }
 import ./survey { Mention, Survey, symbols_in }
 
 pub data Trimmed { kept: Set<Size>, steps: List<Text> }
@@ -41,6 +41,8 @@ pub fn trim(function: Function, survey: Survey, anchor: Size, call: Operation) -
   }))
 
   trimmer.prepare(symbols_in(statement.pieces[call.start..call.end]), anchor, is_direct: true)
+  trimmer.handle(call)
+  trimmer.round_off()
   trimmer.finish()
 }
 

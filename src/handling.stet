@@ -1,0 +1,131 @@
+// Follows a call's results on to the statements that handle them, and rounds off what's been kept.
+part of trim
+
+// How many of a switch's cases, or of a long literal's elements, give an idea of the rest.
+const sample_size = 3
+
+fn Trimmer.handle(edit self, call: Operation) {
+  function = @function
+  survey = @survey
+  statement = function.statements[@anchor]
+  chain = statement.operations.filter(each => is_inside(call, each))
+
+  // What comes out of another package's function isn't the library's result.
+  if chain.any(each => not each.is_library) { return }
+
+  can_fail = chain.any(each => each.can_fail)
+  if control_step(statement.kind, can_fail) is some(step) { @add_step(@anchor, step) }
+  for variable in symbols_in(statement.pieces) {
+    if not (survey.mention(variable, @anchor) is some(mention) and mention.replaces) { continue }
+    if not function.symbols[variable].is_error {
+      @follow_value(variable)
+    } else if can_fail {
+      @follow_error(variable)
+    }
+  }
+}
+
+// The step, if any, that a statement of this kind takes with a result.
+table control_step(kind: StatementKind, is_error: Bool) -> Str? {
+  :branch    | true  => "check error"
+  :returning | true  => "return error"
+  :branch    | false => "test result"
+  :looping   | _     => "loop"
+  _          | _     => none
+}
+
+fn Trimmer.follow_error(edit self, variable: Size) {
+  if @function.statements[@anchor].kind == :branch { return }  // The anchor checks it.
+  survey = @survey
+  next = survey.after(variable, @anchor).first_where(each => not @is_elsewhere(each.statement))
+    else return
+  if next.replaces or not @keep(next.statement) { return }
+  kind = @function.statements[next.statement].kind
+  @add_step(next.statement, control_step(kind, true) else "pass error on")
+}
+
+// Shows each new thing that the library does with a value, how it's cleaned up, and its first use.
+fn Trimmer.follow_value(edit self, variable: Size) {
+  var is_first = true, has_cleanup = false
+  survey = @survey
+  for mention in survey.after(variable, @anchor) {
+    statement = mention.statement
+    if @is_elsewhere(statement) { continue }
+    if mention.reads {
+      kind = @function.statements[statement].kind
+      control = if kind is :branch | :looping { control_step(kind, false) } else { none }
+      if @uses_library(statement) {
+        if @is_new(statement) { _ = @show(statement) }
+      } else if kind == :deferred {
+        has_cleanup = has_cleanup or @show(statement)
+      } else if is_first and control is some(step) {
+        if @keep(statement) { @add_step(statement, step) }
+      } else if is_first and survey.clarity[statement] == :plain and @is_near(statement) {
+        _ = @keep(statement)
+      }
+
+      is_first = false
+    }
+
+    if mention.replaces { break }
+  }
+}
+
+// Whether the statement can be kept without any more around it.
+fn Trimmer.is_near(self, statement: Size) -> Bool {
+  @is_in_line(statement) or (@function.parent(statement) is some(parent) and @kept.has(parent))
+}
+
+// Gives each kept statement its error check, and enough of its blocks to make sense.
+fn Trimmer.round_off(edit self) {
+  // Statements that this keeps are added to the end of the set, and so get their own turn.
+  var done = 0
+  while done < @kept.size {
+    statement = @kept.key_at(done)
+    done += 1
+    @keep_error_check(statement)
+    function = @function
+    for piece in function.statements[statement].pieces {
+      if piece is :block(block) { @fill(function.blocks[block], statement) }
+    }
+  }
+}
+
+fn Trimmer.keep_error_check(edit self, statement: Size) {
+  for variable in @errors_in(statement) {
+    if not (@survey.mention(variable, statement) is some(mention) and mention.replaces) { continue }
+    next = @survey.after(variable, statement).first() else continue
+    check = @function.statements[next.statement]
+    is_beside = check.block == @function.statements[statement].block
+    if is_beside and check.kind == :branch and not next.replaces { _ = @keep(next.statement) }
+  }
+}
+
+fn Trimmer.errors_in(self, statement: Size) -> List<Size> {
+  symbols_in(@function.statements[statement].pieces).filter(at => @function.symbols[at].is_error)
+}
+
+fn Trimmer.fill(edit self, block: Block, owner: Size) {
+  last = block.statements.last() else return
+  is_empty = not block.statements.any(each => @kept.has(each))
+  if block.kind is :clauses | :elements {
+    if not is_empty { return }
+    for each in block.statements.first_items(sample_size) { _ = @keep(each) }
+    return
+  }
+
+  if @function.statements[last].is_exit() { _ = @keep(last) }
+  if not is_empty { return }
+
+  // An error check shows what's done with the error. Any other block shows itself if it's tiny.
+  errors = @errors_in(owner)
+  report = block.statements.first_where(each => {
+    errors.any(error => @survey.mention(error, each) is not none)
+  })
+
+  if report is some(statement) and @function.statements[statement].kind == :simple {
+    _ = @keep(statement)
+  } else if block.statements.size == 1 and @survey.clarity[last] == :plain {
+    _ = @keep(last)
+  }
+}
