@@ -11,6 +11,10 @@ pub data Draft {
   placeholder_count: Size,
 }
 
+// How much there is to read, in lines and then in bytes. A placeholder counts double, since it
+// leaves the reader to guess at a value.
+pub fn Draft.effort(self) -> (Int, Int) { (@source.count("\n") + @placeholder_count, @source.size) }
+
 // Returns none if the statements name something that can't be declared.
 pub fn Draft.of(function: Function, kept: Set<Size>) -> Draft? {
   symbols = function.symbols

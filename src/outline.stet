@@ -80,12 +80,13 @@ pub data Operation {
   is_library: Bool,
   can_fail: Bool,      // Its last result is an error.
   makes_object: Bool,  // Its first result is more than a number, a string or a list.
-  line: Size,
+  line: Line,
   start: Size,  // It's made of the statement's pieces[start..end].
   end: Size,
 }
 
 pub type OperationKind = call | literal | set_field
+pub type Line = Int where it >= 1
 
 pub fn Operation.is_library_call(self) -> Bool { @is_library and @kind == :call }
 

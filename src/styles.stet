@@ -1,0 +1,85 @@
+// Groups the calls of one function into styles, and counts each style's votes.
+import ./usage { Usage }
+
+// Two sequences are similar if at most one step in this many differs.
+const steps_per_difference = 4
+
+pub type Style {
+  pub readonly steps: List<Text>,  // Its most typical sequence.
+  pub readonly usages: List<Usage>,
+  pub readonly voters: Set<Text>,
+}
+  // A package has a vote if it uses the style. A set can't hold it twice.
+  claim every usage in @usages { @voters.has(usage.package) }
+  claim every voter in @voters {
+    any usage in @usages { usage.package == voter }
+  }
+
+fn Style.new(take steps: List<Text>, take usages: List<Usage>) -> Style {
+  voters = packages_of(usages)
+  Style { steps, usages, voters }
+}
+
+pub fn Style.votes(self) -> Size { @voters.size }
+
+pub fn packages_of(usages: [Usage]) -> Set<Text> {
+  var packages = Set<Text>()
+  for usage in usages { packages.add(usage.package) }
+  packages
+}
+
+// Returns the styles, the one with most votes first.
+pub fn group(usages: [Usage]) -> List<Style> {
+  leaders = choose_leaders(ranked(styles_by(usages, usage => usage.steps)))
+  ranked(styles_by(usages, usage => leaders[usage.steps]))
+}
+
+fn styles_by(usages: [Usage], steps_of: fn(Usage) -> List<Text>) -> List<Style> {
+  usages.group_by(steps_of).map((steps, members) => Style(steps, members))
+}
+
+// Ties aren't broken by the number of calls, which would reward a package for repeating itself.
+fn ranked(styles: [Style]) -> List<Style> {
+  styles.sorted_by(style => (-style.votes(), style.steps.size, style.steps))
+}
+
+// Takes the sequences from the most popular down. Each joins the nearest leader that it's similar
+// to, or else leads a style of its own. Returns each one's leader.
+fn choose_leaders(sequences: [Style]) -> Map<List<Text>, List<Text>> {
+  var leaders = List<List<Text>>(), leader_of = Map<List<Text>, List<Text>>()
+  for sequence in sequences {
+    steps = sequence.steps
+    similar = leaders.filter(leader => are_similar(leader, steps))
+    if similar.is_empty() { leaders.push(steps) }
+    leader_of[steps] = similar.min_by(leader => distance(leader, steps)) else steps
+  }
+
+  leader_of
+}
+
+fn are_similar(a: [Text], b: [Text]) -> Bool {
+  distance(a, b) <= max(a.size, b.size) / steps_per_difference
+}
+
+// How many steps have to be added, removed or replaced to make one sequence into the other.
+fn distance(a: [Text], b: [Text]) -> Int {
+  var row = List.filled_by(b.size + 1, at => Int(at))
+  for i, step in a {
+    var diagonal = replace(edit row[0], i + 1)
+    for j, other in b {
+      best = min(diagonal + Int(step != other), min(row[j], row[j + 1]) + 1)
+      diagonal = replace(edit row[j + 1], best)
+    }
+  }
+
+  row[b.size]
+}
+
+// Returns the calls that have a draft, the best example first: the most typical, and of those, one
+// that doesn't lean on its caller's types, and of those, the one with least to read.
+pub fn Style.candidates(self) -> List<Usage> {
+  @usages.filter(usage => usage.draft is not none).sorted_by(usage => {
+    draft = usage.draft else panic("those without one were filtered out")
+    (distance(@steps, usage.steps), draft.own_types.size, draft.effort(), usage.file, usage.line)
+  })
+}
