@@ -1,31 +1,51 @@
+// usage-picker [--library PATH] [--function NAME]... FOLDER
+//
+// Finds the calls of a Go library, groups them by the steps around them, and prints an example of
+// each group.
 import cli
 import io
+import system
+import ./report
+import ./usage { Usage }
 import ./workspace { Workspace }
 
 // Picks typical examples of how a Go library's functions are called.
 data Options {
-  folder: cli.File,  // a folder that holds the library and its callers
-  library: Text?,    // the library's import path (default: the folder's most imported package)
+  folder: cli.File,       // a folder that holds the library and its callers
+  library: Text?,         // the library's import path (default: the folder's most imported package)
+  functions: List<Text>,  // report only this function, such as Open or DB.Get
 }
 
-Options is cli.Cli { folder as "FOLDER", library as "-l --library PATH" }
+Options is cli.Cli {
+  folder as "FOLDER", library as "-l --library PATH", functions as "-f --function NAME"
+}
 
-fn run(options: Options) {
+fn run(options: Options) -> u8 {
   var code = Workspace.open(options.folder.path())
   library = options.library else code.likely_library()
-  code.find_callers(library, (_, function) => {
-    for statement in function.statements {
-      for call in statement.operations {
-        if call.is_library_call() { Console.print("{function.file}:{call.line} {call.name}") }
-      }
-    }
+  var usages = List<Usage>()
+  code.find_callers(library, (package, function) => {
+    usages.append(usage.usages_in(package, function, options.functions))
   })
 
-  Console.print(library)
+  if not usages.is_empty() {
+    text = report.write(library, usages, each => code.compile(each.package, try each.draft))
+    io.with_stdout(add => add(text))
+  }
+
+  uncalled = options.functions.filter(name => not usages.any(each => each.callee == name))
+  if not uncalled.is_empty() {
+    return complain(1, "found no calls of {uncalled.join(" or ")} in {library}")
+  }
+
+  if usages.is_empty() { complain(1, "found no calls of {library}") } else { 0 }
+}
+
+fn complain(exit_code: u8, message: Str) -> u8 {
+  io.report(exit_code, "usage-picker: {system.unquoted_line(message)}")
 }
 
 fn main() -> u8 {
   options = cli.read<Options>("usage-picker") catch e { return cli.report(e) }
-  run(options) catch e { return io.report(2, "usage-picker: {e}") }
-  0
+  run(options) catch e { io.report(2, "usage-picker: {e}") }
 }

@@ -6,6 +6,100 @@ fn refusal(message: Str) -> CommandResult {
   CommandResult { exit_code: 2, stderr: "usage-picker: {message}\n" }
 }
 
+// Returns the name of each function in a report, followed by the origins of its examples.
+fn origins(report: Str) -> List<Text> {
+  report.lines()
+    .filter_map(line => {
+      line.strip_prefix("## ") else line.strip_prefix("From ")?.trim_suffix(":")
+    })
+    .map(line => "{line}")
+}
+
+test "a report has each style's share, steps, origin and example" with scenarios {
+  checked = `
+    import "example.com/kv"
+    func f(db *kv.DB) { if err := db.Close(); err != nil { panic(err) } }
+    `
+  with_code(
+    [
+      ("a/a.go", "package a\n{checked}"),
+      ("b/b.go", "package b\n{checked}\nfunc g(d *kv.DB) \{ d.Close(); d.Close(); d.Close() }"),
+      ("c/c.go", "package c\n{checked}"),
+    ],
+    () => {
+      expected = """
+        # Examples of example.com/kv
+
+        ## DB.Close
+
+        6 calls in 3 packages.
+
+        ### Style 1: 3 of 3 packages (100%)
+
+        Steps: DB.Close → check error
+
+        From a/a.go:3:
+
+        ```go
+        import "example.com/kv"
+
+        func example() \{
+        \tvar db *kv.DB // placeholder
+
+        \tif err := db.Close(); err != nil \{
+        \t\tpanic(err)
+        \t}
+        }
+        ```
+
+        ### Style 2: 1 of 3 packages (33%)
+
+        Steps: DB.Close
+
+        From b/b.go:4:
+
+        ```go
+        import "example.com/kv"
+
+        func example() \{
+        \tvar d *kv.DB // placeholder
+
+        \td.Close()
+        }
+        ```
+
+        """
+      expect run_command("code") == CommandResult { stdout: expected }
+    },
+  )
+}
+
+test "a call that doesn't compile counts, but is never the example" with scenarios {
+  with_code(
+    [
+      ("a/a.go", `package a; import "example.com/kv"; func f() { kv.Hash(1); kv.Encode() }`),
+      ("b/b.go", `package b; import "example.com/kv"; func f() { kv.Hash("a longer one") }`),
+    ],
+    () => {
+      report = run_command("code").stdout
+      expect origins(report) == ["Hash", "b/b.go:1", "Encode"]
+      expect report.contains("Style 1: 2 of 2 packages (100%)")
+      expect report.ends_with("an example that compiles. See a/a.go:1.\n")
+    },
+  )
+}
+
+test "--function narrows the report, and says what it didn't find" with scenarios {
+  code = `package a; import "example.com/kv"; var _ = kv.Encode(kv.Hash(""))`
+  with_code([("a/a.go", code)], () => {
+    expect origins(run_command("code -f Hash").stdout) == ["Hash", "a/a.go:1"]
+    result = run_command("code -f Hash -f Hush")
+    expect origins(result.stdout) == ["Hash", "a/a.go:1"]
+    expect result.exit_code == 1
+    expect result.stderr == "usage-picker: found no calls of Hush in example.com/kv\n"
+  })
+}
+
 test "the library is the package that most others import" with scenarios {
   with_code(
     [
@@ -15,8 +109,12 @@ test "the library is the package that most others import" with scenarios {
       ("log/log.go", `package log`),
     ],
     () => {
-      expect run_command("code") == CommandResult { stdout: "example.com/kv\n" }
-      expect run_command("code --library time") == CommandResult { stdout: "time\n" }
+      expect run_command("code") == CommandResult {
+        exit_code: 1,
+        stderr: "usage-picker: found no calls of example.com/kv\n",
+      }
+
+      expect run_command("code --library time").stderr == "usage-picker: found no calls of time\n"
     },
   )
 }
@@ -46,7 +144,7 @@ test "a library with errors is used, with a warning" with scenarios {
   with_code([("kv/bad.go", "package kv\nvar x y")], () => {
     expect run_command("code -l example.com/kv").stderr
       == "usage-picker: warning: example.com/kv has 1 error, so calls may be missed: "
-        + "kv/bad.go:2:7: undefined: y\n"
+        + "kv/bad.go:2:7: undefined: y\nusage-picker: found no calls of example.com/kv\n"
   })
 }
 
@@ -81,14 +179,11 @@ test "finds calls however they're written, and nothing else" with scenarios {
     () => {
       result = run_command("code -l example.com/kv")
       expect result.stderr == ""
-      expect result.stdout.lines() == [
-        "app/app.go:6 Hash",
-        "app/app.go:13 DB.Close",
-        "app/app.go:14 Getter.Get",
-        "app/app.go:15 NewSet",
-        "app/app.go:16 Set.Has",
-        "user/user.go:1 DB.Close",
-        "example.com/kv",
+      expect result.stdout.count("1 call in 1 package.") == 4
+      expect result.stdout.contains("2 calls in 2 packages.")
+      expect origins(result.stdout) == [
+        "DB.Close", "app/app.go:13", "user/user.go:1", "Getter.Get", "app/app.go:14",
+        "Hash", "app/app.go:6", "NewSet", "app/app.go:15", "Set.Has", "app/app.go:16",
       ]
     },
   )
@@ -100,7 +195,9 @@ test "a cgo file is read, and not its fallback" with scenarios {
       ("app/c.go", `package app; import ("C"; "example.com/kv"); var x = kv.Hash("")`),
       ("app/plain.go", "//go:build !cgo\n\npackage app; var x = 0"),
     ],
-    () => expect run_command("code")
-      == CommandResult { stdout: "app/c.go:1 Hash\nexample.com/kv\n" },
+    () => {
+      result = run_command("code")
+      expect result.stderr == "" and origins(result.stdout) == ["Hash", "app/c.go:1"]
+    },
   )
 }

@@ -1,6 +1,7 @@
 // The packages of a folder and of the standard library, which are given to Go's type checker in the
 // order of their imports.
 import system
+import ./draft { Draft }
 import ./golang { Checker, Go, Imports, Source, SourceFile }
 import ./layout { Package }
 import ./outline { Function }
@@ -90,6 +91,11 @@ pub fn Workspace.find_callers(edit self, library: Str, found: fn(Str, Function))
       _ = @checker.declare(source)
     }
   }
+}
+
+// Returns a draft from the package `caller` as go/format prints it, or none if it doesn't compile.
+pub fn Workspace.compile(self, caller: Str, draft: Draft) -> Text? {
+  @checker.format(draft.source, caller, draft.own_types) catch _ { return none }
 }
 
 // Adds a package to `order` after all that it imports, unless it's been reached before.

@@ -1,8 +1,9 @@
 #!/bin/sh
-# Tests the output and exit codes of the built program, $PROGRAM. It runs in an empty folder.
+# Runs the built program, $PROGRAM, on the sample in code/, with Go's real standard library.
 set -eu
 GOROOT=$(go env GOROOT)
 export GOROOT
+here=$(dirname "$0")
 
-code=$(dirname "$0")/code
-test "$("$PROGRAM" "$code" --library example.com/kv 2>&1)" = example.com/kv
+"$PROGRAM" "$here/code" > out 2>&1
+diff "$here/expected.md" out
