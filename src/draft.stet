@@ -25,8 +25,8 @@ pub fn Draft.of(function: Function, kept: Set<Size>) -> Draft? {
   for variable in variables { gather(symbols, variable.spelled_type, edit used, edit seen) }
   gather(symbols, excerpt.results + excerpt.body, edit used, edit seen)
 
-  outer = Set.of(variables.map(variable => variable.symbol) + excerpt.outer_variables)
-  names = Names.choose(symbols, used, outer)
+  hoisted = Set.of(variables.map(variable => variable.symbol))
+  names = Names.choose(symbols, used, Set.of(excerpt.outer_variables), hoisted)
 
   var imports = List<Text>(), own_types = List<Text>(), type_parameters = List<Text>()
   var declarations = ""

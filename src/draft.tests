@@ -87,12 +87,12 @@ test "names that were in different scopes don't clash" {
     )
 
     func example() {
-      var x string           // placeholder
+      var x2 string          // placeholder
       var wait time.Duration // placeholder
 
-      time2 := kv.Hash(x)
-      x2 := []any{time2, wait}
-      for _, x := range x2 {
+      time2 := kv.Hash(x2)
+      x := []any{time2, wait}
+      for _, x := range x {
         kv.Encode(x)
       }
     }
@@ -148,4 +148,10 @@ test "the caller's fields, methods and generic functions get stand-ins" {
       _ = spare
     }
     `
+}
+
+test "a placeholder from an inner scope isn't captured by a variable around it" {
+  code = `func f() { if n := kv.Hash(""); n > 0 { n := "inner"; log.Print(n) } }`
+  example = example_of([0, 2], code) else ""
+  expect example.contains("var n2 string // placeholder") and example.contains("log.Print(n2)")
 }

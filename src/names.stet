@@ -4,26 +4,34 @@ import ./outline { Piece, Symbol }
 
 pub type Names { pub readonly of_symbol: Map<Size, Text>, pub readonly function: Text }
 
-// `outer` is the variables that are declared at the example's top level.
-pub fn Names.choose(symbols: [Symbol], used: [Size], outer: Set<Size>) -> Names {
+// `outer` is the variables that the example's statements declare at its top level.
+pub fn Names.choose(
+  symbols: [Symbol],
+  used: [Size],
+  outer: Set<Size>,
+  placeholders: Set<Size>,
+) -> Names {
   var of_symbol = Map<Size, Text>()
   var anywhere = Set.of(used.map(at => symbols[at].name))
-  var at_top = Set<Text>(), unshadowable = Set<Text>()
-  for at in used.sorted_by(each => priority(symbols[each])) {
+  var at_top = Set<Text>(), unshadowable = Set<Text>(), given = Set<Text>()
+  for at in used.sorted_by(each => (placeholders.has(each), priority(symbols[each]))) {
     symbol = symbols[at]
-    is_nested = symbol.kind == :variable and not outer.has(at)
+    is_nested = symbol.is_variable() and not outer.has(at) and not placeholders.has(at)
 
-    // A nested variable may shadow a variable, as it did in the source. Other names may be used in
-    // places where the source didn't have them, as in a placeholder's type.
-    is_taken = match symbol.kind {
-      :variable if is_nested => unshadowable.has(symbol.name)
-      :stand_in => of_symbol.any((_, name) => name == symbol.name)
-      else => at_top.has(symbol.name)
+    // A nested variable may shadow one that's declared where it was in the source. Other names may
+    // have moved: a placeholder leaves its scope, and its type can name any package.
+    is_taken = if placeholders.has(at) {
+      given.has(symbol.name)
+    } else if is_nested {
+      unshadowable.has(symbol.name)
+    } else {
+      at_top.has(symbol.name)
     }
 
     name = if is_taken { numbered(symbol.name, anywhere) } else { symbol.name }
     of_symbol[at] = name
     anywhere.add(name)
+    given.add(name)
     if not is_nested { at_top.add(name) }
     if not symbol.is_variable() { unshadowable.add(name) }
   }
