@@ -29,7 +29,7 @@ pub fn Draft.of(function: Function, kept: Set<Size>) -> Draft? {
   names = Names.choose(symbols, used, Set.of(excerpt.outer_variables), hoisted)
 
   var imports = List<Text>(), own_types = List<Text>(), type_parameters = List<Text>()
-  var declarations = ""
+  var declarations = "", local_types = ""
   for at in used {
     symbol = symbols[at]
     name = names.of_symbol[at]
@@ -37,7 +37,7 @@ pub fn Draft.of(function: Function, kept: Set<Size>) -> Draft? {
       :package(path) => imports.push("{if name == symbol.name { "" } else { name }} \"{path}\"")
       :own_type => own_types.push(name)
       :type_parameter => type_parameters.push(try names.declare(at, symbol))
-      :local_type => declarations.add("\ntype {try names.declare(at, symbol)}")
+      :local_type => local_types.add("\ntype {try names.declare(at, symbol)}")
       :constant => declarations.add("\nconst {try names.declare(at, symbol)}")
       :variable | :stand_in | :builtin => {}
       :unknown => return none
@@ -53,6 +53,13 @@ pub fn Draft.of(function: Function, kept: Set<Size>) -> Draft? {
     [] => ""
     [only] => "import {only}\n\n"
     else => "import (\n{imports.join("\n")}\n)\n\n"
+  }
+
+  // The function's results may name a local type, and a local type may name a type parameter.
+  if type_parameters.is_empty() {
+    source.add("{local_types}\n\n")
+  } else {
+    declarations = local_types + declarations
   }
 
   if not own_types.is_empty() {

@@ -155,3 +155,20 @@ test "a placeholder from an inner scope isn't captured by a variable around it" 
   example = example_of([0, 2], code) else ""
   expect example.contains("var n2 string // placeholder") and example.contains("log.Print(n2)")
 }
+
+test "an example can return a local type, and build one of the caller's" {
+  local = `func f() { type point struct{ x int }; _ = func() point { return point{kv.Hash("")} } }`
+  expect (example_of([1], local) else "").contains(
+    "type point struct\{ x int }\n\nfunc example() point"
+  )
+  own = `type point struct{ x int }; func f() { kv.Encode(point{1}) }`
+  expect example_of([0], own) is not none
+}
+
+test "an example is checked without the caller's variables" {
+  var checker = Checker.new()
+  _ = outline_of(edit checker, `type T int; var global = kv.Hash("")`)
+  expect checker.format("var _ = global", "app", []) fails _
+  expect checker.format("var _ T", "app", []) fails _
+  expect checker.format("var _ T", "app", ["T"]) == "var _ T\n"
+}

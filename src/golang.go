@@ -84,10 +84,14 @@ func (c *Checker) Format(source, caller string, ownTypes []string) (string, erro
 		return "", err
 	}
 
-	// With the caller's path it can use private fields, yet it sees none of the caller's variables.
-	example := types.NewPackage(caller, "example")
+	// The example has to be in the caller's very package to fill in its types' private fields, and yet
+	// mustn't see its variables. So the package is emptied of all but those types for this check.
+	example := c.packages[caller]
+	whole := *example
+	defer func() { *example = whole }()
+	*example = *types.NewPackage(caller, "example")
 	for _, name := range ownTypes {
-		example.Scope().Insert(c.packages[caller].Scope().Lookup(name))
+		example.Scope().Insert(whole.Scope().Lookup(name))
 	}
 	config := types.Config{Importer: importer(func(path string) *types.Package { return c.packages[path] })}
 	if err := types.NewChecker(&config, c.fset, example, nil).Files([]*ast.File{file}); err != nil {
