@@ -9,7 +9,17 @@ const kv: [u8] = embed "../test/code/kv/kv.go"
 const standard: List<(Text, Text)> = [
   ("time", `package time; type Duration int64; const Second Duration = 1e9`),
   ("log", `package log; func Fatal(v ...any) {}; func Print(v ...any) {}`),
-  ("os", `package os; func Getenv(key string) string; func Exit(code int)`),
+  (
+    "os",
+    `
+      package os
+      type File struct{}
+      func Open() *File
+      func (*File) Name() string
+      func (*File) Close() error
+      func Getenv(key string) string
+      `,
+  ),
 ]
 
 // Runs a scene on a simulated machine, whose folder named code has the library and these files.
@@ -24,7 +34,8 @@ pub fn with_code(files: [(Text, Text)], scene: fn()) {
 fn source(path: Str, contents: [u8]) -> Source {
   paths: List<Text> = ["example.com/kv", "log", "os", "time"]
   imports = Map.of(paths, each => (each, each))
-  Source { path, files: [SourceFile { name: "{path}/x.go", contents }], imports }
+  is_standard = standard.any(((name, _)) => name == path)
+  Source { path, files: [SourceFile { name: "{path}/x.go", contents }], imports, is_standard }
 }
 
 // Outlines the last function in `code` that calls the library. It can use any of the packages here.

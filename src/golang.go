@@ -24,10 +24,11 @@ import (
 type Checker struct {
 	fset     *token.FileSet
 	packages map[string]*types.Package
+	standard map[*types.Package]bool
 }
 
 func NewChecker() *Checker {
-	return &Checker{token.NewFileSet(), map[string]*types.Package{"unsafe": types.Unsafe}}
+	return &Checker{token.NewFileSet(), map[string]*types.Package{"unsafe": types.Unsafe}, map[*types.Package]bool{}}
 }
 
 func Imports(files []SourceFile) []string {
@@ -133,7 +134,7 @@ func (c *Checker) check(source Source, info *types.Info) (files []*ast.File, pro
 		Error:            func(err error) { problems = append(problems, validText(err.Error())) },
 	}
 	if checked, _ := config.Check(source.Path, c.fset, files, info); len(files) > 0 {
-		c.packages[source.Path] = checked
+		c.packages[source.Path], c.standard[checked] = checked, source.IsStandard
 	}
 	return files, problems
 }
@@ -402,6 +403,7 @@ func (w *writer) noteOperation(node ast.Node, start int) {
 				Name:        name,
 				Kind:        OperationKindCall,
 				IsLibrary:   callee.Pkg() == w.library,
+				IsStandard:  w.checker.standard[callee.Pkg()],
 				CanFail:     gotypes.CanFail(callee),
 				MakesObject: gotypes.MakesObject(callee),
 			})

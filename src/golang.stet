@@ -8,7 +8,7 @@ pub data SourceFile { name: Text, contents: List<u8> }
 // For each import as it's written, the path of the package that it stands for.
 pub type Imports = Map<Text, Text>
 
-pub data Source { path: Text, files: List<SourceFile>, imports: Imports }
+pub data Source { path: Text, files: List<SourceFile>, imports: Imports, is_standard: Bool }
 
 pub data Analysis { functions: List<Function>, problems: List<Text> }
 

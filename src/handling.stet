@@ -6,7 +6,6 @@ const sample_size = 3
 
 fn Trimmer.handle(edit self, call: Operation) {
   function = @function
-  survey = @survey
   statement = function.statements[@anchor]
   chain = statement.operations.filter(each => is_inside(call, each))
 
@@ -15,14 +14,21 @@ fn Trimmer.handle(edit self, call: Operation) {
 
   can_fail = chain.any(each => each.can_fail)
   if control_step(statement.kind, can_fail) is some(step) { @add_step(@anchor, step) }
-  for variable in symbols_in(statement.pieces) {
-    if not (survey.mention(variable, @anchor) is some(mention) and mention.replaces) { continue }
-    if not function.symbols[variable].is_error {
-      @follow_value(variable)
-    } else if can_fail {
-      @follow_error(variable)
-    }
+  results = @results_of(@anchor)
+  for variable in results {
+    if can_fail and function.symbols[variable].is_error { @follow_error(variable) }
   }
+
+  for variable in results {
+    if not function.symbols[variable].is_error { @follow_value(variable) }
+  }
+}
+
+// Returns the variables that a statement gives a new value.
+fn Trimmer.results_of(self, statement: Size) -> List<Size> {
+  symbols_in(@function.statements[statement].pieces).filter(variable => {
+    @survey.mention(variable, statement) is some(mention) and mention.replaces
+  })
 }
 
 // The step, if any, that a statement of this kind takes with a result.
@@ -53,7 +59,10 @@ fn Trimmer.follow_value(edit self, variable: Size) {
     if @is_elsewhere(statement) { continue }
     if mention.reads {
       kind = @function.statements[statement].kind
-      control = if kind is :branch | :looping { control_step(kind, false) } else { none }
+
+      // `if err := use(value); err != nil` tests the outcome of that use, and not the value.
+      is_test = kind == :branch and @results_of(statement).is_empty()
+      control = if is_test or kind == :looping { control_step(kind, false) } else { none }
       if @uses_library(statement) {
         if @is_new(statement) { _ = @show(statement) }
       } else if kind == :deferred {
@@ -92,17 +101,13 @@ fn Trimmer.round_off(edit self) {
 }
 
 fn Trimmer.keep_error_check(edit self, statement: Size) {
-  for variable in @errors_in(statement) {
-    if not (@survey.mention(variable, statement) is some(mention) and mention.replaces) { continue }
+  for variable in @results_of(statement) {
+    if not @function.symbols[variable].is_error { continue }
     next = @survey.after(variable, statement).first() else continue
     check = @function.statements[next.statement]
     is_beside = check.block == @function.statements[statement].block
     if is_beside and check.kind == :branch and not next.replaces { _ = @keep(next.statement) }
   }
-}
-
-fn Trimmer.errors_in(self, statement: Size) -> List<Size> {
-  symbols_in(@function.statements[statement].pieces).filter(at => @function.symbols[at].is_error)
 }
 
 fn Trimmer.fill(edit self, block: Block, owner: Size) {
@@ -118,7 +123,8 @@ fn Trimmer.fill(edit self, block: Block, owner: Size) {
   if not is_empty { return }
 
   // An error check shows what's done with the error. Any other block shows itself if it's tiny.
-  errors = @errors_in(owner)
+  errors =
+    symbols_in(@function.statements[owner].pieces).filter(at => @function.symbols[at].is_error)
   report = block.statements.first_where(each => {
     errors.any(error => @survey.mention(error, each) is not none)
   })

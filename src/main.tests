@@ -182,7 +182,7 @@ test "finds calls however they're written, and nothing else" with scenarios {
       expect result.stdout.count("1 call in 1 package.") == 4
       expect result.stdout.contains("2 calls in 2 packages.")
       expect origins(result.stdout) == [
-        "DB.Close", "app/app.go:13", "user/user.go:1", "Getter.Get", "app/app.go:14",
+        "DB.Close", "user/user.go:1", "Getter.Get", "app/app.go:14",
         "Hash", "app/app.go:6", "NewSet", "app/app.go:15", "Set.Has", "app/app.go:16",
       ]
     },

@@ -78,6 +78,7 @@ pub data Operation {
   name: Text,  // Such as Open or DB.Get. Outside the library it has its package, as in os.Open.
   kind: OperationKind,
   is_library: Bool,
+  is_standard: Bool,   // It's in Go's standard library, which the library itself may be.
   can_fail: Bool,      // Its last result is an error.
   makes_object: Bool,  // Its first result is more than a number, a string or a list.
   line: Line,

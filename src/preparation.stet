@@ -62,7 +62,7 @@ fn Trimmer.is_simple_story(self, origin: Size, changes: [Size]) -> Bool {
   changes.size <= most_plain_changes
     and not @uses_library(origin)
     and ([origin] + changes).all(each => {
-      @function.statements[each].kind == :simple
+      @function.statements[each].kind is :simple | :deferred
         and @survey.clarity[each] == :plain
         and @is_in_line(each)
         and not @path.has(each)

@@ -142,10 +142,10 @@ fn Trimmer.show(edit self, statement: Size) -> Bool {
 fn Trimmer.add_steps(edit self, statement: Size, operations: [Operation]) {
   kind = @function.statements[@top_of(statement)].kind
   for operation in operations {
-    // Another package's call is a step if it makes an object for the call, or cleans up after it.
-    is_step = operation.is_library
-      or (statement <= @anchor and operation.makes_object)
-      or (statement > @anchor and kind == :deferred)
+    // A standard call is a step if it makes an object for the call, or cleans up after it. Other
+    // packages tend to be one caller's helpers, and would give each caller a style of its own.
+    is_support = if statement <= @anchor { operation.makes_object } else { kind == :deferred }
+    is_step = operation.is_library or (operation.is_standard and is_support)
     if not is_step { continue }
     @shown_operations.add(operation.name)
 

@@ -178,6 +178,12 @@ test "steps say what's done with a result, however it's written" {
     (`v, _ := db.Get(""); for range v { break }`, "DB.Get, loop"),
     (`v, _ := db.Get(""); v = nil; kv.Encode(v)`, "DB.Get"),
     (`v, _ := db.Get(""); defer func() { kv.Encode(v) }()`, "DB.Get, defer Encode"),
+    (
+      `v, err := db.Get(""); if v == nil || err != nil { panic("") }`,
+      "DB.Get, check error, test result",
+    ),
+    (`v, _ := db.Get(""); if n := len(v); n > 0 { panic("") }`, "DB.Get"),
+    (`f := os.Open(); defer f.Close(); db.Get(f.Name())`, "os.Open, DB.Get"),
     (`go db.Get("")`, "go DB.Get"),
   )
   code = "func f(db *kv.DB) ([]byte, error) \{ {body}; return nil, nil }"

@@ -80,7 +80,7 @@ pub fn Workspace.find_callers(edit self, library: Str, found: fn(Str, Function))
   var reaches_library = Set.of(["{library}"])
   for path, imports in order {
     if imports.any((_, imported) => reaches_library.has(imported)) { reaches_library.add(path) }
-    source = Source { path, files: @files(path), imports }
+    source = Source { path, files: @files(path), imports, is_standard: not @packages.has(path) }
     if path == library {
       warn_of(path, @checker.declare(source))
     } else if reaches_library.has(path) and @is_own(path) {
