@@ -8,12 +8,15 @@ import ./placeholders
 pub data Draft {
   source: Text,           // It has no package clause.
   own_types: List<Text>,  // The calling package's types that it names.
-  placeholder_count: Size,
+  // How many of those it has, and packages other than the library and the standard ones.
+  unfamiliar_count: Size,
+  // How many variables come from nowhere or go nowhere: its placeholders and its unread results.
+  loose_ends: Size,
 }
 
-// How much there is to read, in lines and then in bytes. A placeholder counts double, since it
-// leaves the reader to guess at a value.
-pub fn Draft.effort(self) -> (Int, Int) { (@source.count("\n") + @placeholder_count, @source.size) }
+// How much there is to read, in lines and then in bytes. A loose end's line counts double, since it
+// leaves the reader to guess.
+pub fn Draft.effort(self) -> (Int, Int) { (@source.count("\n") + @loose_ends, @source.size) }
 
 // Returns none if the statements name something that can't be declared.
 pub fn Draft.of(function: Function, kept: Set<Size>) -> Draft? {
@@ -34,7 +37,7 @@ pub fn Draft.of(function: Function, kept: Set<Size>) -> Draft? {
     symbol = symbols[at]
     name = names.of_symbol[at]
     match symbol.kind {
-      :package(path) => imports.push("{if name == symbol.name { "" } else { name }} \"{path}\"")
+      :package(path, _) => imports.push("{if name == symbol.name { "" } else { name }} \"{path}\"")
       :own_type => own_types.push(name)
       :type_parameter => type_parameters.push(try names.declare(at, symbol))
       :local_type => local_types.add("\ntype {try names.declare(at, symbol)}")
@@ -71,7 +74,8 @@ pub fn Draft.of(function: Function, kept: Set<Size>) -> Draft? {
   source.add("() ({names.text(excerpt.results)}) \{")
   if not declarations.is_empty() { source.add("{declarations}\n") }
   source.add("{names.text(excerpt.body)}\n}\n")
-  Draft { source, own_types, placeholder_count: variables.size }
+  unfamiliar_count = used.count(at => symbols[at].kind is :own_type | :package(_, false))
+  Draft { source, own_types, unfamiliar_count, loose_ends: variables.size + excerpt.unread_count }
 }
 
 // Adds the symbols that the pieces name to `used`, each after those that its declaration needs.

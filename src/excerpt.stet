@@ -6,6 +6,7 @@ pub data Excerpt {
   results: List<Piece>,
   // The variables that are declared at its top level, and not inside one of its statements.
   outer_variables: List<Size>,
+  unread_count: Size,
 }
 
 type Builder {
@@ -13,6 +14,7 @@ type Builder {
   kept: read Set<Size>,
   read_symbols: Set<Size> = Set(),
   pieces: List<Piece> = [],
+  unread_count: Size = 0,
 }
 
 // A kept statement whose parent isn't kept moves to the top level. `kept` can't be empty.
@@ -29,7 +31,12 @@ pub fn Excerpt.of(function: Function, kept: Set<Size>) -> Excerpt {
   top = statements.filter(each => not (function.parent(each) is some(parent) and kept.has(parent)))
   results = results_around(function, top[0])
   outer_variables = builder.add_lines(top, assigned_only(function, statements), results)
-  Excerpt { body: builder.pieces, results: results.types, outer_variables }
+  Excerpt {
+    body: builder.pieces,
+    results: results.types,
+    outer_variables,
+    unread_count: builder.unread_count,
+  }
 }
 
 // Returns what the innermost function or literal around a statement returns.
@@ -76,6 +83,7 @@ fn Builder.add_lines(
   for symbol in in_scope {
     if @read_symbols.has(symbol) { continue }
     @read_symbols.add(symbol)
+    @unread_count += 1
     @pieces.append([:code("\n_ = "), :name(symbol, :read)])
   }
 

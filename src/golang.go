@@ -647,7 +647,8 @@ func (o *outliner) packageSymbol(imported *types.Package) int {
 		if o.checker.packages[imported.Path()] != imported {
 			return Symbol{Kind: SymbolKindUnknown{}}
 		}
-		return Symbol{Name: imported.Name(), Kind: SymbolKindPackage{imported.Path()}}
+		isFamiliar := imported == o.library || o.checker.standard[imported]
+		return Symbol{Name: imported.Name(), Kind: SymbolKindPackage{imported.Path(), isFamiliar}}
 	})
 }
 

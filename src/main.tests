@@ -182,7 +182,7 @@ test "finds calls however they're written, and nothing else" with scenarios {
       expect result.stdout.count("1 call in 1 package.") == 4
       expect result.stdout.contains("2 calls in 2 packages.")
       expect origins(result.stdout) == [
-        "DB.Close", "user/user.go:1", "Getter.Get", "app/app.go:14",
+        "DB.Close", "app/app.go:13", "Getter.Get", "app/app.go:14",
         "Hash", "app/app.go:6", "NewSet", "app/app.go:15", "Set.Has", "app/app.go:16",
       ]
     },
@@ -199,5 +199,17 @@ test "a cgo file is read, and not its fallback" with scenarios {
       result = run_command("code")
       expect result.stderr == "" and origins(result.stdout) == ["Hash", "app/c.go:1"]
     },
+  )
+}
+
+test "an example without loose ends beats a shorter one with them" with scenarios {
+  header = `import "example.com/kv"; import "log"`
+  with_code(
+    [
+      ("a/a.go", "package a; {header}; func f() \{ n := kv.Hash(``); for \{ log.Print(n) } }"),
+      ("b/b.go", "package b; {header}; func f() \{ n := kv.Hash(`a longer key`); n = -n }"),
+      ("c/c.go", "package c; {header}; func f(k string) \{ kv.Hash(k); log.Print() }"),
+    ],
+    () => expect origins(run_command("code").stdout) == ["Hash", "b/b.go:1"],
   )
 }

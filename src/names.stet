@@ -44,7 +44,7 @@ pub fn Names.choose(
 fn priority(symbol: Symbol) -> Int {
   match symbol.kind {
     :builtin | :own_type | :unknown => 0
-    :package(_) => 1
+    :package(_, _) => 1
     :constant | :local_type | :type_parameter => 2
     :variable => 3
     :stand_in => 4

@@ -70,7 +70,7 @@ pub type SymbolKind =
   | type_parameter
   | own_type  // A type that the caller declares outside any function.
   | builtin
-  | package(path: Text)
+  | package(path: Text, is_familiar: Bool)  // A reader knows the library and Go's own packages.
   | unknown  // The type checker couldn't tell, as when a package is missing.
 
 // A use of another package. One that isn't a call is only noted if it's of the library.

@@ -76,10 +76,10 @@ fn distance(a: [Text], b: [Text]) -> Int {
 }
 
 // Returns the calls that have a draft, the best example first: the most typical, and of those, one
-// that doesn't lean on its caller's types, and of those, the one with least to read.
+// that needs least of other people's code, and of those, the one with least to read.
 pub fn Style.candidates(self) -> List<Usage> {
   @usages.filter(usage => usage.draft is not none).sorted_by(usage => {
     draft = usage.draft else panic("those without one were filtered out")
-    (distance(@steps, usage.steps), draft.own_types.size, draft.effort(), usage.file, usage.line)
+    (distance(@steps, usage.steps), draft.unfamiliar_count, draft.effort(), usage.file, usage.line)
   })
 }

@@ -3,8 +3,8 @@ import ./draft { Draft }
 // Each letter is a step.
 fn steps_of(letters: Str) -> List<Text> { letters.char_list().map(letter => "{letter}") }
 
-fn call(package: Str, letters: Str, source: Str = "", own_types: [Text] = []) -> Usage {
-  draft = Draft { source, own_types, placeholder_count: 0 }
+fn call(package: Str, letters: Str, source: Str = "", unfamiliar_count: Size = 0) -> Usage {
+  draft = Draft { source, own_types: [], unfamiliar_count, loose_ends: 0 }
   Usage { callee: "F", package, file: "{package}.go", line: 1, steps: steps_of(letters), draft }
 }
 
@@ -36,7 +36,7 @@ test "a chain of small differences doesn't make one style" {
 test "the example is typical before it's clear, and clear before it's short" {
   usages = [
     call("rare", "abxF", "1"),
-    call("private", "abcF", "1", ["config"]),
+    call("private", "abcF", "1", 1),
     call("long", "abcF", "1\n2\n3"),
     call("short", "abcF", "1\n2"),
     Usage { ..call("broken", "abcF"), draft: none },
