@@ -172,3 +172,8 @@ test "an example is checked without the caller's variables" {
   expect checker.format("var _ T", "app", []) fails _
   expect checker.format("var _ T", "app", ["T"]) == "var _ T\n"
 }
+
+test "one of the caller's types can be the argument of another" {
+  code = `type point struct{}; type box[T any] struct{}; func f() { kv.Encode(box[point]{}) }`
+  expect example_of([0], code) is not none
+}

@@ -85,14 +85,10 @@ func (c *Checker) Format(source, caller string, ownTypes []string) (string, erro
 		return "", err
 	}
 
-	// The example has to be in the caller's very package to fill in its types' private fields, and yet
-	// mustn't see its variables. So the package is emptied of all but those types for this check.
-	example := c.packages[caller]
-	whole := *example
-	defer func() { *example = whole }()
-	*example = *types.NewPackage(caller, "example")
+	// With the caller's path it can use private fields, yet it sees none of the caller's variables.
+	example := types.NewPackage(caller, "example")
 	for _, name := range ownTypes {
-		example.Scope().Insert(whole.Scope().Lookup(name))
+		example.Scope().Insert(c.packages[caller].Scope().Lookup(name))
 	}
 	config := types.Config{Importer: importer(func(path string) *types.Package { return c.packages[path] })}
 	if err := types.NewChecker(&config, c.fset, example, nil).Files([]*ast.File{file}); err != nil {
@@ -368,11 +364,17 @@ func (w *writer) clause(clause ast.Stmt, colon token.Pos, body []ast.Stmt) {
 }
 
 func (w *writer) literal(literal *ast.CompositeLit) {
+	w.visitParts(literal, literal.Lbrace)
 	if len(literal.Elts) <= shortLiteral || !gotypes.CanOmitElements(w.info, literal, w.library) {
-		w.visitParts(literal, literal.End())
+		for at, element := range literal.Elts {
+			// Only the caller's very package may set its private fields without their keys.
+			if field := gotypes.UnkeyedField(w.info, literal, at); field != nil && field.Pkg() == w.own {
+				w.replace(element.Pos(), element.Pos(), PieceCode{field.Name() + ": "})
+			}
+			w.visit(element)
+		}
 		return
 	}
-	w.visitParts(literal, literal.Lbrace)
 	var elements []ast.Node
 	for _, element := range literal.Elts {
 		elements = append(elements, element)

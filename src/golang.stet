@@ -29,6 +29,6 @@ pub port Go {
 
   // Checks an example, which can name these types of the analyzed package `caller`, and returns it
   // as go/format prints it. Fails if it doesn't compile.
-  Checker.format(edit self, source: Str, caller: Str, own_types: [Text]) -> Text
+  Checker.format(self, source: Str, caller: Str, own_types: [Text]) readonly -> Text
     fails glue.LibraryError
 }

@@ -94,7 +94,7 @@ pub fn Workspace.find_callers(edit self, library: Str, found: fn(Str, Function))
 }
 
 // Returns a draft from the package `caller` as go/format prints it, or none if it doesn't compile.
-pub fn Workspace.compile(edit self, caller: Str, draft: Draft) -> Text? {
+pub fn Workspace.compile(self, caller: Str, draft: Draft) -> Text? {
   @checker.format(draft.source, caller, draft.own_types) catch _ { return none }
 }
 

@@ -106,19 +106,32 @@ func Stops(call *ast.CallExpr) bool {
 // CanOmitElements reports whether an example may leave out some of a literal's elements. The fields
 // of the library's structs are kept, since they're what a reader has come to see.
 func CanOmitElements(info *types.Info, literal *ast.CompositeLit, library *types.Package) bool {
+	if structOf(info, literal) == nil {
+		return true
+	}
+	name := NameOf(info.TypeOf(literal))
+	return UnkeyedField(info, literal, 0) == nil && (name == nil || name.Pkg() != library)
+}
+
+// UnkeyedField returns the field that an element of a struct literal sets, if it has no key.
+func UnkeyedField(info *types.Info, literal *ast.CompositeLit, at int) *types.Var {
+	_, hasKey := literal.Elts[at].(*ast.KeyValueExpr)
+	if record := structOf(info, literal); record != nil && !hasKey && at < record.NumFields() {
+		return record.Field(at)
+	}
+	return nil
+}
+
+func structOf(info *types.Info, literal *ast.CompositeLit) *types.Struct {
 	t := info.TypeOf(literal)
 	if t == nil {
-		return true
+		return nil
 	}
-	if pointer, ok := t.Underlying().(*types.Pointer); ok {
+	if pointer, ok := t.Underlying().(*types.Pointer); ok { // An element of a []*T.
 		t = pointer.Elem()
 	}
-	if _, isStruct := t.Underlying().(*types.Struct); !isStruct {
-		return true
-	}
-	_, hasKeys := literal.Elts[0].(*ast.KeyValueExpr)
-	name := NameOf(t)
-	return hasKeys && (name == nil || name.Pkg() != library)
+	record, _ := t.Underlying().(*types.Struct)
+	return record
 }
 
 // Printable returns a literal's text, with escapes for anything that could control a terminal.
