@@ -12,6 +12,7 @@ import (
 	"go/token"
 	"go/types"
 	"io"
+	"maps"
 	"path"
 	"regexp"
 	"slices"
@@ -160,8 +161,9 @@ type callerFile struct {
 
 func (f *callerFile) outlines(file *ast.File) (functions []Function) {
 	add := func(signature *types.Signature, body ...ast.Stmt) {
-		if slices.ContainsFunc(body, f.callsLibrary) {
+		if f.callsLibrary(&ast.BlockStmt{List: body}) {
 			o := &outliner{callerFile: f, signature: signature, symbols: map[any]int{}}
+			o.inferred = gotypes.InferredTypes(f.info, &ast.BlockStmt{List: body})
 			o.File = f.positions.Name()
 			o.addBlock(o.body(signature), nil, nodesOf(body))
 			functions = append(functions, o.Function)
@@ -182,8 +184,8 @@ func (f *callerFile) outlines(file *ast.File) (functions []Function) {
 	return functions
 }
 
-func (f *callerFile) callsLibrary(statement ast.Stmt) bool {
-	for node := range ast.Preorder(statement) {
+func (f *callerFile) callsLibrary(code ast.Node) bool {
+	for node := range ast.Preorder(code) {
 		if call, ok := node.(*ast.CallExpr); ok {
 			if callee := gotypes.Callee(f.info, call); callee != nil && callee.Pkg() == f.library {
 				return true
@@ -219,6 +221,7 @@ type outliner struct {
 	*callerFile
 	Function
 	signature         *types.Signature
+	inferred          map[types.Object]types.Type
 	symbols           map[any]int  // Positions in Symbols.
 	results           *types.Tuple // Those of the function or literal that's being visited.
 	breaks, continues int          // The statements that `break` and `continue` would leave.
@@ -235,7 +238,7 @@ func (o *outliner) addBlock(kind BlockKind, owner *int, nodes []ast.Node) int {
 }
 
 func (o *outliner) addStatement(block int, node ast.Node) {
-	w := &writer{outliner: o, index: len(o.Statements), copied: node.Pos(), roles: map[ast.Expr]Role{}}
+	w := &writer{outliner: o, index: len(o.Statements), copied: node.Pos(), roles: map[ast.Expr]Role{}, wanted: map[ast.Expr]*types.Var{}}
 	o.Statements = append(o.Statements, Statement{Kind: o.kindOf(node), Block: block})
 
 	breaks, continues := o.breaks, o.continues
@@ -292,7 +295,8 @@ type writer struct {
 	copied     token.Pos // The text before this has been dealt with.
 	pieces     []Piece
 	operations []Operation
-	roles      map[ast.Expr]Role // For the names ahead that aren't just read.
+	roles      map[ast.Expr]Role       // For the names ahead that aren't just read.
+	wanted     map[ast.Expr]*types.Var // For arguments whose own type is unknown, their parameters.
 }
 
 // A literal with more elements than this is made a block, so that an example can leave some out.
@@ -334,6 +338,9 @@ func (w *writer) visit(node ast.Node) {
 		w.results = outer
 	case *ast.CompositeLit:
 		w.literal(n)
+	case *ast.CallExpr:
+		maps.Insert(w.wanted, gotypes.UnknownArguments(w.info, n))
+		w.visitParts(n, n.End())
 	default:
 		w.visitParts(n, n.End())
 	}
@@ -510,6 +517,11 @@ func (w *writer) standIn(expression ast.Expr) bool {
 		return true
 	}
 
+	variable, _ := expression.(*ast.Ident)
+	isInferred := w.inferred[w.info.Uses[variable]] != nil
+	if parameter := w.wanted[expression]; parameter != nil && !isInferred && !w.callsLibrary(expression) {
+		return replace(expression.End(), gotypes.ArgumentName(expression, parameter), parameter.Type(), RoleRead)
+	}
 	if name, ok := gotypes.WithoutTypeArguments(expression).(*ast.Ident); ok {
 		if function, ok := w.info.Uses[name].(*types.Func); ok && function.Pkg() == w.own {
 			return replace(expression.End(), name.Name, cmp.Or(w.info.Instances[name].Type, function.Type()), RoleRead)
@@ -677,7 +689,7 @@ func (o *outliner) symbolOf(object types.Object) int {
 			}
 			return o.declared(object.Name(), SymbolKindLocalType{}, gotypes.Definition(object))
 		}
-		return o.variable(object.Name(), SymbolKindVariable{}, object.Type())
+		return o.variable(object.Name(), SymbolKindVariable{}, cmp.Or(o.inferred[object], object.Type()))
 	})
 }
 

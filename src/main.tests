@@ -213,3 +213,37 @@ test "an example without loose ends beats a shorter one with them" with scenario
     () => expect origins(run_command("code").stdout) == ["Hash", "b/b.go:1"],
   )
 }
+
+test "missing packages, import cycles and damaged files don't stop the report" with scenarios {
+  with_code(
+    [
+      (
+        "a/a.go",
+        `package a; import (_ "b"; "example.com/kv"; "x.org/gone"); var _ = kv.Hash(gone.Key)`,
+      ),
+      ("b/b.go", `package b; import _ "a"`),
+      ("c/c.go", `package c; import "example.com/kv"; var _ = kv.Encode(1)`),
+      ("c/damaged.go", "package c; func ("),
+      ("d/go.mod", ""),
+    ],
+    () => {
+      result = run_command("code")
+      expect result.exit_code == 0
+      expect origins(result.stdout) == ["Encode", "c/c.go:1", "Hash", "a/a.go:1"]
+      expect result.stdout.contains("var key string // placeholder")
+      warnings = result.stderr.lines().map(line => line.trim_prefix("usage-picker: warning: "))
+      expect warnings.size == 3
+      expect warnings[0] == "skipped d/go.mod: it has no module line"
+      expect warnings[1].starts_with("a has 1 error") and warnings[1].contains("x.org/gone")
+      expect warnings[2].starts_with("c has 1 error") and warnings[2].contains("c/damaged.go:1")
+    },
+  )
+}
+
+test "a caller's code can't send control characters to the terminal" with scenarios {
+  code = "package a; import \"example.com/kv\"; var _ = kv.Hash(`\u{1b}[2J`)"
+  with_code([("a/\u{1b}.go", code)], () => {
+    report = run_command("code").stdout
+    expect report.contains(`kv.Hash("\x1b[2J")`) and not report.contains("\u{1b}")
+  })
+}

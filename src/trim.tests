@@ -226,3 +226,40 @@ test "a continue keeps its loop, and a jump to a label is left out" {
     }
     `)
 }
+
+test "a value from a missing package takes its type from how it's used" {
+  code = `
+    func f(db *kv.DB, request *missing.Request) error {
+      key, err := missing.Key()
+      if err != nil { return err }
+      err = db.Put(key, request.Body())
+      if err != nil { missing.Count(); log.Print(err); return err }
+      return nil
+    }
+    `
+  expect trimmed("DB.Put", code) == `
+    DB.Put, check error
+    func example() error {
+      var err error    // placeholder
+      var db *kv.DB    // placeholder
+      var key string   // placeholder
+      var value []byte // placeholder
+
+      err = db.Put(key, value)
+      if err != nil {
+        // ...
+        log.Print(err)
+        return err
+      }
+      return nil
+    }
+    `
+}
+
+test "an err that a missing package set first can be declared again" {
+  code =
+    `func f() { x, err := missing.F(); db, err := kv.Open(x, nil); if err != nil { panic(err) } }`
+  expect trimmed("Open", code).starts_with("Open, check error\n")
+  expect trimmed("Open", code)
+    .contains("var x string // placeholder\n\n  db, err := kv.Open(x, nil)")
+}

@@ -85,7 +85,7 @@ func CouldDeclare(info *types.Info, assignment *ast.AssignStmt, at int) bool {
 		}
 	}
 	assigned := AssignedType(info, assignment, at)
-	return assigned != nil && types.Identical(assigned, reused.Type())
+	return isKnown(assigned) && (!isKnown(reused.Type()) || types.Identical(assigned, reused.Type()))
 }
 
 // EmbeddedField returns the last of a package's embedded fields that a selection passes through.

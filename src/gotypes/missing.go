@@ -1,0 +1,82 @@
+package gotypes
+
+// A caller's other dependencies are often not in the folder, so the type checker can't tell the type
+// of what comes from them. These functions work it out from how such a value is used.
+
+import (
+	"go/ast"
+	"go/types"
+	"iter"
+)
+
+func isKnown(t types.Type) bool { return t != nil && Type(t).AreKnown() }
+
+// UnknownArguments yields each argument of a call that has no known type, with the parameter that
+// takes it.
+func UnknownArguments(info *types.Info, call *ast.CallExpr) iter.Seq2[ast.Expr, *types.Var] {
+	return func(yield func(ast.Expr, *types.Var) bool) {
+		callee := Callee(info, call)
+		if callee == nil || callee.Signature().TypeParams().Len() > 0 {
+			return
+		}
+		parameters, isVariadic := callee.Signature().Params(), callee.Signature().Variadic()
+		if !isVariadic && len(call.Args) != parameters.Len() {
+			return
+		}
+		for at, argument := range call.Args {
+			if !isUnknown(info.TypeOf(argument)) {
+				continue
+			}
+			parameter := parameters.At(min(at, parameters.Len()-1))
+			list, isList := parameter.Type().(*types.Slice)
+			if isList && isVariadic && at >= parameters.Len()-1 && !call.Ellipsis.IsValid() {
+				parameter = types.NewParam(parameter.Pos(), parameter.Pkg(), parameter.Name(), list.Elem())
+			}
+			if isKnown(parameter.Type()) && !yield(argument, parameter) {
+				return
+			}
+		}
+	}
+}
+
+// isUnknown differs from !isKnown for an untyped value such as nil, and for several results.
+func isUnknown(t types.Type) bool {
+	switch t := t.(type) {
+	case *types.Basic:
+		return t.Kind() == types.Invalid
+	case *types.Tuple:
+		return false
+	}
+	return !isKnown(t)
+}
+
+// ArgumentName chooses a name for an argument's placeholder.
+func ArgumentName(argument ast.Expr, parameter *types.Var) string {
+	if name, ok := argument.(*ast.Ident); ok {
+		return name.Name
+	}
+	if parameter.Name() == "" || parameter.Name() == "_" {
+		return "argument"
+	}
+	return parameter.Name()
+}
+
+// InferredTypes returns, for each variable with no known type, the type of a value that's assigned
+// to it. It's mostly for an err that a missing package's function was the first to set.
+func InferredTypes(info *types.Info, code ast.Node) map[types.Object]types.Type {
+	inferred := map[types.Object]types.Type{}
+	for node := range ast.Preorder(code) {
+		assignment, ok := node.(*ast.AssignStmt)
+		if !ok {
+			continue
+		}
+		for at, target := range assignment.Lhs {
+			name, _ := target.(*ast.Ident)
+			variable, assigned := info.Uses[name], AssignedType(info, assignment, at)
+			if variable != nil && !isKnown(variable.Type()) && isKnown(assigned) {
+				inferred[variable] = assigned
+			}
+		}
+	}
+	return inferred
+}
