@@ -39,6 +39,11 @@ fn best_example(style: Style, compile: fn(Usage) -> Text?) -> Text {
 }
 
 // No line of Go starts with three backticks, so the code can't end the fence.
-fn example(usage: Usage, code: Str) -> Text { "From {origin(usage)}:\n\n```go\n{code}```\n" }
+fn example(usage: Usage, code: Str) -> Text {
+  // An example starts by naming its file and line.
+  claim result.starts_with("From {printf.replace_control_chars(usage.file)}:{usage.line}:")
+
+  "From {origin(usage)}:\n\n```go\n{code}```\n"
+}
 
 fn origin(usage: Usage) -> Text { "{printf.replace_control_chars(usage.file)}:{usage.line}" }

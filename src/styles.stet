@@ -15,14 +15,27 @@ pub type Style {
     any usage in @usages { usage.package == voter }
   }
 
-fn Style.new(take steps: List<Text>, take usages: List<Usage>) -> Style {
-  voters = packages_of(usages)
-  Style { steps, usages, voters }
+fn Style.add(edit self, usage: Usage) {
+  @usages.push(usage)
+  @voters.add(usage.package)
 }
 
 pub fn Style.votes(self) -> Size { @voters.size }
 
+// However often a package repeats a style, the style gets no more votes.
+pub proof fn repeating_adds_no_vote(before: Style, after: Style, repeat: Usage) {
+  require after.usages == before.usages + [repeat]
+  require any earlier in before.usages { earlier.package == repeat.package }
+
+  claim after.votes() == before.votes()
+}
+
 pub fn packages_of(usages: [Usage]) -> Set<Text> {
+  claim every usage in usages { result.has(usage.package) }
+  claim every package in result {
+    any usage in usages { usage.package == package }
+  }
+
   var packages = Set<Text>()
   for usage in usages { packages.add(usage.package) }
   packages
@@ -30,12 +43,54 @@ pub fn packages_of(usages: [Usage]) -> Set<Text> {
 
 // Returns the styles, the one with most votes first.
 pub fn group(usages: [Usage]) -> List<Style> {
-  leaders = choose_leaders(ranked(styles_by(usages, usage => usage.steps)))
-  ranked(styles_by(usages, usage => leaders[usage.steps]))
+  // No call is lost, counted twice or made up.
+  claim every usage in usages {
+    any style in result { style.usages.has(usage) }
+  }
+
+  claim every style in result {
+    every usage in style.usages { usages.has(usage) }
+  }
+
+  claim result.sum(style => style.usages.size) == usages.size
+
+  leaders = choose_leaders(ranked(split(usages, Map())))
+  ranked(split(usages, leaders))
 }
 
-fn styles_by(usages: [Usage], steps_of: fn(Usage) -> List<Text>) -> List<Style> {
-  usages.group_by(steps_of).map((steps, members) => Style(steps, members))
+// Puts each call in its leader's style. A sequence that has no leader is a style of its own.
+fn split(usages: [Usage], leaders: Map<List<Text>, List<Text>>) -> List<Style> {
+  claim every usage in usages {
+    any style in result { style.usages.has(usage) }
+  }
+
+  claim every style in result {
+    every usage in style.usages { usages.has(usage) }
+  }
+
+  claim result.sum(style => style.usages.size) == usages.size
+
+  var styles = List<Style>(), positions = Map<List<Text>, Size>()
+  for done, usage in usages {
+    invariant styles.sum(style => style.usages.size) == done
+    invariant every at in 0..done {
+      any style in styles { style.usages.has(usages[at]) }
+    }
+
+    invariant every style in styles {
+      every member in style.usages { usages.has(member) }
+    }
+
+    steps = leaders.get(usage.steps) else usage.steps
+    if not positions.has(steps) {
+      positions[steps] = styles.size
+      styles.push(Style { steps, usages: [], voters: Set() })
+    }
+
+    styles[positions[steps]].add(usage)
+  }
+
+  styles
 }
 
 // Ties aren't broken by the number of calls, which would reward a package for repeating itself.
@@ -78,6 +133,8 @@ fn distance(a: [Text], b: [Text]) -> Int {
 // Returns the calls that have a draft, the best example first: the most typical, and of those, one
 // that needs least of other people's code, and of those, the one with least to read.
 pub fn Style.candidates(self) -> List<Usage> {
+  claim every usage in result { @usages.has(usage) }
+
   @usages.filter(usage => usage.draft is not none).sorted_by(usage => {
     draft = usage.draft else panic("those without one were filtered out")
     (distance(@steps, usage.steps), draft.unfamiliar_count, draft.effort(), usage.file, usage.line)
