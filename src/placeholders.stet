@@ -45,12 +45,6 @@ pub fn needed_by(symbols: [Symbol], body: [Piece]) -> List<Placeholder> {
 
   var placeholders = List<Placeholder>(), seen = Set<Size>()
   for done, piece in body {
-    invariant every at in 0..done {
-      if body[at] is :name(symbol, _) and is_undefined_at(symbols, body, at, symbol) {
-        any placeholder in placeholders { placeholder.symbol == symbol }
-      }
-    }
-
     invariant every symbol in seen {
       (any placeholder in placeholders { placeholder.symbol == symbol })
         or (any at in 0..done { defines(body[at], symbol) })

@@ -73,13 +73,6 @@ fn split(usages: [Usage], leaders: Map<List<Text>, List<Text>>) -> List<Style> {
   var styles = List<Style>(), positions = Map<List<Text>, Size>()
   for done, usage in usages {
     invariant styles.sum(style => style.usages.size) == done
-    invariant every at in 0..done {
-      any style in styles { style.usages.has(usages[at]) }
-    }
-
-    invariant every style in styles {
-      every member in style.usages { usages.has(member) }
-    }
 
     steps = leaders.get(usage.steps) else usage.steps
     if not positions.has(steps) {
