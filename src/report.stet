@@ -26,7 +26,7 @@ pub fn write(library: Str, usages: [Usage], compile: fn(Usage) -> Text?) -> Text
 
 fn share(votes: Size, packages: Size) -> Text {
   percent = (votes * 100 + packages / 2) / packages
-  "{votes} of {packages.with_noun("package", "packages")} ({percent}%)"
+  "{votes.with_commas()} of {packages.with_noun("package", "packages")} ({percent}%)"
 }
 
 fn best_example(style: Style, compile: fn(Usage) -> Text?) -> Text {

@@ -1,0 +1,34 @@
+#!/bin/sh
+# Generated code can make thousands of calls in one function. Each package still has one vote, and
+# the examples stay short.
+set -eu
+GOROOT=$(go env GOROOT)
+export GOROOT
+
+mkdir code
+cp -R "$(dirname "$0")/code/kv" code/kv
+
+# Writes the package $1, with 10,000 copies of the line $3 between $2 and $4.
+generate() {
+  mkdir "code/$1"
+  {
+    echo "package $1; import \"example.com/kv\"; $2"
+    seq 10000 | sed "s/.*/$3/"
+    echo "$4"
+  } > "code/$1/generated.go"
+}
+
+generate puts 'func f(db *kv.DB) (err error) {' 'err = db.Put("&", nil); if err != nil { return }' 'return }'
+generate table 'var _ = []int{' 'kv.Hash("&"),' '}'
+generate cases 'func f(n int) { switch n {' 'case &: kv.Hash("&")' '} }'
+
+"$PROGRAM" code > out
+grep -v '^$' out | grep -A1 '^[0-9,]* calls' > counts
+diff - counts <<END
+20,000 calls in 2 packages.
+### Style 1: 2 of 2 packages (100%)
+--
+10,000 calls in 1 package.
+### Style 1: 1 of 1 package (100%)
+END
+test "$(wc -l < out)" -lt 60

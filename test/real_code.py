@@ -1,0 +1,43 @@
+#!/usr/bin/env python3
+"""Runs the built program on all of Go's own source, and checks its examples without its help."""
+import os
+import pathlib
+import re
+import subprocess
+
+goroot = subprocess.check_output(["go", "env", "GOROOT"], text=True).strip()
+source = pathlib.Path(goroot, "src")
+report = subprocess.check_output(
+    [os.environ["PROGRAM"], source, "--library", "os"],
+    env={**os.environ, "GOROOT": goroot},
+    encoding="utf-8",
+)
+
+styles = examples = compiled = 0
+for section in report.split("\n## ")[1:]:
+    function = section.split("\n")[0].split(".")[-1]
+    packages = int(re.search(r" in (\d+) packages?\.", section)[1])
+    votes = [int(n) for n in re.findall(r"^### Style \d+: (\d+) of", section, re.M)]
+    assert votes == sorted(votes, reverse=True) and votes[0] <= packages <= sum(votes), section
+    styles += len(votes)
+
+    for file, line, code in re.findall(r"^From (\S+):(\d+):\n\n```go\n(.*?)^```$", section, re.M | re.S):
+        examples += 1
+        origin = (source / file).read_text(encoding="utf-8").split("\n")[int(line) - 1]
+        assert f"{function}(" in origin, f"{file}:{line} doesn't call {function}"
+        assert f".{function}(" in code, f"the example from {file}:{line} doesn't call {function}"
+
+        # The others can only be built inside Go's own tree.
+        if not re.search(r'Types of the calling package|"(cmd/|golang\.org/|\S*internal/)', code):
+            compiled += 1
+            folder = pathlib.Path(f"examples/e{compiled}")
+            folder.mkdir(parents=True)
+            (folder / "example.go").write_text(f"package example\n\n{code}", encoding="utf-8")
+
+print(f"{styles} styles, {examples} examples, {compiled} given to the compiler")
+assert examples >= styles * 0.98 and compiled >= 100
+
+version = subprocess.check_output(["go", "env", "GOVERSION"], text=True)
+pathlib.Path("examples/go.mod").write_text(f"module examples\n\ngo {re.search(r'1[.][0-9]+', version)[0]}\n")
+cache = os.path.abspath("cache")
+subprocess.run(["go", "build", "./..."], cwd="examples", env={**os.environ, "GOCACHE": cache}, check=True)
