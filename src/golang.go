@@ -497,6 +497,9 @@ func (w *writer) noteRoles(node ast.Node) {
 		if receiver := gotypes.Receiver(w.info, n); receiver != nil && gotypes.GivesNoValue(w.info, n) {
 			write(receiver, RoleChange)
 		}
+		if buffer := gotypes.FilledBuffer(w.info, n); buffer != nil {
+			write(buffer, RoleChange)
+		}
 	case *ast.Field:
 		for _, name := range n.Names {
 			write(name, RoleParameter)

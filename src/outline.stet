@@ -90,6 +90,7 @@ pub type OperationKind = call | literal | set_field
 pub type Line = Int where it >= 1
 
 pub fn Operation.is_library_call(self) -> Bool { @is_library and @kind == :call }
+pub fn Operation.is_library_method(self) -> Bool { @is_library_call() and @name.contains(".") }
 
 pub fn Symbol.is_variable(self) -> Bool { @kind is :variable | :stand_in }
 

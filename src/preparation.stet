@@ -28,7 +28,7 @@ fn Trimmer.show_history(edit self, variable: Size, user: Size, is_direct: Bool) 
     statement = mention.statement
 
     // A header such as `for rows.Next()` prepares a variable without writing to it.
-    is_header = @path.has(statement)
+    is_header = @path.has(statement) or @is_guard(statement)
     if not (mention.writes or is_header) or @is_elsewhere(statement) { continue }
     starts_afresh = mention.defines or (mention.replaces and not mention.reads)
     if starts_afresh and @is_in_line(statement) {
@@ -56,6 +56,13 @@ fn Trimmer.show_history(edit self, variable: Size, user: Size, is_direct: Bool) 
   }
 
   shown
+}
+
+// Whether this is a test such as `if !rows.Next()`, which comes before the call and not around it.
+fn Trimmer.is_guard(self, statement: Size) -> Bool {
+  @function.statements[statement].kind == :branch
+    and @function.statements[statement].operations.any(each => each.is_library_method())
+    and @is_in_line(statement)
 }
 
 fn Trimmer.is_simple_story(self, origin: Size, changes: [Size]) -> Bool {

@@ -263,3 +263,13 @@ test "an err that a missing package set first can be declared again" {
   expect trimmed("Open", code)
     .contains("var x string // placeholder\n\n  db, err := kv.Open(x, nil)")
 }
+
+test "a test that comes before the call can prepare it" {
+  code = `func f(it *kv.Iterator) { if !it.Next() { return }; if it != nil {}; it.Key() }`
+  expect trimmed("Iterator.Key", code).starts_with("Iterator.Next, Iterator.Key\n")
+}
+
+test "a buffer isn't shown as empty when it's been filled" {
+  code = `func f() { buffer := make([]byte, 9); copy(buffer[1:], "abc"); kv.Encode(buffer) }`
+  expect trimmed("Encode", code).contains("9)\n  copy(buffer[1:], \"abc\")\n  kv.Encode(buffer)")
+}

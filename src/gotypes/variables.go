@@ -29,6 +29,8 @@ func Containers(part ast.Expr) iter.Seq[ast.Expr] {
 				part = e.X
 			case *ast.IndexExpr:
 				part = e.X
+			case *ast.SliceExpr:
+				part = e.X
 			case *ast.StarExpr:
 				part = e.X
 			default:
@@ -56,6 +58,20 @@ func Receiver(info *types.Info, expression ast.Expr) ast.Expr {
 func GivesNoValue(info *types.Info, call *ast.CallExpr) bool {
 	result := info.Types[call]
 	return result.IsVoid() || result.Type != nil && IsError(result.Type)
+}
+
+// FilledBuffer returns the slice that a call such as copy or io.ReadFull fills, going by its name.
+func FilledBuffer(info *types.Info, call *ast.CallExpr) ast.Expr {
+	name, _ := calleeParts(call)
+	if name == nil || name.Name != "copy" && !strings.HasPrefix(name.Name, "Read") {
+		return nil
+	}
+	for _, argument := range call.Args {
+		if _, isSlice := info.TypeOf(argument).(*types.Slice); isSlice {
+			return argument
+		}
+	}
+	return nil
 }
 
 // AssignedType returns the type of the value that an assignment gives to one of its targets.
