@@ -6,6 +6,11 @@
 - **Are tests real uses?** We say no, and don't read `_test.go` files.
 - **Do a library's sibling packages vote?** We say yes, since one module may hold both a library and
   its callers. Only the library itself and vendored packages don't.
+- **What's the right type for a value from a package that isn't in the folder?** Nothing says, so we
+  use the type of the parameter that it's passed to, or of a value that's later assigned to it. That
+  may be wider than the real one, such as `any`.
+- **How similar is similar?** We allow one step in four to differ, so sequences of three steps or fewer
+  have to be the same.
 
 ## Rules that must always hold
 1. Every variable in an example is defined there, or is declared as a placeholder of the right type.
@@ -14,3 +19,26 @@
 4. Every call is counted in exactly one style, and a style's example is one of its own calls.
 5. I'm never shown an example that doesn't compile.
 6. The code in my folder is only read. It's never changed or run.
+
+## Other rules
+- A package's import path comes from the nearest go.mod, or else is its folder, less any `@version`.
+- If two folders have one import path, the first by name is used, with a warning. A vendored copy is
+  used only if there's no other.
+- Files are chosen as the go command would choose them on this machine, with cgo on. Links inside the
+  folder aren't followed, and a subfolder that can't be read is skipped with a warning.
+- A file with a syntax error is left out, with a warning.
+- A use is a call of a function or a method by its name. Passing a function as a value isn't one.
+- The steps are the library's calls, literals and field assignments, standard calls that make an object
+  for the call or are deferred after it, and what's done with the results. Each counts once.
+- A sequence joins the nearest similar sequence that leads a style. The more popular ones lead.
+- Functions are listed by how many packages call them, and styles by their votes. Ties go to fewer
+  steps and then to the alphabet, and never to the number of calls.
+- A style's example is the one nearest its leading sequence, then the one that names fewest of the
+  caller's types and of other packages, and then the shortest.
+- A call that can't be made into an example still votes. If a style has no other, the report says so,
+  and gives a call's file and line.
+- An example names the caller's own types without declaring them, and says so in a comment. The
+  caller's functions and fields become placeholders, and its constants are declared by their values.
+- Comments are dropped, `// ...` marks statements left out of a block, and `_ = x` or a last `return`
+  is added where Go needs one. A name that would clash gets a number.
+- An origin's line is that of the call's opening parenthesis, whatever a `//line` comment says.
