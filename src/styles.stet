@@ -20,7 +20,11 @@ fn Style.add(edit self, usage: Usage) {
   @voters.add(usage.package)
 }
 
-pub fn Style.votes(self) -> Size { @voters.size }
+pub fn Style.votes(self) -> Size {
+  claim result == @voters.size
+
+  @voters.size
+}
 
 // However often a package repeats a style, the style gets no more votes.
 pub proof fn repeating_adds_no_vote(before: Style, after: Style, repeat: Usage) {
@@ -43,7 +47,7 @@ pub fn packages_of(usages: [Usage]) -> Set<Text> {
 
 // Returns the styles, the one with most votes first.
 pub fn group(usages: [Usage]) -> List<Style> {
-  // No call is lost, counted twice or made up.
+  // No call is lost or made up, and the total stays the same.
   claim every usage in usages {
     any style in result { style.usages.has(usage) }
   }
