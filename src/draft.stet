@@ -37,6 +37,8 @@ pub fn Draft.of(function: Function, kept: Set<Size>) -> Draft? {
     symbol = symbols[at]
     name = names.of_symbol[at]
     match symbol.kind {
+      // These are declared elsewhere, so they can't take a number when one hides the other.
+      :own_type | :builtin if name != symbol.name => return none
       :package(path, _) => imports.push("{if name == symbol.name { "" } else { name }} \"{path}\"")
       :own_type => own_types.push(name)
       :type_parameter => type_parameters.push(try names.declare(at, symbol))

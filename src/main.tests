@@ -247,3 +247,22 @@ test "a caller's code can't send control characters to the terminal" with scenar
     expect report.contains(`kv.Hash("\x1b[2J")`) and not report.contains("\u{1b}")
   })
 }
+
+test "a type of the caller's that has a builtin's name doesn't stop the report" with scenarios {
+  code = `
+    package a
+    import "example.com/kv"
+    type any interface{}
+    func f() { for _, item := range kv.All { kv.Encode([]any{item}) } }
+    func g(x any) { for _, item := range kv.All { kv.NewSet(x, item) } }
+    func h(x any) { kv.Hash(x.(string)) }
+    `
+  with_code([("a/a.go", code), ("kv/all.go", "package kv; var All []any")], () => {
+    result = run_command("code")
+    expect result.exit_code == 0
+
+    // The first two calls need both meanings of `any`, and one example can't have both.
+    expect origins(result.stdout) == ["Encode", "Hash", "a/a.go:6", "NewSet"]
+    expect result.stdout.count("No call in this style") == 2
+  })
+}
