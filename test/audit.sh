@@ -1,0 +1,9 @@
+#!/bin/sh
+# Has the program in audit/ check the built program's reports against the code that they came from.
+set -eu
+GOROOT=$(go env GOROOT)
+export GOROOT GOCACHE="$PWD/cache" CGO_ENABLED=1
+here=$(dirname "$0")
+
+go build -C "$here/audit" -buildvcs=false -o "$PWD/audit" .
+./audit -packages "std cmd" "$GOROOT/src" os

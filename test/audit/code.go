@@ -1,0 +1,139 @@
+package main
+
+import (
+	"bytes"
+	"cmp"
+	"encoding/json"
+	"fmt"
+	"go/ast"
+	"go/parser"
+	"go/token"
+	"go/types"
+	"path/filepath"
+	"strings"
+)
+
+// code is a folder's packages and all that they import, as the go command finds them.
+type code struct {
+	folder   string
+	fset     *token.FileSet
+	info     *types.Info
+	packages map[string]*pkg
+}
+
+type pkg struct {
+	ImportPath, Dir   string
+	GoFiles, CgoFiles []string
+	ImportMap         map[string]string
+	DepOnly           bool
+
+	files   []*ast.File
+	checked *types.Package
+}
+
+func load(folder string, patterns []string) *code {
+	c := &code{folder, token.NewFileSet(), newInfo(), map[string]*pkg{}}
+	listing := output(folder, append([]string{"go", "list", "-pgo=off", "-json", "-deps"}, patterns...)...)
+	for decoder := json.NewDecoder(bytes.NewReader(listing)); decoder.More(); {
+		p := &pkg{checked: types.Unsafe}
+		must(0, decoder.Decode(p))
+		if c.packages[p.ImportPath] = p; p.ImportPath == "unsafe" {
+			continue
+		}
+		for _, name := range append(p.GoFiles, p.CgoFiles...) {
+			p.files = append(p.files, must(parser.ParseFile(c.fset, filepath.Join(p.Dir, name), nil, parser.SkipObjectResolution)))
+		}
+		// Only a package that uses C has errors, since cgo isn't run.
+		config := types.Config{Importer: importer{c, p}, FakeImportC: true, IgnoreFuncBodies: p.DepOnly, Error: func(error) {}}
+		p.checked, _ = config.Check(p.ImportPath, c.fset, p.files, c.info)
+	}
+	return c
+}
+
+func newInfo() *types.Info {
+	return &types.Info{
+		Types: map[ast.Expr]types.TypeAndValue{},
+		Defs:  map[*ast.Ident]types.Object{},
+		Uses:  map[*ast.Ident]types.Object{},
+	}
+}
+
+type importer struct {
+	code *code
+	user *pkg
+}
+
+func (i importer) Import(path string) (*types.Package, error) {
+	if found := i.code.packages[cmp.Or(i.user.ImportMap[path], path)]; found != nil {
+		return found.checked, nil
+	}
+	return nil, fmt.Errorf("no package %s", path)
+}
+
+type call struct {
+	caller *pkg
+	origin string
+}
+
+// callsOf returns the calls of each of a library's functions.
+func (c *code) callsOf(library string) map[string][]call {
+	calls := map[string][]call{}
+	for path, p := range c.packages {
+		if p.DepOnly || path == library || strings.Contains("/"+path, "/vendor/") {
+			continue
+		}
+		for _, file := range p.files {
+			for node := range ast.Preorder(file) {
+				if n, ok := node.(*ast.CallExpr); ok {
+					if name := c.nameIn(library, n.Fun); name != "" {
+						at := c.fset.PositionFor(n.Lparen, false)
+						origin := fmt.Sprintf("%s:%d", must(filepath.Rel(c.folder, at.Filename)), at.Line)
+						calls[name] = append(calls[name], call{p, origin})
+					}
+				}
+			}
+		}
+	}
+	return calls
+}
+
+// nameIn returns the name of the library's function that an expression names, or else "".
+func (c *code) nameIn(library string, expression ast.Expr) string {
+	var receiver ast.Expr
+	switch e := expression.(type) {
+	case *ast.ParenExpr:
+		return c.nameIn(library, e.X)
+	case *ast.IndexExpr:
+		return c.nameIn(library, e.X)
+	case *ast.IndexListExpr:
+		return c.nameIn(library, e.X)
+	case *ast.SelectorExpr:
+		receiver, expression = e.X, e.Sel
+	}
+	name, _ := expression.(*ast.Ident)
+	function, ok := c.info.Uses[name].(*types.Func)
+	if !ok || function.Pkg() == nil || function.Pkg().Path() != library {
+		return ""
+	}
+	if function.Signature().Recv() == nil {
+		return function.Name()
+	}
+	owner := typeIn(library, function.Signature().Recv().Type())
+	if !token.IsExported(owner) {
+		owner = cmp.Or(typeIn(library, c.info.TypeOf(receiver)), owner, "interface")
+	}
+	return owner + "." + function.Name()
+}
+
+// typeIn returns T for the library's type T or *T, or else "".
+func typeIn(library string, t types.Type) string {
+	switch t := types.Unalias(t).(type) {
+	case *types.Pointer:
+		return typeIn(library, t.Elem())
+	case *types.Named:
+		if t.Obj().Pkg() != nil && t.Obj().Pkg().Path() == library {
+			return t.Obj().Name()
+		}
+	}
+	return ""
+}

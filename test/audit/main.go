@@ -1,0 +1,94 @@
+// Audit runs the built program, $PROGRAM, on Go code that has no errors, and checks each report
+// against that code. It shares nothing with src/, so that one slip can't be in both.
+//
+//	audit [-packages PATTERNS] FOLDER LIBRARY...
+package main
+
+import (
+	"flag"
+	"fmt"
+	"log"
+	"maps"
+	"os"
+	"os/exec"
+	"path/filepath"
+	"slices"
+	"strings"
+)
+
+var (
+	patterns = flag.String("packages", "./...", "what `go list` calls the folder's packages")
+	problems int
+)
+
+func complain(format string, values ...any) {
+	problems++
+	log.Printf(format, values...)
+}
+
+func must[T any](value T, err error) T {
+	if err != nil {
+		log.Panic(err)
+	}
+	return value
+}
+
+// output runs a command in a folder, and returns what it printed.
+func output(folder string, words ...string) []byte {
+	command := exec.Command(words[0], words[1:]...)
+	command.Dir, command.Stderr = folder, os.Stderr
+	return must(command.Output())
+}
+
+func main() {
+	log.SetFlags(0)
+	flag.Parse()
+	code := load(must(filepath.Abs(flag.Arg(0))), strings.Fields(*patterns))
+	for _, library := range flag.Args()[1:] {
+		report := parseReport(string(output(".", os.Getenv("PROGRAM"), code.folder, "--library", library)))
+		calls := code.callsOf(library)
+		examples, without := 0, 0
+		for _, name := range slices.Sorted(maps.Keys(calls)) {
+			if report[name] == nil {
+				complain("%s.%s is called, but isn't in the report", library, name)
+			}
+		}
+		for _, name := range slices.Sorted(maps.Keys(report)) {
+			checkCounts(library+"."+name, report[name], calls[name])
+			for _, style := range report[name].styles {
+				origins := slices.DeleteFunc(slices.Clone(calls[name]), func(c call) bool { return c.origin != style.origin })
+				switch {
+				case len(origins) == 0:
+					complain("%s doesn't call %s.%s", style.origin, library, name)
+				case style.example == "":
+					without++
+				default:
+					examples++
+				}
+			}
+		}
+		fmt.Printf("%s: %d functions, %d examples, %d styles without one\n", library, len(report), examples, without)
+	}
+	if problems > 0 {
+		log.Fatalf("%d problems", problems)
+	}
+}
+
+func checkCounts(name string, reported *section, calls []call) {
+	callers := map[*pkg]bool{}
+	for _, call := range calls {
+		callers[call.caller] = true
+	}
+	if reported.calls != len(calls) || reported.packages != len(callers) {
+		complain("%s has %d calls in %d packages, not %d in %d", name, len(calls), len(callers), reported.calls, reported.packages)
+	}
+	total := 0
+	for _, style := range reported.styles {
+		if total += style.votes; style.votes < 1 || style.votes > len(callers) {
+			complain("%s has %d callers, but a style with %d votes", name, len(callers), style.votes)
+		}
+	}
+	if total < len(callers) || total > len(calls) {
+		complain("%s has %d calls in %d packages, but %d votes", name, len(calls), len(callers), total)
+	}
+}
