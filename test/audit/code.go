@@ -10,6 +10,7 @@ import (
 	"go/token"
 	"go/types"
 	"path/filepath"
+	"slices"
 	"strings"
 )
 
@@ -52,9 +53,10 @@ func load(folder string, patterns []string) *code {
 
 func newInfo() *types.Info {
 	return &types.Info{
-		Types: map[ast.Expr]types.TypeAndValue{},
-		Defs:  map[*ast.Ident]types.Object{},
-		Uses:  map[*ast.Ident]types.Object{},
+		Types:      map[ast.Expr]types.TypeAndValue{},
+		Defs:       map[*ast.Ident]types.Object{},
+		Uses:       map[*ast.Ident]types.Object{},
+		Selections: map[*ast.SelectorExpr]*types.Selection{},
 	}
 }
 
@@ -71,8 +73,10 @@ func (i importer) Import(path string) (*types.Package, error) {
 }
 
 type call struct {
-	caller *pkg
-	origin string
+	caller      *pkg
+	origin      string
+	node        *ast.CallExpr
+	declaration ast.Decl // The function, or the group of variables, that it's in.
 }
 
 // callsOf returns the calls of each of a library's functions.
@@ -88,7 +92,8 @@ func (c *code) callsOf(library string) map[string][]call {
 					if name := c.nameIn(library, n.Fun); name != "" {
 						at := c.fset.PositionFor(n.Lparen, false)
 						origin := fmt.Sprintf("%s:%d", must(filepath.Rel(c.folder, at.Filename)), at.Line)
-						calls[name] = append(calls[name], call{p, origin})
+						around := slices.IndexFunc(file.Decls, func(d ast.Decl) bool { return n.End() <= d.End() })
+						calls[name] = append(calls[name], call{p, origin, n, file.Decls[around]})
 					}
 				}
 			}

@@ -47,7 +47,7 @@ func main() {
 	for _, library := range flag.Args()[1:] {
 		report := parseReport(string(output(".", os.Getenv("PROGRAM"), code.folder, "--library", library)))
 		calls := code.callsOf(library)
-		examples, without := 0, 0
+		examples, placeholders, without := 0, 0, 0
 		for _, name := range slices.Sorted(maps.Keys(calls)) {
 			if report[name] == nil {
 				complain("%s.%s is called, but isn't in the report", library, name)
@@ -64,10 +64,11 @@ func main() {
 					without++
 				default:
 					examples++
+					placeholders += code.checkExample(style.example, origins)
 				}
 			}
 		}
-		fmt.Printf("%s: %d functions, %d examples, %d styles without one\n", library, len(report), examples, without)
+		fmt.Printf("%s: %d functions, %d examples with %d placeholders, %d styles without one\n", library, len(report), examples, placeholders, without)
 	}
 	if problems > 0 {
 		log.Fatalf("%d problems", problems)
@@ -91,4 +92,18 @@ func checkCounts(name string, reported *section, calls []call) {
 	if total < len(callers) || total > len(calls) {
 		complain("%s has %d calls in %d packages, but %d votes", name, len(calls), len(callers), total)
 	}
+}
+
+// checkExample traces an example to one of the calls on its line, and counts its placeholders.
+func (c *code) checkExample(text string, origins []call) int {
+	example, err := c.readExample(text, origins[0].caller)
+	if err == nil {
+		for _, origin := range origins {
+			if err = c.trace(example, origin); err == nil {
+				return len(example.placeholders)
+			}
+		}
+	}
+	complain("the example from %s: %v\n%s", origins[0].origin, err, text)
+	return 0
 }
