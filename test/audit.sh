@@ -6,4 +6,8 @@ export GOROOT GOCACHE="$PWD/cache" CGO_ENABLED=1
 here=$(dirname "$0")
 
 go build -C "$here/audit" -buildvcs=false -o "$PWD/audit" .
+./audit "$here/awkward" example.com/awkward/lib > summary
+diff - summary <<END
+example.com/awkward/lib: 32 functions, 31 examples with 68 placeholders, 1 styles without one
+END
 ./audit -packages "std cmd" "$GOROOT/src" os

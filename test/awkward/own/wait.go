@@ -1,0 +1,5 @@
+package own
+
+import clock "time"
+
+var wait = clock.Second
