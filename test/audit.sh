@@ -9,5 +9,8 @@ go build -C "$here/audit" -buildvcs=false -o "$PWD/audit" .
 ./audit "$here/awkward" example.com/awkward/lib > summary
 diff - summary <<END
 example.com/awkward/lib: 32 functions, 31 examples with 68 placeholders, 1 styles without one
+the compiler built 31 examples, 4 of them in their caller's package
 END
-./audit -packages "std cmd" "$GOROOT/src" os
+
+# Building cmd/ takes over a minute, so that's left to slow/audit_go.sh.
+./audit -packages "std cmd" -unbuilt cmd/ "$GOROOT/src" os

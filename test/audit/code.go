@@ -53,6 +53,7 @@ func load(folder string, patterns []string) *code {
 
 func newInfo() *types.Info {
 	return &types.Info{
+		Implicits:  map[ast.Node]types.Object{},
 		Types:      map[ast.Expr]types.TypeAndValue{},
 		Defs:       map[*ast.Ident]types.Object{},
 		Uses:       map[*ast.Ident]types.Object{},

@@ -13,6 +13,7 @@ import (
 
 // An example is the code that a report printed, once it's been checked.
 type example struct {
+	file         *ast.File
 	info         *types.Info
 	checked      *types.Package
 	statements   []ast.Node // Those after its placeholders, constants and types.
@@ -34,7 +35,7 @@ func (c *code) readExample(text string, caller *pkg) (*example, error) {
 	if err != nil {
 		return nil, err
 	}
-	e := &example{newInfo(), types.NewPackage(caller.ImportPath, "example"), nil, map[types.Object]bool{}}
+	e := &example{file, newInfo(), types.NewPackage(caller.ImportPath, "example"), nil, map[types.Object]bool{}}
 	for _, name := range ownTypes(text) {
 		e.checked.Scope().Insert(caller.checked.Scope().Lookup(name).(*types.TypeName))
 	}

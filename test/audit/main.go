@@ -1,7 +1,7 @@
 // Audit runs the built program, $PROGRAM, on Go code that has no errors, and checks each report
 // against that code. It shares nothing with src/, so that one slip can't be in both.
 //
-//	audit [-packages PATTERNS] FOLDER LIBRARY...
+//	audit [-packages PATTERNS] [-unbuilt SUBFOLDER] FOLDER LIBRARY...
 package main
 
 import (
@@ -18,6 +18,7 @@ import (
 
 var (
 	patterns = flag.String("packages", "./...", "what `go list` calls the folder's packages")
+	unbuilt  = flag.String("unbuilt", "", "a subfolder whose examples take too long to give to the compiler")
 	problems int
 )
 
@@ -44,35 +45,42 @@ func main() {
 	log.SetFlags(0)
 	flag.Parse()
 	code := load(must(filepath.Abs(flag.Arg(0))), strings.Fields(*patterns))
+	build := newBuild(code)
 	for _, library := range flag.Args()[1:] {
-		report := parseReport(string(output(".", os.Getenv("PROGRAM"), code.folder, "--library", library)))
-		calls := code.callsOf(library)
-		examples, placeholders, without := 0, 0, 0
-		for _, name := range slices.Sorted(maps.Keys(calls)) {
-			if report[name] == nil {
-				complain("%s.%s is called, but isn't in the report", library, name)
-			}
-		}
-		for _, name := range slices.Sorted(maps.Keys(report)) {
-			checkCounts(library+"."+name, report[name], calls[name])
-			for _, style := range report[name].styles {
-				origins := slices.DeleteFunc(slices.Clone(calls[name]), func(c call) bool { return c.origin != style.origin })
-				switch {
-				case len(origins) == 0:
-					complain("%s doesn't call %s.%s", style.origin, library, name)
-				case style.example == "":
-					without++
-				default:
-					examples++
-					placeholders += code.checkExample(style.example, origins)
-				}
-			}
-		}
-		fmt.Printf("%s: %d functions, %d examples with %d placeholders, %d styles without one\n", library, len(report), examples, placeholders, without)
+		code.audit(library, build)
 	}
+	build.run()
 	if problems > 0 {
 		log.Fatalf("%d problems", problems)
 	}
+}
+
+func (c *code) audit(library string, build *build) {
+	report := parseReport(string(output(".", os.Getenv("PROGRAM"), c.folder, "--library", library)))
+	calls := c.callsOf(library)
+	for _, name := range slices.Sorted(maps.Keys(calls)) {
+		if report[name] == nil {
+			complain("%s.%s is called, but isn't in the report", library, name)
+		}
+	}
+	examples, placeholders, without := 0, 0, 0
+	for _, name := range slices.Sorted(maps.Keys(report)) {
+		checkCounts(library+"."+name, report[name], calls[name])
+		for _, style := range report[name].styles {
+			origins := slices.DeleteFunc(slices.Clone(calls[name]), func(c call) bool { return c.origin != style.origin })
+			if len(origins) == 0 {
+				complain("%s doesn't call %s.%s", style.origin, library, name)
+			} else if style.example == "" {
+				without++
+			} else if example := c.checkExample(style.example, origins); example != nil {
+				examples, placeholders = examples+1, placeholders+len(example.placeholders)
+				if *unbuilt == "" || !strings.HasPrefix(style.origin, *unbuilt) {
+					build.add(style.example, example, origins[0])
+				}
+			}
+		}
+	}
+	fmt.Printf("%s: %d functions, %d examples with %d placeholders, %d styles without one\n", library, len(report), examples, placeholders, without)
 }
 
 func checkCounts(name string, reported *section, calls []call) {
@@ -94,16 +102,16 @@ func checkCounts(name string, reported *section, calls []call) {
 	}
 }
 
-// checkExample traces an example to one of the calls on its line, and counts its placeholders.
-func (c *code) checkExample(text string, origins []call) int {
+// checkExample traces an example to one of the calls on its line. It's nil if that fails.
+func (c *code) checkExample(text string, origins []call) *example {
 	example, err := c.readExample(text, origins[0].caller)
 	if err == nil {
 		for _, origin := range origins {
 			if err = c.trace(example, origin); err == nil {
-				return len(example.placeholders)
+				return example
 			}
 		}
 	}
 	complain("the example from %s: %v\n%s", origins[0].origin, err, text)
-	return 0
+	return nil
 }
