@@ -91,7 +91,12 @@ func (c *Checker) Format(source, caller string, ownTypes []string) (string, erro
 	for _, name := range ownTypes {
 		example.Scope().Insert(c.packages[caller].Scope().Lookup(name))
 	}
-	config := types.Config{Importer: importer(func(path string) *types.Package { return c.packages[path] })}
+	config := types.Config{Importer: importer(func(path string) *types.Package {
+		if found := c.packages[path]; found != nil && gotypes.MayImport(caller, found) {
+			return found
+		}
+		return nil
+	})}
 	if err := types.NewChecker(&config, c.fset, example, nil).Files([]*ast.File{file}); err != nil {
 		return "", err
 	}

@@ -266,3 +266,29 @@ test "a type of the caller's that has a builtin's name doesn't stop the report" 
     expect result.stdout.count("No call in this style") == 2
   })
 }
+
+test "an example never imports what the go command would refuse" with scenarios {
+  library = `
+    package kv
+    import "example.com/kv/internal/secret"
+    type Keyed[T any] = map[secret.Key]T
+    `
+  header = `import "example.com/kv"`
+  with_code(
+    [
+      ("kv/internal/secret/secret.go", "package secret; type Key int"),
+      ("kv/keyed.go", library),
+      (
+        "kv/near/near.go",
+        "package near; {header}; func f() kv.Keyed[int] \{ kv.Hash(``); return nil }",
+      ),
+      ("far/far.go", "package far; {header}; func f() kv.Keyed[int] \{ kv.Encode(1); return nil }"),
+      ("tool/main.go", "package main; const Size = 1"),
+      ("user/user.go", "package user; {header}; import t \"tool\"; var _ = kv.NewToken(t.Size)"),
+    ],
+    () => {
+      report = run_command("code -l example.com/kv").stdout
+      expect origins(report) == ["Encode", "Hash", "kv/near/near.go:1", "NewToken"]
+    },
+  )
+}

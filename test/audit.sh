@@ -8,7 +8,7 @@ here=$(dirname "$0")
 go build -C "$here/audit" -buildvcs=false -o "$PWD/audit" .
 ./audit "$here/awkward" example.com/awkward/lib > summary
 diff - summary <<END
-example.com/awkward/lib: 32 functions, 31 examples with 68 placeholders, 1 styles without one
+example.com/awkward/lib: 33 functions, 31 examples with 68 placeholders, 2 styles without one
 the compiler built 31 examples, 4 of them in their caller's package
 END
 

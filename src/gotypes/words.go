@@ -29,15 +29,16 @@ func (words Words) AreVisibleFrom(user *types.Package) bool {
 		if word.Object == nil || word.Object.Pkg() == nil || word.Object.Pkg() == user {
 			return false
 		}
-		return !word.Object.Exported() || !mayImport(user.Path(), word.Object.Pkg().Path())
+		return !word.Object.Exported() || !MayImport(user.Path(), word.Object.Pkg())
 	})
 }
 
-// mayImport applies the go command's rule about folders named internal.
-func mayImport(user, imported string) bool {
-	imported = "/" + imported + "/"
-	at := strings.LastIndex(imported, "/internal/")
-	return at < 0 || strings.HasPrefix("/"+user+"/", imported[:at+1])
+// MayImport applies the go command's rules about programs and about folders named internal, which
+// go/types doesn't know. A user's path starts with ./ if a standard package has the same one.
+func MayImport(user string, imported *types.Package) bool {
+	path := "/" + imported.Path() + "/"
+	at := strings.LastIndex(path, "/internal/")
+	return imported.Name() != "main" && (at < 0 || strings.HasPrefix("/"+strings.TrimPrefix(user, "./")+"/", path[:at+1]))
 }
 
 func Type(t types.Type) (words Words) {

@@ -46,3 +46,7 @@ func Redeclared(...any) (int, error) { return 0, nil }
 func SameField(...any)               {}
 func Shadowed(...any) bool           { return false }
 func Variadic(...any)                {}
+
+type Keyed[T any] = map[secret.Key]T
+
+func Internal(...any) {}

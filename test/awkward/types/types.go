@@ -94,3 +94,9 @@ func received(times <-chan time.Time) {
 }
 
 func variadic(names ...string) { lib.Variadic(names, len(names)) }
+
+// Spelled out, this result's type would need a package that only the library may import.
+func internal() lib.Keyed[int] {
+	lib.Internal()
+	return nil
+}
