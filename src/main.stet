@@ -5,9 +5,14 @@
 import cli
 import io
 import system
+import ./golang { Checker }
 import ./report
 import ./usage { Usage }
 import ./workspace { Workspace }
+
+// The code in the folder is only read. It's never changed or run.
+claim never uses files except [files.read]
+claim never uses programs
 
 // Picks typical examples of how a Go library's functions are called.
 data Options {
@@ -21,6 +26,13 @@ Options is cli.Cli {
 }
 
 fn run(options: Options) -> u8 {
+  // A function's calls vote for the package that Go found it in.
+  claim before usage.usages_in(package, function, _) {
+    last Checker.analyze(_, source, _) returned analysis
+      and source.path == package
+      and analysis.functions.has(function)
+  }
+
   var code = Workspace.open(options.folder.path())
   library = options.library else code.likely_library()
   var usages = List<Usage>()

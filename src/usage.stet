@@ -1,6 +1,6 @@
 // One call of a library function, as it's counted and shown.
 import ./draft { Draft }
-import ./outline { Function, Line }
+import ./outline { Function, Line, Operation }
 import ./survey { Survey }
 import ./trim
 
@@ -13,8 +13,23 @@ pub data Usage {
   draft: Draft?,  // A call that can't be made into an example still counts.
 }
 
+spec fn is_counted(call: Operation, wanted: [Text]) -> Bool {
+  call.is_library and call.kind == :call and (wanted.size == 0 or wanted.has(call.name))
+}
+
+spec fn counted_in(operations: [Operation], wanted: [Text]) -> [(Text, Line)] {
+  operations.filter(call => is_counted(call, wanted)).map(call => (call.name, call.line))
+}
+
 // Returns a function's calls of the library, or only those of `wanted` if that names any.
 pub fn usages_in(package: Str, function: Function, wanted: [Text]) -> List<Usage> {
+  // A call votes for the package that it's in, and names its own file.
+  claim every usage in result { usage.package == package and usage.file == function.file }
+
+  // Each call is there once, with its own name and line.
+  claim result.map(usage => (usage.callee, usage.line))
+    == function.statements.flat_map(statement => counted_in(statement.operations, wanted))
+
   survey = Survey.of(function)
   var usages = List<Usage>()
   for anchor, statement in function.statements {
