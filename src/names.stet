@@ -4,6 +4,25 @@ import ./outline { Piece, Symbol }
 
 pub type Names { pub readonly of_symbol: Map<Size, Text>, pub readonly function: Text }
 
+// Whether two variables may have one name: they did in the source, neither has been moved to a
+// placeholder, and one of them is still inside the statement that declares it.
+pub spec fn may_share(
+  symbols: [Symbol],
+  outer: Set<Size>,
+  placeholders: Set<Size>,
+  a: Size,
+  b: Size,
+) -> Bool {
+  a < symbols.size
+    and b < symbols.size
+    and symbols[a].kind is :variable | :stand_in
+    and symbols[b].kind is :variable | :stand_in
+    and symbols[a].name == symbols[b].name
+    and not placeholders.has(a)
+    and not placeholders.has(b)
+    and not (outer.has(a) and outer.has(b))
+}
+
 // `outer` is the variables that the example's statements declare at its top level.
 pub fn Names.choose(
   symbols: [Symbol],
@@ -11,10 +30,49 @@ pub fn Names.choose(
   outer: Set<Size>,
   placeholders: Set<Size>,
 ) -> Names {
+  claim every at in used { result.of_symbol.has(at) }
+
+  // No name stands for two things, unless it did in the source and they're still in two scopes.
+  claim every a, name in result.of_symbol {
+    every b, other in result.of_symbol {
+      if a != b and name == other { may_share(symbols, outer, placeholders, a, b) }
+    }
+  }
+
   var of_symbol = Map<Size, Text>()
   var anywhere = Set.of(used.map(at => symbols[at].name))
   var at_top = Set<Text>(), unshadowable = Set<Text>(), given = Set<Text>()
-  for at in used.sorted_by(each => (placeholders.has(each), priority(symbols[each]))) {
+  spec written = anywhere
+  order = used.sorted_by(each => (placeholders.has(each), priority(symbols[each])))
+  prove every at in order { at < symbols.size and written.has(symbols[at].name) }
+  prove every i in 0..order.size {
+    every j in i..order.size { is_named_before(symbols, placeholders, order[i], order[j]) }
+  }
+
+  for done, at in order {
+    invariant every i in 0..done { of_symbol.has(order[i]) }
+    invariant every name in written { anywhere.has(name) }
+    invariant every a, name in of_symbol {
+      a < symbols.size
+        and given.has(name)
+        and anywhere.has(name)
+        and (name == symbols[a].name or not written.has(name))
+        and (symbols[a].is_variable() or unshadowable.has(name))
+        and (at_top.has(name)
+          or (symbols[a].is_variable() and not outer.has(a))
+          or placeholders.has(a))
+    }
+
+    invariant every a, _ in of_symbol {
+      every j in done..order.size { is_named_before(symbols, placeholders, a, order[j]) }
+    }
+
+    invariant every a, name in of_symbol {
+      every b, other in of_symbol {
+        if a != b and name == other { may_share(symbols, outer, placeholders, a, b) }
+      }
+    }
+
     symbol = symbols[at]
     is_nested = symbol.is_variable() and not outer.has(at) and not placeholders.has(at)
 
@@ -40,6 +98,14 @@ pub fn Names.choose(
   Names { of_symbol, function }
 }
 
+// Placeholders are named last, and other variables just before them.
+spec fn is_named_before(symbols: [Symbol], placeholders: Set<Size>, a: Size, b: Size) -> Bool {
+  a < symbols.size
+    and b < symbols.size
+    and (placeholders.has(b)
+      or (not placeholders.has(a) and (symbols[b].is_variable() or not symbols[a].is_variable())))
+}
+
 // Those that come first keep their names.
 fn priority(symbol: Symbol) -> Int {
   match symbol.kind {
@@ -52,6 +118,8 @@ fn priority(symbol: Symbol) -> Int {
 }
 
 fn numbered(name: Str, taken: Set<Text>) -> Text {
+  claim not taken.has(result)
+
   var number = 2
   while taken.has("{name}{number}") { number += 1 }
   "{name}{number}"
