@@ -1,8 +1,8 @@
 // Makes an excerpt into Go source that stands by itself, with its imports and placeholders.
 import ./excerpt { Excerpt }
-import ./names { Names }
+import ./names { Names, were_alike }
 import ./outline { Function, Piece, Symbol }
-import ./placeholders
+import ./placeholders { Placeholder }
 
 // An example that hasn't been checked or formatted yet.
 pub data Draft {
@@ -18,8 +18,28 @@ pub data Draft {
 // leaves the reader to guess.
 pub fn Draft.effort(self) -> (Int, Int) { (@source.count("\n") + @loose_ends, @source.size) }
 
-// Returns none if the statements name something that can't be declared.
-pub fn Draft.of(function: Function, kept: Set<Size>) -> Draft? {
+// What a draft is written from.
+data Plan { excerpt: Excerpt, variables: List<Placeholder>, used: List<Size>, names: Names }
+
+// Every variable is defined or has a placeholder of its own type, and no two things are confused.
+spec fn Plan.is_sound(self, symbols: [Symbol]) -> Bool {
+  placeholders.cover(@variables, symbols, @excerpt.body)
+    and placeholders.have_own_types(@variables, symbols)
+    and every a, name in @names.of_symbol {
+      every b, other in @names.of_symbol {
+        if a != b and name == other {
+          were_alike(symbols, a, b)
+            and not (@excerpt.outer_variables.has(a) and @excerpt.outer_variables.has(b))
+            and every variable in @variables { variable.symbol != a }
+        }
+      }
+    }
+}
+
+// Returns none if a variable needs a placeholder, and its type can't be written.
+fn Plan.of(function: Function, kept: Set<Size>) -> Plan? {
+  claim if result is some(plan) { plan.is_sound(function.symbols) }
+
   symbols = function.symbols
   excerpt = Excerpt.of(function, kept)
   variables = placeholders.needed_by(symbols, excerpt.body) catch _ { return none }
@@ -30,7 +50,48 @@ pub fn Draft.of(function: Function, kept: Set<Size>) -> Draft? {
 
   hoisted = Set.of(variables.map(variable => variable.symbol))
   names = Names.choose(symbols, used, Set.of(excerpt.outer_variables), hoisted)
+  Plan { excerpt, variables, used, names }
+}
 
+spec fn Plan.placeholder_lines(self) -> [u8] {
+  @variables.flat_map(variable => {
+    name = @names.of_symbol.get(variable.symbol) else ""
+    "\nvar {name} ".bytes + @names.spelling(variable.spelled_type) + " // placeholder".bytes
+  })
+}
+
+spec fn Plan.is_ending(self, text: [u8]) -> Bool {
+  statements = @names.spelling(@excerpt.body) + "\n}\n".bytes
+  text == @placeholder_lines() + statements
+    or text == @placeholder_lines() + "\n".bytes + statements
+}
+
+// Returns the rest of the function: a line for each placeholder, and then the statements.
+fn Plan.ending(self, follows_declarations: Bool) -> Text {
+  claim @is_ending(result.bytes)
+
+  var text = ""
+  for variable in @variables {
+    name = @names.of_symbol[variable.symbol]
+    text.add("\nvar {name} {@names.text(variable.spelled_type)} // placeholder")
+  }
+
+  gap = if follows_declarations or not text.is_empty() { "\n" } else { "" }
+  "{text}{gap}{@names.text(@excerpt.body)}\n}\n"
+}
+
+// Returns none if the statements name something that can't be declared.
+pub fn Draft.of(function: Function, kept: Set<Size>) -> Draft? {
+  // The source ends with the placeholders and the statements of a sound plan.
+  claim if result is some(draft) {
+    Plan.of(function, kept) is some(plan)
+      and plan.is_sound(function.symbols)
+      and any at in 0..=draft.source.size { plan.is_ending(draft.source.bytes[at..]) }
+  }
+
+  symbols = function.symbols
+  plan = try Plan.of(function, kept)
+  Plan { excerpt, variables, used, names } = plan
   var imports = List<Text>(), own_types = List<Text>(), type_parameters = List<Text>()
   var declarations = "", local_types = ""
   for at in used {
@@ -47,11 +108,6 @@ pub fn Draft.of(function: Function, kept: Set<Size>) -> Draft? {
       :variable | :stand_in | :builtin => {}
       :unknown => return none
     }
-  }
-
-  for variable in variables {
-    name = names.of_symbol[variable.symbol]
-    declarations.add("\nvar {name} {names.text(variable.spelled_type)} // placeholder")
   }
 
   var source = match imports {
@@ -73,9 +129,10 @@ pub fn Draft.of(function: Function, kept: Set<Size>) -> Draft? {
 
   source.add("func {names.function}")
   if not type_parameters.is_empty() { source.add("[{type_parameters.join(", ")}]") }
-  source.add("() ({names.text(excerpt.results)}) \{")
-  if not declarations.is_empty() { source.add("{declarations}\n") }
-  source.add("{names.text(excerpt.body)}\n}\n")
+  source.add("() ({names.text(excerpt.results)}) \{{declarations}")
+  spec start = source.size
+  source.add(plan.ending(follows_declarations: not declarations.is_empty()))
+  prove plan.is_ending(source.bytes[start..])
   unfamiliar_count = used.count(at => symbols[at].kind is :own_type | :package(_, false))
   Draft { source, own_types, unfamiliar_count, loose_ends: variables.size + excerpt.unread_count }
 }

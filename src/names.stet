@@ -4,20 +4,25 @@ import ./outline { Piece, Symbol }
 
 pub type Names { pub readonly of_symbol: Map<Size, Text>, pub readonly function: Text }
 
-// Whether two variables may have one name: they did in the source, neither has been moved to a
-// placeholder, and one of them is still inside the statement that declares it.
-pub spec fn may_share(
+// Whether these are two variables that had one name in the source.
+pub spec fn were_alike(symbols: [Symbol], a: Size, b: Size) -> Bool {
+  a < symbols.size
+    and b < symbols.size
+    and symbols[a].kind is :variable | :stand_in
+    and symbols[b].kind is :variable | :stand_in
+    and symbols[a].name == symbols[b].name
+}
+
+// They may keep it if neither is a placeholder, and one is still inside the statement that declares
+// it.
+spec fn may_share(
   symbols: [Symbol],
   outer: Set<Size>,
   placeholders: Set<Size>,
   a: Size,
   b: Size,
 ) -> Bool {
-  a < symbols.size
-    and b < symbols.size
-    and symbols[a].kind is :variable | :stand_in
-    and symbols[b].kind is :variable | :stand_in
-    and symbols[a].name == symbols[b].name
+  were_alike(symbols, a, b)
     and not placeholders.has(a)
     and not placeholders.has(b)
     and not (outer.has(a) and outer.has(b))
@@ -125,7 +130,20 @@ fn numbered(name: Str, taken: Set<Text>) -> Text {
   "{name}{number}"
 }
 
+pub spec fn Names.spelling(self, pieces: [Piece]) -> [u8] {
+  pieces.flat_map(piece => match piece {
+    :code(code) => code.bytes
+    :name(symbol, role) if role != :implied => (@of_symbol.get(symbol) else "").bytes
+    else => []
+  })
+}
+
 pub fn Names.text(self, pieces: [Piece]) -> Text {
+  claim result.bytes == @spelling(pieces)
+  claim every piece in pieces {
+    if piece is :name(symbol, role) and role != :implied { @of_symbol.has(symbol) }
+  }
+
   var text = ""
   for piece in pieces {
     match piece {

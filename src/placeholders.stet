@@ -20,22 +20,26 @@ spec fn is_undefined_at(symbols: [Symbol], body: [Piece], at: Int, symbol: Size)
     and every before in 0..=at { not defines(body[before], symbol) }
 }
 
-pub fn needed_by(symbols: [Symbol], body: [Piece]) -> List<Placeholder> {
-  // Every variable is defined before it's used, or else has a placeholder.
-  claim if succeeds {
-    every at, piece in body {
-      if piece is :name(symbol, _) and is_undefined_at(symbols, body, at, symbol) {
-        any placeholder in result { placeholder.symbol == symbol }
-      }
+// Every variable is defined before it's used, or else has a placeholder.
+pub spec fn cover(placeholders: [Placeholder], symbols: [Symbol], body: [Piece]) -> Bool {
+  every at, piece in body {
+    if piece is :name(symbol, _) and is_undefined_at(symbols, body, at, symbol) {
+      any placeholder in placeholders { placeholder.symbol == symbol }
     }
   }
+}
 
-  // A placeholder has its variable's own type.
+// A placeholder has its variable's own type.
+pub spec fn have_own_types(placeholders: [Placeholder], symbols: [Symbol]) -> Bool {
+  every placeholder in placeholders {
+    placeholder.symbol < symbols.size
+      and symbols[placeholder.symbol].declaration == placeholder.spelled_type
+  }
+}
+
+pub fn needed_by(symbols: [Symbol], body: [Piece]) -> List<Placeholder> {
   claim if succeeds {
-    every placeholder in result {
-      placeholder.symbol < symbols.size
-        and symbols[placeholder.symbol].declaration == placeholder.spelled_type
-    }
+    cover(result, symbols, body) and have_own_types(result, symbols)
   }
 
   // It only gives up on a variable that has no type to write.
