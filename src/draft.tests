@@ -1,5 +1,6 @@
 import ./fixtures { outline_of }
 import ./golang { Checker }
+import ./usage
 
 // Makes an example of the statements at these positions, counting in source order.
 fn example_of(kept: [Size], code: Str) -> Text? {
@@ -176,4 +177,71 @@ test "an example is checked without the caller's variables" {
 test "one of the caller's types can be the argument of another" {
   code = `type point struct{}; type box[T any] struct{}; func f() { kv.Encode(box[point]{}) }`
   expect example_of([0], code) is not none
+}
+
+// Generated functions. Each variable is an array of a length of its own, and each use converts it
+// to that type. So an example compiles only if each name still means its own variable, of its own
+// type.
+type Name = x | x2 | example
+
+table Form | code: Str                                  | is_block: Bool | defines: Bool {
+  use      | `kv.Encode(OLD)`                           | false          | false
+  derive   | `NEW := TYPE{OLD}`                         | false          | true
+  declare  | `var NEW TYPE`                             | false          | true
+  block    | `{`                                        | true           | false
+  header   | `if NEW := (TYPE{OLD}); kv.Hash("") > 0 {` | true           | true
+  looping  | `for _, NEW := range []TYPE{{OLD}} {`      | true           | true
+  literal  | `_ = func(NEW TYPE) {`                     | true           | true
+}
+
+type Step = close | add(form: Form, new: Name, old_name: Name, is_kept: Bool)
+data Scope { lengths: Map<Name, Int>, is_kept: Bool, is_inside_kept: Bool }
+
+// Returns a function, and some of its statements that an example could keep.
+fn generate(steps: [Step]) -> (Text, List<Size>) {
+  var code = "func f(x [1]any, x2 [2]any, example [3]any) \{\nkv.Hash(``)\n"
+  var kept: List<Size> = [0], statement = 0
+  lengths = Map.of(Name.all, name => (name, Int(name) + 1))
+  var scopes: List<Scope> = [Scope { lengths, is_kept: false, is_inside_kept: false }]
+  for step in steps {
+    :add(form, new, old_name, is_wanted) = step else {
+      if scopes.size > 1 and scopes.pop() is not none { code.add("}\n") }
+      continue
+    }
+
+    // Go doesn't let one scope declare a name twice.
+    around = copy scopes[scopes.size - 1]
+    if form.defines and not form.is_block and around.lengths.has(new) { continue }
+    statement += 1
+    length = statement + 3
+    old_length =
+      scopes.filter_map(scope => scope.lengths.get(old_name)).last() else panic("it's a parameter")
+    line = form.code.replace("NEW", new.name).replace("TYPE", "[{length}]any")
+    code.add("{line.replace("OLD", "[{old_length}]any({old_name.name})")}\n")
+    is_kept = is_wanted and (around.is_kept or not around.is_inside_kept)
+    if is_kept { kept.push(statement) }
+    if form.is_block {
+      scopes.push(Scope {
+        lengths: Map(),
+        is_kept,
+        is_inside_kept: is_kept or around.is_inside_kept,
+      })
+    }
+
+    if form.defines { scopes[scopes.size - 1].lengths[new] = length }
+  }
+
+  (code + "}\n".repeat(scopes.size), kept)
+}
+
+test "each name keeps its variable and its type, whatever is left out" (steps: List<Step>) {
+  (code, kept) = generate(steps)
+  var checker = Checker.new()
+  function = outline_of(edit checker, code)
+  drafts = [Draft.of(function, Set.of(kept))]
+    + usage.usages_in("app", function, []).map(each => each.draft)
+  for each_draft in drafts {
+    draft = each_draft else panic("every type here can be written: {code}")
+    expect checker.format(draft.source, "app", []) succeeds
+  }
 }
