@@ -33,6 +33,22 @@ fn run(options: Options) -> u8 {
       and analysis.functions.has(function)
   }
 
+  // The report is on all the calls that were found.
+  claim before report.choose(counted, _) {
+    every usage.usages_in(_, _, _) returned found {
+      every call in found { counted.has(call) }
+    }
+  }
+
+  // What's printed is the whole report on the sections that were chosen, and nothing else.
+  claim if succeeds {
+    (result != 0 and not report.choose called) or any report.choose(_, _) returned sections {
+      any report.write(_, written) returned text {
+        identical(written, sections) and io.printed() == text.bytes
+      }
+    }
+  }
+
   var code = Workspace.open(options.folder.path())
   library = options.library else code.likely_library()
   var usages = List<Usage>()
@@ -41,7 +57,8 @@ fn run(options: Options) -> u8 {
   })
 
   if not usages.is_empty() {
-    text = report.write(library, usages, each => code.compile(each.package, try each.draft))
+    sections = report.choose(usages, each => code.compile(each.package, try each.draft))
+    text = report.write(library, sections)
     io.with_stdout(add => add(text))
   }
 

@@ -1,27 +1,130 @@
-// Writes the report, in Markdown.
+// Chooses what the report shows, and writes it in Markdown.
 import printf
 import ./styles { Style }
 import ./usage { Usage }
 
-// `compile` returns a call's formatted example, or none if it doesn't compile.
-pub fn write(library: Str, usages: [Usage], compile: fn(Usage) -> Text?) -> Text {
-  var text = "# Examples of {printf.replace_control_chars(library)}\n"
-  functions = usages.group_by(usage => usage.callee).entry_list()
-  for function in functions.sorted_by(each => (-styles.packages_of(each.value).size, each.key)) {
-    calls = function.value
-    packages = styles.packages_of(calls).size
-    text.add("\n## {function.key}\n\n")
-    text.add(
-      "{calls.size.with_noun("call", "calls")} in {packages.with_noun("package", "packages")}.\n"
-    )
-    for index, style in styles.group(calls) {
-      text.add("\n### Style {index + 1}: {share(style.votes(), packages)}\n\n")
-      text.add("Steps: {style.steps.join(" → ")}\n\n")
-      text.add(best_example(style, compile))
+// What's said about one of the library's functions.
+pub data Section { callee: Text, calls: List<Usage>, packages: Size, entries: List<Entry> }
+
+// A style, and the call that's shown for it. There's no code if none of its calls compiles.
+pub data Entry { style: Style, shown: Usage, code: Text? }
+
+// Its styles share out its calls and their packages, and each shows one of its own calls.
+spec fn Section.is_fair(self) -> Bool {
+  @entries.sum(entry => entry.style.usages.size) == @calls.size
+    and (every call in @calls {
+      any entry in @entries { entry.style.usages.has(call) }
+    })
+    and every entry in @entries {
+      entry.style.usages.has(entry.shown)
+        and entry.style.voters.size <= @packages
+        and every call in entry.style.usages { @calls.has(call) }
     }
+}
+
+// `compile` returns a call's formatted example, or none if it doesn't compile.
+pub fn choose(usages: [Usage], compile: fn(Usage) -> Text?) -> List<Section> {
+  claim every usage in usages {
+    any section in result { section.callee == usage.callee }
+  }
+
+  claim every section in result {
+    section.calls == usages.filter(usage => usage.callee == section.callee)
+      and section.packages == styles.packages_of(section.calls).size
+      and section.is_fair()
+  }
+
+  functions = usages.group_by(usage => usage.callee).entry_list()
+  var sections = List<Section>()
+  for function in functions.sorted_by(each => (-styles.packages_of(each.value).size, each.key)) {
+    sections.push(Section.of(function.key, function.value, compile))
+  }
+
+  sections
+}
+
+fn Section.of(callee: Str, calls: [Usage], compile: fn(Usage) -> Text?) -> Section {
+  claim result.callee == callee and result.calls == calls
+  claim result.packages == styles.packages_of(result.calls).size and result.is_fair()
+
+  packages = styles.packages_of(calls)
+  var entries = List<Entry>()
+  for style in styles.group(calls) {
+    proof pigeonhole(style.voters.keys(), voter => voter, packages.keys())
+    entries.push(best_example(style, compile))
+  }
+
+  Section { callee, calls, packages: packages.size, entries }
+}
+
+fn best_example(style: Style, compile: fn(Usage) -> Text?) -> Entry {
+  claim identical(result.style, style) and style.usages.has(result.shown)
+
+  // The code is that of the very call that's named.
+  claim result.code is none
+    or any code_of(usage, _) returned code { usage == result.shown and code == result.code }
+
+  for usage in style.candidates() {
+    if code_of(usage, compile) is some(code) { return Entry { style, shown: usage, code } }
+  }
+
+  first = style.usages.min_by(usage => (usage.file, usage.line)) else panic("a style has a call")
+  Entry { style, shown: first, code: none }
+}
+
+// A claim can name this function's calls, and can't name a closure's.
+fn code_of(usage: Usage, compile: fn(Usage) -> Text?) -> Text? { compile(usage) }
+
+// The report has just a title, and these lines for each section.
+pub spec fn layout(library: Str, sections: [Section]) -> [u8] {
+  title(library).bytes + sections.flat_map(section => section_layout(section))
+}
+
+spec fn section_layout(section: Section) -> [u8] {
+  heading(section).bytes
+    + range_list(0, section.entries.size).flat_map(at => entry_layout(section, at))
+}
+
+spec fn entry_layout(section: Section, at: Int) -> [u8] {
+  entry = section.entries.get(at) else return []
+  style_heading(at, entry.style, section.packages).bytes + example(entry).bytes
+}
+
+pub fn write(library: Str, sections: [Section]) -> Text {
+  claim result.bytes == layout(library, sections)
+
+  var text = title(library)
+  for section in sections { text.add(write_section(section)) }
+  text
+}
+
+fn write_section(section: Section) -> Text {
+  claim result.bytes == section_layout(section)
+
+  var text = heading(section)
+  for at, entry in section.entries {
+    invariant text.bytes
+      == heading(section).bytes + range_list(0, at).flat_map(done => entry_layout(section, done))
+
+    text.add(style_heading(at, entry.style, section.packages))
+    text.add(example(entry))
   }
 
   text
+}
+
+fn title(library: Str) -> Text { "# Examples of {printf.replace_control_chars(library)}\n" }
+
+fn heading(section: Section) -> Text {
+  calls = section.calls.size.with_noun("call", "calls")
+  "\n## {section.callee}\n\n{calls} in {section.packages.with_noun("package", "packages")}.\n"
+}
+
+fn style_heading(at: Size, style: Style, packages: Size) -> Text {
+  // The number of votes that's printed is the number of packages that use the style.
+  claim result.starts_with("\n### Style {at + 1}: {style.voters.size.with_commas()} of ")
+
+  "\n### Style {at + 1}: {share(style.votes(), packages)}\n\nSteps: {style.steps.join(" → ")}\n\n"
 }
 
 fn share(votes: Size, packages: Size) -> Text {
@@ -29,21 +132,18 @@ fn share(votes: Size, packages: Size) -> Text {
   "{votes.with_commas()} of {packages.with_noun("package", "packages")} ({percent}%)"
 }
 
-fn best_example(style: Style, compile: fn(Usage) -> Text?) -> Text {
-  for usage in style.candidates() {
-    if compile(usage) is some(code) { return example(usage, code) }
+// No line of Go starts with three backticks, so the code can't end the fence.
+fn example(entry: Entry) -> Text {
+  // An example starts by naming its file and line, and then has all of its code.
+  claim if entry.code is some(code) {
+    result.starts_with("From {printf.replace_control_chars(entry.shown.file)}:{entry.shown.line}:")
+      and result.ends_with("```go\n{code}```\n")
   }
 
-  first = style.usages.min_by(usage => (usage.file, usage.line)) else panic("a style has a call")
-  "No call in this style can be cut down to an example that compiles. See {origin(first)}.\n"
-}
-
-// No line of Go starts with three backticks, so the code can't end the fence.
-fn example(usage: Usage, code: Str) -> Text {
-  // An example starts by naming its file and line.
-  claim result.starts_with("From {printf.replace_control_chars(usage.file)}:{usage.line}:")
-
-  "From {origin(usage)}:\n\n```go\n{code}```\n"
+  match entry.code {
+    some(code) => "From {origin(entry.shown)}:\n\n```go\n{code}```\n"
+    none => "No call in this style can be cut down to an example that compiles. See {origin(entry.shown)}.\n"
+  }
 }
 
 fn origin(usage: Usage) -> Text { "{printf.replace_control_chars(usage.file)}:{usage.line}" }
