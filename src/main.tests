@@ -292,3 +292,42 @@ test "an example never imports what the go command would refuse" with scenarios 
     },
   )
 }
+
+test "a package that's in the folder several times still has one vote" with scenarios {
+  code = `package a; import "example.com/kv"; var _ = kv.Hash("")`
+  with_code(
+    [
+      ("a@v1/a.go", code),
+      ("a@v2/a.go", code),
+      ("b/b.go", `package b; import _ "a"`),
+      ("b/vendor/a/a.go", code),
+      ("fork/a.go", code),
+      ("fork/go.mod", "module a"),
+    ],
+    () => {
+      result = run_command("code -l example.com/kv")
+      expect result.stdout.contains("1 call in 1 package.\n\n### Style 1: 1 of 1 package (100%)")
+      expect origins(result.stdout) == ["Hash", "a@v1/a.go:1"]
+      expect result.stderr
+        == "usage-picker: warning: skipped a@v2: another folder also holds a\n"
+          + "usage-picker: warning: skipped fork: another folder also holds a\n"
+    },
+  )
+}
+
+test "an origin is right in a file with a byte-order mark and CR LF" with scenarios {
+  lines: List<Text> = [
+    "\u{feff}package a",
+    `import "example.com/kv"`,
+    "/* two",
+    "lines */ var _ = kv.Encode(`one",
+    "two` + string(kv.",
+    "Hash(",
+    "``)))",
+  ]
+  with_code([("a/a.go", lines.join("\r\n"))], () => {
+    report = run_command("code").stdout
+    expect origins(report) == ["Encode", "a/a.go:4", "Hash", "a/a.go:6"]
+    expect report.contains("kv.Encode(`one\ntwo` + string(") and not report.contains("\r")
+  })
+}
