@@ -34,6 +34,14 @@ pub fn choose(usages: [Usage], compile: fn(Usage) -> Text?) -> List<Section> {
       and section.is_fair()
   }
 
+  // Each example is the code of the very call that it names.
+  claim every section in result {
+    every entry in section.entries {
+      entry.code is none
+        or any code_of(usage, _) returned code { usage == entry.shown and code == entry.code }
+    }
+  }
+
   functions = usages.group_by(usage => usage.callee).entry_list()
   var sections = List<Section>()
   for function in functions.sorted_by(each => (-styles.packages_of(each.value).size, each.key)) {
@@ -46,6 +54,10 @@ pub fn choose(usages: [Usage], compile: fn(Usage) -> Text?) -> List<Section> {
 fn Section.of(callee: Str, calls: [Usage], compile: fn(Usage) -> Text?) -> Section {
   claim result.callee == callee and result.calls == calls
   claim result.packages == styles.packages_of(result.calls).size and result.is_fair()
+  claim every entry in result.entries {
+    entry.code is none
+      or any code_of(usage, _) returned code { usage == entry.shown and code == entry.code }
+  }
 
   packages = styles.packages_of(calls)
   var entries = List<Entry>()
@@ -59,8 +71,6 @@ fn Section.of(callee: Str, calls: [Usage], compile: fn(Usage) -> Text?) -> Secti
 
 fn best_example(style: Style, compile: fn(Usage) -> Text?) -> Entry {
   claim identical(result.style, style) and style.usages.has(result.shown)
-
-  // The code is that of the very call that's named.
   claim result.code is none
     or any code_of(usage, _) returned code { usage == result.shown and code == result.code }
 
