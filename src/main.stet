@@ -57,7 +57,7 @@ fn run(options: Options) -> u8 {
   })
 
   if not usages.is_empty() {
-    sections = report.choose(usages, each => code.compile(each.package, try each.draft))
+    sections = report.choose(usages, code)
     text = report.write(library, sections)
     io.with_stdout(add => add(text))
   }

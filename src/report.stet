@@ -1,7 +1,9 @@
 // Chooses what the report shows, and writes it in Markdown.
 import printf
+import ./golang { Checker }
 import ./styles { Style }
 import ./usage { Usage }
+import ./workspace { Workspace }
 
 // What's said about one of the library's functions.
 pub data Section { callee: Text, calls: List<Usage>, packages: Size, entries: List<Entry> }
@@ -22,8 +24,15 @@ spec fn Section.is_fair(self) -> Bool {
     }
 }
 
-// `compile` returns a call's formatted example, or none if it doesn't compile.
-pub fn choose(usages: [Usage], compile: fn(Usage) -> Text?) -> List<Section> {
+// An entry's code is just what Go returned, once it had checked that very call's draft.
+spec fn Entry.was_checked(self) -> Bool {
+  @code is none
+    or any Checker.format(_, source, caller, _) returned formatted {
+      @code == formatted and caller == @shown.package and @shown.draft?.source == source
+    }
+}
+
+pub fn choose(usages: [Usage], workspace: Workspace) -> List<Section> {
   claim every usage in usages {
     any section in result { section.callee == usage.callee }
   }
@@ -34,56 +43,48 @@ pub fn choose(usages: [Usage], compile: fn(Usage) -> Text?) -> List<Section> {
       and section.is_fair()
   }
 
-  // Each example is the code of the very call that it names.
   claim every section in result {
-    every entry in section.entries {
-      entry.code is none
-        or any code_of(usage, _) returned code { usage == entry.shown and code == entry.code }
-    }
+    every entry in section.entries { entry.was_checked() }
   }
 
   functions = usages.group_by(usage => usage.callee).entry_list()
   var sections = List<Section>()
   for function in functions.sorted_by(each => (-styles.packages_of(each.value).size, each.key)) {
-    sections.push(Section.of(function.key, function.value, compile))
+    sections.push(Section.of(function.key, function.value, workspace))
   }
 
   sections
 }
 
-fn Section.of(callee: Str, calls: [Usage], compile: fn(Usage) -> Text?) -> Section {
+fn Section.of(callee: Str, calls: [Usage], workspace: Workspace) -> Section {
   claim result.callee == callee and result.calls == calls
   claim result.packages == styles.packages_of(result.calls).size and result.is_fair()
-  claim every entry in result.entries {
-    entry.code is none
-      or any code_of(usage, _) returned code { usage == entry.shown and code == entry.code }
-  }
+  claim every entry in result.entries { entry.was_checked() }
 
   packages = styles.packages_of(calls)
   var entries = List<Entry>()
   for style in styles.group(calls) {
     proof pigeonhole(style.voters.keys(), voter => voter, packages.keys())
-    entries.push(best_example(style, compile))
+    entries.push(best_example(style, workspace))
   }
 
   Section { callee, calls, packages: packages.size, entries }
 }
 
-fn best_example(style: Style, compile: fn(Usage) -> Text?) -> Entry {
+fn best_example(style: Style, workspace: Workspace) -> Entry {
   claim identical(result.style, style) and style.usages.has(result.shown)
-  claim result.code is none
-    or any code_of(usage, _) returned code { usage == result.shown and code == result.code }
+  claim result.was_checked()
 
   for usage in style.candidates() {
-    if code_of(usage, compile) is some(code) { return Entry { style, shown: usage, code } }
+    draft = usage.draft else panic("a candidate has a draft")
+    if workspace.compile(usage.package, draft) is some(code) {
+      return Entry { style, shown: usage, code }
+    }
   }
 
   first = style.usages.min_by(usage => (usage.file, usage.line)) else panic("a style has a call")
   Entry { style, shown: first, code: none }
 }
-
-// A claim can name this function's calls, and can't name a closure's.
-fn code_of(usage: Usage, compile: fn(Usage) -> Text?) -> Text? { compile(usage) }
 
 // The report has just a title, and these lines for each section.
 pub spec fn layout(library: Str, sections: [Section]) -> [u8] {
