@@ -1,6 +1,10 @@
 # Notes
 
 ## Open questions
+- **Does an example have to build by itself?** We read rule 5 as "it compiles in the package that it
+  came from", so it may name that package's types, and won't build without them. Declaring them would
+  bring their fields and methods too, and refusing such examples would leave up to one style in four
+  without any.
 - **Which package is the library?** The spec gives only a folder. We take the package that most
   others there import, and `--library` overrides that. A library is one package.
 - **Are tests real uses?** We say no, and don't read `_test.go` files.
@@ -8,7 +12,7 @@
   its callers. Only the library itself and vendored packages don't.
 - **What's the right type for a value from a package that isn't in the folder?** Nothing says, so we
   use the type of the parameter that it's passed to, or of a value that's later assigned to it. That
-  may be wider than the real one, such as `any`.
+  may be wider than the real one, such as `any`, or narrower.
 - **How similar is similar?** We allow one step in four to differ, so sequences of three steps or fewer
   have to be the same.
 
@@ -37,6 +41,8 @@
   caller's types and of other packages, and then the shortest.
 - A call that can't be made into an example still votes. If a style has no other, the report says so,
   and gives a call's file and line.
+- A call has no example if that would need a type that its caller can't write or import, or both a
+  builtin and a type of the caller's that has the same name.
 - An example names the caller's own types without declaring them, and says so in a comment. The
   caller's functions and fields become placeholders, and its constants are declared by their values.
 - Comments are dropped, `// ...` marks statements left out of a block, and `_ = x` or a last `return`
