@@ -331,3 +331,14 @@ test "an origin is right in a file with a byte-order mark and CR LF" with scenar
     expect report.contains("kv.Encode(`one\ntwo` + string(") and not report.contains("\r")
   })
 }
+
+test "an example with real types beats a shorter one with a guessed type" with scenarios {
+  header = `import "example.com/kv"`
+  with_code(
+    [
+      ("a/a.go", "package a; {header}; import \"geo\"; func f(p geo.Point) \{ kv.Encode(p) }"),
+      ("b/b.go", "package b; {header}; func f(names []string) \{ kv.Encode(names) }"),
+    ],
+    () => expect origins(run_command("code").stdout) == ["Encode", "b/b.go:1"],
+  )
+}
