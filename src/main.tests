@@ -1,5 +1,5 @@
 // These tests run the real main on a simulated machine.
-import server/scenarios { CommandResult, run_command }
+import server/scenarios { CommandResult, run_command, write_file }
 import ./fixtures { with_code }
 
 fn refusal(message: Str) -> CommandResult {
@@ -341,4 +341,41 @@ test "an example with real types beats a shorter one with a guessed type" with s
     ],
     () => expect origins(run_command("code").stdout) == ["Encode", "b/b.go:1"],
   )
+}
+
+// Returns the words of each line that declares a placeholder and has no more to say about it.
+fn plain_placeholders(report: Str) -> List<Text> {
+  report.lines()
+    .filter(line => line.ends_with("// placeholder"))
+    .map(line => line.words().list().join(" "))
+}
+
+test "a missing package changes no placeholder's type without saying so" with scenarios {
+  written = each("geo.Thing", "*geo.Point", "[]geo.Thing", "geo.Name", "geo.Closer")
+  body = each(
+    `kv.Encode(x)`,
+    `kv.Encode(&x)`,
+    `kv.Encode(s.x)`,
+    `if kv.Hash(key) > 0 { log.Print(x) }`,
+    `var c geo.Closer = file; if key == "" { c = file }; kv.Encode(c)`,
+  )
+  code = """
+    package a
+    import ("example.com/kv"; "geo"; "log"; "os")
+    type server struct\{ x {written} }
+    func (s server) f(x {written}, key string, file *os.File) \{ {body}; log.Print() }
+    """
+  geo =
+    `package geo; type (Thing any; Point struct{}; Name string; Closer interface{ Close() error })`
+  with_code([("a/a.go", code)], () => {
+    without_geo = run_command("code -l example.com/kv").stdout
+    expect without_geo.contains("// placeholder")
+
+    write_file("code/geo/geo.go", geo)
+    with_geo = run_command("code -l example.com/kv")
+    expect with_geo.stderr == ""
+    for line in plain_placeholders(without_geo) {
+      expect plain_placeholders(with_geo.stdout).has(line)
+    }
+  })
 }
