@@ -12,12 +12,14 @@
   its callers. Only the library itself and vendored packages don't.
 - **What's the right type for a value from a package that isn't in the folder?** Nothing says, so we
   use the type of the parameter that it's passed to, or of a value that's later assigned to it. That
-  may be wider than the real one, such as `any`, or narrower.
+  may be wider than the real one, such as `any`, or narrower, so its line says `(guessed type)`.
+  Refusing such examples would leave some styles without any.
 - **How similar is similar?** We allow one step in four to differ, so sequences of three steps or fewer
   have to be the same.
 
 ## Rules that must always hold
 1. Every variable in an example is defined there, or is declared as a placeholder of the right type.
+   If that type can't be known, the placeholder says that it has a guess.
 2. A calling package gets one vote per style, however often it repeats it.
 3. Every example names the file and the line that it came from.
 4. Every call is counted in exactly one style, and a style's example is one of its own calls.
@@ -37,8 +39,8 @@
 - A sequence joins the nearest similar sequence that leads a style. The more popular ones lead.
 - Functions are listed by how many packages call them, and styles by their votes. Ties go to fewer
   steps and then to the alphabet, and never to the number of calls.
-- A style's example is the one nearest its leading sequence, then the one that names fewest of the
-  caller's types and of other packages, and then the shortest.
+- A style's example is the one nearest its leading sequence, then the one that guesses fewest types,
+  then the one that names fewest of the caller's types and of other packages, and then the shortest.
 - A call that can't be made into an example still votes. If a style has no other, the report says so,
   and gives a call's file and line.
 - A call has no example if that would need a type that its caller can't write or import, or both a

@@ -10,6 +10,7 @@ pub data Draft {
   own_types: List<Text>,  // The calling package's types that it names.
   // How many of those it has, and packages other than the library and the standard ones.
   unfamiliar_count: Size,
+  guess_count: Size,  // How many of its placeholders have a guessed type.
   // How many variables come from nowhere or go nowhere: its placeholders and its unread results.
   loose_ends: Size,
 }
@@ -56,7 +57,8 @@ fn Plan.of(function: Function, kept: Set<Size>) -> Plan? {
 spec fn Plan.placeholder_lines(self) -> [u8] {
   @variables.flat_map(variable => {
     name = @names.of_symbol.get(variable.symbol) else ""
-    "\nvar {name} ".bytes + @names.spelling(variable.spelled_type) + " // placeholder".bytes
+    comment = if variable.is_guess { " // placeholder (guessed type)" } else { " // placeholder" }
+    "\nvar {name} ".bytes + @names.spelling(variable.spelled_type) + comment.bytes
   })
 }
 
@@ -73,7 +75,8 @@ fn Plan.ending(self, follows_declarations: Bool) -> Text {
   var text = ""
   for variable in @variables {
     name = @names.of_symbol[variable.symbol]
-    text.add("\nvar {name} {@names.text(variable.spelled_type)} // placeholder")
+    comment = if variable.is_guess { " // placeholder (guessed type)" } else { " // placeholder" }
+    text.add("\nvar {name} {@names.text(variable.spelled_type)}{comment}")
   }
 
   gap = if follows_declarations or not text.is_empty() { "\n" } else { "" }
@@ -134,7 +137,9 @@ pub fn Draft.of(function: Function, kept: Set<Size>) -> Draft? {
   source.add(plan.ending(follows_declarations: not declarations.is_empty()))
   prove plan.is_ending(source.bytes[start..])
   unfamiliar_count = used.count(at => symbols[at].kind is :own_type | :package(_, false))
-  Draft { source, own_types, unfamiliar_count, loose_ends: variables.size + excerpt.unread_count }
+  guess_count = variables.count(variable => variable.is_guess)
+  loose_ends = variables.size + excerpt.unread_count
+  Draft { source, own_types, unfamiliar_count, guess_count, loose_ends }
 }
 
 // Adds the symbols that the pieces name to `used`, each after those that its declaration needs.

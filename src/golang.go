@@ -310,7 +310,7 @@ const shortLiteral = 4
 func (w *writer) visit(node ast.Node) {
 	start := len(w.pieces)
 	w.noteRoles(node)
-	if expression, ok := node.(ast.Expr); ok && w.standIn(expression) {
+	if expression, ok := node.(ast.Expr); ok && (w.guess(expression) || w.standIn(expression)) {
 		return
 	}
 	switch n := node.(type) {
@@ -525,11 +525,6 @@ func (w *writer) standIn(expression ast.Expr) bool {
 		return true
 	}
 
-	variable, _ := expression.(*ast.Ident)
-	isInferred := w.inferred[w.info.Uses[variable]] != nil
-	if parameter := w.wanted[expression]; parameter != nil && !isInferred && !w.callsLibrary(expression) {
-		return replace(expression.End(), gotypes.ArgumentName(expression, parameter), parameter.Type(), RoleRead)
-	}
 	if name, ok := gotypes.WithoutTypeArguments(expression).(*ast.Ident); ok {
 		if function, ok := w.info.Uses[name].(*types.Func); ok && function.Pkg() == w.own {
 			return replace(expression.End(), name.Name, cmp.Or(w.info.Instances[name].Type, function.Type()), RoleRead)
@@ -547,6 +542,22 @@ func (w *writer) standIn(expression ast.Expr) bool {
 		return replace(selector.X.End(), field.Name(), field.Type(), w.roles[selector.X])
 	}
 	return false
+}
+
+// guess puts a variable of the parameter's type in the place of an argument whose own type is
+// unknown, and reports whether it did.
+func (w *writer) guess(argument ast.Expr) bool {
+	variable, _ := argument.(*ast.Ident)
+	parameter := w.wanted[argument]
+	if parameter == nil || w.inferred[w.info.Uses[variable]] != nil || w.callsLibrary(argument) {
+		return false
+	}
+	key := [2]string{types.ExprString(argument), types.TypeString(parameter.Type(), nil)}
+	symbol := w.symbol(key, func() Symbol {
+		return w.guessed(gotypes.VariableName(gotypes.ArgumentName(argument, parameter)), SymbolKindStandIn{}, parameter.Type())
+	})
+	w.replace(argument.Pos(), argument.End(), PieceName{symbol, RoleRead})
+	return true
 }
 
 // comesFromOutside reports whether an expression is a receiver, a parameter or a global, or a field
@@ -697,13 +708,22 @@ func (o *outliner) symbolOf(object types.Object) int {
 			}
 			return o.declared(object.Name(), SymbolKindLocalType{}, gotypes.Definition(object))
 		}
-		return o.variable(object.Name(), SymbolKindVariable{}, cmp.Or(o.inferred[object], object.Type()))
+		if inferred := o.inferred[object]; inferred != nil {
+			return o.guessed(object.Name(), SymbolKindVariable{}, inferred)
+		}
+		return o.variable(object.Name(), SymbolKindVariable{}, object.Type())
 	})
 }
 
 func (o *outliner) variable(name string, kind SymbolKind, t types.Type) Symbol {
 	symbol := o.declared(name, kind, gotypes.Type(t))
 	symbol.IsError = gotypes.IsError(t)
+	return symbol
+}
+
+func (o *outliner) guessed(name string, kind SymbolKind, t types.Type) Symbol {
+	symbol := o.variable(name, kind, t)
+	symbol.IsGuess = true
 	return symbol
 }
 

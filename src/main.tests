@@ -230,7 +230,7 @@ test "missing packages, import cycles and damaged files don't stop the report" w
       result = run_command("code")
       expect result.exit_code == 0
       expect origins(result.stdout) == ["Encode", "c/c.go:1", "Hash", "a/a.go:1"]
-      expect result.stdout.contains("var key string // placeholder")
+      expect result.stdout.contains("var key string // placeholder (guessed type)")
       warnings = result.stderr.lines().map(line => line.trim_prefix("usage-picker: warning: "))
       expect warnings.size == 3
       expect warnings[0] == "skipped d/go.mod: it has no module line"

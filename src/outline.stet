@@ -59,6 +59,7 @@ pub data Symbol {
   // caller couldn't write that, as when the type is private to the library.
   declaration: List<Piece>?,
   is_error: Bool,
+  is_guess: Bool,  // Its type is from a package that's missing, and was worked out from its use.
 }
 
 pub type SymbolKind =

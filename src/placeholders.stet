@@ -1,7 +1,7 @@
 // Finds the variables that an example uses but doesn't define.
 import ./outline { Piece, Symbol }
 
-pub data Placeholder { symbol: Size, spelled_type: List<Piece> }
+pub data Placeholder { symbol: Size, spelled_type: List<Piece>, is_guess: Bool }
 
 // A variable needs a placeholder, but its type can't be written.
 pub data NoType { symbol: Size }
@@ -29,11 +29,12 @@ pub spec fn cover(placeholders: [Placeholder], symbols: [Symbol], body: [Piece])
   }
 }
 
-// A placeholder has its variable's own type.
+// A placeholder has its variable's own type, and knows if that's a guess.
 pub spec fn have_own_types(placeholders: [Placeholder], symbols: [Symbol]) -> Bool {
   every placeholder in placeholders {
     placeholder.symbol < symbols.size
       and symbols[placeholder.symbol].declaration == placeholder.spelled_type
+      and symbols[placeholder.symbol].is_guess == placeholder.is_guess
   }
 }
 
@@ -59,7 +60,7 @@ pub fn needed_by(symbols: [Symbol], body: [Piece]) -> List<Placeholder> {
     seen.add(symbol)
     if role.defines { continue }
     spelled_type = symbols[symbol].declaration else fail NoType { symbol }
-    placeholders.push(Placeholder { symbol, spelled_type })
+    placeholders.push(Placeholder { symbol, spelled_type, is_guess: symbols[symbol].is_guess })
   }
 
   placeholders

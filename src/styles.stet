@@ -127,13 +127,15 @@ fn distance(a: [Text], b: [Text]) -> Int {
   row[b.size]
 }
 
-// Returns the calls that have a draft, the best example first: the most typical, and of those, one
-// that needs least of other people's code, and of those, the one with least to read.
+// Returns the calls that have a draft, the best example first: the most typical, then the one that
+// guesses fewest types, then the one that needs least of other people's code, and then the one with
+// least to read.
 pub fn Style.candidates(self) -> List<Usage> {
   claim every usage in result { @usages.has(usage) }
 
   @usages.filter(usage => usage.draft is not none).sorted_by(usage => {
     draft = usage.draft else panic("those without one were filtered out")
-    (distance(@steps, usage.steps), draft.unfamiliar_count, draft.effort(), usage.file, usage.line)
+    obscurity = (draft.guess_count, draft.unfamiliar_count, draft.effort())
+    (distance(@steps, usage.steps), obscurity, usage.file, usage.line)
   })
 }

@@ -240,10 +240,10 @@ test "a value from a missing package takes its type from how it's used" {
   expect trimmed("DB.Put", code) == `
     DB.Put, check error
     func example() error {
-      var err error    // placeholder
+      var err error    // placeholder (guessed type)
       var db *kv.DB    // placeholder
-      var key string   // placeholder
-      var value []byte // placeholder
+      var key string   // placeholder (guessed type)
+      var value []byte // placeholder (guessed type)
 
       err = db.Put(key, value)
       if err != nil {
@@ -261,7 +261,7 @@ test "an err that a missing package set first can be declared again" {
     `func f() { x, err := missing.F(); db, err := kv.Open(x, nil); if err != nil { panic(err) } }`
   expect trimmed("Open", code).starts_with("Open, check error\n")
   expect trimmed("Open", code)
-    .contains("var x string // placeholder\n\n  db, err := kv.Open(x, nil)")
+    .contains("var x string // placeholder (guessed type)\n\n  db, err := kv.Open(x, nil)")
 }
 
 test "a test that comes before the call can prepare it" {

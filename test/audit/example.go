@@ -18,6 +18,7 @@ type example struct {
 	checked      *types.Package
 	statements   []ast.Node // Those after its placeholders, constants and types.
 	placeholders map[types.Object]bool
+	guesses      map[types.Object]bool // The placeholders that say that their type is a guess.
 }
 
 var ownTypesComment = regexp.MustCompile(`(?m)^// Types of the calling package: (.*)\.$`)
@@ -35,7 +36,7 @@ func (c *code) readExample(text string, caller *pkg) (*example, error) {
 	if err != nil {
 		return nil, err
 	}
-	e := &example{file, newInfo(), types.NewPackage(caller.ImportPath, "example"), nil, map[types.Object]bool{}}
+	e := &example{file, newInfo(), types.NewPackage(caller.ImportPath, "example"), nil, map[types.Object]bool{}, map[types.Object]bool{}}
 	for _, name := range ownTypes(text) {
 		e.checked.Scope().Insert(caller.checked.Scope().Lookup(name).(*types.TypeName))
 	}
@@ -43,8 +44,9 @@ func (c *code) readExample(text string, caller *pkg) (*example, error) {
 		return nil, err
 	}
 	for _, node := range flatten(file.Decls[len(file.Decls)-1].(*ast.FuncDecl).Body.List) {
-		if value, ok := node.(*ast.ValueSpec); ok && value.Comment.Text() == "placeholder\n" {
+		if value, ok := node.(*ast.ValueSpec); ok && strings.HasPrefix(value.Comment.Text(), "placeholder") {
 			e.placeholders[e.info.Defs[value.Names[0]]] = true
+			e.guesses[e.info.Defs[value.Names[0]]] = value.Comment.Text() == "placeholder (guessed type)\n"
 		} else if _, isType := node.(*ast.TypeSpec); !isType && (!ok || !isConstant(e.info.Defs[value.Names[0]])) {
 			e.statements = append(e.statements, node)
 		}

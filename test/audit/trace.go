@@ -91,7 +91,7 @@ func (t *tracer) matchExpression(our, their ast.Expr) bool {
 	ourObject, theirObject := named(t.info, our), named(t.source, their)
 	ourSelector, isSelector := our.(*ast.SelectorExpr)
 	switch {
-	case t.placeholders[ourObject] && t.comesFromC(their):
+	case t.guesses[ourObject] && t.comesFromC(their):
 		return true
 	case isVariable(ourObject) && isVariable(theirObject) && ourObject.Pkg() == t.checked:
 		return t.matchVariable(ourObject, theirObject, theirObject.Type())
