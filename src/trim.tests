@@ -273,3 +273,8 @@ test "a buffer isn't shown as empty when it's been filled" {
   code = `func f() { buffer := make([]byte, 9); copy(buffer[1:], "abc"); kv.Encode(buffer) }`
   expect trimmed("Encode", code).contains("9)\n  copy(buffer[1:], \"abc\")\n  kv.Encode(buffer)")
 }
+
+test "two values from a missing package aren't shown as one" {
+  code = `func f() { log.Print(kv.Hash(""), missing.Point{1, 2}, missing.Point{3, 4}) }`
+  expect trimmed("Hash", code).contains(`log.Print(kv.Hash(""), v, v2)`)
+}
