@@ -278,3 +278,24 @@ test "two values from a missing package aren't shown as one" {
   code = `func f() { log.Print(kv.Hash(""), missing.Point{1, 2}, missing.Point{3, 4}) }`
   expect trimmed("Hash", code).contains(`log.Print(kv.Hash(""), v, v2)`)
 }
+
+test "values from a missing package share a placeholder only if they're one variable" {
+  variables: List<Text> = ["a", "b", "a.Size", "b.Size", "missing.Default"]
+  others: List<Text> = [
+    "missing.Point\{1}",
+    "missing.Point\{2}",
+    "missing.Next()",
+    "<-a",
+    "func(missing.T) \{ f(a, b) }",
+  ]
+  first = each(variables + others)
+  second = each(variables + others)
+  code = "func f(a, b missing.T) \{ log.Print(kv.Hash(``), {first}, {second}) }"
+  count = trimmed("Hash", code).count("// placeholder")
+  expect count == if first == second and variables.has(first) { 1 } else { 2 }
+}
+
+test "variables of a missing type that have one name each get a placeholder" {
+  code = `func f(a missing.T) { if kv.Hash(a) > 0 { a := missing.Next(); panic(os.Getenv(a)) } }`
+  expect trimmed("Hash", code).count("// placeholder") == 2
+}
