@@ -552,7 +552,10 @@ func (w *writer) guess(argument ast.Expr) bool {
 	if parameter == nil || w.inferred[w.info.Uses[variable]] != nil || w.callsLibrary(argument) {
 		return false
 	}
-	key := [2]string{types.ExprString(argument), types.TypeString(parameter.Type(), nil)}
+	var key any = argument // Two calls or literals are two values, even if they're written alike.
+	if root := gotypes.RootName(argument); root != nil {
+		key = [3]any{w.info.Uses[root], types.ExprString(argument), types.TypeString(parameter.Type(), nil)}
+	}
 	symbol := w.symbol(key, func() Symbol {
 		return w.guessed(gotypes.VariableName(gotypes.ArgumentName(argument, parameter)), SymbolKindStandIn{}, parameter.Type())
 	})
@@ -563,16 +566,10 @@ func (w *writer) guess(argument ast.Expr) bool {
 // comesFromOutside reports whether an expression is a receiver, a parameter or a global, or a field
 // of one. The fields of a local variable are left alone, since an example may show it being made.
 func (w *writer) comesFromOutside(expression ast.Expr) bool {
-	switch e := expression.(type) {
-	case *ast.SelectorExpr:
-		return w.comesFromOutside(e.X)
-	case *ast.Ident:
-		variable, ok := w.info.Uses[e].(*types.Var)
-		return ok && (variable.Parent() == w.own.Scope() ||
-			variable == w.signature.Recv() ||
-			slices.Contains(slices.Collect(w.signature.Params().Variables()), variable))
-	}
-	return false
+	variable, ok := w.info.Uses[gotypes.RootName(expression)].(*types.Var)
+	return ok && (variable.Parent() == w.own.Scope() ||
+		variable == w.signature.Recv() ||
+		slices.Contains(slices.Collect(w.signature.Params().Variables()), variable))
 }
 
 func (w *writer) name(name *ast.Ident) {

@@ -43,6 +43,15 @@ func Containers(part ast.Expr) iter.Seq[ast.Expr] {
 	}
 }
 
+// RootName returns a for the expression a or a.b.c, and nil for any other kind.
+func RootName(expression ast.Expr) *ast.Ident {
+	if selector, ok := expression.(*ast.SelectorExpr); ok {
+		return RootName(selector.X)
+	}
+	name, _ := expression.(*ast.Ident)
+	return name
+}
+
 // Receiver returns x for a call x.Method(), and otherwise nil.
 func Receiver(info *types.Info, expression ast.Expr) ast.Expr {
 	if call, ok := expression.(*ast.CallExpr); ok {
