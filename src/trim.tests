@@ -299,3 +299,8 @@ test "variables of a missing type that have one name each get a placeholder" {
   code = `func f(a missing.T) { if kv.Hash(a) > 0 { a := missing.Next(); panic(os.Getenv(a)) } }`
   expect trimmed("Hash", code).count("// placeholder") == 2
 }
+
+test "an error that's thrown away isn't said to be checked" {
+  code = `func f(db *kv.DB) { if v, _ := db.Get(""); v != nil { log.Print(v) } }`
+  expect trimmed("DB.Get", code).lines()[0] == "DB.Get, test result"
+}
