@@ -304,3 +304,35 @@ test "an error that's thrown away isn't said to be checked" {
   code = `func f(db *kv.DB) { if v, _ := db.Get(""); v != nil { log.Print(v) } }`
   expect trimmed("DB.Get", code).lines()[0] == "DB.Get, test result"
 }
+
+test "a test of an error is a check, wherever it's written" {
+  place = each(
+    `if CONDITION { panic("") }`,
+    `if db == nil {} else if CONDITION { panic("") }`,
+    `switch { case CONDITION: panic("") }`,
+    `return CONDITION`,
+    `failed := CONDITION; log.Print(failed)`,
+  )
+  condition = each("ERROR != nil", "db != nil && ERROR == nil", "isBad(ERROR)")
+  (before, error) = each(("err := db.Close();", "err"), ("", "db.Close()"))
+  body = place.replace("CONDITION", condition.replace("ERROR", error))
+  code = "func isBad(error) bool; func f(db *kv.DB) bool \{ {before} {body}; return true }"
+  expect trimmed("DB.Close", code).lines()[0] == "DB.Close, check error"
+}
+
+test "the steps mention an error just when the caller does something with it" {
+  (body, is_handled) = each(
+    (`CALL; log.Print(v, err)`, true),
+    (`if CALL; v == nil || err != nil { panic("") }`, true),
+    (`switch CALL; { case v == nil, err != nil: panic("") }`, true),
+    (`CALL; log.Print(v); err = wrap(err); return err`, true),
+    (`CALL; log.Print(v); err = nil; return err`, false),
+    (`CALL; log.Print(v); if err = wrap(nil); err != nil { panic("") }`, false),
+  )
+  call =
+    each(`v, err := db.Get("")`, `v, err = db.Get("")`, `v, _ := db.Get("")`, `v, _ = db.Get("")`)
+  written = body.replace("CALL", call)
+  code = "func wrap(error) error; func f(db *kv.DB, v []byte, err error) error \{ \{ {written} }; return nil }"
+  expect trimmed("DB.Get", code).lines()[0].contains("error")
+    == (is_handled and call.contains("err"))
+}
