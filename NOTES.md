@@ -36,6 +36,8 @@
 - A use is a call of a function or a method by its name. Passing a function as a value isn't one.
 - The steps are the library's calls, literals and field assignments, standard calls that make an object
   for the call or are deferred after it, and what's done with the results. Each counts once.
+- An error is checked if it's in a condition or in the header of an `if` or a `switch`. Otherwise it's
+  returned or passed on. One that's assigned to `_` has no step.
 - A sequence joins the nearest similar sequence that leads a style. The more popular ones lead.
 - Functions are listed by how many packages call them, and styles by their votes. Ties go to fewer
   steps and then to the alphabet, and never to the number of calls.

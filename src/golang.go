@@ -302,6 +302,8 @@ type writer struct {
 	operations []Operation
 	roles      map[ast.Expr]Role       // For the names ahead that aren't just read.
 	wanted     map[ast.Expr]*types.Var // For arguments whose own type is unknown, their parameters.
+	dropped    ast.Expr                // A call ahead whose last result is assigned to _.
+	isTesting  bool                    // The node that's being visited is in a condition.
 }
 
 // A literal with more elements than this is made a block, so that an example can leave some out.
@@ -310,6 +312,10 @@ const shortLiteral = 4
 func (w *writer) visit(node ast.Node) {
 	start := len(w.pieces)
 	w.noteRoles(node)
+	if !w.isTesting && gotypes.IsCondition(w.info, node) {
+		w.isTesting = true
+		defer func() { w.isTesting = false }()
+	}
 	if expression, ok := node.(ast.Expr); ok && (w.guess(expression) || w.standIn(expression)) {
 		return
 	}
@@ -418,7 +424,8 @@ func (w *writer) noteOperation(node ast.Node, start int) {
 				Kind:        OperationKindCall,
 				IsLibrary:   callee.Pkg() == w.library,
 				IsStandard:  w.checker.standard[callee.Pkg()],
-				CanFail:     gotypes.CanFail(callee),
+				GivesError:  gotypes.CanFail(callee) && n != w.dropped,
+				IsTested:    w.isTesting,
 				MakesObject: gotypes.MakesObject(callee),
 			})
 		}
@@ -472,6 +479,7 @@ func (w *writer) noteRoles(node ast.Node) {
 	}
 	switch n := node.(type) {
 	case *ast.AssignStmt:
+		w.dropped = gotypes.DroppedValue(n)
 		for at, target := range n.Lhs {
 			switch {
 			case n.Tok == token.DEFINE && gotypes.CouldDeclare(w.info, n, at):
@@ -512,6 +520,14 @@ func (w *writer) noteRoles(node ast.Node) {
 	}
 }
 
+// reading returns the role of a name that's only read.
+func (w *writer) reading() Role {
+	if w.isTesting {
+		return RoleTested
+	}
+	return RoleRead
+}
+
 // standIn puts a variable in the place of an expression that means nothing outside the caller, and
 // reports whether it did.
 func (w *writer) standIn(expression ast.Expr) bool {
@@ -521,7 +537,7 @@ func (w *writer) standIn(expression ast.Expr) bool {
 			key[0] = types.ExprString(expression.(*ast.SelectorExpr).X) + "." + name
 		}
 		symbol := w.symbol(key, func() Symbol { return w.variable(gotypes.VariableName(name), SymbolKindStandIn{}, t) })
-		w.replace(expression.Pos(), end, PieceName{symbol, cmp.Or(role, RoleRead)})
+		w.replace(expression.Pos(), end, PieceName{symbol, cmp.Or(role, w.reading())})
 		return true
 	}
 
@@ -573,7 +589,7 @@ func (w *writer) comesFromOutside(expression ast.Expr) bool {
 }
 
 func (w *writer) name(name *ast.Ident) {
-	object, role := w.info.Uses[name], RoleRead
+	object, role := w.info.Uses[name], w.reading()
 	if object == nil {
 		defined, isDefinition := w.info.Defs[name]
 		if name.Name == "_" || isDefinition && defined == nil {

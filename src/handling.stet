@@ -12,11 +12,12 @@ fn Trimmer.handle(edit self, call: Operation) {
   // What comes out of another package's function isn't the library's result.
   if chain.any(each => not each.is_library) { return }
 
-  can_fail = chain.any(each => each.can_fail)
-  if control_step(statement.kind, can_fail) is some(step) { @add_step(@anchor, step) }
+  failing = chain.first_where(each => each.gives_error)
+  outcome = if failing is some(each) { Outcome.of_error(each.is_tested) } else { :value }
+  if control_step(statement.kind, outcome) is some(step) { @add_step(@anchor, step) }
   results = @results_of(@anchor)
   for variable in results {
-    if can_fail and function.symbols[variable].is_error { @follow_error(variable) }
+    if outcome != :value and function.symbols[variable].is_error { @follow_error(variable) }
   }
 
   for variable in results {
@@ -31,13 +32,21 @@ fn Trimmer.results_of(self, statement: Size) -> List<Size> {
   })
 }
 
-// The step, if any, that a statement of this kind takes with a result.
-table control_step(kind: StatementKind, is_error: Bool) -> Str? {
-  :branch    | true  => "check error"
-  :returning | true  => "return error"
-  :branch    | false => "test result"
-  :looping   | _     => "loop"
-  _          | _     => none
+// What a statement gets from a call.
+type Outcome = value | error | tested_error
+
+fn Outcome.of_error(is_tested: Bool) -> Outcome {
+  if is_tested { :tested_error } else { :error }
+}
+
+// The step, if any, that a statement of this kind takes with it.
+table control_step(kind: StatementKind, outcome: Outcome) -> Str? {
+  :looping   | _             => "loop"
+  _          | :tested_error => "check error"
+  :branch    | :error        => "check error"
+  :returning | :error        => "return error"
+  :branch    | :value        => "test result"
+  _          | _             => none
 }
 
 fn Trimmer.follow_error(edit self, variable: Size) {
@@ -45,9 +54,12 @@ fn Trimmer.follow_error(edit self, variable: Size) {
   survey = @survey
   next = survey.after(variable, @anchor).first_where(each => not @is_elsewhere(each.statement))
     else return
-  if next.replaces or not @keep(next.statement) { return }
   kind = @function.statements[next.statement].kind
-  @add_step(next.statement, control_step(kind, true) else "pass error on")
+
+  // `err = wrap(err)` reads the old error, but `if err = f(); err != nil` only reads the new one.
+  is_lost = next.replaces and not (next.reads and kind == :simple)
+  if is_lost or not @keep(next.statement) { return }
+  @add_step(next.statement, control_step(kind, Outcome.of_error(next.tests)) else "pass error on")
 }
 
 // Shows each new thing that the library does with a value, how it's cleaned up, and its first use.
@@ -62,7 +74,7 @@ fn Trimmer.follow_value(edit self, variable: Size) {
 
       // `if err := use(value); err != nil` tests the outcome of that use, and not the value.
       is_test = kind == :branch and @results_of(statement).is_empty()
-      control = if is_test or kind == :looping { control_step(kind, false) } else { none }
+      control = if is_test or kind == :looping { control_step(kind, :value) } else { none }
       if @uses_library(statement) {
         if @is_new(statement) { _ = @show(statement) }
       } else if kind == :deferred {

@@ -49,6 +49,8 @@ pub table Role | defines: Bool | reads: Bool | writes: Bool | replaces: Bool {
   // As in x.field = 1, &x or x.Reset().
   change       | false         | true        | true         | false
   read         | false         | true        | false        | false
+  // It's read in a condition, such as x != nil or isEmpty(x).
+  tested       | false         | true        | false        | false
 }
 
 // What a name stands for.
@@ -80,7 +82,8 @@ pub data Operation {
   kind: OperationKind,
   is_library: Bool,
   is_standard: Bool,   // It's in Go's standard library, which the library itself may be.
-  can_fail: Bool,      // Its last result is an error.
+  gives_error: Bool,   // Its last result is an error, which isn't assigned to _.
+  is_tested: Bool,     // It's inside a condition.
   makes_object: Bool,  // Its first result is more than a number, a string or a list.
   line: Line,
   start: Size,  // It's made of the statement's pieces[start..end].

@@ -8,6 +8,7 @@ pub data Mention {
   reads: Bool = false,
   writes: Bool = false,
   replaces: Bool = false,
+  tests: Bool = false,
 }
 
 // How well a statement would read in an example, from best to worst.
@@ -34,6 +35,7 @@ pub fn Survey.of(function: Function) -> Survey {
       mention.reads = mention.reads or role.reads
       mention.writes = mention.writes or role.writes
       mention.replaces = mention.replaces or role.replaces
+      mention.tests = mention.tests or role == :tested
     }
   }
 

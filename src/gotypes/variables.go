@@ -94,6 +94,21 @@ func AssignedType(info *types.Info, assignment *ast.AssignStmt, at int) types.Ty
 	return nil
 }
 
+// DroppedValue returns the expression, if any, whose last result an assignment gives to _.
+func DroppedValue(assignment *ast.AssignStmt) ast.Expr {
+	if last, ok := assignment.Lhs[len(assignment.Lhs)-1].(*ast.Ident); ok && last.Name == "_" {
+		return ast.Unparen(assignment.Rhs[len(assignment.Rhs)-1])
+	}
+	return nil
+}
+
+// IsCondition reports whether a node is an expression that's true or false.
+func IsCondition(info *types.Info, node ast.Node) bool {
+	expression, _ := node.(ast.Expr)
+	basic, ok := info.Types[expression].Type.(*types.Basic)
+	return ok && basic.Info()&types.IsBoolean != 0
+}
+
 // CouldDeclare reports whether a := would give one of its targets the type that it has, even with no
 // earlier declaration. That's so of the err in most lines like `x, err := f()`.
 func CouldDeclare(info *types.Info, assignment *ast.AssignStmt, at int) bool {
