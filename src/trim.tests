@@ -336,3 +336,8 @@ test "the steps mention an error just when the caller does something with it" {
   expect trimmed("DB.Get", code).lines()[0].contains("error")
     == (is_handled and call.contains("err"))
 }
+
+test "an argument of a go statement isn't said to run in the goroutine" {
+  code = `func work(int); func f() { go work(kv.Hash("")) }`
+  expect trimmed("Hash", code).lines()[0] == "Hash"
+}
