@@ -341,3 +341,26 @@ test "an argument of a go statement isn't said to run in the goroutine" {
   code = `func work(int); func f() { go work(kv.Hash("")) }`
   expect trimmed("Hash", code).lines()[0] == "Hash"
 }
+
+test "a step says defer or go just when the call waits, wherever the statement is" {
+  keyword = each("defer", "go")
+  (call, waits) = each(
+    ("db.Scan(``)", true),
+    ("func() \{ db.Scan(``) }()", true),
+    ("func() \{ if db != nil \{ db.Scan(``) } }()", true),
+    ("use(db.Scan(``))", false),
+    ("log.Print(db.Scan(``))", false),
+    ("func(*kv.Iterator) \{}(db.Scan(``))", false),
+    ("later(db.Scan(``))()", false),
+  )
+  place = each("STATEMENT", "if db != nil \{ STATEMENT }", "for range 2 \{ STATEMENT }")
+  body = "db, _ := kv.Open(``, nil); {place.replace("STATEMENT", "{keyword} {call}")}"
+  code = "func use(any); func later(any) func(); func f() \{ {body} }"
+  step = if waits { "{keyword} DB.Scan" } else { "DB.Scan" }
+  expect trimmed("Open", code).lines()[0].split_text(", ").has(step)
+
+  // A function literal becomes the example of a call that's inside it, so that call doesn't wait.
+  if not call.starts_with("func() ") {
+    expect trimmed("DB.Scan", code).lines()[0] == "Open, {step}"
+  }
+}
