@@ -247,7 +247,11 @@ func (o *outliner) addStatement(block int, node ast.Node) {
 	o.Statements = append(o.Statements, Statement{Kind: o.kindOf(node), Block: block})
 
 	breaks, continues := o.breaks, o.continues
-	switch node.(type) {
+	switch n := node.(type) {
+	case *ast.DeferStmt:
+		w.delayed = n.Call
+	case *ast.GoStmt:
+		w.delayed = n.Call
 	case *ast.ForStmt, *ast.RangeStmt:
 		o.breaks, o.continues = w.index, w.index
 	case *ast.SwitchStmt, *ast.TypeSwitchStmt, *ast.SelectStmt:
@@ -303,6 +307,7 @@ type writer struct {
 	roles      map[ast.Expr]Role       // For the names ahead that aren't just read.
 	wanted     map[ast.Expr]*types.Var // For arguments whose own type is unknown, their parameters.
 	dropped    ast.Expr                // A call ahead whose last result is assigned to _.
+	delayed    *ast.CallExpr           // The call, if this is a defer or a go statement.
 	isTesting  bool                    // The node that's being visited is in a condition.
 }
 
@@ -426,6 +431,7 @@ func (w *writer) noteOperation(node ast.Node, start int) {
 				IsStandard:  w.checker.standard[callee.Pkg()],
 				GivesError:  gotypes.CanFail(callee) && n != w.dropped,
 				IsTested:    w.isTesting,
+				Waits:       n == w.delayed,
 				MakesObject: gotypes.MakesObject(callee),
 			})
 		}

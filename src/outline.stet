@@ -84,6 +84,7 @@ pub data Operation {
   is_standard: Bool,   // It's in Go's standard library, which the library itself may be.
   gives_error: Bool,   // Its last result is an error, which isn't assigned to _.
   is_tested: Bool,     // It's inside a condition.
+  waits: Bool,         // It follows `defer` or `go`. Its arguments don't wait.
   makes_object: Bool,  // Its first result is more than a number, a string or a list.
   line: Line,
   start: Size,  // It's made of the statement's pieces[start..end].

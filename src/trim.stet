@@ -140,20 +140,19 @@ fn Trimmer.show(edit self, statement: Size) -> Bool {
 }
 
 fn Trimmer.add_steps(edit self, statement: Size, operations: [Operation]) {
-  kind = @function.statements[@top_of(statement)].kind
   for operation in operations {
+    delay = @delay_of(statement, operation.waits)
+
     // A standard call is a step if it makes an object for the call, or cleans up after it. Other
     // packages tend to be one caller's helpers, and would give each caller a style of its own.
-    is_support = if statement <= @anchor { operation.makes_object } else { kind == :deferred }
+    is_support = if statement <= @anchor { operation.makes_object } else { delay is :deferred }
     is_step = operation.is_library or (operation.is_standard and is_support)
     if not is_step { continue }
     @shown_operations.add(operation.name)
 
-    // The arguments of a deferred call run at once, and only its last operation waits.
-    is_delayed = @top_of(statement) != statement or operation == operations[operations.size - 1]
-    prefix = match kind {
-      :deferred if is_delayed => "defer "
-      :spawned if is_delayed => "go "
+    prefix = match delay {
+      :deferred => "defer "
+      :spawned => "go "
       else => ""
     }
 
@@ -163,6 +162,18 @@ fn Trimmer.add_steps(edit self, statement: Size, operations: [Operation]) {
       :set_field => "set {operation.name}"
     })
   }
+}
+
+// Returns the kind of the outermost `defer` or `go` that puts off part of a statement. The
+// statement itself only counts if that part `waits`.
+fn Trimmer.delay_of(self, statement: Size, waits: Bool) -> StatementKind? {
+  if @top_of(statement) != statement {
+    parent = @function.parent(statement) else panic("it's nested")
+    if @delay_of(parent, waits: true) is some(outer) { return outer }
+  }
+
+  kind = @function.statements[statement].kind
+  if waits and kind is :deferred | :spawned { kind } else { none }
 }
 
 fn Trimmer.add_step(edit self, statement: Size, take step: Text) {
