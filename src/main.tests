@@ -379,3 +379,28 @@ test "a missing package changes no placeholder's type without saying so" with sc
     }
   })
 }
+
+const embedding_library = `
+  package kv
+  type conn struct{}
+  func (conn) Ping() {}
+  type Client struct{ conn }
+  type Pool[T any] struct{ *conn }
+  type pinger interface{ Ping() }
+  type Store interface{ pinger }
+  `
+
+test "a method has one name, even if a caller embeds its type" with scenarios {
+  header = `import "example.com/kv"`
+  with_code(
+    [
+      ("kv/embedding.go", embedding_library),
+      ("a/a.go", "package a; {header}; func f(c *kv.Client) \{ c.Ping() }"),
+      (
+        "b/b.go",
+        "package b; {header}; type own struct\{ *kv.Client }; func f(c own) \{ c.Ping() }",
+      ),
+    ],
+    () => expect run_command("code -f Client.Ping").stdout.contains("2 calls in 2 packages."),
+  )
+}
