@@ -404,3 +404,30 @@ test "a method has one name, even if a caller embeds its type" with scenarios {
     () => expect run_command("code -f Client.Ping").stdout.contains("2 calls in 2 packages."),
   )
 }
+
+test "a method is named for the library's public type, however a caller holds that" with scenarios {
+  (held, name) = each(
+    ("kv.Client", "Client.Ping"),
+    ("*kv.Client", "Client.Ping"),
+    ("kv.Pool[int]", "Pool.Ping"),
+    ("kv.Store", "Store.Ping"),
+  )
+  uses: List<Text> = [
+    `func f(x HELD) { x.Ping() }`,
+    `type alias = HELD; func f(x alias) { x.Ping() }`,
+    `func f(x struct{ kv.Options; HELD }) { x.Ping() }`,
+    `type own struct{ HELD }; func f(x own) { own.Ping(x) }`,
+    `type a struct{ *b }; type b struct{ *a; HELD }; func f(x *a) { x.Ping() }`,
+  ]
+  interface_uses: List<Text> = [
+    `func f(x interface{ kv.Getter; HELD }) { x.Ping() }`,
+    `type a interface{ HELD }; type b struct{ a }; func f(x b) { x.Ping() }`,
+    `func f[T HELD](x T) { x.Ping() }`,
+  ]
+  use = each(if held == "kv.Store" { uses + interface_uses } else { uses })
+  code = "package a; import \"example.com/kv\"; {use.replace("HELD", held)}"
+  with_code([("kv/embedding.go", embedding_library), ("a/a.go", code)], () => {
+    result = run_command("code")
+    expect result.stderr == "" and origins(result.stdout) == [name, "a/a.go:1"]
+  })
+}

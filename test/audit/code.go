@@ -105,7 +105,7 @@ func (c *code) callsOf(library string) map[string][]call {
 
 // nameIn returns the name of the library's function that an expression names, or else "".
 func (c *code) nameIn(library string, expression ast.Expr) string {
-	var receiver ast.Expr
+	var selection *types.Selection
 	switch e := expression.(type) {
 	case *ast.ParenExpr:
 		return c.nameIn(library, e.X)
@@ -114,7 +114,7 @@ func (c *code) nameIn(library string, expression ast.Expr) string {
 	case *ast.IndexListExpr:
 		return c.nameIn(library, e.X)
 	case *ast.SelectorExpr:
-		receiver, expression = e.X, e.Sel
+		selection, expression = c.info.Selections[e], e.Sel
 	}
 	name, _ := expression.(*ast.Ident)
 	function, ok := c.info.Uses[name].(*types.Func)
@@ -126,9 +126,24 @@ func (c *code) nameIn(library string, expression ast.Expr) string {
 	}
 	owner := typeIn(library, function.Signature().Recv().Type())
 	if !token.IsExported(owner) {
-		owner = cmp.Or(typeIn(library, c.info.TypeOf(receiver)), owner, "interface")
+		owner = cmp.Or(firstTypeIn(library, selection), owner, "interface")
 	}
 	return owner + "." + function.Name()
+}
+
+// firstTypeIn returns the first of the library's types on the way through embedded fields to a method.
+func firstTypeIn(library string, selection *types.Selection) string {
+	holder := selection.Recv()
+	for _, at := range selection.Index()[:len(selection.Index())-1] {
+		if typeIn(library, holder) != "" {
+			break
+		}
+		if pointer, ok := holder.Underlying().(*types.Pointer); ok {
+			holder = pointer.Elem()
+		}
+		holder = holder.Underlying().(*types.Struct).Field(at).Type()
+	}
+	return typeIn(library, holder)
 }
 
 // typeIn returns T for the library's type T or *T, or else "".

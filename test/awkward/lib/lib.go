@@ -50,3 +50,8 @@ func Variadic(...any)                {}
 type Keyed[T any] = map[secret.Key]T
 
 func Internal(...any) {}
+
+type Client struct{ socket }
+type socket struct{}
+
+func (socket) Promoted(...any) {}

@@ -36,3 +36,7 @@ func local() {
 	type entry struct{ owner *server }
 	lib.OwnLocal(entry{})
 }
+
+type client struct{ *lib.Client }
+
+func (c client) promoted() { c.Promoted() }
