@@ -34,6 +34,7 @@
   folder aren't followed, and a subfolder that can't be read is skipped with a warning.
 - A file with a syntax error is left out, with a warning.
 - A use is a call of a function or a method by its name. Passing a function as a value isn't one.
+- A method of a private type is listed under the library's type that it's called through.
 - The steps are the library's calls, literals and field assignments, standard calls that make an object
   for the call or are deferred after it, and what's done with the results. Each counts once.
 - An error is checked if it's in a condition or in the header of an `if` or a `switch`. Otherwise it's

@@ -2,6 +2,7 @@
 package gotypes
 
 import (
+	"cmp"
 	"go/ast"
 	"go/types"
 	"strconv"
@@ -52,15 +53,44 @@ func CalleeName(info *types.Info, call *ast.CallExpr) string {
 	if owner == nil || !owner.Exported() {
 		// Users know a method of a private type by the public type that embeds it.
 		if _, selector := calleeParts(call); selector != nil {
-			if outer := NameOf(info.TypeOf(selector.X)); outer != nil && outer.Pkg() == callee.Pkg() {
-				owner = outer
-			}
+			owner = cmp.Or(holder(info.TypeOf(selector.X), callee), owner)
 		}
 	}
 	if owner == nil {
 		return "interface." + callee.Name()
 	}
 	return owner.Name() + "." + callee.Name()
+}
+
+// holder returns the outermost type from a method's own package by which t has that method, looking
+// through what other packages' types embed. It's nil if there's none.
+func holder(t types.Type, method *types.Func) *types.TypeName {
+	if t == nil {
+		return nil
+	}
+	found, path, _ := types.LookupFieldOrMethod(t, true, method.Pkg(), method.Name())
+	if function, ok := found.(*types.Func); !ok || function.Origin() != method.Origin() {
+		return nil
+	}
+	if name := NameOf(t); name != nil && name.Pkg() == method.Pkg() {
+		return name
+	}
+	if parameter, ok := types.Unalias(t).(*types.TypeParam); ok {
+		return holder(parameter.Constraint(), method)
+	}
+	switch u := t.Underlying().(type) {
+	case *types.Pointer:
+		return holder(u.Elem(), method)
+	case *types.Struct:
+		return holder(u.Field(path[0]).Type(), method)
+	case *types.Interface:
+		for embedded := range u.EmbeddedTypes() {
+			if name := holder(embedded, method); name != nil {
+				return name
+			}
+		}
+	}
+	return nil
 }
 
 // NameOf returns the name of a type T or *T, or nil if it has none.
