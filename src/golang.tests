@@ -66,3 +66,7 @@ test "each mention of a variable has its role" {
 
   expect found.join(" ") == roles
 }
+
+test "a constant that's a difference of letters keeps its value" {
+  expect declaration_of_x("const x = 'A' - 'a'; var _ = kv.Encode(x)") == ` = '\x00' - 32`
+}
