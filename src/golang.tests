@@ -70,3 +70,44 @@ test "each mention of a variable has its role" {
 test "a constant that's a difference of letters keeps its value" {
   expect declaration_of_x("const x = 'A' - 'a'; var _ = kv.Encode(x)") == ` = '\x00' - 32`
 }
+
+fn expect_same_constant(written: Str) {
+  declared = declaration_of_x("const x = {written}; var _ = kv.Encode(x == x)")
+    else panic("it has no private type")
+
+  // Go refuses a map with two equal keys, and a comparison of two types. Dividing by itself keeps a
+  // constant's type, and makes it small enough for a variable.
+  comparison = """
+    const a = {written}
+    const b {declared}
+    var _ = map[bool]int\{false: 0, a == b: 0}
+    var x, y = a / a, b / b
+    var _ = x == y
+    """
+  expect Checker.new().format(comparison, "app", []) succeeds
+}
+
+test "Go finds that a constant of any two kinds keeps its value and its type" {
+  left = each("'a'", `'\U0010ffff'`, "3", "1e18", "1e100", "0.5", "1.23456789i")
+  right = each("'b'", "0xd79f", "1.0", "2i")
+  expect_same_constant("{left} {each("+", "-", "*")} {right}")
+}
+
+test "Go finds that an odd constant keeps its value and its type" {
+  expect_same_constant(
+    each(
+      "min(1, 2.5)",
+      "max(1, 'a' - 'b')",
+      "real(3)",
+      "1i * 1i",
+      "1e-400",
+      "1e400",
+      "-0.1",
+      "1 << 70",
+      "float32(0.1)",
+      "float64(1e100)",
+      "complex64(1.1 - 2i)",
+      "rune(-1)",
+    )
+  )
+}
