@@ -50,6 +50,7 @@
   builtin and a type of the caller's that has the same name.
 - An example names the caller's own types without declaring them, and says so in a comment. The
   caller's functions and fields become placeholders, and its constants are declared by their values.
+  A fraction is rounded to the digits of a float64.
 - Comments are dropped, `// ...` marks statements left out of a block, and `_ = x` or a last `return`
   is added where Go needs one. A name that would clash gets a number.
 - An origin's line is that of the call's opening parenthesis, whatever a `//line` comment says.

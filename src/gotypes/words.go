@@ -4,9 +4,11 @@ import (
 	"fmt"
 	"go/constant"
 	"go/types"
+	"math/big"
 	"slices"
 	"strconv"
 	"strings"
+	"unicode/utf8"
 )
 
 // Words spell a type or a value. Unlike types.TypeString they keep what each name stands for, so
@@ -56,28 +58,59 @@ func Definition(name *types.TypeName) Words {
 
 // Constant returns what follows the name in a constant's declaration.
 func Constant(c *types.Const) (words Words) {
-	basic, _ := c.Type().(*types.Basic)
-	if basic == nil || basic.Info()&types.IsUntyped == 0 {
+	basic, isBasic := c.Type().Underlying().(*types.Basic)
+	if !isBasic || c.Val().Kind() == constant.Unknown {
+		return Words{{IsInvalid: true}}
+	}
+	isUntyped := basic.Info()&types.IsUntyped != 0
+	if !isUntyped {
 		words.addType(c.Type())
 	}
-	value := c.Val().ExactString()
-	switch kind := c.Val().Kind(); {
-	case kind == constant.Unknown:
-		return Words{{IsInvalid: true}}
-	case kind == constant.Float:
-		// The exact text would be a fraction such as 1/2, which Go would divide as integers.
-		float, _ := constant.Float64Val(c.Val())
-		if value = strconv.FormatFloat(float, 'g', -1, 64); !strings.ContainsAny(value, ".e") {
-			value += ".0"
-		}
-	case kind == constant.Complex:
-		value = c.Val().String()
-	case basic != nil && basic.Kind() == types.UntypedRune:
-		code, _ := constant.Int64Val(c.Val())
-		value = strconv.QuoteRune(rune(code))
+	words.add(" = ")
+
+	// An untyped constant gets its kind from how it's written, so that goes by its type.
+	switch value := c.Val(); {
+	case basic.Info()&types.IsFloat != 0:
+		words.add(floatLiteral(value, isUntyped))
+	case basic.Info()&types.IsComplex != 0:
+		words.add(floatLiteral(constant.Real(value), isUntyped) + " + " + floatLiteral(constant.Imag(value), isUntyped) + "i")
+	case basic.Kind() == types.UntypedRune:
+		words.add(runeLiteral(value))
+	default:
+		words.add(value.ExactString())
 	}
-	words.add(" = " + value)
 	return words
+}
+
+// floatLiteral keeps the digits that a float64 would, or all of those of an untyped whole number,
+// which may be used as an integer. The exact text could be 1/2, which Go would divide as integers.
+func floatLiteral(value constant.Value, isUntyped bool) string {
+	float := new(big.Float).SetPrec(53)
+	if isUntyped && constant.ToInt(value).Kind() == constant.Int {
+		float.SetPrec(512) // The most that go/types allows an integer.
+	}
+	switch exact := constant.Val(constant.ToFloat(value)).(type) {
+	case *big.Rat:
+		float.SetRat(exact)
+	case *big.Float:
+		float.Set(exact)
+	}
+	text := float.Text('g', -1)
+	if !strings.ContainsAny(text, ".e") {
+		return text + ".0"
+	}
+	return text
+}
+
+// runeLiteral writes a rune that isn't a character, such as 'A' - 'a', as a sum.
+func runeLiteral(value constant.Value) string {
+	if code, ok := constant.Int64Val(value); ok && code == int64(rune(code)) && utf8.ValidRune(rune(code)) {
+		return strconv.QuoteRune(rune(code))
+	}
+	if digits, isNegative := strings.CutPrefix(value.ExactString(), "-"); isNegative {
+		return `'\x00' - ` + digits
+	}
+	return `'\x00' + ` + value.ExactString()
 }
 
 func ZeroValue(t types.Type) Words {
