@@ -431,3 +431,12 @@ test "a method is named for the library's public type, however a caller holds th
     expect result.stderr == "" and origins(result.stdout) == [name, "a/a.go:1"]
   })
 }
+
+test "a caller whose only file is damaged above its imports gets a warning" with scenarios {
+  code = `package a; import "example.com/kv"; var _ = kv.Hash("")`
+  with_code([("a/a.go", code), ("b/b.go", "<<<<<<< HEAD\n{code}")], () => {
+    expect run_command("code").stderr
+      == "usage-picker: warning: b has 1 error, so calls may be missed: "
+        + "b/b.go:1:1: expected 'package', found '<<'\n"
+  })
+}
