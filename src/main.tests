@@ -440,3 +440,24 @@ test "a caller whose only file is damaged above its imports gets a warning" with
         + "b/b.go:1:1: expected 'package', found '<<'\n"
   })
 }
+
+test "wherever a caller is damaged, its call is counted or its file is named" with scenarios {
+  parts: List<Text> = [
+    "package",
+    " b\n",
+    "import (\n",
+    `"log"`,
+    "\n",
+    `"example.com/kv"`,
+    "\n)\n",
+    "var _ = kv.Hash(``)\n",
+  ]
+  at = each(0..=parts.size)
+  damage = each("\n<<<<<<< HEAD\n", "/*", "\"", "\u{0}", ")")
+  damaged = parts[..at].join("") + damage + parts[at..].join("")
+  sound = `package a; import "example.com/kv"; var _ = kv.Hash("")`
+  with_code([("a/a.go", sound), ("b/b.go", damaged)], () => {
+    result = run_command("code")
+    expect result.stdout.contains("2 calls in 2 packages") or result.stderr.contains("b/b.go:")
+  })
+}
