@@ -50,7 +50,7 @@ func Imports(files []SourceFile) []string {
 	return slices.Compact(paths)
 }
 
-func (c *Checker) Declare(source Source) []string {
+func (c *Checker) Declare(source Source) Problems {
 	_, problems := c.check(source, nil)
 	return problems
 }
@@ -114,8 +114,7 @@ func isBuilt(file SourceFile) bool {
 }
 
 // check parses and checks a package. It looks inside functions only if there's an info to fill.
-// A file with a syntax error is left out, but type errors don't stop it.
-func (c *Checker) check(source Source, info *types.Info) (files []*ast.File, problems []string) {
+func (c *Checker) check(source Source, info *types.Info) (files []*ast.File, problems Problems) {
 	for _, file := range source.Files {
 		if !isBuilt(file) {
 			continue
@@ -123,7 +122,7 @@ func (c *Checker) check(source Source, info *types.Info) (files []*ast.File, pro
 		const mode = parser.ParseComments | parser.SkipObjectResolution
 		parsed, err := parser.ParseFile(c.fset, file.Name, file.Contents, mode)
 		if err != nil {
-			problems = append(problems, validText(err.Error()))
+			problems.Syntax = append(problems.Syntax, validText(err.Error()))
 			continue
 		}
 		files = append(files, parsed)
@@ -133,7 +132,7 @@ func (c *Checker) check(source Source, info *types.Info) (files []*ast.File, pro
 		IgnoreFuncBodies: info == nil,
 		FakeImportC:      true,
 		Importer:         importer(func(path string) *types.Package { return c.packages[source.Imports[path]] }),
-		Error:            func(err error) { problems = append(problems, validText(err.Error())) },
+		Error:            func(err error) { problems.Typing = append(problems.Typing, validText(err.Error())) },
 	}
 	if checked, _ := config.Check(source.Path, c.fset, files, info); len(files) > 0 {
 		c.packages[source.Path], c.standard[checked] = checked, source.IsStandard

@@ -10,7 +10,12 @@ pub type Imports = Map<Text, Text>
 
 pub data Source { path: Text, files: List<SourceFile>, imports: Imports, is_standard: Bool }
 
-pub data Analysis { functions: List<Function>, problems: List<Text> }
+// A file with a syntax error is left out, but type errors don't stop the checker.
+pub data Problems { syntax: List<Text>, typing: List<Text> }
+
+pub fn Problems.all(self) -> List<Text> { @syntax + @typing }
+
+pub data Analysis { functions: List<Function>, problems: Problems }
 
 // Remembers the packages that it has checked, so that later ones can import them.
 pub foreign type Checker
@@ -22,7 +27,7 @@ pub port Go {
   Checker.new() -> Checker
 
   // Checks a package's declarations, and returns its errors. What it imports has to come first.
-  Checker.declare(edit self, source: Source) -> List<Text>
+  Checker.declare(edit self, source: Source) -> Problems
 
   // Checks all of a package, and also outlines each of its functions that calls the library.
   Checker.analyze(edit self, source: Source, library: Str) -> Analysis

@@ -82,13 +82,15 @@ pub fn Workspace.find_callers(edit self, library: Str, found: fn(Str, Function))
     if imports.any((_, imported) => reaches_library.has(imported)) { reaches_library.add(path) }
     source = Source { path, files: @files(path), imports, is_standard: not @packages.has(path) }
     if path == library {
-      warn_of(path, @checker.declare(source))
+      warn_of(path, @checker.declare(source).all())
     } else if reaches_library.has(path) and @is_own(path) {
       analysis = @checker.analyze(source, library)
-      warn_of(path, analysis.problems)
+      warn_of(path, analysis.problems.all())
       for function in analysis.functions { found(path, function) }
     } else {
-      _ = @checker.declare(source)
+      // A syntax error may have hidden an import of the library.
+      problems = @checker.declare(source)
+      if @is_own(path) { warn_of(path, problems.syntax) }
     }
   }
 }
