@@ -461,3 +461,16 @@ test "wherever a caller is damaged, its call is counted or its file is named" wi
     expect result.stdout.contains("2 calls in 2 packages") or result.stderr.contains("b/b.go:")
   })
 }
+
+test "a file of package documentation is ignored, as the go command ignores it" with scenarios {
+  with_code(
+    [
+      ("a/doc.go", "package documentation"),
+      ("a/main.go", `package main; import "example.com/kv"; var _ = kv.Hash("")`),
+    ],
+    () => {
+      result = run_command("code")
+      expect result.stderr == "" and origins(result.stdout) == ["Hash", "a/main.go:1"]
+    },
+  )
+}
