@@ -28,6 +28,7 @@ func Constants(...any)               {}
 func Defaults(...any)                {}
 func DotImport(...any)               {}
 func Fields(...any)                  {}
+func Files(...any)                   {}
 func Functions(...any)               {}
 func Generics(...any)                {}
 func Hidden(...any)                  {}

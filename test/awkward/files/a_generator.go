@@ -1,0 +1,7 @@
+//go:build ignore
+
+package main
+
+import "example.com/awkward/lib"
+
+func built() { lib.Files() }

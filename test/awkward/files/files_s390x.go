@@ -1,0 +1,5 @@
+package files
+
+import "example.com/awkward/lib"
+
+func built() { lib.Files() }
