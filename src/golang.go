@@ -109,8 +109,12 @@ func isBuilt(file SourceFile) bool {
 	context.OpenFile = func(string) (io.ReadCloser, error) {
 		return io.NopCloser(bytes.NewReader(file.Contents)), nil
 	}
-	matches, err := context.MatchFile("", path.Base(file.Name))
-	return matches || err != nil // The parser says what's wrong with a damaged file.
+	if matches, err := context.MatchFile("", path.Base(file.Name)); err == nil && !matches {
+		return false
+	}
+	// A damaged file is let through, so that the parser can say what's wrong with it.
+	parsed, err := parser.ParseFile(token.NewFileSet(), file.Name, file.Contents, parser.PackageClauseOnly)
+	return err != nil || parsed.Name.Name != "documentation"
 }
 
 // check parses and checks a package. It looks inside functions only if there's an info to fill.
