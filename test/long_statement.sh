@@ -19,3 +19,9 @@ try() {
 }
 
 try 2500 'if n == 0 {' '} else if n == kv.Hash("&") { println(&)' '}'
+try 6000 'all = append(all,' 'kv.Hash("&"),' ')'
+try 6000 'n = 0 +' 'kv.Hash("&") +' '0'
+try 6000 'switch n { case' 'kv.Hash("&"),' '0: }'
+
+# None of these calls has an example that compiles, since the list starts with a string.
+try 6000 'all = append(all, "",' 'kv.Hash("&"),' ')'
