@@ -106,8 +106,10 @@ fn Trimmer.round_off(edit self) {
     done += 1
     @keep_error_check(statement)
     function = @function
-    for piece in function.statements[statement].pieces {
-      if piece is :block(block) { @fill(function.blocks[block], statement) }
+    pieces = function.statements[statement].pieces
+    errors = symbols_in(pieces).filter(at => function.symbols[at].is_error)
+    for piece in pieces {
+      if piece is :block(block) { @fill(function.blocks[block], errors) }
     }
   }
 }
@@ -122,7 +124,8 @@ fn Trimmer.keep_error_check(edit self, statement: Size) {
   }
 }
 
-fn Trimmer.fill(edit self, block: Block, owner: Size) {
+// `errors` is the error variables that the block's own statement names.
+fn Trimmer.fill(edit self, block: Block, errors: [Size]) {
   last = block.statements.last() else return
   is_empty = not block.statements.any(each => @kept.has(each))
   if block.kind is :clauses | :elements {
@@ -135,8 +138,6 @@ fn Trimmer.fill(edit self, block: Block, owner: Size) {
   if not is_empty { return }
 
   // An error check shows what's done with the error. Any other block shows itself if it's tiny.
-  errors =
-    symbols_in(@function.statements[owner].pieces).filter(at => @function.symbols[at].is_error)
   report = block.statements.first_where(each => {
     errors.any(error => @survey.mention(error, each) is not none)
   })

@@ -75,11 +75,16 @@ fn best_example(style: Style, workspace: Workspace) -> Entry {
   claim identical(result.style, style) and style.usages.has(result.shown)
   claim result.was_checked()
 
+  var refused = Set<(Text, Text)>()
   for usage in style.candidates() {
     draft = usage.draft else panic("a candidate has a draft")
-    if workspace.compile(usage.package, draft) is some(code) {
+    attempt = (usage.package, draft.source)
+    if refused.has(attempt) { continue }
+    if workspace.compile(usage.package, draft.value) is some(code) {
       return Entry { style, shown: usage, code }
     }
+
+    refused.add(attempt)
   }
 
   first = style.usages.min_by(usage => (usage.file, usage.line)) else panic("a style has a call")

@@ -4,7 +4,8 @@ import ./draft { Draft }
 fn steps_of(letters: Str) -> List<Text> { letters.char_list().map(letter => "{letter}") }
 
 fn call(package: Str, letters: Str, source: Str = "", unfamiliar_count: Size = 0) -> Usage {
-  draft = Draft { source, own_types: [], unfamiliar_count, guess_count: 0, loose_ends: 0 }
+  draft =
+    Frozen.of(Draft { source, own_types: [], unfamiliar_count, guess_count: 0, loose_ends: 0 })
   Usage { callee: "F", package, file: "{package}.go", line: 1, steps: steps_of(letters), draft }
 }
 

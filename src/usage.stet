@@ -10,7 +10,7 @@ pub data Usage {
   file: Text,
   line: Line,
   steps: List<Text>,
-  draft: Draft?,  // A call that can't be made into an example still counts.
+  draft: Frozen<Draft>?,  // A call that can't be made into an example still counts.
 }
 
 spec fn is_counted(call: Operation, wanted: [Text]) -> Bool {
@@ -33,16 +33,22 @@ pub fn usages_in(package: Str, function: Function, wanted: [Text]) -> List<Usage
   survey = Survey.of(function)
   var usages = List<Usage>()
   for anchor, statement in function.statements {
+    // A statement may have thousands of calls. Those that have the same excerpt share a draft.
+    var drafts = Map<List<Size>, Frozen<Draft>?>()
     for call in statement.operations {
       if not call.is_library_call() or not (wanted.is_empty() or wanted.has(call.name)) { continue }
       trimmed = trim.trim(function, survey, anchor, call)
+      draft = drafts.get_or_insert_by(trimmed.kept.keys(), () => {
+        Draft.of(function, trimmed.kept).map(made => Frozen.of(made))
+      })
+
       usages.push(Usage {
         callee: call.name,
         package,
         file: function.file,
         line: call.line,
         steps: trimmed.steps,
-        draft: Draft.of(function, trimmed.kept),
+        draft,
       })
     }
   }
