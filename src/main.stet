@@ -26,18 +26,23 @@ Options is cli.Cli {
 }
 
 fn run(options: Options) -> u8 {
-  // A function's calls vote for the package that Go found it in.
-  claim before usage.usages_in(package, function, _) {
-    last Checker.analyze(_, source, _) returned analysis
+  // A function's calls vote for the package that Go found it in, and only --function leaves
+  // any out.
+  claim before usage.usages_in(package, function, wanted) {
+    wanted == options.functions
+      and last Checker.analyze(_, source, _) returned analysis
       and source.path == package
       and analysis.functions.has(function)
   }
 
-  // The report is on all the calls that were found.
+  // The report is on all the calls that were found, and on no others.
   claim before report.choose(counted, _) {
-    every usage.usages_in(_, _, _) returned found {
+    (every usage.usages_in(_, _, _) returned found {
       every call in found { counted.has(call) }
-    }
+    })
+      and every call in counted {
+        any usage.usages_in(_, _, _) returned found { found.has(call) }
+      }
   }
 
   // What's printed is the whole report on the sections that were chosen, and nothing else.

@@ -7,7 +7,7 @@ part preparation, handling
 import ./outline { Block, Function, Operation, StatementKind }
 import ./survey { Mention, Survey, symbols_in }
 
-pub data Trimmed { kept: Set<Size>, steps: List<Text> }
+pub data Trimmed { kept: List<Size>, steps: List<Text> }
 
 type Trimmer {
   function: read Function,
@@ -64,7 +64,7 @@ fn Trimmer.finish(self) -> Trimmed {
     for step in @steps.get(statement) else [] { steps.push_unique(step) }
   }
 
-  Trimmed { kept: Set.of(kept), steps }
+  Trimmed { kept, steps }
 }
 
 fn Trimmer.is_body(self, statement: Size) -> Bool {

@@ -12,7 +12,7 @@ fn trimmed(name: Str, code: Str) -> Text {
   call = function.statements[anchor].operations.last_where(each => each.name == name)
     else panic("it was just found")
   found = trim(function, Survey.of(function), anchor, call)
-  draft = Draft.of(function, found.kept) else panic("it has no example")
+  draft = Draft.of(function, Set.of(found.kept)) else panic("it has no example")
   example = checker.format(draft.source, "app", draft.own_types).replace("\t", "  ").trim_end()
   "{found.steps.join(", ")}\nfunc {example.cut_text("func ").1 else ""}"
 }

@@ -21,6 +21,22 @@ spec fn counted_in(operations: [Operation], wanted: [Text]) -> [(Text, Line)] {
   operations.filter(call => is_counted(call, wanted)).map(call => (call.name, call.line))
 }
 
+// Whether this is the draft of the statements that are kept for one of the calls on its line.
+spec fn Usage.has_own_draft(self, function: Function) -> Bool {
+  any anchor, statement in function.statements {
+    any call in statement.operations {
+      call.name == @callee
+        and call.line == @line
+        and @draft
+          == draft_of(function, trim.trim(function, Survey.of(function), anchor, call).kept)
+    }
+  }
+}
+
+fn draft_of(function: Function, kept: [Size]) -> Frozen<Draft>? {
+  Frozen.of(try Draft.of(function, Set.of(kept)))
+}
+
 // Returns a function's calls of the library, or only those of `wanted` if that names any.
 pub fn usages_in(package: Str, function: Function, wanted: [Text]) -> List<Usage> {
   // A call votes for the package that it's in, and names its own file.
@@ -30,25 +46,30 @@ pub fn usages_in(package: Str, function: Function, wanted: [Text]) -> List<Usage
   claim result.map(usage => (usage.callee, usage.line))
     == function.statements.flat_map(statement => counted_in(statement.operations, wanted))
 
+  // Sharing drafts never gives a call another's.
+  claim every usage in result { usage.has_own_draft(function) }
+
   survey = Survey.of(function)
   var usages = List<Usage>()
   for anchor, statement in function.statements {
+    invariant every usage in usages { usage.has_own_draft(function) }
+
     // A statement may have thousands of calls. Those that have the same excerpt share a draft.
     var drafts = Map<List<Size>, Frozen<Draft>?>()
     for call in statement.operations {
+      invariant every usage in usages { usage.has_own_draft(function) }
+      invariant every kept, draft in drafts { draft == draft_of(function, kept) }
+
       if not call.is_library_call() or not (wanted.is_empty() or wanted.has(call.name)) { continue }
       trimmed = trim.trim(function, survey, anchor, call)
-      draft = drafts.get_or_insert_by(trimmed.kept.keys(), () => {
-        Draft.of(function, trimmed.kept).map(made => Frozen.of(made))
-      })
-
+      if not drafts.has(trimmed.kept) { drafts[trimmed.kept] = draft_of(function, trimmed.kept) }
       usages.push(Usage {
         callee: call.name,
         package,
         file: function.file,
         line: call.line,
         steps: trimmed.steps,
-        draft,
+        draft: drafts[trimmed.kept],
       })
     }
   }
