@@ -7,6 +7,13 @@
   without any.
 - **Which package is the library?** The spec gives only a folder. We take the package that most
   others there import, and `--library` overrides that. A library is one package.
+- **Does what a library re-exports count as its own?** We say no. After `type DB = impl.DB` or
+  `var Open = impl.Open`, calls of DB's methods and of Open aren't in its report, and there's no
+  warning. `--library` with impl's path finds the methods, but not the calls through the variable.
+- **Are two projects with one module name, such as `module app`, one caller?** We say yes, since they
+  look just like two versions of one project, so the second doesn't vote.
+- **Should a long statement be cut?** We only leave out statements, cases and a literal's elements. So a
+  call among a thousand arguments, or in a long chain of methods or of `else if`, has a long example.
 - **Are tests real uses?** We say no, and don't read `_test.go` files.
 - **Do a library's sibling packages vote?** We say yes, since one module may hold both a library and
   its callers. Only the library itself and vendored packages don't.
@@ -32,14 +39,16 @@
   used only if there's no other.
 - Files are chosen as the go command would choose them on this machine, with cgo on. Links inside the
   folder aren't followed, and a subfolder that can't be read is skipped with a warning.
-- A file with a syntax error is left out, with a warning.
+- A folder below one named `vendor` counts as vendored, even if it has a go.mod.
+- A file with a syntax error is left out, with a warning. A package's warning shows only its first error.
 - A use is a call of a function or a method by its name. Passing a function as a value isn't one.
 - A method of a private type is listed under the library's type that it's called through.
 - The steps are the library's calls, literals and field assignments, standard calls that make an object
   for the call or are deferred after it, and what's done with the results. Each counts once.
 - An error is checked if it's in a condition or in the header of an `if` or a `switch`. Otherwise it's
   returned or passed on. One that's assigned to `_` has no step.
-- A sequence joins the nearest similar sequence that leads a style. The more popular ones lead.
+- Sequences are taken from the most popular down. Each joins the nearest similar one that already leads
+  a style, or else leads its own.
 - Functions are listed by how many packages call them, and styles by their votes. Ties go to fewer
   steps and then to the alphabet, and never to the number of calls.
 - A style's example is the one nearest its leading sequence, then the one that guesses fewest types,
