@@ -1,5 +1,5 @@
 // A small library for tests to call, and a stand-in for Go's standard library.
-import server/scenarios
+import server/scenarios { run_command }
 import ./golang { Checker, Source, SourceFile }
 import ./main
 import ./outline { Function }
@@ -23,12 +23,28 @@ const standard: List<(Text, Text)> = [
 ]
 
 // Runs a scene on a simulated machine, whose folder named code has the library and these files.
+// They may replace the library's own.
 pub fn with_code(files: [(Text, Text)], scene: fn()) {
   texts = standard.map(((name, text)) => ("go/src/{name}/{name}.go", text))
     + files.map(((name, text)) => ("code/{name}", text))
   var disk: List<(Str, [u8])> = [("code/kv/kv.go", kv), ("code/kv/go.mod", "module example.com/kv")]
   for (name, text) in texts { disk.push((name, text.bytes)) }
   scenarios.run(main.main, autostart: false, settings: ["GOROOT=go"], files: disk, scene)
+}
+
+// Returns the report on the library, with two spaces for each tab. There can't be any warning.
+pub fn clean_report(options: Str = "") -> Text {
+  result = run_command("code --library example.com/kv {options}")
+  expect result.stderr == "" and result.exit_code == 0
+  result.stdout.replace("\t", "  ")
+}
+
+pub const title = "# Examples of example.com/kv\n"
+
+// Returns what a report says of a function that's called once.
+pub fn lone_call(name: Str, steps: Str, origin: Str, example: Str) -> Text {
+  "\n## {name}\n\n1 call in 1 package.\n\n### Style 1: 1 of 1 package (100%)\n\n"
+    + "Steps: {steps}\n\nFrom {origin}:\n\n```go\n{example}\n```\n"
 }
 
 fn source(path: Str, contents: [u8]) -> Source {
