@@ -13,4 +13,4 @@ the compiler built 33 examples, 4 of them in their caller's package
 END
 
 # Building cmd/ takes over a minute, so that's left to slow/audit_go.sh.
-./audit -packages "std cmd" -unbuilt cmd/ "$GOROOT/src" os
+./audit -packages "std cmd" -unbuilt cmd/ "$GOROOT/src" os flag

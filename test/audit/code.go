@@ -90,7 +90,7 @@ func (c *code) callsOf(library string) map[string][]call {
 		for _, file := range p.files {
 			for node := range ast.Preorder(file) {
 				if n, ok := node.(*ast.CallExpr); ok {
-					if name := c.nameIn(library, n.Fun); name != "" {
+					if name := cmp.Or(c.nameIn(library, n.Fun), c.variableIn(library, n.Fun)); name != "" {
 						at := c.fset.PositionFor(n.Lparen, false)
 						origin := fmt.Sprintf("%s:%d", must(filepath.Rel(c.folder, at.Filename)), at.Line)
 						around := slices.IndexFunc(file.Decls, func(d ast.Decl) bool { return n.End() <= d.End() })
@@ -101,6 +101,14 @@ func (c *code) callsOf(library string) map[string][]call {
 		}
 	}
 	return calls
+}
+
+// variableIn returns the name of the library's variable that an expression names, or else "".
+func (c *code) variableIn(library string, expression ast.Expr) string {
+	if object := named(c.info, ast.Unparen(expression)); isVariable(object) && object.Pkg().Path() == library {
+		return object.Name()
+	}
+	return ""
 }
 
 // nameIn returns the name of the library's function that an expression names, or else "".
