@@ -7,9 +7,8 @@
   without any.
 - **Which package is the library?** The spec gives only a folder. We take the package that most
   others there import, and `--library` overrides that. A library is one package.
-- **Does what a library re-exports count as its own?** We say no. After `type DB = impl.DB` or
-  `var Open = impl.Open`, calls of DB's methods and of Open aren't in its report, and there's no
-  warning. `--library` with impl's path finds the methods, but not the calls through the variable.
+- **Does what a library re-exports count as its own?** We say no. After `type DB = impl.DB`,
+  calls of DB's methods aren't in its report, and there's no warning.
 - **Are two projects with one module name, such as `module app`, one caller?** We say yes, since they
   look just like two versions of one project, so the second doesn't vote.
 - **Should a long statement be cut?** We only leave out statements, cases and a literal's elements. So a
@@ -41,7 +40,8 @@
   folder aren't followed, and a subfolder that can't be read is skipped with a warning.
 - A folder below one named `vendor` counts as vendored, even if it has a go.mod.
 - A file with a syntax error is left out, with a warning. A package's warning shows only its first error.
-- A use is a call of a function or a method by its name. Passing a function as a value isn't one.
+- A use is a call by name of a function, a method, or one of the library's exported package-level
+  variables. Passing one as a value isn't a use, and nor is assigning to it or calling an element of it.
 - A method of a private type is listed under the library's type that it's called through.
 - The steps are the library's calls, literals and field assignments, standard calls that make an object
   for the call or are deferred after it, and what's done with the results. Each counts once.

@@ -195,7 +195,7 @@ func (f *callerFile) outlines(file *ast.File) (functions []Function) {
 func (f *callerFile) callsLibrary(code ast.Node) bool {
 	for node := range ast.Preorder(code) {
 		if call, ok := node.(*ast.CallExpr); ok {
-			if callee := gotypes.Callee(f.info, call); callee != nil && callee.Pkg() == f.library {
+			if callee := gotypes.Callee(f.info, call, f.library); callee != nil && callee.Pkg() == f.library {
 				return true
 			}
 		}
@@ -358,7 +358,7 @@ func (w *writer) visit(node ast.Node) {
 	case *ast.CompositeLit:
 		w.literal(n)
 	case *ast.CallExpr:
-		maps.Insert(w.wanted, gotypes.UnknownArguments(w.info, n))
+		maps.Insert(w.wanted, gotypes.UnknownArguments(w.info, n, w.library))
 		w.visitParts(n, n.End())
 	default:
 		w.visitParts(n, n.End())
@@ -422,8 +422,8 @@ func (w *writer) noteOperation(node ast.Node, start int) {
 	}
 	switch n := node.(type) {
 	case *ast.CallExpr:
-		if callee := gotypes.Callee(w.info, n); callee != nil && callee.Pkg() != w.own {
-			name := gotypes.CalleeName(w.info, n)
+		if callee := gotypes.Callee(w.info, n, w.library); callee != nil && callee.Pkg() != w.own {
+			name := gotypes.CalleeName(w.info, n, callee)
 			if callee.Pkg() != w.library {
 				name = callee.Pkg().Name() + "." + name
 			}

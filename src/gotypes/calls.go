@@ -11,11 +11,20 @@ import (
 )
 
 // Callee returns the function or method that a call names. It's nil for a conversion, a builtin, or
-// a function that's held in a variable.
-func Callee(info *types.Info, call *ast.CallExpr) *types.Func {
+// a function that's held in a variable, unless that's one of the library's variables.
+func Callee(info *types.Info, call *ast.CallExpr, library *types.Package) *types.Func {
 	name, _ := calleeParts(call)
-	if callee, ok := info.Uses[name].(*types.Func); ok && callee.Pkg() != nil {
-		return callee
+	switch callee := info.Uses[name].(type) {
+	case *types.Func:
+		if callee.Pkg() != nil {
+			return callee
+		}
+	case *types.Var:
+		_, isElement := ast.Unparen(call.Fun).(*ast.IndexExpr) // As in hooks[0]().
+		if callee.Pkg() == library && callee.Exported() && !callee.IsField() && !isElement {
+			signature, _ := callee.Type().Underlying().(*types.Signature) // Its package may be missing.
+			return types.NewFunc(callee.Pos(), library, callee.Name(), cmp.Or(signature, new(types.Signature)))
+		}
 	}
 	return nil
 }
@@ -42,9 +51,8 @@ func WithoutTypeArguments(expression ast.Expr) ast.Expr {
 	return expression
 }
 
-// CalleeName returns a name such as Open or DB.Get, for a call that has a Callee.
-func CalleeName(info *types.Info, call *ast.CallExpr) string {
-	callee := Callee(info, call)
+// CalleeName returns a name such as Open or DB.Get, for a call's Callee.
+func CalleeName(info *types.Info, call *ast.CallExpr, callee *types.Func) string {
 	receiver := callee.Signature().Recv()
 	if receiver == nil {
 		return callee.Name()
