@@ -129,3 +129,81 @@ test "only a call of the library's variable itself is a use" with scenarios {
     },
   )
 }
+
+const small_impl = `
+  package impl
+  type DB struct{}
+  func Open(path string) (*DB, error) { return &DB{}, nil }
+  func (*DB) Close() error { return nil }
+  func reset(db *DB) { db.Close() }
+  `
+
+// The files of a library that has these declarations, and `impl` as its internal package.
+fn facade(impl: Str, declared: Str) -> List<(Text, Text)> {
+  [
+    ("kv/internal/impl/impl.go", impl),
+    ("kv/kv.go", "package kv; import \"example.com/kv/internal/impl\"\n{declared}"),
+  ]
+}
+
+test "an alias of an internal type is the library's own" with scenarios {
+  code = `
+    package a
+
+    import "example.com/kv"
+
+    func Load(path string) error {
+      db, err := kv.Open(path)
+      if err != nil {
+        return err
+      }
+      defer db.Close()
+      return nil
+    }
+    `
+  example = `
+    import "example.com/kv"
+
+    func example() error {
+      var path string // placeholder
+
+      db, err := kv.Open(path)
+      if err != nil {
+        return err
+      }
+      defer db.Close()
+      return nil
+    }
+    `
+  with_code(
+    facade(small_impl, "type DB = impl.DB; var Open = impl.Open") + [("a/a.go", code)],
+    () => {
+      expect clean_report()
+        == title
+          + lone_call("DB.Close", "Open → defer DB.Close", "a/a.go:10", example)
+          + lone_call("Open", "Open → check error → defer DB.Close", "a/a.go:6", example)
+    },
+  )
+}
+
+test "a type with several aliases goes by the first in the alphabet" with scenarios {
+  variable = each(`var db, _ = kv.Open("a.db")`, `var db *kv.Table`)
+  code = "package a\n\nimport \"example.com/kv\"\n\n{variable}\n\nfunc Stop() \{\n\tdb.Close()\n}"
+  example = `
+    import "example.com/kv"
+
+    func example() {
+      var db *kv.Store // placeholder
+
+      db.Close()
+    }
+    `
+  aliases = each("Store = impl.DB; Table = impl.DB", "Table = impl.DB; Store = Table; A = *Table")
+  with_code(
+    facade(small_impl, "type ({aliases}); var Open = impl.Open") + [("a/a.go", code)],
+    () => {
+      expect clean_report("--function Store.Close")
+        == title + lone_call("Store.Close", "Store.Close", "a/a.go:8", example)
+    },
+  )
+}
