@@ -53,6 +53,10 @@ const declarations = `
   type conn struct{ Retries int }
   type DB struct{ conn }
   type Getter interface{ Get(key string) ([]byte, error) }
+  type Set[T comparable] struct{ Size int }
+  type Finder[T any] interface{ Find() T }
+  func Names() *Set[string] { return nil }
+  func (*Set[T]) Has(item T) bool { return false }
   func Open(path string, options *Options) (*DB, error) { return nil, nil }
   func Hash(key string, salts ...Level) int { return 0 }
   func Encode(value any) []byte { return nil }
@@ -63,7 +67,7 @@ const declarations = `
   func (*DB) Close() error { return nil }
   `
 
-const functions: List<Text> = ["Open", "Hash", "Encode", "Default"]
+const functions: List<Text> = ["Names", "Open", "Hash", "Encode", "Default"]
 
 // Each kind of step, and each way that an example names a function or a type.
 const uses: List<Text> = [
@@ -81,6 +85,9 @@ const uses: List<Text> = [
   `func f(db *kv.DB) { db.Update(func(tx *kv.DB) error { return tx.Close() }) }`,
   `const level = kv.Level(1); func f() (o kv.Options) { kv.Hash("", level); panic("") }`,
   `func f(x map[kv.Level][]*kv.DB, y struct{ *kv.DB; kv.Limits }) { kv.Encode([]any{x, y}) }`,
+  `var names = kv.Names(); func f() { names.Size = 1; if names.Has("") { kv.Encode(kv.Set[int]{}) } }`,
+  `func f[K comparable](k K, x *kv.Set[K], y kv.Finder[kv.Level]) { x.Has(k); y.Find() }`,
+  `func f(x struct{ *kv.Set[int] }) { kv.Encode(x); x.Has(1) }`,
 ]
 
 // Expects the same report on each use, if the library is written as these files instead.
@@ -206,4 +213,82 @@ test "a type with several aliases goes by the first in the alphabet" with scenar
         == title + lone_call("Store.Close", "Store.Close", "a/a.go:8", example)
     },
   )
+}
+
+test "what's re-exported is reported just as if the library had declared it" with scenarios {
+  var exports = `
+    type Set[T comparable] = impl.Set[T]
+    type Finder[T any] = impl.Finder[T]
+    type AnIntSet = impl.Set[int]
+    `
+  var impl = "package impl\n{declarations}"
+
+  // The internal package may have its own name for a type, or an alias of its own.
+  (hidden, aliased) = each(("DB", "DB"), ("Database", "Database"), ("database", "Handle"))
+  impl = impl.replace("DB", hidden) + "\ntype Handle = {hidden}"
+  exports.add("\ntype DB = impl.{aliased}")
+  for name in ["Limits", "Options", "Level", "Getter"] {
+    exports.add("\ntype {name} = impl.{name}")
+  }
+
+  for name in functions { exports.add("\nvar {name} = impl.{name}") }
+  expect_as_if_declared(facade(impl, exports))
+}
+
+test "an alias names just the type that it stands for" with scenarios {
+  impl = `
+    package impl
+    type Map[K comparable, V any] struct{}
+    func (*Map[K, V]) Clear() {}
+    type Handle = *Map[string, []int]
+    func New() Handle { return nil }
+    `
+  (aliases, name, spelled) = each(
+    ("Lists = impl.Map[string, []int]; Ints = impl.Map[int, int]", "Lists", "*kv.Lists"),
+    ("Flip[V any, K comparable] = impl.Map[K, V]", "Flip", "*kv.Flip[[]int, string]"),
+    ("Of[T any] = impl.Map[string, []T]; Both[T comparable] = impl.Map[T, T]", "Of", "*kv.Of[int]"),
+    ("By[K any] = impl.Map[int, K]; Ref = impl.Handle", "Ref", "kv.Ref"),
+    ("A[K ~int] = impl.Map[K, []int]; Ref = *impl.Map[string, []int]", "Ref", "kv.Ref"),
+  )
+  code = `package a; import "example.com/kv"; var m = kv.New(); func f() { m.Clear() }`
+  with_code(facade(impl, "type ({aliases}); var New = impl.New") + [("a/a.go", code)], () => {
+    expect clean_report("-f {name}.Clear").contains("var m {spelled} // placeholder\n")
+  })
+}
+
+test "a package votes on an internal type only if it imports the library" with scenarios {
+  (imported, calls) = each(
+    ("log", "1 call in 1 package."),
+    ("example.com/kv", "2 calls in 2 packages."),
+    ("a", "2 calls in 2 packages."),
+  )
+  code = `package a; import "example.com/kv"; var db *kv.DB; var _ = db.Close()`
+  sibling = """
+    package near; import (_ "{imported}"; "example.com/kv/internal/impl")
+    func f(db *impl.DB) \{ db.Close() }
+    """
+  with_code(
+    facade(small_impl, "type DB = impl.DB") + [("a/a.go", code), ("kv/near/near.go", sibling)],
+    () => expect clean_report().contains("## DB.Close\n\n{calls}"),
+  )
+}
+
+test "only an exported alias of a type from an internal package makes it the library's"
+    with scenarios {
+  (folder, alias, is_counted) = each(
+    ("internal", "DB", true),
+    ("internal/b/c", "DB", true),
+    ("internal", "db", false),
+    ("internals", "DB", false),
+    ("noninternal/impl", "DB", false),
+  )
+  library = """
+    package kv; import impl "example.com/kv/{folder}"
+    type {alias} = impl.DB
+    var Open = impl.Open
+    """
+  code = `package a; import "example.com/kv"; func f() { db, _ := kv.Open(""); db.Close() }`
+  with_code([("kv/{folder}/impl.go", small_impl), ("kv/kv.go", library), ("a/a.go", code)], () => {
+    expect clean_report().contains(".Close\n\n1 call") == is_counted
+  })
 }

@@ -8,8 +8,8 @@ here=$(dirname "$0")
 go build -C "$here/audit" -buildvcs=false -o "$PWD/audit" .
 ./audit "$here/awkward" example.com/awkward/lib > summary
 diff - summary <<END
-example.com/awkward/lib: 35 functions, 33 examples with 69 placeholders, 2 styles without one
-the compiler built 33 examples, 4 of them in their caller's package
+example.com/awkward/lib: 39 functions, 37 examples with 74 placeholders, 2 styles without one
+the compiler built 37 examples, 4 of them in their caller's package
 END
 
 # Building cmd/ takes over a minute, so that's left to slow/audit_go.sh.

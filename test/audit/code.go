@@ -25,6 +25,7 @@ type code struct {
 type pkg struct {
 	ImportPath, Dir   string
 	GoFiles, CgoFiles []string
+	Deps              []string
 	ImportMap         map[string]string
 	DepOnly           bool
 
@@ -84,7 +85,7 @@ type call struct {
 func (c *code) callsOf(library string) map[string][]call {
 	calls := map[string][]call{}
 	for path, p := range c.packages {
-		if p.DepOnly || path == library || strings.Contains("/"+path, "/vendor/") {
+		if p.DepOnly || !slices.Contains(p.Deps, library) || strings.Contains("/"+path, "/vendor/") {
 			continue
 		}
 		for _, file := range p.files {
@@ -126,42 +127,71 @@ func (c *code) nameIn(library string, expression ast.Expr) string {
 	}
 	name, _ := expression.(*ast.Ident)
 	function, ok := c.info.Uses[name].(*types.Func)
-	if !ok || function.Pkg() == nil || function.Pkg().Path() != library {
+	if !ok || function.Pkg() == nil {
 		return ""
 	}
+	isOwn := function.Pkg().Path() == library
 	if function.Signature().Recv() == nil {
-		return function.Name()
+		if isOwn {
+			return function.Name()
+		}
+		return ""
 	}
-	owner := typeIn(library, function.Signature().Recv().Type())
+	owner, first := c.typeIn(library, declarationOf(function.Signature().Recv().Type())), ""
+	for _, holder := range holders(selection) {
+		if name := c.typeIn(library, holder); name != "" {
+			first, isOwn = cmp.Or(first, name), isOwn || holder.Pkg() == function.Pkg()
+		}
+	}
+	if !isOwn && owner == "" {
+		return ""
+	}
 	if !token.IsExported(owner) {
-		owner = cmp.Or(firstTypeIn(library, selection), owner, "interface")
+		owner = cmp.Or(first, owner, "interface")
 	}
 	return owner + "." + function.Name()
 }
 
-// firstTypeIn returns the first of the library's types on the way through embedded fields to a method.
-func firstTypeIn(library string, selection *types.Selection) string {
+// holders returns the types on the way through embedded fields to a method.
+func holders(selection *types.Selection) []*types.TypeName {
 	holder := selection.Recv()
+	found := []*types.TypeName{declarationOf(holder)}
 	for _, at := range selection.Index()[:len(selection.Index())-1] {
-		if typeIn(library, holder) != "" {
-			break
-		}
 		if pointer, ok := holder.Underlying().(*types.Pointer); ok {
 			holder = pointer.Elem()
 		}
 		holder = holder.Underlying().(*types.Struct).Field(at).Type()
+		found = append(found, declarationOf(holder))
 	}
-	return typeIn(library, holder)
+	return found
 }
 
-// typeIn returns T for the library's type T or *T, or else "".
-func typeIn(library string, t types.Type) string {
+// declarationOf returns T for a type T or *T, or else nil.
+func declarationOf(t types.Type) *types.TypeName {
 	switch t := types.Unalias(t).(type) {
 	case *types.Pointer:
-		return typeIn(library, t.Elem())
+		return declarationOf(t.Elem())
 	case *types.Named:
-		if t.Obj().Pkg() != nil && t.Obj().Pkg().Path() == library {
-			return t.Obj().Name()
+		return t.Obj()
+	}
+	return nil
+}
+
+// typeIn returns the library's name for a type that it declares or re-exports, or else "". It takes
+// an alias of *T or T[int] for one of T, so the code that's audited mustn't have those.
+func (c *code) typeIn(library string, declared *types.TypeName) string {
+	if declared == nil || declared.Pkg() == nil {
+		return ""
+	}
+	if declared.Pkg().Path() == library {
+		return declared.Name()
+	}
+	if slices.Contains(strings.Split(declared.Pkg().Path(), "/"), "internal") {
+		scope := c.packages[library].checked.Scope()
+		for _, name := range scope.Names() {
+			if alias, ok := scope.Lookup(name).(*types.TypeName); ok && alias.Exported() && declarationOf(alias.Type()) == declared {
+				return name
+			}
 		}
 	}
 	return ""

@@ -13,7 +13,7 @@ type (
 	Conn        struct{ Name string }
 )
 
-func NewKey() secret.Key    { return secret.Key{} }
+func NewSeal() secret.Seal  { return secret.Seal{} }
 func (*Conn) Send(...any)   {}
 func (Box[T]) Store(...any) {}
 
@@ -48,7 +48,7 @@ func SameField(...any)               {}
 func Shadowed(...any) bool           { return false }
 func Variadic(...any)                {}
 
-type Keyed[T any] = map[secret.Key]T
+type Keyed[T any] = map[secret.Seal]T
 
 func Internal(...any) {}
 
@@ -56,3 +56,12 @@ type Client struct{ socket }
 type socket struct{}
 
 func (socket) Promoted(...any) {}
+
+type (
+	Safe              = secret.Vault
+	Strongbox         = secret.Vault
+	Flipped[B, A any] = secret.Pair[A, B]
+	Option            = secret.Option
+)
+
+var Make = secret.Make

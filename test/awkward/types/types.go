@@ -55,9 +55,9 @@ func generics[K comparable, V ~[]K](key K, values map[K]V, box lib.Box[lib.Box[V
 }
 
 // No other package can write this variable's type, so it can't be a placeholder.
-var key = lib.NewKey()
+var seal = lib.NewSeal()
 
-func hidden() { lib.Hidden(key) }
+func hidden() { lib.Hidden(seal) }
 
 // The variable's type is its own, and not that of the value in it.
 func holder(w *io.PipeWriter) {
