@@ -7,8 +7,6 @@
   without any.
 - **Which package is the library?** The spec gives only a folder. We take the package that most
   others there import, and `--library` overrides that. A library is one package.
-- **Does what a library re-exports count as its own?** We say no. After `type DB = impl.DB`,
-  calls of DB's methods aren't in its report, and there's no warning.
 - **Are two projects with one module name, such as `module app`, one caller?** We say yes, since they
   look just like two versions of one project, so the second doesn't vote.
 - **Should a long statement be cut?** We only leave out statements, cases and a literal's elements. So a
@@ -25,12 +23,14 @@
 
 ## Rules that must always hold
 1. Every variable in an example is defined there, or is declared as a placeholder of the right type.
-   If that type can't be known, the placeholder says that it has a guess.
+   That type has a name that its caller can write. If it can't be known, the placeholder says that it
+   has a guess.
 2. A calling package gets one vote per style, however often it repeats it.
 3. Every example names the file and the line that it came from.
 4. Every call is counted in exactly one style, and a style's example is one of its own calls.
 5. I'm never shown an example that doesn't compile.
 6. The code in my folder is only read. It's never changed or run.
+7. A call of something that the library re-exports is counted just as if the library had declared it.
 
 ## Other rules
 - A package's import path comes from the nearest go.mod, or else is its folder, less any `@version`.
@@ -42,7 +42,12 @@
 - A file with a syntax error is left out, with a warning. A package's warning shows only its first error.
 - A use is a call by name of a function, a method, or one of the library's exported package-level
   variables. Passing one as a value isn't a use, and nor is assigning to it or calling an element of it.
-- A method of a private type is listed under the library's type that it's called through.
+- A method of a private type is listed under the library's type that it's called through. So is one
+  that a re-exported type gets by embedding a type of its own package that has no alias.
+- A re-exported type goes by its first alias in the alphabet, even if the caller wrote another. Capitals
+  come before small letters. A generic alias comes before an alias of one instance, and an alias of `*T`
+  is used only if T has none. An embedded field keeps the name that it was written with.
+- Only packages that import the library, directly or through others, vote.
 - The steps are the library's calls, literals and field assignments, standard calls that make an object
   for the call or are deferred after it, and what's done with the results. Each counts once.
 - An error is checked if it's in a condition or in the header of an `if` or a `switch`. Otherwise it's

@@ -66,10 +66,11 @@ func (c *Checker) Analyze(source Source, library string) Analysis {
 	}
 	files, problems := c.check(source, info)
 	analysis := Analysis{Problems: problems}
+	own, called := c.packages[source.Path], gotypes.NewLibrary(c.packages[library])
 	for _, file := range files {
 		positions := c.fset.File(file.FileStart)
 		at := slices.IndexFunc(source.Files, func(f SourceFile) bool { return f.Name == positions.Name() })
-		in := &callerFile{c, info, c.packages[source.Path], c.packages[library], positions, source.Files[at].Contents}
+		in := &callerFile{c, info, own, called, called.SeenFrom(source.Path), positions, source.Files[at].Contents}
 		analysis.Functions = append(analysis.Functions, in.outlines(file)...)
 	}
 	return analysis
@@ -160,11 +161,13 @@ func validText(text string) string { return strings.ToValidUTF8(text, "\uFFFD") 
 
 // A callerFile is a checked file that may call the library.
 type callerFile struct {
-	checker      *Checker
-	info         *types.Info
-	own, library *types.Package
-	positions    *token.File
-	text         []byte
+	checker   *Checker
+	info      *types.Info
+	own       *types.Package
+	library   *gotypes.Library
+	visible   *gotypes.Library // What the caller can write of it.
+	positions *token.File
+	text      []byte
 }
 
 func (f *callerFile) outlines(file *ast.File) (functions []Function) {
@@ -194,10 +197,8 @@ func (f *callerFile) outlines(file *ast.File) (functions []Function) {
 
 func (f *callerFile) callsLibrary(code ast.Node) bool {
 	for node := range ast.Preorder(code) {
-		if call, ok := node.(*ast.CallExpr); ok {
-			if callee := gotypes.Callee(f.info, call, f.library); callee != nil && callee.Pkg() == f.library {
-				return true
-			}
+		if call, ok := node.(*ast.CallExpr); ok && f.library.IsCalledBy(f.info, call) {
+			return true
 		}
 	}
 	return false
@@ -422,15 +423,11 @@ func (w *writer) noteOperation(node ast.Node, start int) {
 	}
 	switch n := node.(type) {
 	case *ast.CallExpr:
-		if callee := gotypes.Callee(w.info, n, w.library); callee != nil && callee.Pkg() != w.own {
-			name := gotypes.CalleeName(w.info, n, callee)
-			if callee.Pkg() != w.library {
-				name = callee.Pkg().Name() + "." + name
-			}
+		if callee := w.library.Callee(w.info, n); callee != nil && callee.Pkg() != w.own {
 			note(n.Lparen, Operation{
-				Name:        name,
+				Name:        w.library.CalleeName(w.info, n),
 				Kind:        OperationKindCall,
-				IsLibrary:   callee.Pkg() == w.library,
+				IsLibrary:   w.library.IsCalledBy(w.info, n),
 				IsStandard:  w.checker.standard[callee.Pkg()],
 				GivesError:  gotypes.CanFail(callee) && n != w.dropped,
 				IsTested:    w.isTesting,
@@ -439,13 +436,13 @@ func (w *writer) noteOperation(node ast.Node, start int) {
 			})
 		}
 	case *ast.CompositeLit:
-		if name := gotypes.NameOf(w.info.TypeOf(n)); name != nil && name.Pkg() == w.library {
+		if name := w.library.NameOf(w.info.TypeOf(n)); name != nil {
 			note(n.Lbrace, Operation{Name: name.Name(), Kind: OperationKindLiteral, IsLibrary: true})
 		}
 	case *ast.AssignStmt:
 		for _, target := range n.Lhs {
 			selector, _ := target.(*ast.SelectorExpr)
-			if field := w.info.Selections[selector]; field != nil && field.Obj().Pkg() == w.library {
+			if field := w.info.Selections[selector]; field != nil && w.library.HasField(field.Obj()) {
 				note(n.TokPos, Operation{Name: selector.Sel.Name, Kind: OperationKindSetField, IsLibrary: true})
 			}
 		}
@@ -652,13 +649,13 @@ func (o *outliner) body(signature *types.Signature) BlockKind {
 	var results Results
 	for at := range o.results.Len() {
 		t := o.results.At(at).Type()
-		results.Types = append(append(results.Types, PieceCode{separator(at)}), o.spell(gotypes.Type(t))...)
+		results.Types = append(append(results.Types, PieceCode{separator(at)}), o.spell(o.visible.Type(t))...)
 		results.ZeroValues = append(append(results.ZeroValues, PieceCode{separator(at)}), o.zeroValue(t)...)
 	}
 	return BlockKindBody{results}
 }
 
-func (o *outliner) zeroValue(t types.Type) []Piece { return o.spell(gotypes.ZeroValue(t)) }
+func (o *outliner) zeroValue(t types.Type) []Piece { return o.spell(o.visible.ZeroValue(t)) }
 
 // spell turns words into pieces.
 func (o *outliner) spell(words gotypes.Words) (pieces []Piece) {
@@ -702,7 +699,7 @@ func (o *outliner) packageSymbol(imported *types.Package) int {
 		if o.checker.packages[imported.Path()] != imported {
 			return Symbol{Kind: SymbolKindUnknown{}}
 		}
-		isFamiliar := imported == o.library || o.checker.standard[imported]
+		isFamiliar := imported == o.library.Package || o.checker.standard[imported]
 		return Symbol{Name: imported.Name(), Kind: SymbolKindPackage{imported.Path(), isFamiliar}}
 	})
 }
@@ -720,15 +717,15 @@ func (o *outliner) symbolOf(object types.Object) int {
 		}
 		switch object := object.(type) {
 		case *types.Const:
-			return o.declared(object.Name(), SymbolKindConstant{}, gotypes.Constant(object))
+			return o.declared(object.Name(), SymbolKindConstant{}, o.visible.Constant(object))
 		case *types.TypeName:
 			if object.Parent() == o.own.Scope() {
 				return Symbol{Name: object.Name(), Kind: SymbolKindOwnType{}}
 			}
 			if parameter, ok := object.Type().(*types.TypeParam); ok && !object.IsAlias() {
-				return o.declared(object.Name(), SymbolKindTypeParameter{}, gotypes.Type(parameter.Constraint()))
+				return o.declared(object.Name(), SymbolKindTypeParameter{}, o.visible.Type(parameter.Constraint()))
 			}
-			return o.declared(object.Name(), SymbolKindLocalType{}, gotypes.Definition(object))
+			return o.declared(object.Name(), SymbolKindLocalType{}, o.visible.Definition(object))
 		}
 		if inferred := o.inferred[object]; inferred != nil {
 			return o.guessed(object.Name(), SymbolKindVariable{}, inferred)
@@ -738,7 +735,7 @@ func (o *outliner) symbolOf(object types.Object) int {
 }
 
 func (o *outliner) variable(name string, kind SymbolKind, t types.Type) Symbol {
-	symbol := o.declared(name, kind, gotypes.Type(t))
+	symbol := o.declared(name, kind, o.visible.Type(t))
 	symbol.IsError = gotypes.IsError(t)
 	return symbol
 }

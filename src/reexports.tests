@@ -256,6 +256,32 @@ test "an alias names just the type that it stands for" with scenarios {
   })
 }
 
+test "a generic alias's parameter can be deep inside its type" with scenarios {
+  inside = each("*T", "map[T]bool", "chan [2]T", "func(string) T", "struct\{ x, Y T }")
+  impl = `package impl; type Box[T any] struct{}; func (Box[T]) Clear() {}`
+  code = `package a; import "example.com/kv"; func f(box kv.Of[int]) { box.Clear() }`
+  with_code(facade(impl, "type Of[T comparable] = impl.Box[{inside}]") + [("a/a.go", code)], () => {
+    expect clean_report("-f Of.Clear").contains("var box kv.Of[int] // placeholder\n")
+  })
+}
+
+test "a package that can't import the library keeps the name that it can write" with scenarios {
+  library = `package lib; import "x/internal/impl"; type DB = impl.DB`
+  code = `package b; import (_ "x/a"; "x/internal/impl"); func f(db *impl.DB) { db.Close() }`
+  with_code(
+    [
+      ("x/internal/impl/impl.go", small_impl),
+      ("x/a/internal/lib/lib.go", library),
+      ("x/a/a.go", `package a; import _ "x/a/internal/lib"`),
+      ("x/b/b.go", code),
+    ],
+    () => {
+      report = run_command("code -l x/a/internal/lib -f DB.Close").stdout
+      expect report.contains("var db *impl.DB // placeholder\n")
+    },
+  )
+}
+
 test "a package votes on an internal type only if it imports the library" with scenarios {
   (imported, calls) = each(
     ("log", "1 call in 1 package."),

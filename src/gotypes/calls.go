@@ -12,7 +12,7 @@ import (
 
 // Callee returns the function or method that a call names. It's nil for a conversion, a builtin, or
 // a function that's held in a variable, unless that's one of the library's variables.
-func Callee(info *types.Info, call *ast.CallExpr, library *types.Package) *types.Func {
+func (l *Library) Callee(info *types.Info, call *ast.CallExpr) *types.Func {
 	name, _ := calleeParts(call)
 	switch callee := info.Uses[name].(type) {
 	case *types.Func:
@@ -21,9 +21,9 @@ func Callee(info *types.Info, call *ast.CallExpr, library *types.Package) *types
 		}
 	case *types.Var:
 		_, isElement := ast.Unparen(call.Fun).(*ast.IndexExpr) // As in hooks[0]().
-		if callee.Pkg() == library && callee.Exported() && !callee.IsField() && !isElement {
+		if callee.Pkg() == l.Package && callee.Exported() && !callee.IsField() && !isElement {
 			signature, _ := callee.Type().Underlying().(*types.Signature) // Its package may be missing.
-			return types.NewFunc(callee.Pos(), library, callee.Name(), cmp.Or(signature, new(types.Signature)))
+			return types.NewFunc(callee.Pos(), l.Package, callee.Name(), cmp.Or(signature, new(types.Signature)))
 		}
 	}
 	return nil
@@ -51,18 +51,35 @@ func WithoutTypeArguments(expression ast.Expr) ast.Expr {
 	return expression
 }
 
-// CalleeName returns a name such as Open or DB.Get, for a call's Callee.
-func CalleeName(info *types.Info, call *ast.CallExpr, callee *types.Func) string {
+// IsCalledBy reports whether a call's Callee is the library's own.
+func (l *Library) IsCalledBy(info *types.Info, call *ast.CallExpr) bool {
+	callee := l.Callee(info, call)
+	if callee == nil || callee.Pkg() == l.Package {
+		return callee != nil
+	}
+	// A re-exported type also has the methods of what it embeds from its own package.
+	hasMethod := func(t types.Type) bool { return l.NameOf(t) != nil && declaredName(t).Pkg() == callee.Pkg() }
+	receiver := callee.Signature().Recv()
+	return receiver != nil && l.homes[callee.Pkg()] &&
+		(hasMethod(receiver.Type()) || holder(operandType(info, call), callee, hasMethod) != nil)
+}
+
+// CalleeName returns a name such as Open, DB.Get or os.Open, for a call that has a Callee.
+func (l *Library) CalleeName(info *types.Info, call *ast.CallExpr) string {
+	callee := l.Callee(info, call)
+	if !l.IsCalledBy(info, call) {
+		other := &Library{Package: callee.Pkg()}
+		return callee.Pkg().Name() + "." + other.CalleeName(info, call)
+	}
 	receiver := callee.Signature().Recv()
 	if receiver == nil {
 		return callee.Name()
 	}
-	owner := NameOf(receiver.Type())
+	owner := l.NameOf(receiver.Type())
 	if owner == nil || !owner.Exported() {
 		// Users know a method of a private type by the public type that embeds it.
-		if _, selector := calleeParts(call); selector != nil {
-			owner = cmp.Or(holder(info.TypeOf(selector.X), callee), owner)
-		}
+		public := holder(operandType(info, call), callee, func(t types.Type) bool { return l.NameOf(t) != nil })
+		owner = cmp.Or(l.NameOf(public), owner)
 	}
 	if owner == nil {
 		return "interface." + callee.Name()
@@ -70,9 +87,17 @@ func CalleeName(info *types.Info, call *ast.CallExpr, callee *types.Func) string
 	return owner.Name() + "." + callee.Name()
 }
 
-// holder returns the outermost type from a method's own package by which t has that method, looking
-// through what other packages' types embed. It's nil if there's none.
-func holder(t types.Type, method *types.Func) *types.TypeName {
+// operandType returns the type of x for a call x.f(), and otherwise nil.
+func operandType(info *types.Info, call *ast.CallExpr) types.Type {
+	if _, selector := calleeParts(call); selector != nil {
+		return info.TypeOf(selector.X)
+	}
+	return nil
+}
+
+// holder returns the outermost wanted type by which t has a method, looking through what other types
+// embed. It's nil if there's none.
+func holder(t types.Type, method *types.Func, isWanted func(types.Type) bool) types.Type {
 	if t == nil {
 		return nil
 	}
@@ -80,34 +105,25 @@ func holder(t types.Type, method *types.Func) *types.TypeName {
 	if function, ok := found.(*types.Func); !ok || function.Origin() != method.Origin() {
 		return nil
 	}
-	if name := NameOf(t); name != nil && name.Pkg() == method.Pkg() {
-		return name
+	if isWanted(t) {
+		return t
 	}
 	if parameter, ok := types.Unalias(t).(*types.TypeParam); ok {
-		return holder(parameter.Constraint(), method)
+		return holder(parameter.Constraint(), method, isWanted)
 	}
 	switch u := t.Underlying().(type) {
 	case *types.Pointer:
-		return holder(u.Elem(), method)
+		return holder(u.Elem(), method, isWanted)
 	case *types.Struct:
-		return holder(u.Field(path[0]).Type(), method)
+		if len(path) > 1 { // Or else it's t's own method.
+			return holder(u.Field(path[0]).Type(), method, isWanted)
+		}
 	case *types.Interface:
 		for embedded := range u.EmbeddedTypes() {
-			if name := holder(embedded, method); name != nil {
-				return name
+			if wanted := holder(embedded, method, isWanted); wanted != nil {
+				return wanted
 			}
 		}
-	}
-	return nil
-}
-
-// NameOf returns the name of a type T or *T, or nil if it has none.
-func NameOf(t types.Type) *types.TypeName {
-	if pointer, ok := types.Unalias(t).(*types.Pointer); ok {
-		t = pointer.Elem()
-	}
-	if named, ok := types.Unalias(t).(*types.Named); ok {
-		return named.Obj()
 	}
 	return nil
 }
@@ -143,12 +159,11 @@ func Stops(call *ast.CallExpr) bool {
 
 // CanOmitElements reports whether an example may leave out some of a literal's elements. The fields
 // of the library's structs are kept, since they're what a reader has come to see.
-func CanOmitElements(info *types.Info, literal *ast.CompositeLit, library *types.Package) bool {
+func CanOmitElements(info *types.Info, literal *ast.CompositeLit, library *Library) bool {
 	if structOf(info, literal) == nil {
 		return true
 	}
-	name := NameOf(info.TypeOf(literal))
-	return UnkeyedField(info, literal, 0) == nil && (name == nil || name.Pkg() != library)
+	return UnkeyedField(info, literal, 0) == nil && library.NameOf(info.TypeOf(literal)) == nil
 }
 
 // UnkeyedField returns the field that an element of a struct literal sets, if it has no key.

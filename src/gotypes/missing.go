@@ -9,13 +9,13 @@ import (
 	"iter"
 )
 
-func isKnown(t types.Type) bool { return t != nil && Type(t).AreKnown() }
+func isKnown(t types.Type) bool { return t != nil && new(Library).Type(t).AreKnown() }
 
 // UnknownArguments yields each argument of a call that has no known type, with the parameter that
 // takes it.
-func UnknownArguments(info *types.Info, call *ast.CallExpr, library *types.Package) iter.Seq2[ast.Expr, *types.Var] {
+func UnknownArguments(info *types.Info, call *ast.CallExpr, library *Library) iter.Seq2[ast.Expr, *types.Var] {
 	return func(yield func(ast.Expr, *types.Var) bool) {
-		callee := Callee(info, call, library)
+		callee := library.Callee(info, call)
 		if callee == nil || callee.Signature().TypeParams().Len() > 0 {
 			return
 		}

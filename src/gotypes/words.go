@@ -43,25 +43,33 @@ func MayImport(user string, imported *types.Package) bool {
 	return imported.Name() != "main" && (at < 0 || strings.HasPrefix("/"+strings.TrimPrefix(user, "./")+"/", path[:at+1]))
 }
 
-func Type(t types.Type) (words Words) {
+// A speller adds to Words, and calls what a library re-exports by the library's names.
+type speller struct {
+	Words
+	library *Library
+}
+
+func (l *Library) Type(t types.Type) Words {
+	words := speller{library: l}
 	words.addType(t)
-	return words
+	return words.Words
 }
 
 // Definition returns what follows the name in a type's declaration.
-func Definition(name *types.TypeName) Words {
+func (l *Library) Definition(name *types.TypeName) Words {
 	if name.IsAlias() {
-		return append(Words{{Text: "= "}}, Type(types.Unalias(name.Type()))...)
+		return append(Words{{Text: "= "}}, l.Type(types.Unalias(name.Type()))...)
 	}
-	return Type(name.Type().Underlying())
+	return l.Type(name.Type().Underlying())
 }
 
 // Constant returns what follows the name in a constant's declaration.
-func Constant(c *types.Const) (words Words) {
+func (l *Library) Constant(c *types.Const) Words {
 	basic, isBasic := c.Type().Underlying().(*types.Basic)
 	if !isBasic || c.Val().Kind() == constant.Unknown {
 		return Words{{IsInvalid: true}}
 	}
+	words := speller{library: l}
 	isUntyped := basic.Info()&types.IsUntyped != 0
 	if !isUntyped {
 		words.addType(c.Type())
@@ -79,7 +87,7 @@ func Constant(c *types.Const) (words Words) {
 	default:
 		words.add(value.ExactString())
 	}
-	return words
+	return words.Words
 }
 
 // floatLiteral keeps the digits that a float64 would, or all of those of an untyped whole number,
@@ -113,13 +121,13 @@ func runeLiteral(value constant.Value) string {
 	return `'\x00' + ` + value.ExactString()
 }
 
-func ZeroValue(t types.Type) Words {
+func (l *Library) ZeroValue(t types.Type) Words {
 	if _, isParameter := types.Unalias(t).(*types.TypeParam); isParameter {
-		return slices.Concat(Words{{Text: "*"}, builtin("new"), {Text: "("}}, Type(t), Words{{Text: ")"}})
+		return slices.Concat(Words{{Text: "*"}, builtin("new"), {Text: "("}}, l.Type(t), Words{{Text: ")"}})
 	}
 	switch u := t.Underlying().(type) {
 	case *types.Struct, *types.Array:
-		return append(Type(t), Word{Text: "{}"})
+		return append(l.Type(t), Word{Text: "{}"})
 	case *types.Basic:
 		switch {
 		case u.Info()&types.IsBoolean != 0:
@@ -153,23 +161,22 @@ func (words *Words) addEach(n int, separator string, addItem func(at int)) {
 
 var channels = map[types.ChanDir]string{types.SendRecv: "chan ", types.SendOnly: "chan<- ", types.RecvOnly: "<-chan "}
 
-func (words *Words) addType(t types.Type) {
+func (words *speller) addType(t types.Type) {
+	if alias := words.library.spelling(t); alias != nil {
+		words.addInstance(alias.Obj(), alias.TypeArgs())
+		return
+	}
 	switch t := t.(type) {
 	case *types.Basic:
 		words.addBasic(t)
 	case *types.Alias:
-		if name := t.Obj(); t.TypeArgs().Len() == 0 && (name.Pkg() == nil || name.Exported()) {
+		if name := t.Obj(); t.TypeArgs().Len() == 0 && (name.Pkg() == nil || name.Exported()) && !words.library.homes[name.Pkg()] {
 			words.addName(name)
 		} else {
 			words.addType(t.Rhs())
 		}
 	case *types.Named:
-		words.addName(t.Obj())
-		if arguments := t.TypeArgs(); arguments.Len() > 0 {
-			words.add("[")
-			words.addEach(arguments.Len(), ", ", func(at int) { words.addType(arguments.At(at)) })
-			words.add("]")
-		}
+		words.addInstance(t.Obj(), t.TypeArgs())
 	case *types.TypeParam:
 		words.addName(t.Obj())
 	case *types.Pointer:
@@ -208,22 +215,31 @@ func (words *Words) addType(t types.Type) {
 			words.addType(t.Term(at).Type())
 		})
 	default:
-		*words = append(*words, Word{IsInvalid: true})
+		words.Words = append(words.Words, Word{IsInvalid: true})
 	}
 }
 
-func (words *Words) addBasic(t *types.Basic) {
+func (words *speller) addInstance(name *types.TypeName, arguments *types.TypeList) {
+	words.addName(name)
+	if arguments.Len() > 0 {
+		words.add("[")
+		words.addEach(arguments.Len(), ", ", func(at int) { words.addType(arguments.At(at)) })
+		words.add("]")
+	}
+}
+
+func (words *speller) addBasic(t *types.Basic) {
 	switch name := types.Universe.Lookup(t.Name()); {
 	case t.Kind() == types.UnsafePointer:
 		words.addName(types.Unsafe.Scope().Lookup("Pointer"))
 	case name != nil:
 		words.addName(name)
 	default:
-		*words = append(*words, Word{IsInvalid: true})
+		words.Words = append(words.Words, Word{IsInvalid: true})
 	}
 }
 
-func (words *Words) addSignature(t *types.Signature) {
+func (words *speller) addSignature(t *types.Signature) {
 	parameters, results := t.Params(), t.Results()
 	words.add("(")
 	words.addEach(parameters.Len(), ", ", func(at int) {
@@ -239,14 +255,16 @@ func (words *Words) addSignature(t *types.Signature) {
 	words.add(")")
 }
 
-func (words *Words) addStruct(t *types.Struct) {
+func (words *speller) addStruct(t *types.Struct) {
 	words.add("struct{")
 	words.addEach(t.NumFields(), "; ", func(at int) {
-		if !t.Field(at).Embedded() {
-			words.addName(t.Field(at))
+		if field := t.Field(at); field.Embedded() {
+			words.addEmbedded(field)
+		} else {
+			words.addName(field)
 			words.add(" ")
+			words.addType(field.Type())
 		}
-		words.addType(t.Field(at).Type())
 		if tag := t.Tag(at); tag != "" {
 			words.add(" " + strconv.Quote(tag))
 		}
@@ -254,7 +272,27 @@ func (words *Words) addStruct(t *types.Struct) {
 	words.add("}")
 }
 
-func (words *Words) addInterface(t *types.Interface) {
+// An embedded field is named for its type, so another name for that would make another struct.
+func (words *speller) addEmbedded(field *types.Var) {
+	t := field.Type()
+	if pointer, ok := t.(*types.Pointer); ok {
+		words.add("*")
+		t = pointer.Elem()
+	}
+	if alias := words.library.aliasOf(t); alias != nil && alias.Obj().Name() == field.Name() {
+		t = alias
+	}
+	switch t := t.(type) {
+	case *types.Alias:
+		words.addInstance(t.Origin().Obj(), t.TypeArgs())
+	case *types.Named:
+		words.addInstance(t.Obj(), t.TypeArgs())
+	default:
+		words.addType(t)
+	}
+}
+
+func (words *speller) addInterface(t *types.Interface) {
 	if t.IsImplicit() { // A constraint such as ~int.
 		words.addType(t.EmbeddedType(0))
 		return
