@@ -364,3 +364,62 @@ test "a step says defer or go just when the call waits, wherever the statement i
     expect trimmed("DB.Scan", code).lines()[0] == "Open, {step}"
   }
 }
+
+// A statement that overwrites err, and the step for an earlier error if OLD reads that.
+fn each_overwrite() -> (Text, Text) {
+  (statement, step) = each(
+    (`if SET; err != nil { panic("") }`, "check error"),
+    (`if db == nil {} else if SET; err != nil { panic("") }`, "check error"),
+    (`if SET; err != nil { panic("") } else if err = wrap(err); err != nil {}`, "check error"),
+    (`switch SET; { case err != nil: panic("") }`, "check error"),
+    (`switch SET; err { case nil: panic("") }`, "check error"),
+    (`switch SET; err.(type) { case nil: panic("") }`, "check error"),
+    (`if OLD != nil { panic("") } else if err = wrap(nil); err != nil {}`, "check error"),
+    (`for SET; err != nil; { panic("") }`, "loop"),
+    (`for ; OLD != nil; err = wrap(nil) { panic("") }`, "loop"),
+    (`for _, err = range list(OLD) { panic("") }`, "loop"),
+    (`SET; if err != nil { panic("") }`, "pass error on"),
+  )
+  assignment = each("err = wrap(OLD)", "_, err = 0, OLD", "(err) = wrap(wrap(OLD))")
+  (statement.replace("SET", assignment), step)
+}
+
+test "an error that's overwritten has a step just when it's read first" {
+  (written, step) = each_overwrite()
+  is_read = each(true, false)
+  variable = each("err", "s.err")
+  next = written.replace("OLD", if is_read { "err" } else { "other" })
+  body = "err = db.Close(); {next}".replace("err", variable)
+  code = """
+    type server struct\{ err error }
+    func wrap(error) error
+    func list(error) []error
+    func f(db *kv.DB, s *server, err, other error) \{ {body} }
+    """
+  example = trimmed("DB.Close", code)
+  expect example.lines()[0] == if is_read { "DB.Close, {step}" } else { "DB.Close" }
+  expect example.contains("panic") == is_read
+}
+
+test "a preparing statement brings a check that overwrites its error, if that's read first" {
+  (written, step) = each_overwrite()
+  is_read = each(true, false)
+  next = written.replace("OLD", if is_read { "err" } else { "other" })
+  code = """
+    func wrap(error) error
+    func list(error) []error
+    func f(other error) \{ db, err := kv.Open("", nil); {next}; db.Scan(""); log.Print(err) }
+    """
+  example = trimmed("DB.Scan", code)
+  expect example.starts_with("Open, DB.Scan\n")
+  expect example.contains("panic") == (is_read and step == "check error")
+}
+
+test "checks that each add to one error aren't all in every example" {
+  check = `if err = join(err, db.Close()); err != nil { n++ }; `
+  code = """
+    func join(a, b error) error
+    func f(db *kv.DB, n int) \{ err := db.Put("", nil); {check.repeat(9)} }
+    """
+  expect trimmed("DB.Put", code).count("if err") == 1
+}
