@@ -51,7 +51,8 @@
 - The steps are the library's calls, literals and field assignments, standard calls that make an object
   for the call or are deferred after it, and what's done with the results. Each counts once.
 - An error is checked if it's in a condition or in the header of an `if` or a `switch`. Otherwise it's
-  returned or passed on. One that's assigned to `_` has no step.
+  returned or passed on, or has the step "loop" in the header of a `for`. That holds even if the same
+  statement goes on to overwrite it. One that's assigned to `_`, or overwritten unread, has no step.
 - Sequences are taken from the most popular down. Each joins the nearest similar one that already leads
   a style, or else leads its own.
 - Functions are listed by how many packages call them, and styles by their votes. Ties go to fewer

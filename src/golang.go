@@ -361,6 +361,9 @@ func (w *writer) visit(node ast.Node) {
 	case *ast.CallExpr:
 		maps.Insert(w.wanted, gotypes.UnknownArguments(w.info, n, w.library))
 		w.visitParts(n, n.End())
+	case *ast.AssignStmt, *ast.RangeStmt:
+		w.visitParts(n, n.End())
+		markUpdates(w.pieces[start:])
 	default:
 		w.visitParts(n, n.End())
 	}
@@ -522,6 +525,18 @@ func (w *writer) noteRoles(node ast.Node) {
 	case *ast.Field:
 		for _, name := range n.Names {
 			write(name, RoleParameter)
+		}
+	}
+}
+
+// markUpdates changes the role of each of an assignment's targets that it also reads.
+func markUpdates(assignment []Piece) {
+	isRead := map[int]bool{}
+	for at, piece := range slices.Backward(assignment) {
+		if name, ok := piece.(PieceName); ok && name.Role != RoleAssign {
+			isRead[name.Symbol] = true
+		} else if ok && isRead[name.Symbol] {
+			assignment[at] = PieceName{name.Symbol, RoleUpdate}
 		}
 	}
 }

@@ -51,7 +51,7 @@ test "each mention of a variable has its role" {
   (statement, roles) = each(
     ("x = nil", "assign"),
     ("x, y := kv.Open(``, nil)", "declare"),
-    ("x, y := x, 1", "assign read"),
+    ("x, y := x, 1", "update read"),
     ("x.Close()", "change"),
     ("_, _ = x.Get(``)", "read"),
     ("kv.Encode(&x)", "change"),

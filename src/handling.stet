@@ -56,9 +56,8 @@ fn Trimmer.follow_error(edit self, variable: Size) {
     else return
   kind = @function.statements[next.statement].kind
 
-  // `err = wrap(err)` reads the old error, but `if err = f(); err != nil` only reads the new one.
-  is_lost = next.replaces and not (next.reads and kind == :simple)
-  if is_lost or not @keep(next.statement) { return }
+  // `if err = wrap(err); err != nil` reads the old error, but with `err = f()` only the new one.
+  if not next.reads_first or not @keep(next.statement) { return }
   @add_step(next.statement, control_step(kind, Outcome.of_error(next.tests)) else "pass error on")
 }
 
@@ -119,8 +118,11 @@ fn Trimmer.keep_error_check(edit self, statement: Size) {
     if not @function.symbols[variable].is_error { continue }
     next = @survey.after(variable, statement).first() else continue
     check = @function.statements[next.statement]
-    is_beside = check.block == @function.statements[statement].block
-    if is_beside and check.kind == :branch and not next.replaces { _ = @keep(next.statement) }
+    source = @function.statements[statement]
+    if check.block != source.block or check.kind != :branch or not next.reads_first { continue }
+
+    // One check that wraps its error doesn't bring another, since there may be any number.
+    if not (next.replaces and source.kind == :branch) { _ = @keep(next.statement) }
   }
 }
 

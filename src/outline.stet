@@ -46,6 +46,8 @@ pub table Role | defines: Bool | reads: Bool | writes: Bool | replaces: Bool {
   // Go doesn't mind if a parameter is unused, so this counts as reading it.
   parameter    | true          | true        | true         | true
   assign       | false         | false       | true         | true
+  // As in x = wrap(x), which reads the old value.
+  update       | false         | true        | true         | true
   // As in x.field = 1, &x or x.Reset().
   change       | false         | true        | true         | false
   read         | false         | true        | false        | false

@@ -6,6 +6,7 @@ pub data Mention {
   statement: Size,
   defines: Bool = false,
   reads: Bool = false,
+  reads_first: Bool,  // It reads the value that the variable had before the statement.
   writes: Bool = false,
   replaces: Bool = false,
   tests: Bool = false,
@@ -29,7 +30,10 @@ pub fn Survey.of(function: Function) -> Survey {
       :name(symbol, role) = piece else continue
       if not function.symbols[symbol].is_variable() { continue }
       edit list = mentions[symbol]
-      if list.last()?.statement != at { list.push(Mention { statement: at }) }
+      if list.last()?.statement != at {
+        list.push(Mention { statement: at, reads_first: role.reads })
+      }
+
       edit mention = list[list.size - 1]
       mention.defines = mention.defines or role.defines
       mention.reads = mention.reads or role.reads
