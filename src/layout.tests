@@ -37,3 +37,39 @@ test "two versions of a package count as one" {
 expect module_path("// module no\nmodule x.org/kv // yes\r\n\ngo 1.22\n") == "x.org/kv"
 expect module_path("module\t\"x.org/kv\"") == "x.org/kv"
 expect module_path("go 1.22\n") is none
+
+// Returns the import path of each package, marked if it's vendored.
+fn paths_in(layout: Layout) -> List<Text> {
+  layout.packages
+    .map((path, each) => if each.is_vendored { "copy of {path}" } else { path })
+    .sorted()
+}
+
+test "a project is laid out the same wherever it's kept" {
+  top = each("p", "vendor/p", "a/vendor/x.org/p", "vendor/a/vendor/p", "vendor/p@v1")
+  around = each("", "x.org", "x.org/app")
+  files = ["a.go", "b/b.go", "vendor/y.org/c/c.go", "vendor/y.org/d/d.go", "modules.txt"]
+  var modules: List<(Text, Text)> = [(top, "x.org/app"), ("{top}/vendor/y.org/d", "y.org/d")]
+  if not around.is_empty() { modules.push(("", around)) }
+
+  // A modules.txt only counts in a vendor folder that's above the project.
+  others: List<Text> = ["modules.txt", "other/vendor/modules.txt"]
+  layout = Layout.of(files.map(file => "{top}/{file}") + others, Map.of_pairs(modules))
+  expect paths_in(layout) == ["copy of y.org/c", "copy of y.org/d", "x.org/app", "x.org/app/b"]
+}
+
+test "a vendored copy is never one of the folder's own, whatever go.mod it has" {
+  vendor = each("vendor", "app/vendor", "vendor/app/vendor")
+  (module, is_listed) = each(("", false), ("", true), ("y.org/c", false), ("y.org/fork", true))
+  var files = ["c.go", "d/d.go", "vendor/e/e.go"].map(file => "{vendor}/y.org/c/{file}")
+  var modules = Map<Text, Text>()
+  modules[each("{parent(vendor)}", "{vendor}")] = "x.org/app"
+  if not module.is_empty() { modules["{vendor}/y.org/c"] = module }
+  if is_listed {
+    files.push("{vendor}/modules.txt")
+    modules["{vendor}/y.org/c/vendor/e"] = "z.org/e"
+  }
+
+  expect paths_in(Layout.of(files, modules))
+    == ["copy of e", "copy of y.org/c", "copy of y.org/c/d"]
+}
