@@ -25,7 +25,7 @@
 1. Every variable in an example is defined there, or is declared as a placeholder of the right type.
    That type has a name that its caller can write. If it can't be known, the placeholder says that it
    has a guess.
-2. A calling package gets one vote per style, however often it repeats it.
+2. A calling package gets one vote per style, however often it repeats it. A vendored copy gets none.
 3. Every example names the file and the line that it came from.
 4. Every call is counted in exactly one style, and a style's example is one of its own calls.
 5. I'm never shown an example that doesn't compile.
@@ -38,7 +38,7 @@
   used only if there's no other.
 - Files are chosen as the go command would choose them on this machine, with cgo on. Links inside the
   folder aren't followed, and a subfolder that can't be read is skipped with a warning.
-- A folder below one named `vendor` counts as vendored, even if it has a go.mod.
+- A go.mod below several folders named `vendor` is a project's only if README.md's rule says so for each.
 - A file with a syntax error is left out, with a warning. A package's warning shows only its first error.
 - A use is a call by name of a function, a method, or one of the library's exported package-level
   variables. Passing one as a value isn't a use, and nor is assigning to it or calling an element of it.

@@ -15,9 +15,10 @@ pub data Layout {
 
 // `modules` has the module path of each folder that holds a go.mod.
 pub fn Layout.of(files: [Text], modules: Map<Text, Text>) -> Layout {
+  listed = Set.of(files.filter(file => base_name(file) == "modules.txt").map(file => parent(file)))
   var found = List<Package>()
   for folder, sources in files.filter(file => is_source(file)).group_by(file => parent(file)) {
-    vendored = vendored_path(folder)
+    vendored = vendored_path(folder, modules, listed)
     path = vendored else import_path(folder, modules)
     found.push(Package { path, folder, files: sources, is_vendored: vendored is not none })
   }
@@ -64,25 +65,46 @@ pub fn module_path(go_mod: Str) -> Text? {
   none
 }
 
-fn vendored_path(folder: Str) -> Text? {
+// Returns a folder's import path if it's a vendored copy. `listed` has the folders that hold a
+// modules.txt.
+fn vendored_path(folder: Str, modules: Map<Text, Text>, listed: Set<Text>) -> Text? {
+  nearest = try vendors_above(folder).last()
+  top = module_top(folder, modules) else return nearest.path_below
+  is_project = top.size > nearest.folder.size and vendors_above(top).all(vendor => {
+    vendor.path_below != modules[top] and not listed.has(vendor.folder)
+  })
+
+  if is_project { none } else { nearest.path_below }
+}
+
+data Vendor { folder: Text, path_below: Text }
+
+// Returns the folders named vendor that this one is below, from the outside in.
+fn vendors_above(folder: Str) -> List<Vendor> {
   names = folder.split('/').list()
-  at = try names[..names.size - 1].find_last_where(name => name == "vendor")
-  names[at + 1..].join("/")
+  var vendors = List<Vendor>()
+  for at in 1..names.size {
+    if names[at - 1] != "vendor" { continue }
+    vendors.push(Vendor { folder: names[..at].join("/"), path_below: names[at..].join("/") })
+  }
+
+  vendors
+}
+
+// Returns the nearest folder that holds a go.mod, from this one up.
+fn module_top(folder: Str, modules: Map<Text, Text>) -> Text? {
+  if modules.has(folder) { return folder }
+  if folder.is_empty() { none } else { module_top(parent(folder), modules) }
 }
 
 fn import_path(folder: Str, modules: Map<Text, Text>) -> Text {
-  var top: Text = folder
-  loop {
-    if modules.get(top) is some(module) {
-      below = folder.trim_prefix(top).trim_prefix("/")
-      if below.is_empty() { return module }
+  if module_top(folder, modules) is some(top) {
+    module = modules[top]
+    below = folder.trim_prefix(top).trim_prefix("/")
+    if below.is_empty() { return module }
 
-      // The standard library's module is the only one whose name isn't part of its import paths.
-      return if module == "std" { below } else { "{module}/{below}" }
-    }
-
-    if top.is_empty() { break }
-    top = parent(top)
+    // The standard library's module is the only one whose name isn't part of its import paths.
+    return if module == "std" { below } else { "{module}/{below}" }
   }
 
   // Outside a module the folder is the import path, less any version, as in Go's module cache.
