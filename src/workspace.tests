@@ -33,3 +33,28 @@ test "a project below a folder named vendor votes, and vendored copies don't" wi
     () => expect clean_report() == title + hash_section("vendor/billing/billing.go", "billing"),
   )
 }
+
+test "a module cache's escaped name is matched to its imports" with scenarios {
+  folder = "example.com/!burnt!sushi/store@v1.0.0"
+  store = `package store; import "example.com/kv"; func New() *kv.DB { return nil }`
+  code = `
+    package a
+
+    import "example.com/BurntSushi/store"
+
+    func Stop() {
+      db := store.New()
+      db.Close()
+    }
+    `
+  example = code.trim_prefix("package a\n\n").replace("Stop", "example")
+  with_code(
+    [("{folder}/store.go", store), ("{folder}/key.go", hashing("store", "key")), ("a/a.go", code)],
+    () => {
+      expect clean_report()
+        == title
+          + lone_call("DB.Close", "DB.Close", "a/a.go:7", example)
+          + hash_section("{folder}/key.go", "key")
+    },
+  )
+}
