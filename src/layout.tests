@@ -73,3 +73,32 @@ test "a vendored copy is never one of the folder's own, whatever go.mod it has" 
   expect paths_in(Layout.of(files, modules))
     == ["copy of e", "copy of y.org/c", "copy of y.org/c/d"]
 }
+
+type PathPart = a | z | capital_a | capital_z | digit | slash
+
+test "an import path comes back from its name in a module cache" (parts: List<PathPart>) {
+  var path = "x.org/", escaped = "x.org/"
+  for part in parts {
+    (plain, written) = match part {
+      :a => ("a", "a")
+      :z => ("z", "z")
+      :capital_a => ("A", "!a")
+      :capital_z => ("Z", "!z")
+      :digit => ("1", "1")
+      :slash => ("x/x", "x/x")
+    }
+
+    path.add(plain)
+    escaped.add(written)
+  }
+
+  file = "{escaped}x@v1.0.0-!r!c1/b/b.go"
+  expect layout_of([file]).packages.map((key, each) => (key, each.files)) == [("{path}x/b", [file])]
+  expect paths_in(layout_of(["{escaped}x/b.go"], [("", "top")])) == ["top/{path}x"]
+  expect paths_in(layout_of(["vendor/{escaped}x/b.go"], [("vendor/{escaped}x", "{path}x")]))
+    == ["copy of {path}x"]
+}
+
+test "an exclamation mark that's before no small letter is kept" {
+  expect paths_in(layout_of(["!A!1!é!!b!/a.go"])) == ["!A!1!é!B!"]
+}
