@@ -34,6 +34,8 @@
 
 ## Other rules
 - A package's import path comes from the nearest go.mod, or else is its folder, less any `@version`.
+  Where a folder's name gives the path, `!` and a small letter stand for the capital. Origins keep the
+  file's real name.
 - If two folders have one import path, the first by name is used, with a warning. A vendored copy is
   used only if there's no other.
 - Files are chosen as the go command would choose them on this machine, with cgo on. Links inside the

@@ -85,7 +85,8 @@ fn vendors_above(folder: Str) -> List<Vendor> {
   var vendors = List<Vendor>()
   for at in 1..names.size {
     if names[at - 1] != "vendor" { continue }
-    vendors.push(Vendor { folder: names[..at].join("/"), path_below: names[at..].join("/") })
+    path_below = unescaped(names[at..].join("/"))
+    vendors.push(Vendor { folder: names[..at].join("/"), path_below })
   }
 
   vendors
@@ -100,7 +101,7 @@ fn module_top(folder: Str, modules: Map<Text, Text>) -> Text? {
 fn import_path(folder: Str, modules: Map<Text, Text>) -> Text {
   if module_top(folder, modules) is some(top) {
     module = modules[top]
-    below = folder.trim_prefix(top).trim_prefix("/")
+    below = unescaped(folder.trim_prefix(top).trim_prefix("/"))
     if below.is_empty() { return module }
 
     // The standard library's module is the only one whose name isn't part of its import paths.
@@ -108,5 +109,21 @@ fn import_path(folder: Str, modules: Map<Text, Text>) -> Text {
   }
 
   // Outside a module the folder is the import path, less any version, as in Go's module cache.
-  if folder.is_empty() { "." } else { folder.split('/').map(name => name.cut('@').0).join("/") }
+  if folder.is_empty() { return "." }
+  unescaped(folder.split('/').map(name => name.cut('@').0).join("/"))
+}
+
+// Go's module cache writes a capital as `!` and the small letter.
+fn unescaped(name: Str) -> Text {
+  var path = ""
+  for letter in name.chars {
+    if letter is 'a'..='z' and path.ends_with("!") {
+      _ = path.pop()
+      path.push_char(letter.upper_ascii())
+    } else {
+      path.push_char(letter)
+    }
+  }
+
+  path
 }
