@@ -58,3 +58,10 @@ test "a module cache's escaped name is matched to its imports" with scenarios {
     },
   )
 }
+
+test "a go.mod can name its module in a block" with scenarios {
+  go_mod = "// The store.\nmodule (\n\t// Its path.\n\texample.com/kv\n)\n\ngo 1.24\n"
+  with_code([("kv/go.mod", go_mod), ("a/a.go", hashing("a", "a"))], () => {
+    expect clean_report() == title + hash_section("a/a.go", "a")
+  })
+}
