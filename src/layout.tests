@@ -102,3 +102,15 @@ test "an import path comes back from its name in a module cache" (parts: List<Pa
 test "an exclamation mark that's before no small letter is kept" {
   expect paths_in(layout_of(["!A!1!é!!b!/a.go"])) == ["!A!1!é!B!"]
 }
+
+test "a go.mod names its module in each way that the go command reads" {
+  before =
+    each("", "// module no\n\n", "require (\n\tmodule v1.0.0\n)\n", "tool (\n\tx.org/tool\n)\n")
+  directive = each("module PATH\n", "module (\n\tPATH\n)\n", "module(\n\n// (no)\nPATH\n\n  )\n")
+  path = each("x.org/kv", `"x.org/kv"`)
+  ending = each("\n", "\r\n", " // module (\n", "//)\n")
+  go_mod = "{before}{directive}go 1.24\n".replace("PATH", path).replace("\n", ending)
+  expect module_path(go_mod) == "x.org/kv"
+}
+
+expect module_path(each("module (\n)\ngo 1.24\n", "module (\n", "module ()\n")) is none
