@@ -55,11 +55,20 @@ pub fn base_name(path: Str) -> Str {
   after else before
 }
 
-// Returns the path on a go.mod's `module` line.
+const quotes = ascii_set("\"`")
+
+// Returns the path that a go.mod has after `module`, or in a block that `module (` opens.
 pub fn module_path(go_mod: Str) -> Text? {
+  var block = ""
   for line in go_mod.lines() {
-    (code, _) = line.cut_text("//")
-    if code.words().list() is ["module", path] { return path.trim_prefix("\"").trim_suffix("\"") }
+    code = line.cut_text("//").0.replace("(", " ( ")
+    match code.words().list() {
+      [verb, "("] => block = verb
+      [")"] => block = ""
+      ["module", path] if block.is_empty() => return path.trim_chars(quotes)
+      [path] if block == "module" => return path.trim_chars(quotes)
+      else => {}
+    }
   }
 
   none

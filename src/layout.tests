@@ -36,6 +36,7 @@ test "two versions of a package count as one" {
 
 expect module_path("// module no\nmodule x.org/kv // yes\r\n\ngo 1.22\n") == "x.org/kv"
 expect module_path("module\t\"x.org/kv\"") == "x.org/kv"
+expect module_path("module (\n`x.org/kv`\n)") == "x.org/kv"
 expect module_path("go 1.22\n") is none
 
 // Returns the import path of each package, marked if it's vendored.
