@@ -1,25 +1,9 @@
 # Notes
 
 ## Open questions
-- **Does an example have to build by itself?** We read rule 5 as "it compiles in the package that it
-  came from", so it may name that package's types, and won't build without them. Declaring them would
-  bring their fields and methods too, and refusing such examples would leave up to one style in four
-  without any.
-- **Which package is the library?** The spec gives only a folder. We take the package that most
-  others there import, and `--library` overrides that. A library is one package.
-- **Are two projects with one module name, such as `module app`, one caller?** We say yes, since they
-  look just like two versions of one project, so the second doesn't vote.
-- **Should a long statement be cut?** We only leave out statements, cases and a literal's elements. So a
-  call among a thousand arguments, or in a long chain of methods or of `else if`, has a long example.
-- **Are tests real uses?** We say no, and don't read `_test.go` files.
-- **Do a library's sibling packages vote?** We say yes, since one module may hold both a library and
-  its callers. Only the library itself and vendored packages don't.
-- **What's the right type for a value from a package that isn't in the folder?** Nothing says, so we
-  use the type of the parameter that it's passed to, or of a value that's later assigned to it. That
-  may be wider than the real one, such as `any`, or narrower, so its line says `(guessed type)`.
-  Refusing such examples would leave some styles without any.
-- **How similar is similar?** We allow one step in four to differ, so sequences of three steps or fewer
-  have to be the same.
+- **Is a type that the library embeds its own, if it has no alias?** We say yes only if a re-exported
+  type embeds it, and both are from one package. So after `type DB struct{ impl.Base }` in the library
+  itself, calls of Base's methods aren't counted, and there's no warning.
 
 ## Rules that must always hold
 1. Every variable in an example is defined there, or is declared as a placeholder of the right type.
@@ -28,16 +12,19 @@
 2. A calling package gets one vote per style, however often it repeats it. A vendored copy gets none.
 3. Every example names the file and the line that it came from.
 4. Every call is counted in exactly one style, and a style's example is one of its own calls.
-5. I'm never shown an example that doesn't compile.
+5. I'm never shown an example that doesn't compile in its caller's package. It may name that package's
+   types, with a comment that says so.
 6. The code in my folder is only read. It's never changed or run.
 7. A call of something that the library re-exports is counted just as if the library had declared it.
 
 ## Other rules
+- A library is one package. The default is the one that most others in the folder import.
+- Tests (`_test.go` files) aren't read. A library's sibling packages vote.
 - A package's import path comes from the nearest go.mod, or else is its folder, less any `@version`.
   Where a folder's name gives the path, `!` and a small letter stand for the capital. Origins keep the
   file's real name.
-- If two folders have one import path, the first by name is used, with a warning. A vendored copy is
-  used only if there's no other.
+- If two folders have one import path, the first by name is used, with a warning. So two projects with
+  one module name are one caller. A vendored copy is used only if there's no other.
 - Files are chosen as the go command would choose them on this machine, with cgo on. Links inside the
   folder aren't followed, and a subfolder that can't be read is skipped with a warning.
 - A go.mod below several folders named `vendor` is a project's only if README.md's rule says so for each.
@@ -56,7 +43,8 @@
   returned or passed on, or has the step "loop" in the header of a `for`. That holds even if the same
   statement goes on to overwrite it. One that's assigned to `_`, or overwritten unread, has no step.
 - Sequences are taken from the most popular down. Each joins the nearest similar one that already leads
-  a style, or else leads its own.
+  a style, or else leads its own. Two are similar if at most one step in four differs, so those of three
+  steps or fewer have to be the same.
 - Functions are listed by how many packages call them, and styles by their votes. Ties go to fewer
   steps and then to the alphabet, and never to the number of calls.
 - A style's example is the one nearest its leading sequence, then the one that guesses fewest types,
@@ -68,6 +56,10 @@
 - An example names the caller's own types without declaring them, and says so in a comment. The
   caller's functions and fields become placeholders, and its constants are declared by their values.
   A fraction is rounded to the digits of a float64.
+- A type that can't be known is guessed from the parameter that the value is passed to, or from a value
+  that's later assigned to it. Its placeholder says `(guessed type)`.
+- Only statements, cases and a literal's elements are left out. A long list of arguments isn't cut, and
+  nor is a chain of methods or of `else if`.
 - Comments are dropped, `// ...` marks statements left out of a block, and `_ = x` or a last `return`
   is added where Go needs one. A name that would clash gets a number.
 - An origin's line is that of the call's opening parenthesis, whatever a `//line` comment says.
