@@ -66,6 +66,11 @@ fn Workspace.is_own(self, path: Str) -> Bool {
 
 // Passes `found` each function that calls the library, with the import path of its package.
 pub fn Workspace.find_callers(edit self, library: Str, found: fn(Str, Function)) {
+  // Calls are never looked for in a vendored copy, so it gets no vote.
+  claim before Checker.analyze(_, source, _) {
+    (old @packages).get(source.path) is some(package) and not package.is_vendored
+  }
+
   if not @packages.has(library) and @standard.files(library).is_empty() {
     fail LibraryProblem.not_found(library)
   }
