@@ -1,9 +1,10 @@
 # Notes
 
 ## Open questions
-- **Is a type that the library embeds its own, if it has no alias?** We say yes only if a re-exported
-  type embeds it, and both are from one package. So after `type DB struct{ impl.Base }` in the library
-  itself, calls of Base's methods aren't counted, and there's no warning.
+- **Does anything follow a deferred call?** We say no. After `defer f.Close()`, a later `f.Write()` runs
+  before it, so Write isn't a partner of Close.
+- **Does `if done { mu.Unlock() }` count as a top-level statement that calls a method?** We say no: only
+  a call in its header counts, so there's no `// ...` above that `if`.
 
 ## Rules that must always hold
 1. Every variable in an example is defined there, or is declared as a placeholder of the right type.
@@ -16,6 +17,9 @@
    types, with a comment that says so.
 6. The code in my folder is only read. It's never changed or run.
 7. A call of something that the library re-exports is counted just as if the library had declared it.
+8. An example shows every partner that follows its call and can be shown, and no call on one object
+   passes for a call on another.
+9. A package counts once toward a partner, however often it repeats it. A vendored copy never counts.
 
 ## Other rules
 - A library is one package. The default is the one that most others in the folder import.
@@ -38,10 +42,24 @@
   is used only if T has none. An embedded field keeps the name that it was written with.
 - Only packages that import the library, directly or through others, vote.
 - The steps are the library's calls, literals and field assignments, standard calls that make an object
-  for the call or are deferred after it, and what's done with the results. Each counts once.
+  for the call or are deferred after it, and what's done with the results. Each counts once, but a
+  partner is a step after the call even if another object's call made it one before.
 - An error is checked if it's in a condition or in the header of an `if` or a `switch`. Otherwise it's
   returned or passed on, or has the step "loop" in the header of a `for`. That holds even if the same
   statement goes on to overwrite it. One that's assigned to `_`, or overwritten unread, has no step.
+- A method's object is the embedded field that has it, so `s.Lock()` and `s.Mutex.Unlock()` share one.
+  A method of a private type is on the library's value that it's listed under.
+- An assignment makes a new object only if it can run between the two calls. `*a = v` and `a += v` count.
+- A statement's header is one statement, with those of its `else if`s, so no call there follows another.
+- A call such as log.Fatal or os.Exit ends a block as `panic` does. A `goto` skips nothing.
+- Which order comes first is settled for each object and each two methods, across the whole function.
+- If the first choice of a partner's call can't be shown, the next is taken. Its statement's other calls
+  aren't steps. An argument whose type can't be written is defined, or else that call can't be shown.
+- A partner's other calls on the object are left out, and so is a call that only looks as if it's on the
+  object, because an assignment between them isn't shown. One stays if it's in an error check, or in a
+  statement that the example can't do without.
+- A loop around a call counts as an earlier loop. A loop outside the call's function literal brings the
+  literal with it.
 - Sequences are taken from the most popular down. Each joins the nearest similar one that already leads
   a style, or else leads its own. Two are similar if at most one step in four differs, so those of three
   steps or fewer have to be the same.
@@ -60,6 +78,8 @@
   that's later assigned to it. Its placeholder says `(guessed type)`.
 - Only statements, cases and a literal's elements are left out. A long list of arguments isn't cut, and
   nor is a chain of methods or of `else if`.
-- Comments are dropped, `// ...` marks statements left out of a block, and `_ = x` or a last `return`
-  is added where Go needs one. A name that would clash gets a number.
+- Comments are dropped, and `// ...` marks statements left out of a block. At the top level it's only put
+  above a statement that calls one of the library's methods, if the one just before it in its source
+  block is left out, and never above the first.
+- `_ = x` or a last `return` is added where Go needs one. A name that would clash gets a number.
 - An origin's line is that of the call's opening parenthesis, whatever a `//line` comment says.
