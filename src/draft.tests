@@ -108,6 +108,35 @@ test "a type switch's variable has its case's type" {
   expect example_of([0, 1], code)?.contains("case int:\n    // ...\n    _ = v\n") == true
 }
 
+test "a gap at the top level is marked just above a call of one of the library's methods" {
+  (statement, calls_method) = each(
+    (`db.Close()`, true),
+    (`defer db.Close()`, true),
+    (`return db.Close()`, true),
+    (`if db.Close() != nil {}`, true),
+    (`_ = []error{db.Close(), nil, nil, nil, nil}`, true),
+    (`kv.Hash("")`, false),
+    (`os.Open().Close()`, false),
+    (`if db != nil { db.Close() }`, false),
+  )
+  code = "func f(db *kv.DB) error \{ db.Scan(``); println(); {statement} }"
+  var checker = Checker.new()
+  function = outline_of(edit checker, code)
+  last = List.filled_by(function.statements.size - 2, at => Size(at + 2))
+  expect example_of([0] + last, code)?.count("// ...") == Int(calls_method)
+
+  // There's no gap in the first of these, and in the second it's the example's first statement.
+  expect example_of([0, 1] + last, code)?.count("// ...") == 0
+  expect example_of(last, code)?.count("// ...") == 0
+}
+
+test "a gap is judged in the statement's own block, and its mark comes after any discard" {
+  code = `func f(db *kv.DB) error { it := db.Scan(""); for { db.Get("") }; return db.Close() }`
+  expect example_of([0, 2, 3], code)
+      ?.ends_with("it := db.Scan(\"\")\n  db.Get(\"\")\n  _ = it\n  // ...\n  return db.Close()\n}")
+    == true
+}
+
 test "there's no example if a placeholder's type can't be written" {
   code = `func f() { token := kv.NewToken(1); kv.Redeem(token) }`
   expect example_of([1], code) is none

@@ -12,6 +12,7 @@ pub data Excerpt {
 type Builder {
   function: read Function,
   kept: read Set<Size>,
+  marked: Set<Size> = Set(),  // The top-level statements that have `// ...` above them.
   read_symbols: Set<Size> = Set(),
   pieces: List<Piece> = [],
   unread_count: Size = 0,
@@ -29,6 +30,10 @@ pub fn Excerpt.of(function: Function, kept: Set<Size>) -> Excerpt {
   }
 
   top = statements.filter(each => not (function.parent(each) is some(parent) and kept.has(parent)))
+  builder.marked = Set.of(top[1..].filter(each => {
+    builder.calls_method(each) and function.previous(each) is some(before) and not kept.has(before)
+  }))
+
   results = results_around(function, top[0])
   outer_variables = builder.add_lines(top, assigned_only(function, statements), results)
   Excerpt {
@@ -57,6 +62,16 @@ fn assigned_only(function: Function, statements: [Size]) -> List<Size> {
   }
 
   assigned.difference(declared).keys()
+}
+
+// Whether the statement calls one of the library's methods, not counting the statements inside it.
+fn Builder.calls_method(self, statement: Size) -> Bool {
+  @function.statements[statement].operations.any(each => each.is_library_method())
+    or @function.statements[statement].pieces.any(piece => {
+      piece is :block(at)
+        and @function.blocks[at].kind == :elements
+        and @function.blocks[at].statements.any(each => @kept.has(each) and @calls_method(each))
+    })
 }
 
 // Adds a block's kept statements, and marks the gaps. `in_scope` is the variables that its header
@@ -101,7 +116,7 @@ fn Builder.add_each(edit self, statements: [Size], edit in_scope: List<Size>) {
   var is_in_gap = false
   for statement in statements {
     if @kept.has(statement) {
-      @pieces.push(:code("\n"))
+      @pieces.push(:code(if @marked.has(statement) { "\n// ...\n" } else { "\n" }))
       @add_statement(statement, edit in_scope)
     } else if not is_in_gap {
       @pieces.push(:code("\n// ..."))

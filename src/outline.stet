@@ -109,6 +109,12 @@ pub fn Function.parent(self, statement: Size) -> Size? {
   @blocks[@statements[statement].block].owner
 }
 
+// Returns the statement just before this one in its block.
+pub fn Function.previous(self, statement: Size) -> Size? {
+  siblings = @blocks[@statements[statement].block].statements
+  siblings[..siblings.partition_point(each => each < statement)].last()
+}
+
 // Whether this is a case or an element, which can't stand without its parent.
 pub fn Function.is_part(self, statement: Size) -> Bool {
   @blocks[@statements[statement].block].kind is :clauses | :elements

@@ -93,6 +93,7 @@ test "a repeated step is shown once" {
     Batch.Delete, Batch.Commit
     func example() {
       var b kv.Batch
+      // ...
       b.Delete("c")
       b.Commit()
     }
