@@ -180,6 +180,17 @@ test "the caller's fields, methods and generic functions get stand-ins" {
     `
 }
 
+test "a field has one stand-in, however its embedded fields are written" {
+  code = `
+    type inner struct{ *kv.DB }
+    type outer struct{ inner }
+    func (a outer) f(b outer) { a.Close(); a.inner.Close(); a.inner.DB.Close(); b.Close() }
+    `
+  expect example_of([0, 1, 2, 3], code)
+      ?.ends_with("db.Close()\n  db.Close()\n  db.Close()\n  db2.Close()\n}")
+    == true
+}
+
 test "a placeholder from an inner scope isn't captured by a variable around it" {
   code = `func f() { if n := kv.Hash(""); n > 0 { n := "inner"; log.Print(n) } }`
   example = example_of([0, 2], code) else ""

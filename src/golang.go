@@ -5,6 +5,7 @@ import (
 	"bytes"
 	"cmp"
 	"errors"
+	"fmt"
 	"go/ast"
 	"go/build"
 	"go/format"
@@ -173,7 +174,7 @@ type callerFile struct {
 func (f *callerFile) outlines(file *ast.File) (functions []Function) {
 	add := func(signature *types.Signature, body ...ast.Stmt) {
 		if f.callsLibrary(&ast.BlockStmt{List: body}) {
-			o := &outliner{callerFile: f, signature: signature, symbols: map[any]int{}}
+			o := &outliner{callerFile: f, signature: signature, symbols: map[any]int{}, roots: map[*types.Var]int{}}
 			o.inferred = gotypes.InferredTypes(f.info, &ast.BlockStmt{List: body})
 			o.File = f.positions.Name()
 			o.addBlock(o.body(signature), nil, nodesOf(body))
@@ -231,9 +232,10 @@ type outliner struct {
 	Function
 	signature         *types.Signature
 	inferred          map[types.Object]types.Type
-	symbols           map[any]int  // Positions in Symbols.
-	results           *types.Tuple // Those of the function or literal that's being visited.
-	breaks, continues int          // The statements that `break` and `continue` would leave.
+	symbols           map[any]int        // Positions in Symbols.
+	roots             map[*types.Var]int // The numbers that places start with.
+	results           *types.Tuple       // Those of the function or literal that's being visited.
+	breaks, continues int                // The statements that `break` and `continue` would leave.
 }
 
 func (o *outliner) addBlock(kind BlockKind, owner *int, nodes []ast.Node) int {
@@ -247,8 +249,8 @@ func (o *outliner) addBlock(kind BlockKind, owner *int, nodes []ast.Node) int {
 }
 
 func (o *outliner) addStatement(block int, node ast.Node) {
-	w := &writer{outliner: o, index: len(o.Statements), copied: node.Pos(), roles: map[ast.Expr]Role{}, wanted: map[ast.Expr]*types.Var{}}
-	o.Statements = append(o.Statements, Statement{Kind: o.kindOf(node), Block: block})
+	w := &writer{outliner: o, node: node, index: len(o.Statements), copied: node.Pos(), roles: map[ast.Expr]Role{}, wanted: map[ast.Expr]*types.Var{}}
+	o.Statements = append(o.Statements, Statement{Kind: o.kindOf(node), Block: block, End: o.positions.Offset(node.End())})
 
 	breaks, continues := o.breaks, o.continues
 	switch n := node.(type) {
@@ -270,7 +272,19 @@ func (o *outliner) addStatement(block int, node ast.Node) {
 	}
 	o.breaks, o.continues = breaks, continues
 
-	o.Statements[w.index].Pieces, o.Statements[w.index].Operations = w.pieces, w.operations
+	statement := &o.Statements[w.index]
+	statement.Pieces, statement.Operations, statement.Assignments = w.pieces, w.operations, w.assignments
+}
+
+func (o *outliner) place(place gotypes.Place) *[]int {
+	if place.Root == nil {
+		return nil
+	}
+	if _, found := o.roots[place.Root]; !found {
+		o.roots[place.Root] = len(o.roots)
+	}
+	numbers := append([]int{o.roots[place.Root]}, place.Fields...)
+	return &numbers
 }
 
 func (o *outliner) kindOf(node ast.Node) StatementKind {
@@ -304,15 +318,17 @@ func (o *outliner) kindOf(node ast.Node) StatementKind {
 // A writer cuts the text of one statement into pieces.
 type writer struct {
 	*outliner
-	index      int
-	copied     token.Pos // The text before this has been dealt with.
-	pieces     []Piece
-	operations []Operation
-	roles      map[ast.Expr]Role       // For the names ahead that aren't just read.
-	wanted     map[ast.Expr]*types.Var // For arguments whose own type is unknown, their parameters.
-	dropped    ast.Expr                // A call ahead whose last result is assigned to _.
-	delayed    *ast.CallExpr           // The call, if this is a defer or a go statement.
-	isTesting  bool                    // The node that's being visited is in a condition.
+	node        ast.Node
+	index       int
+	copied      token.Pos // The text before this has been dealt with.
+	pieces      []Piece
+	operations  []Operation
+	assignments []Assignment
+	roles       map[ast.Expr]Role       // For the names ahead that aren't just read.
+	wanted      map[ast.Expr]*types.Var // For arguments whose own type is unknown, their parameters.
+	dropped     ast.Expr                // A call ahead whose last result is assigned to _.
+	delayed     *ast.CallExpr           // The call, if this is a defer or a go statement.
+	isTesting   bool                    // The node that's being visited is in a condition.
 }
 
 // A literal with more elements than this is made a block, so that an example can leave some out.
@@ -368,6 +384,7 @@ func (w *writer) visit(node ast.Node) {
 		w.visitParts(n, n.End())
 	}
 	w.noteOperation(node, start)
+	w.noteAssignments(node)
 }
 
 // visitParts visits the children of a node that start before end.
@@ -421,13 +438,13 @@ func (w *writer) noteOperation(node ast.Node, start int) {
 	note := func(at token.Pos, operation Operation) {
 		// A //line comment could name a line that isn't in this file, so those are ignored.
 		operation.Line = w.positions.PositionFor(at, false).Line
-		operation.Start, operation.End = start, len(w.pieces)
+		operation.Offset, operation.Start, operation.End = w.positions.Offset(at), start, len(w.pieces)
 		w.operations = append(w.operations, operation)
 	}
 	switch n := node.(type) {
 	case *ast.CallExpr:
 		if callee := w.library.Callee(w.info, n); callee != nil && callee.Pkg() != w.own {
-			note(n.Lparen, Operation{
+			operation := Operation{
 				Name:        w.library.CalleeName(w.info, n),
 				Kind:        OperationKindCall,
 				IsLibrary:   w.library.IsCalledBy(w.info, n),
@@ -436,7 +453,11 @@ func (w *writer) noteOperation(node ast.Node, start int) {
 				IsTested:    w.isTesting,
 				Waits:       n == w.delayed,
 				MakesObject: gotypes.MakesObject(callee),
-			})
+			}
+			if operation.IsLibrary {
+				operation.Receiver = w.place(w.library.ObjectOf(w.info, n))
+			}
+			note(n.Lparen, operation)
 		}
 	case *ast.CompositeLit:
 		if name := w.library.NameOf(w.info.TypeOf(n)); name != nil {
@@ -449,6 +470,15 @@ func (w *writer) noteOperation(node ast.Node, start int) {
 				note(n.TokPos, Operation{Name: selector.Sel.Name, Kind: OperationKindSetField, IsLibrary: true})
 			}
 		}
+	}
+}
+
+func (w *writer) noteAssignments(node ast.Node) {
+	for place, done := range gotypes.Assigned(w.info, node) {
+		if loop, ok := w.node.(*ast.ForStmt); ok && node == loop.Post {
+			done = loop.End()
+		}
+		w.assignments = append(w.assignments, Assignment{*w.place(place), w.positions.Offset(done)})
 	}
 }
 
@@ -552,10 +582,10 @@ func (w *writer) reading() Role {
 // standIn puts a variable in the place of an expression that means nothing outside the caller, and
 // reports whether it did.
 func (w *writer) standIn(expression ast.Expr) bool {
-	replace := func(end token.Pos, name string, t types.Type, role Role) bool {
+	replace := func(end token.Pos, place gotypes.Place, name string, t types.Type, role Role) bool {
 		key := [2]string{types.ExprString(expression), types.TypeString(t, nil)}
-		if end != expression.End() { // It stands for the embedded field, whichever member follows.
-			key[0] = types.ExprString(expression.(*ast.SelectorExpr).X) + "." + name
+		if place.Root != nil { // A field is the same one, however many embedded ones are written.
+			key[0] = fmt.Sprint(*w.place(place))
 		}
 		symbol := w.symbol(key, func() Symbol { return w.variable(gotypes.VariableName(name), SymbolKindStandIn{}, t) })
 		w.replace(expression.Pos(), end, PieceName{symbol, cmp.Or(role, w.reading())})
@@ -564,7 +594,7 @@ func (w *writer) standIn(expression ast.Expr) bool {
 
 	if name, ok := gotypes.WithoutTypeArguments(expression).(*ast.Ident); ok {
 		if function, ok := w.info.Uses[name].(*types.Func); ok && function.Pkg() == w.own {
-			return replace(expression.End(), name.Name, cmp.Or(w.info.Instances[name].Type, function.Type()), RoleRead)
+			return replace(expression.End(), gotypes.Place{}, name.Name, cmp.Or(w.info.Instances[name].Type, function.Type()), RoleRead)
 		}
 	}
 	selector, _ := expression.(*ast.SelectorExpr)
@@ -573,10 +603,10 @@ func (w *writer) standIn(expression ast.Expr) bool {
 		return false
 	}
 	if selection.Obj().Pkg() == w.own {
-		return replace(selector.End(), selector.Sel.Name, cmp.Or(w.info.TypeOf(selector), selection.Type()), w.roles[selector])
+		return replace(selector.End(), gotypes.PlaceOf(w.info, selector), selector.Sel.Name, cmp.Or(w.info.TypeOf(selector), selection.Type()), w.roles[selector])
 	}
-	if field := gotypes.EmbeddedField(selection, w.own); field != nil {
-		return replace(selector.X.End(), field.Name(), field.Type(), w.roles[selector.X])
+	if field, path := gotypes.EmbeddedField(selection, w.own); field != nil {
+		return replace(selector.X.End(), gotypes.PlaceOf(w.info, selector.X).Within(path), field.Name(), field.Type(), w.roles[selector.X])
 	}
 	return false
 }

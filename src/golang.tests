@@ -111,3 +111,71 @@ test "Go finds that an odd constant keeps its value and its type" {
     )
   )
 }
+
+const holders = `
+  type inner struct{ *kv.DB; spare *kv.DB }
+  type outer struct{ inner; *kv.Batch; next *outer }
+  var global *kv.DB
+  `
+
+// Outlines a function that has these statements, and a variable of each kind.
+fn outline_with(statements: Str) -> Function {
+  var checker = Checker.new()
+  parameters = "a, b *outer, db *kv.DB, m map[int]*kv.DB, get func() *outer"
+  outline_of(edit checker, "{holders}\nfunc f({parameters}) \{ {statements} }")
+}
+
+test "two receivers have one place just when they're one variable or field" {
+  // Each list has some ways to write one receiver.
+  receivers: List<List<Text>> = [
+    ["db.Close()", "(db).Close()", "(*kv.DB).Close(db)"],
+    ["global.Close()"],
+    ["a.Close()", "a.DB.Close()", "a.inner.Close()", "(a.inner.DB).Close()"],
+    ["a.spare.Close()", "a.inner.spare.Close()"],
+    ["a.Commit()", "a.Batch.Commit()"],
+    ["b.Close()"],
+    ["a.next.Close()"],
+  ]
+  calls = receivers.flat_map(ways => ways)
+  function = outline_with(calls.join("; "))
+  places = function.statements.map(each => each.operations[0].receiver else panic("it has one"))
+  for i, first in calls {
+    for j, second in calls {
+      expect (places[i] == places[j]) == receivers.any(ways => ways.has(first) and ways.has(second))
+    }
+  }
+}
+
+test "other receivers have no place, and nor do other calls" {
+  call = each(
+    "m[0].Close()",
+    "get().Close()",
+    "get().spare.Close()",
+    `db.Scan("").Next()`,
+    "kv.Hash(``)",
+  )
+  expect outline_with(call).statements[0].operations.last()?.receiver is none
+}
+
+test "an assignment's place starts a receiver's just when it replaces that" {
+  (statement, replaces) = each(
+    ("a = b", true),
+    ("a, err := b, 0", true),
+    ("_, a.spare = 0, db", true),
+    ("a.inner = b.inner", true),
+    ("*a = *b", true),
+    ("(*a).spare = db", true),
+    ("for _, a.spare = range m \{}", true),
+    ("if a = b; true \{}", true),
+    ("a.DB = db", false),
+    ("b.spare = db", false),
+    ("b = a", false),
+    ("if a := b; true \{}", false),
+    ("for _, a := range []*outer\{} \{}", false),
+  )
+  function = outline_with("a.spare.Close(); {statement}")
+  receiver = function.statements[0].operations[0].receiver else panic("it has one")
+  expect function.statements[1].assignments.any(
+    each => receiver.first_items(each.place.size) == each.place
+  ) == replaces
+}

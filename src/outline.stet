@@ -16,7 +16,20 @@ pub data Statement {
   block: Size,  // The block that it's in.
   pieces: List<Piece>,
   operations: List<Operation>,  // In the order that they run. Those of its blocks aren't here.
+  assignments: List<Assignment>,
+  end: Offset,
 }
+
+// A number of bytes from the start of the file.
+pub type Offset = Size
+
+// A variable, or a chain of fields from one: a number for the variable, and then one for each
+// field, embedded or not. So a.mu starts with a.
+pub type Place = List<Size>
+
+// The offset is where it has taken effect. For the last part of a `for` header, that's the loop's
+// end.
+pub data Assignment { place: Place, offset: Offset }
 
 pub type StatementKind =
   | simple
@@ -88,7 +101,9 @@ pub data Operation {
   is_tested: Bool,     // It's inside a condition.
   waits: Bool,         // It follows `defer` or `go`. Its arguments don't wait.
   makes_object: Bool,  // Its first result is more than a number, a string or a list.
+  receiver: Place?,    // Only a call of one of the library's methods can have one.
   line: Line,
+  offset: Offset,
   start: Size,  // It's made of the statement's pieces[start..end].
   end: Size,
 }

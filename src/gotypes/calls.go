@@ -180,7 +180,12 @@ func structOf(info *types.Info, literal *ast.CompositeLit) *types.Struct {
 	if t == nil {
 		return nil
 	}
-	if pointer, ok := t.Underlying().(*types.Pointer); ok { // An element of a []*T.
+	return fieldsOf(t) // It's a pointer for an element of a []*T.
+}
+
+// fieldsOf returns the struct that a type is or points to, if there is one.
+func fieldsOf(t types.Type) *types.Struct {
+	if pointer, ok := t.Underlying().(*types.Pointer); ok {
 		t = pointer.Elem()
 	}
 	record, _ := t.Underlying().(*types.Struct)

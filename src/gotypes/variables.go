@@ -128,8 +128,9 @@ func CouldDeclare(info *types.Info, assignment *ast.AssignStmt, at int) bool {
 	return isKnown(assigned) && (!isKnown(reused.Type()) || types.Identical(assigned, reused.Type()))
 }
 
-// EmbeddedField returns the last of a package's embedded fields that a selection passes through.
-func EmbeddedField(selection *types.Selection, owner *types.Package) (last *types.Var) {
+// EmbeddedField returns the last of a package's embedded fields that a selection passes through,
+// and the way to it.
+func EmbeddedField(selection *types.Selection, owner *types.Package) (last *types.Var, way []int) {
 	t, path := selection.Recv(), selection.Index()
 	for _, at := range path[:len(path)-1] {
 		if pointer, ok := t.Underlying().(*types.Pointer); ok {
@@ -139,9 +140,9 @@ func EmbeddedField(selection *types.Selection, owner *types.Package) (last *type
 		if !ok || record.Field(at).Pkg() != owner {
 			break
 		}
-		last, t = record.Field(at), record.Field(at).Type()
+		last, t, way = record.Field(at), record.Field(at).Type(), append(way, at)
 	}
-	return last
+	return last, way
 }
 
 // VariableName makes a local name from a field's or a function's, as urlPath from URLPath.
