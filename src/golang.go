@@ -234,6 +234,7 @@ type outliner struct {
 	inferred          map[types.Object]types.Type
 	symbols           map[any]int        // Positions in Symbols.
 	roots             map[*types.Var]int // The numbers that places start with.
+	starts            []token.Pos        // Where each statement starts.
 	results           *types.Tuple       // Those of the function or literal that's being visited.
 	breaks, continues int                // The statements that `break` and `continue` would leave.
 }
@@ -251,6 +252,7 @@ func (o *outliner) addBlock(kind BlockKind, owner *int, nodes []ast.Node) int {
 func (o *outliner) addStatement(block int, node ast.Node) {
 	w := &writer{outliner: o, node: node, index: len(o.Statements), copied: node.Pos(), roles: map[ast.Expr]Role{}, wanted: map[ast.Expr]*types.Var{}}
 	o.Statements = append(o.Statements, Statement{Kind: o.kindOf(node), Block: block, End: o.positions.Offset(node.End())})
+	o.starts = append(o.starts, node.Pos())
 
 	breaks, continues := o.breaks, o.continues
 	switch n := node.(type) {
@@ -305,6 +307,9 @@ func (o *outliner) kindOf(node ast.Node) StatementKind {
 			return StatementKindJump{o.breaks}
 		case n.Label == nil && n.Tok == token.CONTINUE:
 			return StatementKindJump{o.continues}
+		case n.Tok != token.GOTO && o.info.Uses[n.Label] != nil:
+			labeled, _ := slices.BinarySearch(o.starts, o.info.Uses[n.Label].Pos())
+			return StatementKindFarJump{&labeled}
 		}
 		return StatementKindFarJump{}
 	case *ast.ExprStmt:

@@ -40,7 +40,8 @@ pub type StatementKind =
   | returning
   | stopping            // A call such as panic or log.Fatal.
   | jump(target: Size)  // A `break` or a `continue`.
-  | far_jump            // A jump to a label, or a `fallthrough`.
+  // A jump to a label, or a `fallthrough`. Only a `break` or a `continue` has a target.
+  | far_jump(target: Size?)
 
 pub data Block { kind: BlockKind, owner: Size?, statements: List<Size> }
 
@@ -117,11 +118,18 @@ pub fn Operation.is_library_method(self) -> Bool { @is_library_call() and @name.
 pub fn Symbol.is_variable(self) -> Bool { @kind is :variable | :stand_in }
 
 // Whether control never passes from this statement to the next.
-pub fn Statement.is_exit(self) -> Bool { @kind is :returning | :stopping | :jump(_) | :far_jump }
+pub fn Statement.is_exit(self) -> Bool { @kind is :returning | :stopping | :jump(_) | :far_jump(_) }
 
 // Returns the statement that this one is directly inside.
 pub fn Function.parent(self, statement: Size) -> Size? {
   @blocks[@statements[statement].block].owner
+}
+
+// Returns the body of the innermost function or literal around a statement.
+pub fn Function.body_around(self, statement: Size) -> Size {
+  block = @statements[statement].block
+  if @blocks[block].kind is :body(_) { return block }
+  @body_around(@parent(statement) else panic("the outermost block is a body"))
 }
 
 // Returns the statement just before this one in its block.

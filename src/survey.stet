@@ -45,7 +45,7 @@ pub fn Survey.of(function: Function) -> Survey {
 
   clarity = function.statements.map(statement => {
     named = symbols_in(statement.pieces).map(at => function.symbols[at])
-    if statement.kind == :far_jump or named.any(symbol => symbol.kind == :unknown) {
+    if statement.kind is :far_jump(_) or named.any(symbol => symbol.kind == :unknown) {
       Clarity.unshowable
     } else if named.any(symbol => needs_caller(function, symbol)) {
       :needs_caller
