@@ -29,8 +29,7 @@ pub type Flow { histories: Map<Place, History> }
 
 pub fn Flow.of(function: Function) -> Flow {
   var calls = List<Call>()
-  for at, statement in function.statements { calls.append(calls_in(function, at)) }
-
+  for at in 0..function.statements.size { calls.append(calls_in(function, at)) }
   calls.sort_by(call => call.offset)
   renewals = renewals_in(function, Set.of(calls.map(call => call.receiver[0])))
   var histories = Map<Place, History>()

@@ -6,6 +6,7 @@ import cli
 import io
 import system
 import ./golang { Checker }
+import ./partners { Sighting }
 import ./report
 import ./usage { Usage }
 import ./workspace { Workspace }
@@ -36,7 +37,7 @@ fn run(options: Options) -> u8 {
   }
 
   // The report is on all the calls that were found, and on no others.
-  claim before report.choose(counted, _) {
+  claim before report.choose(counted, _, _) {
     (every usage.usages_in(_, _, _) returned found {
       every call in found { counted.has(call) }
     })
@@ -47,7 +48,7 @@ fn run(options: Options) -> u8 {
 
   // What's printed is the whole report on the sections that were chosen, and nothing else.
   claim if succeeds {
-    (result != 0 and not report.choose called) or any report.choose(_, _) returned sections {
+    (result != 0 and not report.choose called) or any report.choose(_, _, _) returned sections {
       any report.write(_, written) returned text {
         identical(written, sections) and io.printed() == text.bytes
       }
@@ -56,13 +57,14 @@ fn run(options: Options) -> u8 {
 
   var code = Workspace.open(options.folder.path())
   library = options.library else code.likely_library()
-  var usages = List<Usage>()
+  var usages = List<Usage>(), sightings = List<Sighting>()
   code.find_callers(library, (package, function) => {
+    sightings.append(partners.sightings_in(package, function))
     usages.append(usage.usages_in(package, function, options.functions))
   })
 
   if not usages.is_empty() {
-    sections = report.choose(usages, code)
+    sections = report.choose(usages, partners.choose(sightings), code)
     text = report.write(library, sections)
     io.with_stdout(add => add(text))
   }

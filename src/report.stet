@@ -1,12 +1,19 @@
 // Chooses what the report shows, and writes it in Markdown.
 import printf
 import ./golang { Checker }
+import ./partners { Partner, Partners }
 import ./styles { Style }
 import ./usage { Usage }
 import ./workspace { Workspace }
 
 // What's said about one of the library's functions.
-pub data Section { callee: Text, calls: List<Usage>, packages: Size, entries: List<Entry> }
+pub data Section {
+  callee: Text,
+  calls: List<Usage>,
+  packages: Size,
+  partners: List<Partner>,
+  entries: List<Entry>,
+}
 
 // A style, and the call that's shown for it. There's no code if none of its calls compiles.
 pub data Entry { style: Style, shown: Usage, code: Text? }
@@ -32,7 +39,7 @@ spec fn Entry.was_checked(self) -> Bool {
     }
 }
 
-pub fn choose(usages: [Usage], workspace: Workspace) -> List<Section> {
+pub fn choose(usages: [Usage], all_partners: Partners, workspace: Workspace) -> List<Section> {
   claim every usage in usages {
     any section in result { section.callee == usage.callee }
   }
@@ -40,6 +47,7 @@ pub fn choose(usages: [Usage], workspace: Workspace) -> List<Section> {
   claim every section in result {
     section.calls == usages.filter(usage => usage.callee == section.callee)
       and section.packages == styles.packages_of(section.calls).size
+      and section.partners == partners.of(all_partners, section.callee)
       and section.is_fair()
   }
 
@@ -50,14 +58,20 @@ pub fn choose(usages: [Usage], workspace: Workspace) -> List<Section> {
   functions = usages.group_by(usage => usage.callee).entry_list()
   var sections = List<Section>()
   for function in functions.sorted_by(each => (-styles.packages_of(each.value).size, each.key)) {
-    sections.push(Section.of(function.key, function.value, workspace))
+    own_partners = partners.of(all_partners, function.key)
+    sections.push(Section.of(function.key, function.value, own_partners, workspace))
   }
 
   sections
 }
 
-fn Section.of(callee: Str, calls: [Usage], workspace: Workspace) -> Section {
-  claim result.callee == callee and result.calls == calls
+fn Section.of(
+  callee: Str,
+  calls: [Usage],
+  own_partners: [Partner],
+  workspace: Workspace,
+) -> Section {
+  claim result.callee == callee and result.calls == calls and result.partners == own_partners
   claim result.packages == styles.packages_of(result.calls).size and result.is_fair()
   claim every entry in result.entries { entry.was_checked() }
 
@@ -68,7 +82,7 @@ fn Section.of(callee: Str, calls: [Usage], workspace: Workspace) -> Section {
     entries.push(best_example(style, workspace))
   }
 
-  Section { callee, calls, packages: packages.size, entries }
+  Section { callee, calls, packages: packages.size, partners: own_partners, entries }
 }
 
 fn best_example(style: Style, workspace: Workspace) -> Entry {
@@ -134,6 +148,13 @@ fn title(library: Str) -> Text { "# Examples of {printf.replace_control_chars(li
 fn heading(section: Section) -> Text {
   calls = section.calls.size.with_noun("call", "calls")
   "\n## {section.callee}\n\n{calls} in {section.packages.with_noun("package", "packages")}.\n"
+    + often_followed_by(section.partners)
+}
+
+fn often_followed_by(listed: [Partner]) -> Text {
+  if listed.is_empty() { return "" }
+  phrases = listed.map(each => "{each.name} ({each.packages.with_noun("package", "packages")})")
+  "\nOften followed by {phrases.join(", ")}.\n"
 }
 
 fn style_heading(at: Size, style: Style, packages: Size) -> Text {

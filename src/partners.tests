@@ -1,0 +1,65 @@
+// These tests run the real main on a simulated machine.
+import server/scenarios
+import ./fixtures { clean_report, with_code }
+
+// Returns a file of the package in this folder, with a function for each of these bodies.
+fn caller(folder: Str, bodies: [Str]) -> (Text, Text) {
+  functions = bodies.map(body => "func _(db *kv.DB, all []*kv.DB) \{ {body} }")
+  ("{folder}/x.go", "package x; import \"example.com/kv\"; {functions.join("; ")}")
+}
+
+// Expects these paragraphs between the heading of DB.Put and its first style.
+fn expect_paragraphs(files: [(Text, Text)], expected: Str) {
+  with_code(files, () => {
+    section = clean_report(each("", "-f DB.Put")).cut_text("## DB.Put\n\n").1 else ""
+    expect section.cut_text("\n\n### ").0 == expected
+  })
+}
+
+const put = `db.Put("", nil)`
+
+test "a partner follows in more than a third of the packages that call the method" with scenarios {
+  (closing, others, paragraph) = each(
+    (1, 1, "\n\nOften followed by DB.Close (1 package)."),
+    (1, 2, ""),
+    (2, 3, "\n\nOften followed by DB.Close (2 packages)."),
+    (2, 4, ""),
+  )
+
+  // A call that has no object still makes its package a caller.
+  other = each(put, `all[0].Put("", nil); all[0].Close()`)
+  files = List.filled_by(closing + others, at => {
+    caller("p{at}", [if at < closing { "{put}; db.Close()" } else { "{other}" }])
+  })
+
+  expect_paragraphs(
+    files + [caller("idle", [`db.Get(""); db.Close()`])],
+    "{files.size} calls in {files.size} packages.{paragraph}",
+  )
+}
+
+test "a package counts once toward a partner, and a vendored copy never" with scenarios {
+  scans = `db.Put("", nil); db.Scan(""); db.Scan("")`
+  (_, again) = caller("a", [scans])
+  expect_paragraphs(
+    [
+      caller("a", [scans, scans]),
+      ("a/y.go", again),
+      caller("b", [put]),
+      caller("c", [put]),
+      caller("c/vendor/v", [scans]),
+    ],
+    "5 calls in 3 packages.",
+  )
+}
+
+test "three partners are kept, by their packages and then the alphabet" with scenarios {
+  expect_paragraphs(
+    [
+      caller("a", [`db.Put("", nil); db.Scan(""); db.Update(nil); db.Get(""); db.Close()`]),
+      caller("b", [`db.Put("", nil); db.Update(nil)`]),
+    ],
+    "2 calls in 2 packages.\n\n"
+      + "Often followed by DB.Update (2 packages), DB.Close (1 package), DB.Get (1 package).",
+  )
+}
