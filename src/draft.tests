@@ -279,7 +279,7 @@ test "each name keeps its variable and its type, whatever is left out" (steps: L
   var checker = Checker.new()
   function = outline_of(edit checker, code)
   drafts = [Draft.of(function, Set.of(kept))]
-    + usage.usages_in("app", function, []).map(each => each.draft?.value)
+    + usage.usages_in("app", function, [], Map()).map(each => each.draft?.value)
   for each_draft in drafts {
     draft = each_draft else panic("every type here can be written: {code}")
     expect checker.format(draft.source, "app", []) succeeds

@@ -1,5 +1,5 @@
 // Works out which calls of the library's methods follow which, in one function.
-import ./outline { Function, Offset, Place }
+import ./outline { Function, Offset, Operation, Place }
 
 // A stretch of the file, up to but not including `to`. Those in a list are in order.
 data Span { from: Offset, to: Offset }
@@ -45,14 +45,18 @@ pub fn Flow.of(function: Function) -> Flow {
 
 // Returns a statement's own calls, in the order that they run.
 pub fn calls_in(function: Function, statement: Size) -> List<Call> {
-  function.statements[statement].operations.filter_map(operation => Call {
+  function.statements[statement].operations.filter_map(each => Call.of(function, statement, each))
+}
+
+pub fn Call.of(function: Function, statement: Size, operation: Operation) -> Call? {
+  Call {
     receiver: try operation.receiver,
     name: operation.name,
     offset: operation.offset,
     statement,
     whole: whole_of(function, statement),
     is_deferred: operation.waits and function.statements[statement].kind == :deferred,
-  })
+  }
 }
 
 fn whole_of(function: Function, statement: Size) -> Size {
@@ -146,6 +150,11 @@ pub fn Flow.followers(self, function: Function, call: Call, method: Str) -> List
   }
 
   followers
+}
+
+// Whether a later statement can run after a call, whatever becomes of its object.
+pub fn Call.can_reach(self, function: Function, statement: Size) -> Bool {
+  covers(reach(function, @statement, @offset), function.statements[statement].end)
 }
 
 // Returns the later code that can run after an offset in a statement, as far as the end of the

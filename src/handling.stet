@@ -122,7 +122,7 @@ fn Trimmer.keep_error_check(edit self, statement: Size) {
     if check.block != source.block or check.kind != :branch or not next.reads_first { continue }
 
     // One check that wraps its error doesn't bring another, since there may be any number.
-    if not (next.replaces and source.kind == :branch) { _ = @keep(next.statement) }
+    if not (next.replaces and source.kind == :branch) { @keep_late(next.statement) }
   }
 }
 
@@ -132,11 +132,11 @@ fn Trimmer.fill(edit self, block: Block, errors: [Size]) {
   is_empty = not block.statements.any(each => @kept.has(each))
   if block.kind is :clauses | :elements {
     if not is_empty { return }
-    for each in block.statements.first_items(sample_size) { _ = @keep(each) }
+    for each in block.statements.first_items(sample_size) { @add_filler(each) }
     return
   }
 
-  if @function.statements[last].is_exit() { _ = @keep(last) }
+  if @function.statements[last].is_exit() { @add_filler(last) }
   if not is_empty { return }
 
   // An error check shows what's done with the error. Any other block shows itself if it's tiny.
@@ -145,8 +145,17 @@ fn Trimmer.fill(edit self, block: Block, errors: [Size]) {
   })
 
   if report is some(statement) and @function.statements[statement].kind == :simple {
-    _ = @keep(statement)
+    @add_filler(statement)
   } else if block.statements.size == 1 and @survey.clarity[last] == :plain {
-    _ = @keep(last)
+    @add_filler(last)
   }
+}
+
+fn Trimmer.add_filler(edit self, statement: Size) {
+  if not @repeats_partner(statement) { @keep_late(statement) }
+}
+
+// What rounds off a sequel mustn't cost the call its example, any more than the sequel may.
+fn Trimmer.keep_late(edit self, statement: Size) {
+  _ = if @sequel.is_empty() { @keep(statement) } else { @bring(statement) }
 }

@@ -6,7 +6,8 @@ import cli
 import io
 import system
 import ./golang { Checker }
-import ./partners { Sighting }
+import ./outline { Function }
+import ./partners
 import ./report
 import ./usage { Usage }
 import ./workspace { Workspace }
@@ -29,20 +30,20 @@ Options is cli.Cli {
 fn run(options: Options) -> u8 {
   // A function's calls vote for the package that Go found it in, and only --function leaves
   // any out.
-  claim before usage.usages_in(package, function, wanted) {
+  claim before usage.usages_in(package, function, wanted, _) {
     wanted == options.functions
-      and last Checker.analyze(_, source, _) returned analysis
-      and source.path == package
-      and analysis.functions.has(function)
+      and any Checker.analyze(_, source, _) returned analysis {
+        source.path == package and analysis.functions.has(function)
+      }
   }
 
   // The report is on all the calls that were found, and on no others.
   claim before report.choose(counted, _, _) {
-    (every usage.usages_in(_, _, _) returned found {
+    (every usage.usages_in(_, _, _, _) returned found {
       every call in found { counted.has(call) }
     })
       and every call in counted {
-        any usage.usages_in(_, _, _) returned found { found.has(call) }
+        any usage.usages_in(_, _, _, _) returned found { found.has(call) }
       }
   }
 
@@ -57,14 +58,20 @@ fn run(options: Options) -> u8 {
 
   var code = Workspace.open(options.folder.path())
   library = options.library else code.likely_library()
-  var usages = List<Usage>(), sightings = List<Sighting>()
-  code.find_callers(library, (package, function) => {
-    sightings.append(partners.sightings_in(package, function))
-    usages.append(usage.usages_in(package, function, options.functions))
-  })
+  var callers = List<(Text, Function)>()
+  code.find_callers(library, (package, function) => callers.push((package, function)))
+
+  // No example can be cut until every package has had its say on the partners.
+  all_partners = partners.choose(
+    callers.flat_map(((package, function)) => partners.sightings_in(package, function))
+  )
+  var usages = List<Usage>()
+  for (package, function) in callers {
+    usages.append(usage.usages_in(package, function, options.functions, all_partners))
+  }
 
   if not usages.is_empty() {
-    sections = report.choose(usages, partners.choose(sightings), code)
+    sections = report.choose(usages, all_partners, code)
     text = report.write(library, sections)
     io.with_stdout(add => add(text))
   }

@@ -117,6 +117,11 @@ pub fn Operation.is_library_method(self) -> Bool { @is_library_call() and @name.
 
 pub fn Symbol.is_variable(self) -> Bool { @kind is :variable | :stand_in }
 
+// Whether an example would have to declare it, but its caller couldn't write that.
+pub fn Symbol.is_unwritable(self) -> Bool {
+  @declaration is none and @kind is not :own_type | :builtin | :package(_, _)
+}
+
 // Whether control never passes from this statement to the next.
 pub fn Statement.is_exit(self) -> Bool { @kind is :returning | :stopping | :jump(_) | :far_jump(_) }
 

@@ -46,8 +46,9 @@ fn Trimmer.show_history(edit self, variable: Size, user: Size, is_direct: Bool) 
   }
 
   first = origin else return shown
-  has_no_placeholder = @function.symbols[variable].declaration is none
-  if has_no_placeholder or (@is_new(first) and not is_origin_stale) {
+  if @function.symbols[variable].declaration is none {
+    if @show_anyway(first) { shown.push(first) }  // It can't be a placeholder.
+  } else if @is_new(first) and not is_origin_stale {
     if @show(first) { shown.push(first) }
   } else if is_direct and not is_origin_stale and @is_simple_story(first, plain_changes) {
     for statement in [first] + plain_changes {

@@ -1,4 +1,5 @@
 // Facts about a function's statements that are worked out once, and shared by all of its calls.
+import ./flow { Flow }
 import ./outline { Function, Piece, Symbol }
 
 // How one statement uses one variable, not counting the statements inside it.
@@ -21,6 +22,7 @@ pub type Clarity =
 pub type Survey {
   pub readonly mentions: List<List<Mention>>,  // For each symbol, in source order.
   pub readonly clarity: List<Clarity>,         // For each statement.
+  pub readonly flow: Flow,
 }
 
 pub fn Survey.of(function: Function) -> Survey {
@@ -54,7 +56,7 @@ pub fn Survey.of(function: Function) -> Survey {
     }
   })
 
-  Survey { mentions, clarity }
+  Survey { mentions, clarity, flow: Flow.of(function) }
 }
 
 fn needs_caller(function: Function, symbol: Symbol) -> Bool {

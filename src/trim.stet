@@ -2,9 +2,11 @@
 //
 // The statement that holds the call is its anchor. The statements that enclose the anchor are left
 // out unless they matter, and what's kept from inside them moves up to the example's top level.
-part preparation, handling
+part preparation, handling, sequel
 
+import ./flow { Call }
 import ./outline { Block, Function, Operation, StatementKind }
+import ./partners { Partner, Partners }
 import ./survey { Mention, Survey, symbols_in }
 
 pub data Trimmed { kept: List<Size>, steps: List<Text> }
@@ -19,10 +21,17 @@ type Trimmer {
   steps: Map<Size, List<Text>> = Map(),
   shown_operations: Set<Text> = Set(),
   prepared: Set<Size> = Set(),
+  sequel: List<Call> = [],  // The calls of the partners that are shown.
 }
 
 // `call` is one of the operations of the statement `anchor`.
-pub fn trim(function: Function, survey: Survey, anchor: Size, call: Operation) -> Trimmed {
+pub fn trim(
+  function: Function,
+  survey: Survey,
+  anchor: Size,
+  call: Operation,
+  all_partners: Partners,
+) -> Trimmed {
   var path: List<Size> = [anchor]
   while function.parent(path[path.size - 1]) is some(parent) { path.push(parent) }
   open_blocks = Set.of(path.map(each => function.statements[each].block))
@@ -40,8 +49,13 @@ pub fn trim(function: Function, survey: Survey, anchor: Size, call: Operation) -
     is_inside(each, call) or (each.is_library and is_inside(call, each))
   }))
 
+  if Call.of(function, anchor, call) is some(own) {
+    trimmer.choose_sequel(own, partners.of(all_partners, call.name))
+  }
+
   trimmer.prepare(symbols_in(statement.pieces[call.start..call.end]), anchor, is_direct: true)
   trimmer.handle(call)
+  trimmer.show_sequel()
   trimmer.round_off()
   trimmer.finish()
 }
@@ -59,9 +73,15 @@ fn Trimmer.finish(self) -> Trimmed {
     literal is not some(at) or @is_within(each, @function.statements[@path[at]].block)
   })
 
-  var steps = List<Text>()
+  var steps = List<Text>(), sequel_start = 0
   for statement in kept {
-    for step in @steps.get(statement) else [] { steps.push_unique(step) }
+    for step in @steps.get(statement) else [] {
+      // A step that came before the call was on another object, and can't stand for a partner's.
+      is_partner = @sequel.any(each => each.statement == statement and step.words().has(each.name))
+      if not steps[if is_partner { sequel_start } else { 0 }..].has(step) { steps.push(step) }
+    }
+
+    if statement == @anchor { sequel_start = steps.size }
   }
 
   Trimmed { kept, steps }
@@ -96,18 +116,23 @@ fn Trimmer.is_in_line(self, statement: Size) -> Bool {
 // Keeps a statement, and the ones that it needs around it. Returns false, and keeps nothing, if
 // any of those can't be shown.
 fn Trimmer.keep(edit self, statement: Size) -> Bool {
-  var needed = List<Size>()
-  @add_surroundings(statement, edit needed)
-  if @function.statements[statement].kind is :jump(target) {
-    @add_surroundings(target, edit needed)
-  }
-
+  needed = @surroundings(statement)
   if needed.any(each => not @kept.has(each) and @survey.clarity[each] == :unshowable) {
     return false
   }
 
   @kept.extend(needed)
   true
+}
+
+fn Trimmer.surroundings(self, statement: Size) -> List<Size> {
+  var needed = List<Size>()
+  @add_surroundings(statement, edit needed)
+  if @function.statements[statement].kind is :jump(target) {
+    @add_surroundings(target, edit needed)
+  }
+
+  needed
 }
 
 fn Trimmer.add_surroundings(self, statement: Size, edit needed: List<Size>) {
@@ -132,8 +157,12 @@ fn Trimmer.is_new(self, statement: Size) -> Bool {
   })
 }
 
-// Keeps a statement, and makes steps of its operations.
+// Keeps a statement and makes steps of its operations, unless it repeats a partner.
 fn Trimmer.show(edit self, statement: Size) -> Bool {
+  not @repeats_partner(statement) and @show_anyway(statement)
+}
+
+fn Trimmer.show_anyway(edit self, statement: Size) -> Bool {
   if not @keep(statement) { return false }
   @add_steps(statement, @function.statements[statement].operations)
   true

@@ -11,7 +11,7 @@ fn trimmed(name: Str, code: Str) -> Text {
   ) else panic("there's no such call")
   call = function.statements[anchor].operations.last_where(each => each.name == name)
     else panic("it was just found")
-  found = trim(function, Survey.of(function), anchor, call)
+  found = trim(function, Survey.of(function), anchor, call, Map())
   draft = Draft.of(function, Set.of(found.kept)) else panic("it has no example")
   example = checker.format(draft.source, "app", draft.own_types).replace("\t", "  ").trim_end()
   "{found.steps.join(", ")}\nfunc {example.cut_text("func ").1 else ""}"

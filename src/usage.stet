@@ -1,6 +1,7 @@
 // One call of a library function, as it's counted and shown.
 import ./draft { Draft }
 import ./outline { Function, Line, Operation }
+import ./partners { Partners }
 import ./survey { Survey }
 import ./trim
 
@@ -22,13 +23,15 @@ spec fn counted_in(operations: [Operation], wanted: [Text]) -> [(Text, Line)] {
 }
 
 // Whether this is the draft of the statements that are kept for one of the calls on its line.
-spec fn Usage.has_own_draft(self, function: Function) -> Bool {
+spec fn Usage.has_own_draft(self, function: Function, all_partners: Partners) -> Bool {
   any anchor, statement in function.statements {
     any call in statement.operations {
       call.name == @callee
         and call.line == @line
-        and @draft
-          == draft_of(function, trim.trim(function, Survey.of(function), anchor, call).kept)
+        and @draft == draft_of(
+          function,
+          trim.trim(function, Survey.of(function), anchor, call, all_partners).kept,
+        )
     }
   }
 }
@@ -38,7 +41,12 @@ fn draft_of(function: Function, kept: [Size]) -> Frozen<Draft>? {
 }
 
 // Returns a function's calls of the library, or only those of `wanted` if that names any.
-pub fn usages_in(package: Str, function: Function, wanted: [Text]) -> List<Usage> {
+pub fn usages_in(
+  package: Str,
+  function: Function,
+  wanted: [Text],
+  all_partners: Partners,
+) -> List<Usage> {
   // A call votes for the package that it's in, and names its own file.
   claim every usage in result { usage.package == package and usage.file == function.file }
 
@@ -47,21 +55,21 @@ pub fn usages_in(package: Str, function: Function, wanted: [Text]) -> List<Usage
     == function.statements.flat_map(statement => counted_in(statement.operations, wanted))
 
   // Sharing drafts never gives a call another's.
-  claim every usage in result { usage.has_own_draft(function) }
+  claim every usage in result { usage.has_own_draft(function, all_partners) }
 
   survey = Survey.of(function)
   var usages = List<Usage>()
   for anchor, statement in function.statements {
-    invariant every usage in usages { usage.has_own_draft(function) }
+    invariant every usage in usages { usage.has_own_draft(function, all_partners) }
 
     // A statement may have thousands of calls. Those that have the same excerpt share a draft.
     var drafts = Map<List<Size>, Frozen<Draft>?>()
     for call in statement.operations {
-      invariant every usage in usages { usage.has_own_draft(function) }
+      invariant every usage in usages { usage.has_own_draft(function, all_partners) }
       invariant every kept, draft in drafts { draft == draft_of(function, kept) }
 
       if not call.is_library_call() or not (wanted.is_empty() or wanted.has(call.name)) { continue }
-      trimmed = trim.trim(function, survey, anchor, call)
+      trimmed = trim.trim(function, survey, anchor, call, all_partners)
       if not drafts.has(trimmed.kept) { drafts[trimmed.kept] = draft_of(function, trimmed.kept) }
       usages.push(Usage {
         callee: call.name,

@@ -1,0 +1,94 @@
+// Shows what's done next with the object of a method's call.
+part of trim
+
+// Chooses a call of each partner that follows this call and can be shown.
+fn Trimmer.choose_sequel(edit self, call: Call, candidates: [Partner]) {
+  function = @function
+  for partner in candidates {
+    followers = @survey.flow.followers(function, call, partner.name)
+    chosen = followers.first_where(each => {
+      @open_blocks.has(function.statements[each.whole].block) and @can_bring(each.statement)
+    })
+      else followers.first_where(each => @can_bring(each.statement))
+      else continue
+    @sequel.push(chosen)
+  }
+}
+
+fn Trimmer.show_sequel(edit self) {
+  function = @function
+  for statement in Set.of(@sequel.map(each => each.statement)) {
+    _ = @bring(statement)
+    @add_steps(statement, function.statements[statement].operations.filter(operation => {
+      @sequel.any(each => each.offset == operation.offset)
+    }))
+  }
+
+  for call in copy @sequel { @bring_error_check(call) }
+}
+
+// The check may be outside the partner's block, as after `if err == nil { err = tx.Commit() }`.
+fn Trimmer.bring_error_check(edit self, call: Call) {
+  function = @function
+  survey = @survey
+  if function.statements[call.statement].kind == :branch { return }  // It checks that itself.
+  for variable in @results_of(call.statement) {
+    if not function.symbols[variable].is_error { continue }
+    next = survey.after(variable, call.statement)
+        .first_where(each => { call.can_reach(function, each.statement) })
+      else continue
+    is_check = next.tests or function.statements[next.statement].kind == :branch
+    if is_check and next.reads_first { _ = @bring(next.statement) }
+  }
+}
+
+// Whether a statement would show one of the sequel's methods on the object a second time.
+fn Trimmer.repeats_partner(self, statement: Size) -> Bool {
+  not @sequel.any(each => each.statement == statement)
+    and @function.statements[statement].operations.any(operation => {
+      @sequel.any(each => each.name == operation.name and operation.receiver == each.receiver)
+    })
+}
+
+// Like keep, for a statement whose arguments aren't prepared. So that it doesn't cost the call its
+// example, it also needs the definition of each variable that can't be a placeholder.
+fn Trimmer.bring(edit self, statement: Size) -> Bool {
+  needed = @needs_of(statement) else return false
+  @kept.add_all(needed)
+  true
+}
+
+fn Trimmer.can_bring(self, statement: Size) -> Bool { @needs_of(statement) is not none }
+
+fn Trimmer.needs_of(self, statement: Size) -> Set<Size>? {
+  var needed = Set.of(@surroundings(statement)), done = 0
+  while done < needed.size {
+    user = needed.key_at(done)
+    done += 1
+    if @kept.has(user) { continue }
+    if @survey.clarity[user] == :unshowable { return none }
+    for at in symbols_in(@function.statements[user].pieces) {
+      if not @function.symbols[at].is_unwritable() or @survey.mention(at, @anchor) is not none {
+        continue
+      }
+
+      first = try @survey.mentions[at].first()
+      if not first.defines { return none }
+      needed.extend(@surroundings(first.statement))
+      if @is_within(user, @function.body_around(@anchor)) {
+        needed.extend(@literals_below(first.statement))
+      }
+    }
+  }
+
+  needed
+}
+
+// Returns what holds each function literal that has the call in it, but not this statement. An
+// example can only have both if it keeps those.
+fn Trimmer.literals_below(self, statement: Size) -> List<Size> {
+  @path.flat_map(inner => {
+    is_below = @is_body(inner) and not @is_within(statement, @function.statements[inner].block)
+    if is_below and @function.parent(inner) is some(holder) { @surroundings(holder) } else { [] }
+  })
+}
