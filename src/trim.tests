@@ -3,7 +3,8 @@ import ./fixtures { outline_of }
 import ./golang { Checker }
 
 // Returns the steps of the last call of `name`, and then its example from the `func` line on.
-fn trimmed(name: Str, code: Str) -> Text {
+// If it `has_partners`, they're chosen from this code alone.
+fn trimmed(name: Str, code: Str, has_partners: Bool = false) -> Text {
   var checker = Checker.new()
   function = outline_of(edit checker, code)
   anchor = function.statements.find_last_where(
@@ -11,7 +12,8 @@ fn trimmed(name: Str, code: Str) -> Text {
   ) else panic("there's no such call")
   call = function.statements[anchor].operations.last_where(each => each.name == name)
     else panic("it was just found")
-  found = trim(function, Survey.of(function), anchor, call, Map())
+  sightings = if has_partners { partners.sightings_in("app", function) } else { [] }
+  found = trim(function, Survey.of(function), anchor, call, partners.choose(sightings))
   draft = Draft.of(function, Set.of(found.kept)) else panic("it has no example")
   example = checker.format(draft.source, "app", draft.own_types).replace("\t", "  ").trim_end()
   "{found.steps.join(", ")}\nfunc {example.cut_text("func ").1 else ""}"
@@ -423,4 +425,109 @@ test "checks that each add to one error aren't all in every example" {
     func f(db *kv.DB, n int) \{ err := db.Put("", nil); {check.repeat(9)} }
     """
   expect trimmed("DB.Put", code).count("if err") == 1
+}
+
+// Returns the steps and the statements of the example of the last DB.Put, on one line.
+fn put_example(statements: Str, name: Str = "DB.Put") -> Text {
+  code = """
+    type node struct\{ db *kv.DB; next *node }
+    var token = kv.NewToken(0)
+    func use(...any) error
+    func f(db, other *kv.DB, it *kv.Iterator, n *node, ok bool, err error) error \{
+      {statements.replace("PUT", `Put("", nil)`)}
+      return nil
+    }
+    """
+  lines = trimmed(name, code, has_partners: true).lines().map(line => line.trim())
+  body = lines[2..lines.size - 1].filter(
+    line => not line.is_empty() and not line.contains("// placeholder")
+  )
+  "{lines[0]}: {body.join(" ").trim_suffix(" return nil").replace(`Put("", nil)`, "PUT")}"
+}
+
+test "a partner is shown once: the first in a block around the call, or else the first of all" {
+  (statements, example) = each(
+    (`db.PUT; db.Scan("1"); db.Scan("2")`, `db.PUT db.Scan("1")`),
+    (`db.PUT; if ok { db.Scan("1") }; db.Scan("2")`, `db.PUT // ... db.Scan("2")`),
+    (`if ok { db.PUT; db.Scan("1") }; db.Scan("2")`, `db.PUT db.Scan("1")`),
+    (`if ok { db.PUT; for { db.Scan("1") } }; db.Scan("2")`, `db.PUT // ... db.Scan("2")`),
+    (
+      `db.PUT; for ok { use(); db.Scan("1") }; if ok { db.Scan("2") }`,
+      `db.PUT for ok { // ... db.Scan("1") }`,
+    ),
+    (`db.PUT; other.Scan("1"); db.Scan("2")`, `db.PUT // ... db.Scan("2")`),
+    (`db.PUT; use(db.Scan("1"), other.Close())`, `db.PUT use(db.Scan("1"), other.Close())`),
+  )
+  expect put_example(statements) == "DB.Put, DB.Scan: {example}"
+}
+
+test "what rounds off an example doesn't show a partner again" {
+  early = each(`db.Close()`, `return db.Close()`, `use(err, db.Close()); use()`)
+  expect put_example("if err := db.PUT; err != nil \{ {early} }; db.Close()")
+    == "DB.Put, check error, DB.Close: if err := db.PUT; err != nil \{ // ... } db.Close()"
+}
+
+test "a partner that also takes the call's result is one step" {
+  expect put_example(`v, _ := db.Get(""); db.Put("", kv.Encode(v))`, "DB.Get")
+    .starts_with("DB.Get, Encode, DB.Put: ")
+  expect put_example(`v, _ := db.Get(""); db.PUT; db.Put("", v)`, "DB.Get")
+    == `DB.Get, DB.Put: v, _ := db.Get("") db.PUT _ = v`
+}
+
+test "a partner's step says when it waits, and its error check is shown but isn't a step" {
+  (statements, step) = each(
+    (`defer db.Close()`, "defer DB.Close"),
+    (`go db.Close()`, "go DB.Close"),
+    (`defer use(db.Close())`, "DB.Close"),
+    (`defer func() { db.Close() }()`, "defer DB.Close"),
+    (`if err := db.Close(); err != nil { panic(err) }`, "DB.Close"),
+    (`err = db.Close(); use(); if err != nil { panic(err) }`, "DB.Close"),
+    (`if ok { err = db.Close() }; if err != nil { panic(err) }`, "DB.Close"),
+    (`err = db.Close(); switch { case err != nil: panic(err) }`, "DB.Close"),
+  )
+  example = put_example("db.PUT; {statements}")
+  expect example.starts_with("DB.Put, {step}: ")
+  expect example.contains("panic") == statements.contains("panic")
+}
+
+test "a check of some other error isn't taken for a partner's" {
+  statements = each(
+    `if ok { err = db.Close() } else { use(); if err != nil { panic(err) } }`,
+    `if ok { err = db.Close(); return nil }; if err != nil { panic(err) }`,
+    `if ok { err = db.Close() }; if err = use(); err != nil { panic(err) }`,
+  )
+  expect not put_example("db.PUT; {statements}").contains("panic")
+}
+
+test "a partner's earlier calls are left out, but only on that object" {
+  expect put_example(`db.PUT; db.Close(); db.PUT; db.Close()`)
+    == "DB.Put, DB.Close: db.PUT db.Close()"
+  expect put_example(`defer db.Close(); db.PUT; db.Close()`)
+    == "DB.Put, DB.Close: db.PUT db.Close()"
+  expect put_example(`defer db.Close(); db.PUT`)
+    == "defer DB.Close, DB.Put: defer db.Close() db.PUT"
+  expect put_example(`v, _ := other.Get(""); db.Put("", v); db.Get("")`)
+    == `DB.Get, DB.Put, DB.Get: v, _ := other.Get("") db.Put("", v) db.Get("")`
+}
+
+test "a partner's call that can't be shown gives way to the next, or is left out with its step" {
+  statement = each(
+    `missing.Use(db.Close())`,
+    `if missing.Ready() { db.Close() }`,
+    `use(db.Close(), token)`,
+    `if use(token) != nil { db.Close() }`,
+  )
+  expect put_example("db.PUT; {statement}") == "DB.Put: db.PUT"
+  expect put_example("db.PUT; {statement}; if ok \{ db.Close() }")
+    == "DB.Put, DB.Close: db.PUT if ok \{ db.Close() }"
+}
+
+test "a partner's argument is a placeholder, or is defined if its type can't be written" {
+  expect put_example(`key := "k"; db.PUT; db.Get(key)`) == "DB.Put, DB.Get: db.PUT db.Get(key)"
+  expect put_example(`t := kv.NewToken(1); u := t; db.PUT; use(db.Close(), u)`)
+    == "DB.Put, DB.Close: t := kv.NewToken(1) u := t db.PUT use(db.Close(), u)"
+  expect put_example(`t := kv.NewToken(1); go func() { db.PUT; use(db.Close(), t) }()`)
+    == "DB.Put, DB.Close: t := kv.NewToken(1) go func() \{ db.PUT use(db.Close(), t) }()"
+  expect put_example(`db.PUT; if db.Close() != nil { return use(token) }`)
+    == "DB.Put, DB.Close: db.PUT if db.Close() != nil \{ // ... }"
 }
