@@ -547,3 +547,60 @@ test "three partners are shown, and an error check that isn't a step" with scena
     + style("Style 1: 1 of 1 package (100%)", "Open → check error → DB.Close", "b/b.go:11", third)
   expect_report([("a/a.go", a), ("b/b.go", b)], "-f Tx.Put -f Open", expected)
 }
+
+test "Err comes after the loop that Next drives" with scenarios {
+  a = `
+    package a
+
+    import "example.com/kv"
+
+    func List(db *kv.DB) error {
+      it := db.Scan("u/")
+      for it.Next() {
+        println(it.Key())
+      }
+      return it.Err()
+    }
+    `
+  first = `
+    func example() error {
+      var db *kv.DB // placeholder
+
+      it := db.Scan("u/")
+      for it.Next() {
+        println(it.Key())
+      }
+      return it.Err()
+    }
+    `
+  second = `
+    func example() error {
+      var db *kv.DB // placeholder
+
+      it := db.Scan("u/")
+      for it.Next() {
+        println(it.Key())
+      }
+      return it.Err()
+    }
+    `
+  expected = heading("Iter.Err", "1 call in 1 package.")
+    + style(
+      "Style 1: 1 of 1 package (100%)",
+      "DB.Scan → Iter.Next → Iter.Err → return error",
+      "a/a.go:10",
+      first,
+    )
+    + heading(
+      "Iter.Next",
+      "1 call in 1 package.",
+      "Often followed by Iter.Err (1 package), Iter.Key (1 package).",
+    )
+    + style(
+      "Style 1: 1 of 1 package (100%)",
+      "DB.Scan → Iter.Next → loop → Iter.Key → Iter.Err",
+      "a/a.go:7",
+      second,
+    )
+  expect_report([("a/a.go", a)], "-f Iter.Err -f Iter.Next", expected)
+}

@@ -20,6 +20,7 @@ data Renewal { statement: Size, offset: Offset, reach: List<Span> }
 // What happens to one receiver. Each list is in source order.
 type History {
   calls: Map<Text, List<Call>> = Map(),  // For each method.
+  loop_calls: List<Call> = [],           // Those that are in the header of a loop.
   renewals: List<Renewal>,
   // Each method and one that follows it, with the renewal that made their object.
   orders: Set<(Offset?, Text, Text)> = Set(),
@@ -37,6 +38,7 @@ pub fn Flow.of(function: Function) -> Flow {
     edit history =
       histories.get_or_insert_by(call.receiver, () => History.of(call.receiver, renewals))
     history.calls.get_or_insert(call.name, []).push(call)
+    if function.statements[call.whole].kind == :looping { history.loop_calls.push(call) }
   }
 
   for call in calls { histories[call.receiver].note_orders(function, call) }
@@ -139,10 +141,7 @@ pub fn Flow.pairs(self) -> List<(Text, Text)> {
 pub fn Flow.followers(self, function: Function, call: Call, method: Str) -> List<read Call> {
   history = @histories[call.receiver]
   var followers = List<read Call>()
-  if not history.orders.has((history.origin(call)?.offset, call.name, "{method}")) {
-    return followers
-  }
-
+  if not history.is_first_order(call, method) { return followers }
   for span in history.life(function, call) {
     for later in within(history.calls[method], span) {
       if later.whole != call.whole { followers.push(later) }
@@ -150,6 +149,32 @@ pub fn Flow.followers(self, function: Function, call: Call, method: Str) -> List
   }
 
   followers
+}
+
+// Returns the wanted calls that this one follows, in the header of the nearest loop that has any.
+pub fn Flow.loop_before(
+  self,
+  function: Function,
+  call: Call,
+  is_wanted: fn(Call) -> Bool,
+) -> List<Call> {
+  history = @histories[call.receiver]
+  earlier = within(history.loop_calls, Span { from: 0, to: call.offset })
+  nearest = earlier.last_where(each => is_wanted(each) and history.leads_to(function, each, call))
+    else return []
+  earlier.filter(each => {
+    each.whole == nearest.whole and is_wanted(each) and history.leads_to(function, each, call)
+  })
+}
+
+fn History.leads_to(self, function: Function, first: Call, second: Call) -> Bool {
+  first.whole != second.whole
+    and @is_first_order(first, second.name)
+    and covers(@life(function, first), second.offset)
+}
+
+fn History.is_first_order(self, call: Call, follower: Str) -> Bool {
+  @orders.has((@origin(call)?.offset, call.name, "{follower}"))
 }
 
 // Whether a later statement can run after a call, whatever becomes of its object.

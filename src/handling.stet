@@ -155,7 +155,7 @@ fn Trimmer.add_filler(edit self, statement: Size) {
   if not @repeats_partner(statement) { @keep_late(statement) }
 }
 
-// What rounds off a sequel mustn't cost the call its example, any more than the sequel may.
+// What rounds off a partner or a loop mustn't cost the call its example, any more than they may.
 fn Trimmer.keep_late(edit self, statement: Size) {
-  _ = if @sequel.is_empty() { @keep(statement) } else { @bring(statement) }
+  _ = if @has_brought { @bring(statement) } else { @keep(statement) }
 }

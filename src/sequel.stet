@@ -1,8 +1,9 @@
-// Shows what's done next with the object of a method's call.
+// Shows what's done next with the object of a method's call, and the loop that the call finishes.
 part of trim
 
 // Chooses a call of each partner that follows this call and can be shown.
-fn Trimmer.choose_sequel(edit self, call: Call, candidates: [Partner]) {
+fn Trimmer.choose_sequel(edit self, candidates: [Partner]) {
+  call = @call else return
   function = @function
   for partner in candidates {
     followers = @survey.flow.followers(function, call, partner.name)
@@ -16,15 +17,34 @@ fn Trimmer.choose_sequel(edit self, call: Call, candidates: [Partner]) {
 }
 
 fn Trimmer.show_sequel(edit self) {
+  sequel = copy @sequel
+  @show_calls(sequel)
+  for call in sequel { @bring_error_check(call) }
+}
+
+// Shows the loop, such as `for it.Next()`, whose method has this call as a partner.
+fn Trimmer.show_earlier_loop(edit self, all_partners: Partners) {
+  call = @call else return
+  header = @survey.flow.loop_before(@function, call, earlier => {
+    partners.of(all_partners, earlier.name).any(partner => partner.name == call.name)
+  })
+
+  first = header.first() else return
+  literals = @literals_below(first.whole)
+  if not (header.map(each => each.statement) + literals).all(each => @can_bring(each)) { return }
+  for holder in literals { _ = @bring(holder) }
+  @show_calls(header)
+}
+
+// Makes steps of these calls, and of nothing else in their statements.
+fn Trimmer.show_calls(edit self, calls: [Call]) {
   function = @function
-  for statement in Set.of(@sequel.map(each => each.statement)) {
-    _ = @bring(statement)
+  for statement in Set.of(calls.map(each => each.statement)) {
+    if not @bring(statement) { panic("it was chosen because it can be shown") }
     @add_steps(statement, function.statements[statement].operations.filter(operation => {
-      @sequel.any(each => each.offset == operation.offset)
+      calls.any(each => each.offset == operation.offset)
     }))
   }
-
-  for call in copy @sequel { @bring_error_check(call) }
 }
 
 // The check may be outside the partner's block, as after `if err == nil { err = tx.Commit() }`.
@@ -55,6 +75,7 @@ fn Trimmer.repeats_partner(self, statement: Size) -> Bool {
 fn Trimmer.bring(edit self, statement: Size) -> Bool {
   needed = @needs_of(statement) else return false
   @kept.add_all(needed)
+  @has_brought = true
   true
 }
 

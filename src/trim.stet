@@ -15,13 +15,15 @@ type Trimmer {
   function: read Function,
   survey: read Survey,
   anchor: Size,
+  call: Call?,             // The anchor's call, if it has an object.
   path: List<Size>,        // The anchor and the statements around it, from the inside out.
   open_blocks: Set<Size>,  // The blocks that those are in.
   kept: Set<Size> = Set(),
   steps: Map<Size, List<Text>> = Map(),
   shown_operations: Set<Text> = Set(),
   prepared: Set<Size> = Set(),
-  sequel: List<Call> = [],  // The calls of the partners that are shown.
+  sequel: List<Call> = [],    // The calls of the partners that are shown.
+  has_brought: Bool = false,  // Whether a partner or a loop has been added.
 }
 
 // `call` is one of the operations of the statement `anchor`.
@@ -35,7 +37,14 @@ pub fn trim(
   var path: List<Size> = [anchor]
   while function.parent(path[path.size - 1]) is some(parent) { path.push(parent) }
   open_blocks = Set.of(path.map(each => function.statements[each].block))
-  var trimmer = Trimmer { function, survey, anchor, path, open_blocks }
+  var trimmer = Trimmer {
+    function,
+    survey,
+    anchor,
+    call: Call.of(function, anchor, call),
+    path,
+    open_blocks,
+  }
 
   // The anchor is kept even if it can't compile, since its call still counts.
   trimmer.kept.add(anchor)
@@ -49,11 +58,9 @@ pub fn trim(
     is_inside(each, call) or (each.is_library and is_inside(call, each))
   }))
 
-  if Call.of(function, anchor, call) is some(own) {
-    trimmer.choose_sequel(own, partners.of(all_partners, call.name))
-  }
-
+  trimmer.choose_sequel(partners.of(all_partners, call.name))
   trimmer.prepare(symbols_in(statement.pieces[call.start..call.end]), anchor, is_direct: true)
+  trimmer.show_earlier_loop(all_partners)
   trimmer.handle(call)
   trimmer.show_sequel()
   trimmer.round_off()

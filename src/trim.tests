@@ -531,3 +531,35 @@ test "a partner's argument is a placeholder, or is defined if its type can't be 
   expect put_example(`db.PUT; if db.Close() != nil { return use(token) }`)
     == "DB.Put, DB.Close: db.PUT if db.Close() != nil \{ // ... }"
 }
+
+test "a call shows the nearest loop whose header it follows" {
+  (statements, example) = each(
+    (`for it.Next() { use(); use() }; it.Key()`, `for it.Next() { // ... } it.Key()`),
+    (`for it.Next() && ok {}; for it.Next() {}; it.Key()`, `for it.Next() { } it.Key()`),
+    (`for it.Next() {}; for it.Next() && ok { it.Key() }`, `for it.Next() && ok { it.Key() }`),
+    (`for it.Next() { break }; for ok {}; it.Key()`, `for it.Next() { break } // ... it.Key()`),
+    (`if ok { for it.Next() {} }; it.Key()`, `if ok { for it.Next() { } } it.Key()`),
+    (`for it.Next() {}; func() { it.Key() }()`, `for it.Next() { } func() { it.Key() }()`),
+    (`for it.Next() { return use(token) }; it.Key()`, `for it.Next() { // ... } it.Key()`),
+  )
+  expect put_example(statements, "Iterator.Key") == "Iterator.Next, Iterator.Key: {example}"
+}
+
+test "a call doesn't show a loop that it doesn't follow, or that can't be shown" {
+  statements = each(
+    `for db.Scan("").Next() {}; it.Key()`,
+    `for it.Next() {}; it = n.db.Scan(""); it.Key()`,
+    `if ok { for it.Next() {}; return nil }; it.Key()`,
+    `func() { for it.Next() {} }(); it.Key()`,
+    `_ = it.Key(); for it.Next() {}; it.Key()`,
+    `for ok { _ = it.Next() }; it.Key()`,
+    `for it.Next() && missing.Ready() {}; it.Key()`,
+  )
+  example = put_example(statements, "Iterator.Key")
+  expect not example.contains("Next") and not example.contains("for")
+}
+
+test "a call doesn't show a loop if it isn't that method's partner" {
+  code = `func f(it *kv.Iterator) { for it.Next() {}; it.Key() }`
+  expect trimmed("Iterator.Key", code, has_partners: false).starts_with("Iterator.Key\n")
+}
