@@ -94,7 +94,7 @@ fn History.of(receiver: Place, renewals: Map<Place, List<Renewal>>) -> History {
 // Calls are noted in source order, so where two methods take turns, their first order is kept.
 fn History.note_orders(edit self, function: Function, call: Call) {
   if @calls.size == 1 { return }
-  origin = @origin(call)?.offset
+  origin = @origin(call.offset)?.offset
   life = @life(function, call)
   for method, calls in @calls {
     if method == call.name or @orders.has((origin, method, call.name)) { continue }
@@ -104,11 +104,10 @@ fn History.note_orders(edit self, function: Function, call: Call) {
   }
 }
 
-// Returns the last assignment that can have made a call's object.
-fn History.origin(self, call: Call) -> read Renewal? {
-  @renewals[..@renewals.partition_point(each => each.offset <= call.offset)].last_where(
-    each => covers(each.reach, call.offset)
-  )
+// Returns the last assignment that can have made the object of the call at this offset.
+fn History.origin(self, offset: Offset) -> read Renewal? {
+  earlier = @renewals[..@renewals.partition_point(each => each.offset <= offset)]
+  earlier.last_where(each => covers(each.reach, offset))
 }
 
 // Returns what can run after a call, while its receiver is still the same object.
@@ -174,7 +173,13 @@ fn History.leads_to(self, function: Function, first: Call, second: Call) -> Bool
 }
 
 fn History.is_first_order(self, call: Call, follower: Str) -> Bool {
-  @orders.has((@origin(call)?.offset, call.name, "{follower}"))
+  @orders.has((@origin(call.offset)?.offset, call.name, "{follower}"))
+}
+
+// Returns the statement, if any, that may give two calls of one receiver different objects.
+pub fn Flow.renewal_between(self, a: Offset, b: Offset, receiver: Place) -> Size? {
+  renewal = try @histories[receiver].origin(max(a, b))
+  if renewal.offset > min(a, b) { renewal.statement } else { none }
 }
 
 // Whether a later statement can run after a call, whatever becomes of its object.

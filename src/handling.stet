@@ -152,7 +152,7 @@ fn Trimmer.fill(edit self, block: Block, errors: [Size]) {
 }
 
 fn Trimmer.add_filler(edit self, statement: Size) {
-  if not @repeats_partner(statement) { @keep_late(statement) }
+  if not @misleads(statement) { @keep_late(statement) }
 }
 
 // What rounds off a partner or a loop mustn't cost the call its example, any more than they may.

@@ -62,6 +62,24 @@ fn Trimmer.bring_error_check(edit self, call: Call) {
   }
 }
 
+fn Trimmer.misleads(self, statement: Size) -> Bool {
+  @repeats_partner(statement) or @passes_for_same_object(statement)
+}
+
+// Whether a statement's call would seem to be on the call's object, since the assignment between
+// the two isn't shown.
+fn Trimmer.passes_for_same_object(self, statement: Size) -> Bool {
+  call = @call else return false
+  @function.statements[statement].operations.any(operation => {
+    operation.receiver == call.receiver
+      and not @sequel.any(each => each.offset == operation.offset)
+      and @survey.flow.renewal_between(operation.offset, call.offset, call.receiver)
+        is some(renewal)
+      and renewal != statement
+      and not @kept.has(renewal)
+  })
+}
+
 // Whether a statement would show one of the sequel's methods on the object a second time.
 fn Trimmer.repeats_partner(self, statement: Size) -> Bool {
   not @sequel.any(each => each.statement == statement)

@@ -164,9 +164,9 @@ fn Trimmer.is_new(self, statement: Size) -> Bool {
   })
 }
 
-// Keeps a statement and makes steps of its operations, unless it repeats a partner.
+// Keeps a statement and makes steps of its operations, unless it would mislead.
 fn Trimmer.show(edit self, statement: Size) -> Bool {
-  not @repeats_partner(statement) and @show_anyway(statement)
+  not @misleads(statement) and @show_anyway(statement)
 }
 
 fn Trimmer.show_anyway(edit self, statement: Size) -> Bool {

@@ -563,3 +563,29 @@ test "a call doesn't show a loop if it isn't that method's partner" {
   code = `func f(it *kv.Iterator) { for it.Next() {}; it.Key() }`
   expect trimmed("Iterator.Key", code, has_partners: false).starts_with("Iterator.Key\n")
 }
+
+test "a call on the receiver's earlier or later value doesn't pass for one on its object" {
+  (receiver, renewal) = each(
+    ("n.db", "n = n.next"),
+    ("n.db", "n.db = db; use(n.db)"),
+    ("m.db", "m = m.next"),
+    ("m.db", "m.db = other"),
+    ("db", "if ok \{ db = other }"),
+  )
+  statements = each(
+    `X.Close(); SET; X.PUT`,
+    `defer X.Close(); SET; X.PUT`,
+    `X.PUT; SET; X.Close()`,
+    `if X.PUT != nil { SET; return X.Close() }`,
+  )
+  written = statements.replace("X", receiver).replace("SET", renewal)
+  example = put_example("m := n.next; {written}")
+  expect not example.contains("Close")
+}
+
+test "such a call is still shown with the assignment that tells the two apart" {
+  code = `
+    func f(db *kv.DB, pick func([]byte, error) *kv.DB) { db = pick(db.Get("")); db.Close() }
+    `
+  expect trimmed("DB.Close", code).starts_with("DB.Get, DB.Close\n")
+}
