@@ -79,11 +79,12 @@ type call struct {
 	origin      string
 	node        *ast.CallExpr
 	declaration ast.Decl // The function, or the group of variables, that it's in.
+	followers   []event
 }
 
 // callsOf returns the calls of each of a library's functions.
 func (c *code) callsOf(library string) map[string][]call {
-	calls := map[string][]call{}
+	calls, followers := map[string][]call{}, map[ast.Decl]map[ast.Node][]event{}
 	for path, p := range c.packages {
 		if p.DepOnly || !slices.Contains(p.Deps, library) || strings.Contains("/"+path, "/vendor/") {
 			continue
@@ -94,8 +95,11 @@ func (c *code) callsOf(library string) map[string][]call {
 					if name := cmp.Or(c.nameIn(library, n.Fun), c.variableIn(library, n.Fun)); name != "" {
 						at := c.fset.PositionFor(n.Lparen, false)
 						origin := fmt.Sprintf("%s:%d", must(filepath.Rel(c.folder, at.Filename)), at.Line)
-						around := slices.IndexFunc(file.Decls, func(d ast.Decl) bool { return n.End() <= d.End() })
-						calls[name] = append(calls[name], call{p, origin, n, file.Decls[around]})
+						around := file.Decls[slices.IndexFunc(file.Decls, func(d ast.Decl) bool { return n.End() <= d.End() })]
+						if followers[around] == nil {
+							followers[around] = c.followers(library, around)
+						}
+						calls[name] = append(calls[name], call{p, origin, n, around, followers[around][n]})
 					}
 				}
 			}

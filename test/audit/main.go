@@ -66,13 +66,17 @@ func (c *code) audit(library string, build *build) {
 	examples, placeholders, without := 0, 0, 0
 	for _, name := range slices.Sorted(maps.Keys(report)) {
 		checkCounts(library+"."+name, report[name], calls[name])
+		partners, line := partnersOf(calls[name])
+		if line != report[name].partners {
+			complain("%s.%s should have %q, not %q", library, name, line, report[name].partners)
+		}
 		for _, style := range report[name].styles {
 			origins := slices.DeleteFunc(slices.Clone(calls[name]), func(c call) bool { return c.origin != style.origin })
 			if len(origins) == 0 {
 				complain("%s doesn't call %s.%s", style.origin, library, name)
 			} else if style.example == "" {
 				without++
-			} else if example := c.checkExample(style.example, origins); example != nil {
+			} else if example := c.checkExample(style.example, origins, partners); example != nil {
 				examples, placeholders = examples+1, placeholders+len(example.placeholders)
 				if *unbuilt == "" || !strings.HasPrefix(style.origin, *unbuilt) {
 					build.add(style.example, example, origins[0])
@@ -103,11 +107,11 @@ func checkCounts(name string, reported *section, calls []call) {
 }
 
 // checkExample traces an example to one of the calls on its line. It's nil if that fails.
-func (c *code) checkExample(text string, origins []call) *example {
+func (c *code) checkExample(text string, origins []call, partners []string) *example {
 	example, err := c.readExample(text, origins[0].caller)
 	if err == nil {
 		for _, origin := range origins {
-			if err = c.trace(example, origin); err == nil {
+			if err = c.trace(example, origin, partners); err == nil {
 				return example
 			}
 		}

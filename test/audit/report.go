@@ -9,6 +9,7 @@ import (
 // A section is what a report says about one function.
 type section struct {
 	calls, packages int
+	partners        string // The line that lists them, if there is one.
 	styles          []*style
 }
 
@@ -43,6 +44,8 @@ func parseReport(text string) map[string]*section {
 			report[name] = function
 		} else if found := countsLine.FindStringSubmatch(line); found != nil {
 			function.calls, function.packages = number(found[1]), number(found[2])
+		} else if strings.HasPrefix(line, "Often followed by") {
+			function.partners = line
 		} else if found := styleLine.FindStringSubmatch(line); found != nil {
 			last = &style{votes: number(found[1])}
 			function.styles = append(function.styles, last)

@@ -4,6 +4,7 @@ package main
 // its variables stands for, without asking the program that made it.
 
 import (
+	"cmp"
 	"fmt"
 	"go/ast"
 	"go/constant"
@@ -21,12 +22,14 @@ type tracer struct {
 	// For each of the example's variables, the source's variable, or else the text that it stands for.
 	meanings     map[types.Object]any
 	hasFoundCall bool
-	mismatch     string // Why a variable didn't match, when last one didn't.
+	matched      []ast.Node // The source's calls that the example has.
+	mismatch     string     // Why a variable didn't match, when last one didn't.
 }
 
 // trace checks that an example is some of the statements around a call, in order, with that call
-// among them, and that each of its variables stands for just one thing, whose type it has.
-func (c *code) trace(e *example, from call) error {
+// among them, and that each of its variables stands for just one thing, whose type it has. Of each
+// partner that follows the call, it has to have one of the very calls that do.
+func (c *code) trace(e *example, from call, partners []string) error {
 	var statements []ast.Node
 	for node := range ast.Preorder(from.declaration) {
 		switch node.(type) {
@@ -35,7 +38,17 @@ func (c *code) trace(e *example, from call) error {
 		}
 	}
 	t := &tracer{example: e, source: c.info, call: from, meanings: map[types.Object]any{}}
-	if t.someOf(e.statements, statements, func() bool { return t.hasFoundCall }) {
+	isMissing := func(follower event) bool {
+		isShown := func(other event) bool {
+			return other.method == follower.method && slices.Contains(t.matched, other.node())
+		}
+		if !slices.Contains(partners, follower.method) || slices.ContainsFunc(from.followers, isShown) {
+			return false
+		}
+		t.mismatch = ": it doesn't go on to " + follower.method
+		return true
+	}
+	if t.someOf(e.statements, statements, func() bool { return t.hasFoundCall && !slices.ContainsFunc(from.followers, isMissing) }) {
 		return nil
 	}
 	return fmt.Errorf("it isn't what its source says%s", t.mismatch)
@@ -52,7 +65,7 @@ func (t *tracer) someOf(ours, theirs []ast.Node, isDone func() bool) bool {
 		if t.match(ours[0], their) && t.someOf(ours[1:], theirs[at+1:], isDone) {
 			return true
 		}
-		t.meanings, t.hasFoundCall = before.meanings, before.hasFoundCall
+		t.meanings, t.hasFoundCall, t.matched = before.meanings, before.hasFoundCall, before.matched
 	}
 	return t.isPadding(ours[0], len(ours) == 1) && t.someOf(ours[1:], theirs, isDone)
 }
@@ -104,7 +117,7 @@ func (t *tracer) matchExpression(our, their ast.Expr) bool {
 			theirObject = named(t.source, firstPart(their)) // It has type arguments.
 		}
 		_, isFunction := theirObject.(*types.Func)
-		meaning := types.ExprString(their) + " " + types.TypeString(t.source.TypeOf(their), nil)
+		meaning := cmp.Or(chain(t.source, their), types.ExprString(their)) + " " + types.TypeString(t.source.TypeOf(their), nil)
 		return (ok || isFunction) && theirObject.Pkg() == t.call.caller.checked &&
 			t.matchVariable(ourObject, meaning, t.source.TypeOf(their))
 	case ourObject != nil || theirObject != nil:
@@ -151,13 +164,13 @@ func (t *tracer) matchEmbedded(our, their *ast.SelectorExpr) bool {
 		return false
 	}
 	variable, holder := named(t.info, our.X), selection.Recv()
-	for _, at := range selection.Index()[:len(selection.Index())-1] {
+	for depth, at := range selection.Index()[:len(selection.Index())-1] {
 		if pointer, ok := holder.Underlying().(*types.Pointer); ok {
 			holder = pointer.Elem()
 		}
 		field := holder.Underlying().(*types.Struct).Field(at)
 		holder = field.Type()
-		meaning := types.ExprString(their.X) + "." + field.Name() + " " + types.TypeString(holder, nil)
+		meaning := extend(chain(t.source, their.X), selection.Index()[:depth+1]) + " " + types.TypeString(holder, nil)
 		if isSameType(variable.Type(), holder) && t.matchVariable(variable, meaning, holder) {
 			return true
 		}
@@ -194,6 +207,9 @@ func (t *tracer) matchParts(our, their ast.Node) bool {
 		return false
 	}
 	t.hasFoundCall = t.hasFoundCall || their == t.call.node
+	if _, isCall := their.(*ast.CallExpr); isCall {
+		t.matched = append(t.matched, their)
+	}
 	holdsCall := their.Pos() <= t.call.node.Pos() && t.call.node.End() <= their.End()
 	return t.someOf(ourList, theirList, func() bool { return t.hasFoundCall || !holdsCall })
 }
@@ -242,6 +258,7 @@ func firstPart(node ast.Node) ast.Node {
 func flatten(statements []ast.Stmt) (nodes []ast.Node) {
 	for _, statement := range statements {
 		switch s := statement.(type) {
+		case *ast.EmptyStmt:
 		case *ast.LabeledStmt:
 			nodes = append(nodes, flatten([]ast.Stmt{s.Stmt})...)
 		case *ast.DeclStmt:
