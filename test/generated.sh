@@ -32,3 +32,21 @@ diff - counts <<END
 ### Style 1: 1 of 1 package (100%)
 END
 test "$(wc -l < out)" -lt 60
+
+# Two methods that take turns, on one object and then on many.
+rm -r code/puts code/table code/cases
+generate turns 'func f(db *kv.DB) {' 'db.Put("&", nil); db.Close()' '}'
+generate loops 'func f(db *kv.DB, it *kv.Iterator) {' 'it = db.Scan("&"); for it.Next() {}; it.Key()' '}'
+
+"$PROGRAM" code > out
+grep -e '^Often' -e '^Steps' out > steps
+diff - steps <<END
+Steps: DB.Put → DB.Close
+Often followed by DB.Close (1 package).
+Steps: DB.Put → DB.Close
+Steps: DB.Scan → Iterator.Next → Iterator.Key
+Steps: DB.Scan → Iterator.Next → Iterator.Key
+Often followed by Iterator.Key (1 package).
+Steps: DB.Scan → Iterator.Next → loop → Iterator.Key
+END
+test "$(wc -l < out)" -lt 130
