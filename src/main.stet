@@ -37,6 +37,27 @@ fn run(options: Options) -> u8 {
       }
   }
 
+  // The partners that are listed are chosen from what Go found, and each function counts for the
+  // package that it was found in.
+  claim before partners.sightings_in(package, function) {
+    any Checker.analyze(_, source, _) returned analysis {
+      source.path == package and analysis.functions.has(function)
+    }
+  }
+
+  claim before partners.choose(counted) {
+    (every partners.sightings_in(_, _) returned seen {
+      every sighting in seen { counted.has(sighting) }
+    })
+      and every sighting in counted {
+        any partners.sightings_in(_, _) returned seen { seen.has(sighting) }
+      }
+  }
+
+  claim before report.choose(_, listed, _) {
+    last partners.choose(_) returned chosen and identical(listed, chosen)
+  }
+
   // The report is on all the calls that were found, and on no others.
   claim before report.choose(counted, _, _) {
     (every usage.usages_in(_, _, _, _) returned found {
