@@ -63,3 +63,36 @@ test "three partners are kept, by their packages and then the alphabet" with sce
       + "Often followed by DB.Update (2 packages), DB.Close (1 package), DB.Get (1 package).",
   )
 }
+
+test "what the library embeds is its own object, unless that's private" with scenarios {
+  library = `
+    package kv
+    type conn struct{}
+    func (conn) Ping() {}
+    type Client struct{ conn; *DB; *Batch }
+    func (Client) Quit() {}
+    var Default Client
+    `
+  (statements, partner) = each(
+    (`c.Ping(); c.Quit()`, "Client.Quit"),
+    (`kv.Default.Ping(); kv.Default.Quit()`, "Client.Quit"),
+    (`c.Get(""); c.DB.Close()`, "DB.Close"),
+    (`c.Get(""); c.Commit()`, none),
+    (`c.Ping(); kv.Default.Quit()`, none),
+  )
+  with_code(
+    [("kv/client.go", library), caller("a", ["var c kv.Client; _ = c; {statements}"])],
+    () => {
+      listed = clean_report().lines().first_where(line => line.starts_with("Often"))
+      expect listed?.trim_prefix("Often followed by ").trim_suffix(" (1 package).") == partner
+    },
+  )
+}
+
+test "an example is the same with or without --function" with scenarios {
+  with_code([caller("a", [`var it *kv.Iterator; for it.Next() {}; it.Key()`])], () => {
+    narrowed = clean_report("-f Iterator.Key")
+    expect narrowed.contains("Steps: Iterator.Next → Iterator.Key")
+    expect clean_report().starts_with(narrowed)
+  })
+}

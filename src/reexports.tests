@@ -318,3 +318,13 @@ test "only an exported alias of a type from an internal package makes it the lib
     expect clean_report().contains(".Close\n\n1 call") == is_counted
   })
 }
+
+test "the methods that the library embeds from an internal type with no alias aren't counted"
+    with scenarios {
+  library = facade(small_impl, "type Store struct\{ impl.DB }; func (Store) Sync() \{}")
+  code = `package a; import "example.com/kv"; func f(s kv.Store) { s.Sync(); s.Close() }`
+  with_code(library + [("a/a.go", code)], () => {
+    report = clean_report()
+    expect report.contains("## Store.Sync") and not report.contains("Close")
+  })
+}

@@ -7,11 +7,11 @@ fn Trimmer.choose_sequel(edit self, candidates: [Partner]) {
   function = @function
   for partner in candidates {
     followers = @survey.flow.followers(function, call, partner.name)
-    chosen = followers.first_where(each => {
+    direct = followers.first_where(each => {
       @open_blocks.has(function.statements[each.whole].block) and @can_bring(each.statement)
     })
-      else followers.first_where(each => @can_bring(each.statement))
-      else continue
+
+    chosen = direct else followers.first_where(each => @can_bring(each.statement)) else continue
     @sequel.push(chosen)
   }
 }
@@ -54,9 +54,8 @@ fn Trimmer.bring_error_check(edit self, call: Call) {
   if function.statements[call.statement].kind == :branch { return }  // It checks that itself.
   for variable in @results_of(call.statement) {
     if not function.symbols[variable].is_error { continue }
-    next = survey.after(variable, call.statement)
-        .first_where(each => { call.can_reach(function, each.statement) })
-      else continue
+    later = survey.after(variable, call.statement)
+    next = later.first_where(each => call.can_reach(function, each.statement)) else continue
     is_check = next.tests or function.statements[next.statement].kind == :branch
     if is_check and next.reads_first { _ = @bring(next.statement) }
   }
