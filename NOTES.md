@@ -1,16 +1,15 @@
 # Notes
 
 ## Open questions
-- **Does anything follow a deferred call?** We say no. After `defer f.Close()`, a later `f.Write()` runs
-  before it, so Write isn't a partner of Close.
-- **Does `if done { mu.Unlock() }` count as a top-level statement that calls a method?** We say no: only
-  a call in its header counts, so there's no `// ...` above that `if`.
+- **Does Other count a package once, if it uses several of the folded styles?** We say yes, by rule 2.
+  So Other can have fewer votes than those styles add up to, and its share is never over 100%.
 
 ## Rules that must always hold
 1. Every variable in an example is defined there, or is declared as a placeholder of the right type.
    That type has a name that its caller can write. If it can't be known, the placeholder says that it
    has a guess.
 2. A calling package gets one vote per style, however often it repeats it. A vendored copy gets none.
+   Other is one style.
 3. Every example names the file and the line that it came from.
 4. Every call is counted in exactly one style, and a style's example is one of its own calls.
 5. I'm never shown an example that doesn't compile in its caller's package. It may name that package's
@@ -20,6 +19,8 @@
 8. An example shows every partner that follows its call and can be shown, and no call on one object
    passes for a call on another.
 9. A package counts once toward a partner, however often it repeats it. A vendored copy never counts.
+10. Without `--styles`, no style is folded. With it, the styles that I'm shown are the first N of the full
+    report, unchanged.
 
 ## Other rules
 - A library is one package. The default is the one that most others in the folder import.
@@ -50,6 +51,7 @@
 - A method's object is the embedded field that has it, so `s.Lock()` and `s.Mutex.Unlock()` share one.
   A method of a private type is on the library's value that it's listed under.
 - An assignment makes a new object only if it can run between the two calls. `*a = v` and `a += v` count.
+- Nothing follows a deferred call. After `defer f.Close()`, a later `f.Write()` runs before it.
 - A statement's header is one statement, with those of its `else if`s, so no call there follows another.
 - A call such as log.Fatal or os.Exit ends a block as `panic` does. A `goto` skips nothing.
 - Which order comes first is settled for each object and each two methods, across the whole function.
@@ -65,6 +67,8 @@
   steps or fewer have to be the same.
 - Functions are listed by how many packages call them, and styles by their votes. Ties go to fewer
   steps and then to the alphabet, and never to the number of calls.
+- A package votes for Other if it uses any folded style, even if it also votes for one that's shown.
+- The N of `--styles` is decimal, may start with `+` or zeros, and has no upper limit.
 - A style's example is the one nearest its leading sequence, then the one that guesses fewest types,
   then the one that names fewest of the caller's types and of other packages, and then the shortest.
 - A call that can't be made into an example still votes. If a style has no other, the report says so,
@@ -80,6 +84,7 @@
   nor is a chain of methods or of `else if`.
 - Comments are dropped, and `// ...` marks statements left out of a block. At the top level it's only put
   above a statement that calls one of the library's methods, if the one just before it in its source
-  block is left out, and never above the first.
+  block is left out, and never above the first. Only a call in a statement's header counts, so there's
+  none above `if done { mu.Unlock() }`.
 - `_ = x` or a last `return` is added where Go needs one. A name that would clash gets a number.
 - An origin's line is that of the call's opening parenthesis, whatever a `//line` comment says.
