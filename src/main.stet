@@ -1,4 +1,4 @@
-// usage-picker [--library PATH] [--function NAME]... FOLDER
+// usage-picker [--library PATH] [--function NAME]... [--styles N] FOLDER
 //
 // Finds the calls of a Go library, groups them by the steps around them, and prints an example of
 // each group.
@@ -6,6 +6,7 @@ import cli
 import io
 import system
 import ./golang { Checker }
+import ./limit { Limit }
 import ./outline { Function }
 import ./partners
 import ./report
@@ -21,10 +22,14 @@ data Options {
   folder: cli.File,       // a folder that holds the library and its callers
   library: Text?,         // the library's import path (default: the folder's most imported package)
   functions: List<Text>,  // report only this function, such as Open or DB.Get
+  styles: Limit?,         // show each function's first N styles, and fold the rest into Other
 }
 
 Options is cli.Cli {
-  folder as "FOLDER", library as "-l --library PATH", functions as "-f --function NAME"
+  folder as "FOLDER",
+  library as "-l --library PATH",
+  functions as "-f --function NAME",
+  styles as "-s --styles N"
 }
 
 fn run(options: Options) -> u8 {
@@ -68,11 +73,12 @@ fn run(options: Options) -> u8 {
       }
   }
 
-  // What's printed is the whole report on the sections that were chosen, and nothing else.
+  // What's printed is the report on the sections that were chosen, and nothing else. Only --styles
+  // folds any of it.
   claim if succeeds {
     (result != 0 and not report.choose called) or any report.choose(_, _, _) returned sections {
-      any report.write(_, written) returned text {
-        identical(written, sections) and io.printed() == text.bytes
+      any report.write(_, written, limit) returned text {
+        identical(written, sections) and limit == options.styles and io.printed() == text.bytes
       }
     }
   }
@@ -93,7 +99,7 @@ fn run(options: Options) -> u8 {
 
   if not usages.is_empty() {
     sections = report.choose(usages, all_partners, code)
-    text = report.write(library, sections)
+    text = report.write(library, sections, options.styles)
     io.with_stdout(add => add(text))
   }
 

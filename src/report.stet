@@ -1,6 +1,7 @@
 // Chooses what the report shows, and writes it in Markdown.
 import printf
 import ./golang { Checker }
+import ./limit { Limit }
 import ./partners { Partner, Partners }
 import ./styles { Style }
 import ./usage { Usage }
@@ -106,13 +107,20 @@ fn best_example(style: Style, workspace: Workspace) -> Entry {
 }
 
 // The report has just a title, and these lines for each section.
-pub spec fn layout(library: Str, sections: [Section]) -> [u8] {
-  title(library).bytes + sections.flat_map(section => section_layout(section))
+pub spec fn layout(library: Str, sections: [Section], limit: Limit?) -> [u8] {
+  title(library).bytes + sections.flat_map(section => section_layout(section, limit))
 }
 
-spec fn section_layout(section: Section) -> [u8] {
-  heading(section).bytes
-    + range_list(0, section.entries.size).flat_map(at => entry_layout(section, at))
+spec fn section_layout(section: Section, limit: Limit?) -> [u8] {
+  if limit is some(most) and section.entries.size > most.count {
+    first_styles(section, most.count) + other(section.entries[most.count..], section.packages).bytes
+  } else {
+    first_styles(section, section.entries.size)
+  }
+}
+
+spec fn first_styles(section: Section, count: Int) -> [u8] {
+  heading(section).bytes + range_list(0, count).flat_map(at => entry_layout(section, at))
 }
 
 spec fn entry_layout(section: Section, at: Int) -> [u8] {
@@ -120,26 +128,30 @@ spec fn entry_layout(section: Section, at: Int) -> [u8] {
   style_heading(at, entry.style, section.packages).bytes + example(entry).bytes
 }
 
-pub fn write(library: Str, sections: [Section]) -> Text {
-  claim result.bytes == layout(library, sections)
+// Styles are folded only here, once all has been chosen, so a limit can't change those that are
+// shown.
+pub fn write(library: Str, sections: [Section], limit: Limit?) -> Text {
+  claim result.bytes == layout(library, sections, limit)
 
   var text = title(library)
-  for section in sections { text.add(write_section(section)) }
+  for section in sections { text.add(write_section(section, limit)) }
   text
 }
 
-fn write_section(section: Section) -> Text {
-  claim result.bytes == section_layout(section)
+fn write_section(section: Section, limit: Limit?) -> Text {
+  claim result.bytes == section_layout(section, limit)
 
+  shown = section.entries.first_items(limit?.count else section.entries.size)
   var text = heading(section)
-  for at, entry in section.entries {
-    invariant text.bytes
-      == heading(section).bytes + range_list(0, at).flat_map(done => entry_layout(section, done))
+  for at, entry in shown {
+    invariant text.bytes == first_styles(section, at)
 
     text.add(style_heading(at, entry.style, section.packages))
     text.add(example(entry))
   }
 
+  folded = section.entries[shown.size..]
+  if not folded.is_empty() { text.add(other(folded, section.packages)) }
   text
 }
 
@@ -162,6 +174,18 @@ fn style_heading(at: Size, style: Style, packages: Size) -> Text {
   claim result.starts_with("\n### Style {at + 1}: {style.voters.size.with_commas()} of ")
 
   "\n### Style {at + 1}: {share(style.votes(), packages)}\n\nSteps: {style.steps.join(" → ")}\n\n"
+}
+
+fn other(folded: [Entry], packages: Size) -> Text {
+  "\n### Other: {share(voters_of(folded).size, packages)}\n\n"
+    + "Folded from {folded.size.with_noun("style", "styles")}.\n"
+}
+
+// Other is one style, so a package has one vote for it, however many of the folded styles it uses.
+fn voters_of(folded: [Entry]) -> Set<Text> {
+  var voters = Set<Text>()
+  for entry in folded { voters.add_all(entry.style.voters) }
+  voters
 }
 
 fn share(votes: Size, packages: Size) -> Text {
