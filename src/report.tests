@@ -50,7 +50,13 @@ fn count_callers(calls: [Call]) -> Int {
   Caller.all.count(caller => calls.any(call => call.sample.caller == caller))
 }
 
-fn model_report(calls: [Call]) -> Text {
+fn model_share(calls: [Call], callers: Int) -> Text {
+  votes = count_callers(calls)
+  percent = (100.0 * F64(votes) / F64(callers)).round()
+  "{votes} of {callers.with_noun("package", "packages")} ({percent}%)"
+}
+
+fn model_report(calls: [Call], most_styles: Int?) -> Text {
   var text = "# Examples of example.com/kv\n"
   functions = calls.group_by(call => "{call.sample.way.callee}").entry_list()
   for function in functions.sorted_by(each => (-count_callers(each.value), each.key)) {
@@ -62,11 +68,21 @@ fn model_report(calls: [Call]) -> Text {
       (-count_callers(each.value), each.key.steps.count("→"), "{each.key.steps}")
     })
 
+    var folded_calls = List<Call>(), folded = 0
     for index, way in ways {
-      votes = count_callers(way.value)
-      percent = (100.0 * F64(votes) / F64(callers)).round()
-      text.add("\n### Style {index + 1}: {votes} of {packages} ({percent}%)\n\n")
+      if most_styles is some(most) and index >= most {
+        folded_calls.extend(way.value)
+        folded += 1
+        continue
+      }
+
+      text.add("\n### Style {index + 1}: {model_share(way.value, callers)}\n\n")
       text.add("Steps: {way.key.steps}\n\n{model_example(way.value)}")
+    }
+
+    if folded > 0 {
+      text.add("\n### Other: {model_share(folded_calls, callers)}\n\n")
+      text.add("Folded from {folded} style{if folded == 1 { "" } else { "s" }}.\n")
     }
   }
 
@@ -85,11 +101,12 @@ fn model_example(calls: [Call]) -> Text {
   "From {origin}:\n\n```go\nimport \"example.com/kv\"\n\nfunc example() \{\n\t{call.code}\n}\n```\n"
 }
 
-fn expect_model_report(samples: [Sample]) {
+fn expect_model_report(samples: [Sample], most_styles: Int? = none) {
+  option = most_styles.map(most => "--styles {most}") else ""
   (files, calls) = write_code(samples)
   with_code(files, () => {
-    result = run_command("code --library example.com/kv")
-    expect result.stdout == if calls.is_empty() { "" } else { model_report(calls) }
+    result = run_command("code --library example.com/kv {option}")
+    expect result.stdout == if calls.is_empty() { "" } else { model_report(calls, most_styles) }
     expect result.exit_code == if calls.is_empty() { 1 } else { 0 }
   })
 }
@@ -97,6 +114,14 @@ fn expect_model_report(samples: [Sample]) {
 test "the printed votes, origins and examples are a plain model's" (samples: List<Sample>)
     with scenarios {
   expect_model_report(samples)
+}
+
+// No function here has more than three styles.
+type FewStyles = Int where 1 <= it <= 3
+
+test "a folded report is a plain model's" (samples: List<Sample>, most_styles: FewStyles)
+    with scenarios {
+  expect_model_report(samples, most_styles)
 }
 
 test "a package has one vote, however many files and functions repeat a style" with scenarios {

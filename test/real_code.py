@@ -7,11 +7,17 @@ import subprocess
 
 goroot = subprocess.check_output(["go", "env", "GOROOT"], text=True).strip()
 source = pathlib.Path(goroot, "src")
-report = subprocess.check_output(
-    [os.environ["PROGRAM"], source, "--library", "os"],
-    env={**os.environ, "GOROOT": goroot},
-    encoding="utf-8",
-)
+
+
+def report_on_os(*options):
+    return subprocess.check_output(
+        [os.environ["PROGRAM"], source, "--library", "os", *options],
+        env={**os.environ, "GOROOT": goroot},
+        encoding="utf-8",
+    )
+
+
+report = report_on_os()
 
 styles = examples = compiled = 0
 for section in report.split("\n## ")[1:]:
@@ -36,6 +42,25 @@ for section in report.split("\n## ")[1:]:
 
 print(f"{styles} styles, {examples} examples, {compiled} given to the compiler")
 assert examples >= styles * 0.98 and compiled >= 100
+
+# With --styles, each function has just the start of its full section, and then Other.
+others = 0
+for full, short in zip(report.split("\n## "), report_on_os("--styles", "3").split("\n## "), strict=True):
+    heading, *parts = full.split("\n### ")
+    if len(parts) <= 3:
+        assert short == full, short
+        continue
+
+    others += 1
+    shown, other = short.split("\n### Other: ")
+    assert shown == "\n### ".join([heading, *parts[:3]]), short
+    found = re.fullmatch(r"(\d+) of (\d+) packages? \(\d+%\)\n\nFolded from (\d+) styles?\.\n", other)
+    voters, packages, folded = map(int, found.groups())
+    votes = [int(re.match(r"Style \d+: (\d+) of", part)[1]) for part in parts[3:]]
+    assert folded == len(votes) and f" in {packages} package" in heading, short
+    assert max(votes) <= voters <= min(sum(votes), packages), short
+
+assert others >= 10
 
 version = subprocess.check_output(["go", "env", "GOVERSION"], text=True)
 pathlib.Path("examples/go.mod").write_text(f"module examples\n\ngo {re.search(r'1[.][0-9]+', version)[0]}\n")
