@@ -128,6 +128,40 @@ spec fn entry_layout(section: Section, at: Int) -> [u8] {
   style_heading(at, entry.style, section.packages).bytes + example(entry).bytes
 }
 
+// A limit puts Other in place of the styles after the first N, and changes nothing above them.
+pub proof fn folding_changes_no_style(section: Section, limit: Limit) {
+  require limit.count < section.entries.size
+
+  spec kept = first_styles(section, limit.count)
+  spec later = range_list(limit.count, section.entries.size)
+  claim section_layout(section, none) == kept + later.flat_map(at => entry_layout(section, at))
+  claim section_layout(section, limit)
+    == kept + other(section.entries[limit.count..], section.packages).bytes
+
+  range_list_join(0, limit.count, section.entries.size)
+  flat_map_join(range_list(0, limit.count), later, at => entry_layout(section, at))
+}
+
+pub proof fn few_styles_are_not_folded(section: Section, limit: Limit) {
+  require section.entries.size <= limit.count
+
+  claim section_layout(section, limit) == section_layout(section, none)
+}
+
+// However many styles are folded, Other has no more votes than the function has callers.
+pub proof fn other_is_at_most_everyone(section: Section, shown: Size) {
+  require section.is_fair() and section.packages == styles.packages_of(section.calls).size
+  require shown <= section.entries.size
+
+  claim voters_of(section.entries[shown..]).size <= section.packages
+
+  pigeonhole(
+    voters_of(section.entries[shown..]).keys(),
+    voter => voter,
+    styles.packages_of(section.calls).keys(),
+  )
+}
+
 // Styles are folded only here, once all has been chosen, so a limit can't change those that are
 // shown.
 pub fn write(library: Str, sections: [Section], limit: Limit?) -> Text {
@@ -177,12 +211,24 @@ fn style_heading(at: Size, style: Style, packages: Size) -> Text {
 }
 
 fn other(folded: [Entry], packages: Size) -> Text {
+  claim result.starts_with("\n### Other: {voters_of(folded).size.with_commas()} of ")
+
   "\n### Other: {share(voters_of(folded).size, packages)}\n\n"
     + "Folded from {folded.size.with_noun("style", "styles")}.\n"
 }
 
 // Other is one style, so a package has one vote for it, however many of the folded styles it uses.
 fn voters_of(folded: [Entry]) -> Set<Text> {
+  claim every entry in folded {
+    every call in entry.style.usages { result.has(call.package) }
+  }
+
+  claim every voter in result {
+    any entry in folded {
+      any call in entry.style.usages { call.package == voter }
+    }
+  }
+
   var voters = Set<Text>()
   for entry in folded { voters.add_all(entry.style.voters) }
   voters
