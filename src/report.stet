@@ -139,7 +139,6 @@ pub proof fn folding_changes_no_style(section: Section, limit: Limit) {
     == kept + other(section.entries[limit.count..], section.packages).bytes
 
   range_list_join(0, limit.count, section.entries.size)
-  flat_map_join(range_list(0, limit.count), later, at => entry_layout(section, at))
 }
 
 pub proof fn few_styles_are_not_folded(section: Section, limit: Limit) {
