@@ -133,3 +133,124 @@ README.md or NOTES.md allows each of these, but it could hurt a user.
 - **Two unrelated projects named `module app` have one vote.** There's a warning.
 - **Other counts a package once, however many folded styles it uses.** That's NOTES.md's open question.
   It works as README.md says, and I saw no harm in it.
+
+## 2027-01-09, second review, at 983c3b2
+
+The code is the same as above, so those nine bugs are still open. They aren't repeated here.
+
+**Tried, with nothing wrong.** The 3,337 files of Go's own test/ folder, many of them invalid on purpose,
+with six libraries. The projects in cmd/vendor, copied out as callers, with ten. Ten more large inputs, such
+as chains of variables, closures and methods: a table of 40,000 calls took 13 seconds, and the rest under 3.
+Odd values of `--library`, `--function` and GOROOT. Nothing panicked, and I saw no placeholder of a wrong type.
+
+The bugs came from about 120 small callers, and from reading real examples beside their source.
+
+### Bugs, worst first
+
+Each function is a package of its own, beside test/code/kv. They all compile, except that `dep` is a
+package that isn't in the folder. Only those with `dep` get a warning, which says that calls may be missed.
+
+**10. An early exit's Close takes the place of the usual one, so the example leaks.**
+
+```go
+func f(ro bool) error { db, err := kv.Open("p", nil); if err != nil { return err }; if ro { db.Close(); return nil }; defer db.Close(); return db.Put("k", nil) }
+func f() error { db, _ := kv.Open("p", nil); if err := db.Put("k", nil); err != nil { db.Close(); return err }; return db.Close() }
+```
+
+- Right: Open's example has the `defer db.Close()` of the first, as a step, and the last Close of the second.
+  That's how each handles the result. Lock's example does pass over an early exit's Unlock.
+- Got: `Open → check error → DB.Close → DB.Put` for the first, with no `defer` in its steps or its code. Each
+  example closes the database only in its early exit, though its source always closes it.
+
+**11. Only the first statement that reads an error counts, so its real check is lost.**
+
+```go
+func f(db *kv.DB) error { err := db.Put("k", nil); log.Print(err); if err != nil { return err }; return nil }
+func f(db *kv.DB) error { _, err := db.Get("k"); if err == io.EOF { return nil }; if err != nil { return err }; return nil }
+func f(db *kv.DB) error { switch v, err := db.Get("k"); { case err != nil: return err; case v == nil: return io.EOF }; return nil }
+```
+
+- Right: each has `check error`, and shows its `err != nil`. SPEC.md gathers the statements that handle the
+  result, and by NOTES.md an error that's in a condition is checked, and only otherwise is passed on.
+- Got: no example has `err != nil`. The first is `DB.Put → pass error on`. The second handles only EOF. The
+  third says `check error`, but shows only `case v == nil:`, with `_ = err`.
+- On Go's own source, Style 2 of `io.ReadFull` is like the second (cmd/internal/codesign/codesign.go:253).
+
+**12. Another call's error check is shown as this call's.**
+
+```go
+func f() (*kv.DB, error) { db, err := kv.Open("p", nil); if err != nil { return nil, err }; err = os.Chmod("p", 0o600); if err != nil { db.Close(); return nil, err }; return db, nil }
+func f(db *kv.DB) error { _, err := db.Put("k", nil), os.Remove("x"); if err != nil { return err }; return nil }
+```
+
+- Right: the first shows Chmod, or leaves out Chmod's check. The second is `DB.Put` alone, since by NOTES.md
+  an error that's assigned to `_` has no step.
+- Got: the first has `if err != nil` twice running, with no `// ...` between. It reads as if a failed Open is
+  closed, and its only Close can never run. The second is `DB.Put → check error`.
+- On Go's own source, Style 8 of `os.OpenFile` is like the first (lockedfile_filelock.go:22).
+
+**13. A caller that gives its error to a missing package votes for ignoring it.**
+
+```go
+func f(db *kv.DB) { err := db.Put("k", nil); if dep.Failed(err) { return } }
+func f(db *kv.DB) { err := db.Put("k", nil); dep.Check(err) }
+```
+
+- Right: `check error` and `pass error on`, by NOTES.md. Neither depends on the types in `dep`.
+- Got, for each: `Steps: DB.Put`, and an example that ends with `_ = err`. Such a caller shares a style with
+  one that writes `_ = db.Put(…)`.
+
+**14. An example calls a method on a variable that it has just declared as nil.**
+
+```go
+func f(ps []string) { var db *kv.DB; for _, p := range ps { if db != nil { db.Close() }; db, _ = kv.Open(p, nil) } }
+```
+
+- Right: `db` is marked as a placeholder, or its assignment is shown. The call is never given the nil.
+- Got: Close's whole example is `var db *kv.DB` and `db.Close()`, with no `// placeholder`.
+- On Go's own source, `var w io.WriteCloser` and `w.Close()`, which panics, is the example for 12 of the 41
+  packages that call `io.Closer.Close` (Style 2, log_opts.go:464).
+
+**15. More calls get no example, though one that compiles is easily cut.** These differ from bug 6.
+
+```go
+func f() *dep.T { println(kv.Hash("k")); return nil }
+func f() { t := kv.NewToken(1); go func() { kv.Redeem(t) }() }
+func f() { t := kv.NewToken(1); t = kv.NewToken(2); kv.Redeem(t) }
+func f() { type L time.Time; var l L; kv.Encode(l) }
+func (c *C[_, V]) f() { kv.Encode(c) } // With type C[K comparable, V any] struct{}.
+```
+
+- Right: `println(kv.Hash("k"))` for the first, and the whole body for the next three. The last needs a name
+  for its `_`. None needs a type that its caller can't write, which is NOTES.md's reason for having no example.
+- Got, for Hash, Redeem and Encode: "No call in this style can be cut down to an example that compiles."
+  The first matters most, since a folder seldom holds all that its callers import.
+
+**16. A partner is missed if the way to it is a `continue` or a `break` above a `return`.**
+
+```go
+func f(db *kv.DB, ks []string) error { for _, k := range ks { err := db.Put(k, nil); if err == nil { continue }; return err }; return db.Close() }
+func f(db *kv.DB, ks []string) { for _, k := range ks { db.Put(k, nil); if k != "" { break }; return }; db.Close() }
+```
+
+- Right: `Often followed by DB.Close`, with Close in Put's example (rule 8), since it can run after Put.
+  That's the answer if the first is written with `if err != nil { return err }`.
+- Got, for each: no partner, and no Close.
+
+**17. On Go's own source, the default library isn't the most imported package.** Give it $GOROOT/src alone.
+
+- Right: `fmt`, by README.md's "the package that most others in the folder import". `go list` has 340 importers.
+- Got: `# Examples of cmd/internal/objabi`, which has 53.
+
+### For the owner to decide
+
+- **A call in `defer func() { db.Close() }()` votes for a Close that isn't deferred.** Two such callers and one
+  with `defer db.Close()` give 67% to a bare `db.Close()`, though all three defer it. Under Open, the same
+  statement is `defer DB.Close`. A test says that this is meant, but README.md and NOTES.md don't.
+- **An error check can be shown empty.** `if err != nil { return dep.Wrap(err) }` becomes `if err != nil { // ... }`,
+  and the example carries on past the error. So does one that ends with `continue outer`.
+- **A file's name goes into the Markdown as it is.** A caller's `<img src=x onerror=alert(1)>.go` is printed
+  unescaped after `From`. That matters if reports on strangers' code are published as HTML.
+- **A go.mod isn't seen if it's a link, or is above the folder that's given.** With the library and its callers
+  in a module's pkg/, running on pkg/ says "no package in the folder imports another", though one does.
+- **The methods of all unnamed interfaces share a heading,** such as `interface.Close`, and pool their votes.
