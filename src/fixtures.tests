@@ -1,13 +1,20 @@
 // A small library for tests to call, and a stand-in for Go's standard library.
 import server/scenarios { run_command }
+import ./draft { Draft }
 import ./golang { Checker, Source, SourceFile }
 import ./main
 import ./outline { Function }
+import ./partners
+import ./survey { Survey }
+import ./trim
 
 const kv: [u8] = embed "../test/code/kv/kv.go"
 
 const standard: List<(Text, Text)> = [
   ("time", `package time; type Duration int64; const Second Duration = 1e9`),
+  ("errors", `package errors; func Is(err, target error) bool; func Join(errs ...error) error`),
+  ("fmt", `package fmt; func Errorf(string, ...any) error; func Println(...any) (int, error)`),
+  ("io", `package io; var EOF error`),
   ("log", `package log; func Fatal(v ...any) {}; func Print(v ...any) {}`),
   (
     "os",
@@ -18,6 +25,9 @@ const standard: List<(Text, Text)> = [
       func (*File) Name() string
       func (*File) Close() error
       func Getenv(key string) string
+      func Chmod(name string, mode int) error
+      func Remove(name string) error
+      var ErrClosed error
       `,
   ),
 ]
@@ -47,8 +57,9 @@ pub fn lone_call(name: Str, steps: Str, origin: Str, example: Str) -> Text {
     + "Steps: {steps}\n\nFrom {origin}:\n\n```go\n{example}\n```\n"
 }
 
+const paths: List<Text> = ["errors", "example.com/kv", "fmt", "io", "log", "os", "time"]
+
 fn source(path: Str, contents: [u8]) -> Source {
-  paths: List<Text> = ["example.com/kv", "log", "os", "time"]
   imports = Map.of(paths, each => (each, each))
   is_standard = standard.any(((name, _)) => name == path)
   Source { path, files: [SourceFile { name: "{path}/x.go", contents }], imports, is_standard }
@@ -58,7 +69,24 @@ fn source(path: Str, contents: [u8]) -> Source {
 pub fn outline_of(edit checker: Checker, code: Str) -> Function {
   for (name, text) in standard { _ = checker.declare(source(name, text)) }
   _ = checker.declare(source("example.com/kv", kv))
-  header = `package app; import ("example.com/kv"; "log"; "os"; "time"); `
+  header = "package app; import (\"{paths.join(`"; "`)}\"); "
   analysis = checker.analyze(source("app", header + code), "example.com/kv")
   analysis.functions.last() else panic("nothing calls the library: {analysis.problems}")
+}
+
+// Returns the steps of the last call of `name`, and then its example from the `func` line on.
+// If it `has_partners`, they're chosen from this code alone.
+pub fn trimmed(name: Str, code: Str, has_partners: Bool = false) -> Text {
+  var checker = Checker.new()
+  function = outline_of(edit checker, code)
+  anchor = function.statements.find_last_where(
+    each => each.operations.any(call => call.name == name)
+  ) else panic("there's no such call")
+  call = function.statements[anchor].operations.last_where(each => each.name == name)
+    else panic("it was just found")
+  sightings = if has_partners { partners.sightings_in("app", function) } else { [] }
+  found = trim.trim(function, Survey.of(function), anchor, call, partners.choose(sightings))
+  draft = Draft.of(function, Set.of(found.kept)) else panic("it has no example")
+  example = checker.format(draft.source, "app", draft.own_types).replace("\t", "  ").trim_end()
+  "{found.steps.join(", ")}\nfunc {example.cut_text("func ").1 else ""}"
 }

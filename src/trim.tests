@@ -1,23 +1,4 @@
-import ./draft { Draft }
-import ./fixtures { outline_of }
-import ./golang { Checker }
-
-// Returns the steps of the last call of `name`, and then its example from the `func` line on.
-// If it `has_partners`, they're chosen from this code alone.
-fn trimmed(name: Str, code: Str, has_partners: Bool = false) -> Text {
-  var checker = Checker.new()
-  function = outline_of(edit checker, code)
-  anchor = function.statements.find_last_where(
-    each => each.operations.any(call => call.name == name)
-  ) else panic("there's no such call")
-  call = function.statements[anchor].operations.last_where(each => each.name == name)
-    else panic("it was just found")
-  sightings = if has_partners { partners.sightings_in("app", function) } else { [] }
-  found = trim(function, Survey.of(function), anchor, call, partners.choose(sightings))
-  draft = Draft.of(function, Set.of(found.kept)) else panic("it has no example")
-  example = checker.format(draft.source, "app", draft.own_types).replace("\t", "  ").trim_end()
-  "{found.steps.join(", ")}\nfunc {example.cut_text("func ").1 else ""}"
-}
+import ./fixtures { trimmed }
 
 test "what prepares the arguments is kept, and the rest isn't" {
   code = `
