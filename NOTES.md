@@ -47,7 +47,8 @@
   partner is a step after the call even if another object's call made it one before.
 - An error is checked if it's in a condition or in the header of an `if` or a `switch`. Otherwise it's
   returned or passed on, or has the step "loop" in the header of a `for`. That holds even if the same
-  statement goes on to overwrite it. One that's assigned to `_`, or overwritten unread, has no step.
+  statement goes on to overwrite it. One that's dropped, or overwritten unread, has no step, even if
+  another call's error in the same statement is checked.
 - A method's object is the embedded field that has it, so `s.Lock()` and `s.Mutex.Unlock()` share one.
   A method of a private type is on the library's value that it's listed under.
 - An assignment makes a new object only if it can run between the two calls. `*a = v` and `a += v` count.

@@ -250,7 +250,10 @@ func (o *outliner) addBlock(kind BlockKind, owner *int, nodes []ast.Node) int {
 }
 
 func (o *outliner) addStatement(block int, node ast.Node) {
-	w := &writer{outliner: o, node: node, index: len(o.Statements), copied: node.Pos(), roles: map[ast.Expr]Role{}, wanted: map[ast.Expr]*types.Var{}}
+	w := &writer{
+		outliner: o, node: node, index: len(o.Statements), copied: node.Pos(),
+		roles: map[ast.Expr]Role{}, wanted: map[ast.Expr]*types.Var{}, targets: map[ast.Expr][]ast.Expr{}, named: map[ast.Expr]int{},
+	}
 	o.Statements = append(o.Statements, Statement{Kind: o.kindOf(node), Block: block, End: o.positions.Offset(node.End())})
 	o.starts = append(o.starts, node.Pos())
 
@@ -331,7 +334,8 @@ type writer struct {
 	assignments []Assignment
 	roles       map[ast.Expr]Role       // For the names ahead that aren't just read.
 	wanted      map[ast.Expr]*types.Var // For arguments whose own type is unknown, their parameters.
-	dropped     ast.Expr                // A call ahead whose last result is assigned to _.
+	targets     map[ast.Expr][]ast.Expr // For the values ahead that are assigned or dropped.
+	named       map[ast.Expr]int        // The symbols of the names and stand-ins so far.
 	delayed     *ast.CallExpr           // The call, if this is a defer or a go statement.
 	isTesting   bool                    // The node that's being visited is in a condition.
 }
@@ -342,6 +346,7 @@ const shortLiteral = 4
 func (w *writer) visit(node ast.Node) {
 	start := len(w.pieces)
 	w.noteRoles(node)
+	maps.Insert(w.targets, gotypes.Targets(node))
 	if !w.isTesting && gotypes.IsCondition(w.info, node) {
 		w.isTesting = true
 		defer func() { w.isTesting = false }()
@@ -454,10 +459,12 @@ func (w *writer) noteOperation(node ast.Node, start int) {
 				Kind:        OperationKindCall,
 				IsLibrary:   w.library.IsCalledBy(w.info, n),
 				IsStandard:  w.checker.standard[callee.Pkg()],
-				GivesError:  gotypes.CanFail(callee) && n != w.dropped,
 				IsTested:    w.isTesting,
 				Waits:       n == w.delayed,
 				MakesObject: gotypes.MakesObject(callee),
+			}
+			if gotypes.CanFail(callee) {
+				operation.Error = w.errorFate(n, callee.Signature().Results())
 			}
 			if operation.IsLibrary {
 				operation.Receiver = w.place(w.library.ObjectOf(w.info, n))
@@ -476,6 +483,27 @@ func (w *writer) noteOperation(node ast.Node, start int) {
 			}
 		}
 	}
+}
+
+// errorFate says what the statement does with the error of a call that has these results.
+func (w *writer) errorFate(call *ast.CallExpr, results *types.Tuple) ErrorFate {
+	targets, isWhole := w.targets[call]
+	if !isWhole {
+		return ErrorFateUsed{}
+	}
+	if len(targets) != results.Len() || gotypes.IsBlank(targets[len(targets)-1]) {
+		return ErrorFateDropped{}
+	}
+	var variables []int
+	for at, target := range targets {
+		if symbol, ok := w.named[ast.Unparen(target)]; ok && gotypes.IsError(results.At(at).Type()) {
+			variables = append(variables, symbol)
+		}
+	}
+	if len(variables) == 0 {
+		return ErrorFateUsed{}
+	}
+	return ErrorFateAssigned{variables}
 }
 
 func (w *writer) noteAssignments(node ast.Node) {
@@ -523,7 +551,6 @@ func (w *writer) noteRoles(node ast.Node) {
 	}
 	switch n := node.(type) {
 	case *ast.AssignStmt:
-		w.dropped = gotypes.DroppedValue(n)
 		for at, target := range n.Lhs {
 			switch {
 			case n.Tok == token.DEFINE && gotypes.CouldDeclare(w.info, n, at):
@@ -594,6 +621,9 @@ func (w *writer) standIn(expression ast.Expr) bool {
 		}
 		symbol := w.symbol(key, func() Symbol { return w.variable(gotypes.VariableName(name), SymbolKindStandIn{}, t) })
 		w.replace(expression.Pos(), end, PieceName{symbol, cmp.Or(role, w.reading())})
+		if end == expression.End() {
+			w.named[expression] = symbol
+		}
 		return true
 	}
 
@@ -658,7 +688,8 @@ func (w *writer) name(name *ast.Ident) {
 	case object != nil && object.Pkg() != nil && object.Pkg() != w.own: // It came by a dot import.
 		w.replace(name.Pos(), name.End(), w.reference(object)...)
 	default:
-		w.replace(name.Pos(), name.End(), PieceName{w.symbolOf(object), cmp.Or(w.roles[name], role)})
+		w.named[name] = w.symbolOf(object)
+		w.replace(name.Pos(), name.End(), PieceName{w.named[name], cmp.Or(w.roles[name], role)})
 	}
 }
 

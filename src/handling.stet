@@ -12,12 +12,19 @@ fn Trimmer.handle(edit self, call: Operation) {
   // What comes out of another package's function isn't the library's result.
   if chain.any(each => not each.is_library) { return }
 
-  failing = chain.first_where(each => each.gives_error)
-  outcome = if failing is some(each) { Outcome.of_error(each.is_tested) } else { :value }
-  if control_step(statement.kind, outcome) is some(step) { @add_step(@anchor, step) }
   results = @results_of(@anchor)
-  for variable in results {
-    if outcome != :value and function.symbols[variable].is_error { @follow_error(variable) }
+  errors = results.filter(at => function.symbols[at].is_error)
+  if chain.first_where(each => each.error is some(:assigned(_) | :used)) is some(failing) {
+    if control_step(statement.kind, Outcome.of_error(failing.is_tested)) is some(step) {
+      @add_step(@anchor, step)
+    }
+
+    own_errors = if failing.error is some(:assigned(variables)) { variables } else { errors }
+    for variable in own_errors { @follow_error(variable) }
+  } else if control_step(statement.kind, :value) is some(step) {
+    // `if _, err := f(), g(); err != nil` tests nothing of f's.
+    is_unused = chain.any(each => each.error == :dropped) and errors == results
+    if not is_unused or statement.kind == :looping { @add_step(@anchor, step) }
   }
 
   for variable in results {

@@ -98,7 +98,7 @@ pub data Operation {
   kind: OperationKind,
   is_library: Bool,
   is_standard: Bool,   // It's in Go's standard library, which the library itself may be.
-  gives_error: Bool,   // Its last result is an error, which isn't assigned to _.
+  error: ErrorFate?,   // It's none unless its last result is an error.
   is_tested: Bool,     // It's inside a condition.
   waits: Bool,         // It follows `defer` or `go`. Its arguments don't wait.
   makes_object: Bool,  // Its first result is more than a number, a string or a list.
@@ -110,6 +110,13 @@ pub data Operation {
 }
 
 pub type OperationKind = call | literal | set_field
+
+// What a call's own statement does with its error.
+pub type ErrorFate =
+  | dropped                          // Nothing takes it, or _ does.
+  | assigned(variables: List<Size>)  // There's one, unless the call returns several errors.
+  | used                             // As in `return f()`, `log.Print(f())` or `errs[i] = f()`.
+
 pub type Line = Int where it >= 1
 
 pub fn Operation.is_library_call(self) -> Bool { @is_library and @kind == :call }

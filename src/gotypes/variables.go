@@ -94,12 +94,41 @@ func AssignedType(info *types.Info, assignment *ast.AssignStmt, at int) types.Ty
 	return nil
 }
 
-// DroppedValue returns the expression, if any, whose last result an assignment gives to _.
-func DroppedValue(assignment *ast.AssignStmt) ast.Expr {
-	if last, ok := assignment.Lhs[len(assignment.Lhs)-1].(*ast.Ident); ok && last.Name == "_" {
-		return ast.Unparen(assignment.Rhs[len(assignment.Rhs)-1])
+// Targets yields each value that a statement assigns, with what takes its results. A call that's a
+// statement by itself has no targets.
+func Targets(node ast.Node) iter.Seq2[ast.Expr, []ast.Expr] {
+	var values, targets []ast.Expr
+	switch n := node.(type) {
+	case *ast.AssignStmt:
+		values, targets = n.Rhs, n.Lhs
+	case *ast.ValueSpec:
+		values = n.Values
+		for _, name := range n.Names {
+			targets = append(targets, name)
+		}
+	case *ast.ExprStmt:
+		values = []ast.Expr{n.X}
+	case *ast.DeferStmt:
+		values = []ast.Expr{n.Call}
+	case *ast.GoStmt:
+		values = []ast.Expr{n.Call}
 	}
-	return nil
+	return func(yield func(ast.Expr, []ast.Expr) bool) {
+		for at, value := range values {
+			own := targets
+			if len(values) == len(targets) {
+				own = targets[at : at+1]
+			}
+			if !yield(ast.Unparen(value), own) {
+				return
+			}
+		}
+	}
+}
+
+func IsBlank(target ast.Expr) bool {
+	name, ok := ast.Unparen(target).(*ast.Ident)
+	return ok && name.Name == "_"
 }
 
 // IsCondition reports whether a node is an expression that's true or false.
