@@ -68,3 +68,176 @@ test "an error that's dropped beside another call's isn't checked" with scenario
     + style("Style 1: 2 of 2 packages (100%)", "DB.Put", "b/b.go:1", first)
   expect_report([a, b], "-f DB.Put", expected)
 }
+
+test "an error that's handed on in the call's own statement has a step" with scenarios {
+  a = `
+    package a
+
+    import (
+      "errors"
+      "example.com/kv"
+      "os"
+    )
+
+    func F(db *kv.DB) {
+      if errors.Is(db.Close(), os.ErrClosed) {
+        panic("twice")
+      }
+    }
+    `
+  b = `
+    package b
+
+    import (
+      "example.com/kv"
+      "log"
+    )
+
+    func F(db *kv.DB) {
+      log.Fatal(db.Close())
+    }
+    `
+  c = `
+    package c
+
+    import (
+      "example.com/kv"
+      "log"
+    )
+
+    func F(db *kv.DB) {
+      err := db.Close()
+      log.Fatal(err)
+    }
+    `
+  d = `
+    package d
+
+    import (
+      "errors"
+      "example.com/kv"
+    )
+
+    func F(db *kv.DB, err error) error {
+      return errors.Join(err, db.Close())
+    }
+    `
+  e = `
+    package e
+
+    import "example.com/kv"
+
+    func F(db *kv.DB) {
+      db.Close()
+    }
+    `
+  first = `
+    import (
+      "example.com/kv"
+      "log"
+    )
+
+    func example() {
+      var db *kv.DB // placeholder
+
+      log.Fatal(db.Close())
+    }
+    `
+  second = `
+    import "example.com/kv"
+
+    func example() {
+      var db *kv.DB // placeholder
+
+      db.Close()
+    }
+    `
+  third = `
+    import (
+      "errors"
+      "example.com/kv"
+      "os"
+    )
+
+    func example() {
+      var db *kv.DB // placeholder
+
+      if errors.Is(db.Close(), os.ErrClosed) {
+        panic("twice")
+      }
+    }
+    `
+  fourth = `
+    import (
+      "errors"
+      "example.com/kv"
+    )
+
+    func example() error {
+      var err error // placeholder
+      var db *kv.DB // placeholder
+
+      return errors.Join(err, db.Close())
+    }
+    `
+  expected = heading("DB.Close", "5 calls in 5 packages.")
+    + style("Style 1: 2 of 5 packages (40%)", "DB.Close → pass error on", "b/b.go:9", first)
+    + style("Style 2: 1 of 5 packages (20%)", "DB.Close", "e/e.go:6", second)
+    + style("Style 3: 1 of 5 packages (20%)", "DB.Close → check error", "a/a.go:10", third)
+    + style("Style 4: 1 of 5 packages (20%)", "DB.Close → return error", "d/d.go:9", fourth)
+  expect_report([a, b, c, d, e], "-f DB.Close", expected)
+}
+
+test "a result that's handed on has a step only if it's an error" with scenarios {
+  a = `
+    package a
+
+    import (
+      "example.com/kv"
+      "fmt"
+    )
+
+    func F(db *kv.DB) {
+      fmt.Println(db.Get("k"))
+    }
+    `
+  b = `
+    package b
+
+    import (
+      "example.com/kv"
+      "fmt"
+    )
+
+    func F() {
+      fmt.Println(kv.Hash("k"))
+    }
+    `
+  first = `
+    import (
+      "example.com/kv"
+      "fmt"
+    )
+
+    func example() {
+      var db *kv.DB // placeholder
+
+      fmt.Println(db.Get("k"))
+    }
+    `
+  second = `
+    import (
+      "example.com/kv"
+      "fmt"
+    )
+
+    func example() {
+      fmt.Println(kv.Hash("k"))
+    }
+    `
+  expected = heading("DB.Get", "1 call in 1 package.")
+    + style("Style 1: 1 of 1 package (100%)", "DB.Get → pass error on", "a/a.go:9", first)
+    + heading("Hash", "1 call in 1 package.")
+    + style("Style 1: 1 of 1 package (100%)", "Hash", "b/b.go:9", second)
+  expect_report([a, b], "-f DB.Get -f Hash", expected)
+}
