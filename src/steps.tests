@@ -48,3 +48,49 @@ test "a header that drops the call's error and checks another's has no step" {
   check = each(`if HEADER; err != nil { panic("") }`, `switch HEADER; err { case nil: panic("") }`)
   expect steps_of("DB.Close", "err := wrap(); {check.replace("HEADER", header)}") == "DB.Close"
 }
+
+// A statement that does something with ERROR, and the step that the notes give that.
+fn each_use() -> (Text, Text) {
+  (statement, step) = each(
+    (`log.Fatal(VALUE)`, "pass error on"),
+    (`use(VALUE)`, "pass error on"),
+    (`defer log.Print(VALUE)`, "pass error on"),
+    (`all = append(all, VALUE)`, "pass error on"),
+    (`_ = holder{err: VALUE}`, "pass error on"),
+    (`all[0] = VALUE`, "pass error on"),
+    (`make(chan error, 1) <- VALUE`, "pass error on"),
+    (`use(VALUE.Error())`, "pass error on"),
+    (`if errors.Is(VALUE, os.ErrClosed) { panic("") }`, "check error"),
+    (`switch { case isBad(VALUE): panic("") }`, "check error"),
+    (`switch VALUE { case io.EOF: panic("") }`, "check error"),
+    (`ok = errors.Is(VALUE, io.EOF)`, "check error"),
+    (`return VALUE`, "return error"),
+    (`for isBad(VALUE) { panic("") }`, "loop"),
+  )
+  value = each("ERROR", "errors.Join(nil, ERROR)", "wrap(ERROR)", `fmt.Errorf("%w", wrap(ERROR))`)
+  (statement.replace("VALUE", value), step)
+}
+
+test "an error has one step, whether or not it's first put in a variable" {
+  (statement, step) = each_use()
+  (call, name, steps) = each(
+    (`db.Close()`, "DB.Close", "DB.Close"),
+    (`db.Put("", kv.Encode(0))`, "Encode", "Encode, DB.Put"),
+  )
+  expect steps_of(name, "err := {call}; {statement.replace("ERROR", "err")}") == "{steps}, {step}"
+  expect steps_of(name, statement.replace("ERROR", call)) == "{steps}, {step}"
+}
+
+test "an error that's wrapped is passed on, and the check is the wrapper's" {
+  wrapper = each("wrap", "errors.Join")
+  statements = each("e := db.Close(); err := WRAP(e)", "err := WRAP(db.Close())")
+  example =
+    example_of("DB.Close", "{statements.replace("WRAP", wrapper)}; if err != nil \{ panic(0) }")
+  expect example.starts_with("DB.Close, pass error on\n") and example.contains("panic")
+}
+
+test "a result that isn't an error gets no step from the function that it's given to" {
+  (statement, _) = each_use()
+  value = `fmt.Errorf("%d", kv.Hash(""))`
+  expect steps_of("Hash", statement.replace("ERROR", value)) == "Hash"
+}
