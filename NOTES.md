@@ -49,6 +49,8 @@
   returned or passed on, or has the step "loop" in the header of a `for`. That holds even if the same
   statement goes on to overwrite it. One that's dropped, or overwritten unread, has no step, even if
   another call's error in the same statement is checked.
+- An error that's used in the call's own statement has the step that it would if it were first put in a
+  variable. So `err := wrap(db.Close())` and `errs[i] = db.Close()` pass it on, whatever comes next.
 - A method's object is the embedded field that has it, so `s.Lock()` and `s.Mutex.Unlock()` share one.
   A method of a private type is on the library's value that it's listed under.
 - An assignment makes a new object only if it can run between the two calls. `*a = v` and `a += v` count.

@@ -10,25 +10,31 @@ fn Trimmer.handle(edit self, call: Operation) {
   chain = statement.operations.filter(each => is_inside(call, each))
 
   // What comes out of another package's function isn't the library's result.
-  if chain.any(each => not each.is_library) { return }
+  own = chain[..chain.find_where(each => not each.is_library) else chain.size]
+  failing = own.first_where(each => each.error is some(:assigned(_) | :used))
+  if failing is some(each) { @handle_error(each) }
+  if own.size < chain.size { return }
 
-  results = @results_of(@anchor)
-  errors = results.filter(at => function.symbols[at].is_error)
-  if chain.first_where(each => each.error is some(:assigned(_) | :used)) is some(failing) {
-    if control_step(statement.kind, Outcome.of_error(failing.is_tested)) is some(step) {
-      @add_step(@anchor, step)
-    }
-
-    own_errors = if failing.error is some(:assigned(variables)) { variables } else { errors }
-    for variable in own_errors { @follow_error(variable) }
-  } else if control_step(statement.kind, :value) is some(step) {
-    // `if _, err := f(), g(); err != nil` tests nothing of f's.
-    is_unused = chain.any(each => each.error == :dropped) and errors == results
-    if not is_unused or statement.kind == :looping { @add_step(@anchor, step) }
+  // `if _, err := f(), g(); err != nil` tests nothing of f's.
+  values = @results_of(@anchor).filter(at => not function.symbols[at].is_error)
+  is_unused = values.is_empty() and chain.any(each => each.error == :dropped)
+  if failing is none
+      and not (is_unused and statement.kind == :branch)
+      and control_step(statement.kind, :value) is some(step) {
+    @add_step(@anchor, step)
   }
 
-  for variable in results {
-    if not function.symbols[variable].is_error { @follow_value(variable) }
+  for variable in values { @follow_value(variable) }
+}
+
+fn Trimmer.handle_error(edit self, call: Operation) {
+  kind = @function.statements[@anchor].kind
+  step = control_step(kind, Outcome.of_error(call.is_tested))
+  if call.error is some(:assigned(variables)) {
+    if step is some(own) { @add_step(@anchor, own) }
+    for variable in variables { @follow_error(variable) }
+  } else {
+    @add_step(@anchor, step else "pass error on")
   }
 }
 
