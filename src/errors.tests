@@ -241,3 +241,85 @@ test "a result that's handed on has a step only if it's an error" with scenarios
     + style("Style 1: 1 of 1 package (100%)", "Hash", "b/b.go:9", second)
   expect_report([a, b], "-f DB.Get -f Hash", expected)
 }
+
+test "a later check is shown with the statement that set its error" with scenarios {
+  a = `
+    package a
+
+    import (
+      "example.com/kv"
+      "os"
+    )
+
+    func F() (*kv.DB, error) {
+      db, err := kv.Open("p")
+      if err != nil {
+        return nil, err
+      }
+      err = os.Chmod("p", 0o600)
+      if err != nil {
+        db.Close()
+        return nil, err
+      }
+      return db, nil
+    }
+    `
+  b = `
+    package b
+
+    import (
+      "example.com/kv"
+      "os"
+    )
+
+    func F(db *kv.DB) error {
+      _, err := db.Put("k"), os.Remove("x")
+      if err != nil {
+        return err
+      }
+      return nil
+    }
+    `
+  c = `
+    package c
+
+    import "example.com/kv"
+
+    func F(db *kv.DB) {
+      db.Put("k")
+    }
+    `
+  first = `
+    import "example.com/kv"
+
+    func example() {
+      var db *kv.DB // placeholder
+
+      db.Put("k")
+    }
+    `
+  second = `
+    import (
+      "example.com/kv"
+      "os"
+    )
+
+    func example() (*kv.DB, error) {
+      db, err := kv.Open("p")
+      if err != nil {
+        return nil, err
+      }
+      err = os.Chmod("p", 0o600)
+      if err != nil {
+        db.Close()
+        return nil, err
+      }
+      return nil, nil
+    }
+    `
+  expected = heading("DB.Put", "2 calls in 2 packages.")
+    + style("Style 1: 2 of 2 packages (100%)", "DB.Put", "c/c.go:6", first)
+    + heading("Open", "1 call in 1 package.")
+    + style("Style 1: 1 of 1 package (100%)", "Open → check error → DB.Close", "a/a.go:9", second)
+  expect_report([a, b, c], "-f Open -f DB.Put", expected)
+}
