@@ -21,6 +21,7 @@
 9. A package counts once toward a partner, however often it repeats it. A vendored copy never counts.
 10. Without `--styles`, no style is folded. With it, the styles that I'm shown are the first N of the full
     report, unchanged.
+11. An example never shows one call's error check as another's.
 
 ## Other rules
 - A library is one package. The default is the one that most others in the folder import.
@@ -51,6 +52,11 @@
   another call's error in the same statement is checked.
 - An error that's used in the call's own statement has the step that it would if it were first put in a
   variable. So `err := wrap(db.Close())` and `errs[i] = db.Close()` pass it on, whatever comes next.
+- A check after the call is shown with the nearest statement that can have set its error, and the nearest
+  that must have. If one of those can't be shown, the check is left out, with all that's in it. They give
+  no steps. Of a run like `if err == nil { err = f() }`, only the first and the last are shown. A
+  deferred check needs none, since it's of whichever error is set last.
+- A check above the call, or in its statement, needs those only if the example sets its variable higher up.
 - A method's object is the embedded field that has it, so `s.Lock()` and `s.Mutex.Unlock()` share one.
   A method of a private type is on the library's value that it's listed under.
 - An assignment makes a new object only if it can run between the two calls. `*a = v` and `a += v` count.

@@ -1,5 +1,5 @@
 // Works out which calls of the library's methods follow which, in one function.
-import ./outline { Function, Offset, Operation, Place }
+import ./outline { Function, Offset, Operation, Place, Statement }
 
 // A stretch of the file, up to but not including `to`. Those in a list are in order.
 data Span { from: Offset, to: Offset }
@@ -26,7 +26,7 @@ type History {
   orders: Set<(Offset?, Text, Text)> = Set(),
 }
 
-pub type Flow { histories: Map<Place, History> }
+pub type Flow { histories: Map<Place, History>, jumped_out_of: Set<Size> }
 
 pub fn Flow.of(function: Function) -> Flow {
   var calls = List<Call>()
@@ -42,7 +42,7 @@ pub fn Flow.of(function: Function) -> Flow {
   }
 
   for call in calls { histories[call.receiver].note_orders(function, call) }
-  Flow { histories }
+  Flow { histories, jumped_out_of: blocks_jumped_out_of(function) }
 }
 
 // Returns a statement's own calls, in the order that they run.
@@ -187,9 +187,44 @@ pub fn Call.can_reach(self, function: Function, statement: Size) -> Bool {
   covers(reach(function, @statement, @offset), function.statements[statement].end)
 }
 
+// The later statements that can run after some statement.
+pub type Reach { spans: List<Span> }
+
+pub fn Flow.reach_of(self, function: Function, statement: Size) -> Reach {
+  Reach { spans: reach_beyond_literals(function, statement, 0, @jumped_out_of) }
+}
+
+pub fn Reach.has(self, statement: Statement) -> Bool { covers(@spans, statement.end) }
+
+// Returns the blocks whose last statement can be skipped by a jump from a block inside them.
+fn blocks_jumped_out_of(function: Function) -> Set<Size> {
+  var blocks = Set<Size>()
+  for at, statement in function.statements {
+    target: Size? = match statement.kind {
+      :jump(target) => target
+      :far_jump(target) => target
+      else => continue
+    }
+
+    var inner = at
+    while function.parent(inner) is some(parent) and parent != target {
+      blocks.add(function.statements[parent].block)
+      inner = parent
+    }
+  }
+
+  blocks
+}
+
 // Returns the later code that can run after an offset in a statement, as far as the end of the
-// function or the function literal that it's in.
-fn reach(function: Function, statement: Size, offset: Offset) -> List<Span> {
+// function or the function literal that it's in. The last statement of a `leaky` block stops
+// nothing.
+fn reach(
+  function: Function,
+  statement: Size,
+  offset: Offset,
+  leaky: Set<Size> = Set(),
+) -> List<Span> {
   var spans = List<Span>(), at = statement, from = offset
   var leaving: Size? = none  // The loop or the switch that a jump is on its way out of.
   loop {
@@ -202,6 +237,7 @@ fn reach(function: Function, statement: Size, offset: Offset) -> List<Span> {
       ]
       spans.push(Span { from, to: last.end + 1 })
       match last.kind {
+        _ if leaky.has(last.block) => {}
         :returning | :stopping => return spans
         :jump(target) | :far_jump(some(target)) => leaving = target
         else => {}
@@ -215,13 +251,18 @@ fn reach(function: Function, statement: Size, offset: Offset) -> List<Span> {
 }
 
 // What a function literal assigns may be seen by the code after it, unless that's deferred.
-fn reach_beyond_literals(function: Function, statement: Size, offset: Offset) -> List<Span> {
-  spans = reach(function, statement, offset)
+fn reach_beyond_literals(
+  function: Function,
+  statement: Size,
+  offset: Offset,
+  leaky: Set<Size> = Set(),
+) -> List<Span> {
+  spans = reach(function, statement, offset, leaky)
   body = function.blocks[function.body_around(statement)]
   owner = body.owner else return spans
   if function.statements[owner].kind == :deferred { return spans }
   last = function.statements[body.statements[body.statements.size - 1]]
-  spans + reach_beyond_literals(function, owner, last.end + 1)
+  spans + reach_beyond_literals(function, owner, last.end + 1, leaky)
 }
 
 fn covers(spans: [Span], offset: Offset) -> Bool {

@@ -118,9 +118,8 @@ fn Trimmer.round_off(edit self) {
     done += 1
     @keep_error_check(statement)
     function = @function
-    pieces = function.statements[statement].pieces
-    errors = symbols_in(pieces).filter(at => function.symbols[at].is_error)
-    for piece in pieces {
+    errors = @errors_in(statement)
+    for piece in function.statements[statement].pieces {
       if piece is :block(block) { @fill(function.blocks[block], errors) }
     }
   }

@@ -40,7 +40,8 @@ fn Trimmer.show_earlier_loop(edit self, all_partners: Partners) {
 fn Trimmer.show_calls(edit self, calls: [Call]) {
   function = @function
   for statement in Set.of(calls.map(each => each.statement)) {
-    if not @bring(statement) { panic("it was chosen because it can be shown") }
+    // It could be shown when it was chosen, but a check that's been kept since may rule it out.
+    if not @bring(statement) { continue }
     @add_steps(statement, function.statements[statement].operations.filter(operation => {
       calls.any(each => each.offset == operation.offset)
     }))
@@ -56,26 +57,25 @@ fn Trimmer.bring_error_check(edit self, call: Call) {
     if not function.symbols[variable].is_error { continue }
     later = survey.after(variable, call.statement)
     next = later.first_where(each => call.can_reach(function, each.statement)) else continue
-    is_check = next.tests or function.statements[next.statement].kind == :branch
-    if is_check and next.reads_first { _ = @bring(next.statement) }
+    if @is_check(next) { _ = @bring(next.statement) }
   }
 }
 
 fn Trimmer.misleads(self, statement: Size) -> Bool {
-  @repeats_partner(statement) or @passes_for_same_object(statement)
+  @repeats_partner(statement) or not @unshown_renewals(statement).is_empty()
 }
 
-// Whether a statement's call would seem to be on the call's object, since the assignment between
-// the two isn't shown.
-fn Trimmer.passes_for_same_object(self, statement: Size) -> Bool {
-  call = @call else return false
-  @function.statements[statement].operations.any(operation => {
-    operation.receiver == call.receiver
-      and not @sequel.any(each => each.offset == operation.offset)
-      and @survey.flow.renewal_between(operation.offset, call.offset, call.receiver)
-        is some(renewal)
-      and renewal != statement
-      and not @kept.has(renewal)
+// Returns each assignment that isn't shown, and without which one of a statement's calls would seem
+// to be on the call's object.
+fn Trimmer.unshown_renewals(self, statement: Size) -> List<Size> {
+  call = @call else return []
+  @function.statements[statement].operations.filter_map(operation => {
+    if operation.receiver != call.receiver or @sequel.any(each => each.offset == operation.offset) {
+      return none
+    }
+
+    renewal = try @survey.flow.renewal_between(operation.offset, call.offset, call.receiver)
+    if renewal == statement or @kept.has(renewal) { none } else { renewal }
   })
 }
 
@@ -105,6 +105,7 @@ fn Trimmer.needs_of(self, statement: Size) -> Set<Size>? {
     done += 1
     if @kept.has(user) { continue }
     if @survey.clarity[user] == :unshowable { return none }
+    for setter in @setters_for(user, needed) { needed.extend(@surroundings(setter)) }
     for at in symbols_in(@function.statements[user].pieces) {
       if not @function.symbols[at].is_unwritable() or @survey.mention(at, @anchor) is not none {
         continue

@@ -2,7 +2,7 @@
 //
 // The statement that holds the call is its anchor. The statements that enclose the anchor are left
 // out unless they matter, and what's kept from inside them moves up to the example's top level.
-part preparation, handling, sequel
+part preparation, handling, sequel, setters
 
 import ./flow { Call }
 import ./outline { Block, Function, Operation, StatementKind }
@@ -23,7 +23,7 @@ type Trimmer {
   shown_operations: Set<Text> = Set(),
   prepared: Set<Size> = Set(),
   sequel: List<Call> = [],    // The calls of the partners that are shown.
-  has_brought: Bool = false,  // Whether a partner or a loop has been added.
+  has_brought: Bool = false,  // Whether `bring` has added anything.
 }
 
 // `call` is one of the operations of the statement `anchor`.
@@ -128,6 +128,9 @@ fn Trimmer.keep(edit self, statement: Size) -> Bool {
     return false
   }
 
+  setters =
+    needed.filter(each => not @kept.has(each)).flat_map(each => @setters_for(each, Set.of(needed)))
+  if not setters.all(each => @kept.has(each) or needed.has(each)) { return @bring(statement) }
   @kept.extend(needed)
   true
 }

@@ -570,3 +570,46 @@ test "such a call is still shown with the assignment that tells the two apart" {
     `
   expect trimmed("DB.Close", code).starts_with("DB.Get, DB.Close\n")
 }
+
+test "a later check comes with what can have set its error, and with no more" {
+  (setters, shown) = each(
+    (`err = use(1); err = use(2)`, `err = use(2)`),
+    (`err = use(1); if ok { err = use(2) }`, `err = use(1) if ok { err = use(2) }`),
+    (`err = use(1); if ok { err = use(2); return nil }`, `err = use(1)`),
+    (`err = use(1); err = use(err, 2); err = use(err, 3)`, `err = use(1) err = use(err, 3)`),
+    (
+      "err = use(1)" + `; if err == nil { err = use(2) }`.repeat(9),
+      "err = use(1)" + ` if err == nil { err = use(2) }`.repeat(2),
+    ),
+    (
+      `err = use(1); for { err = use(2); if ok { break }; return nil }`,
+      `err = use(1) for { err = use(2) // ... return nil }`,
+    ),
+  )
+  expect put_example("err = db.PUT; {setters}; if err != nil \{ db.Close() }")
+    == "DB.Put, DB.Close: err = db.PUT {shown} if err != nil \{ db.Close() }"
+}
+
+test "a check whose setter can't be shown is left out, and the next call is taken" {
+  setter = each(`err = missing.Do()`, `err = use(token)`, `if missing.Ready() { err = use() }`)
+  statements = "db.PUT; {setter}; if err != nil \{ db.Close() }"
+  expect put_example(statements) == "DB.Put: db.PUT"
+  expect put_example("{statements}; if ok \{ db.Close() }")
+    == "DB.Put, DB.Close: db.PUT if ok \{ db.Close() }"
+}
+
+test "a deferred check needs no setter, and nor does one of a parameter or a placeholder" {
+  expect put_example(`db.PUT; err = use(); defer func() { if err != nil { db.Close() } }()`)
+    == "DB.Put, defer DB.Close: db.PUT defer func() \{ if err != nil \{ db.Close() } }()"
+  expect put_example(`use(func(err error) { db.PUT; if err != nil { db.Close() } })`)
+    == "DB.Put, DB.Close: db.PUT if err != nil \{ db.Close() }"
+  expect put_example(`err = use(); if err == nil && db.PUT == nil {}`)
+    == "DB.Put, check error: if err == nil && db.PUT == nil \{ }"
+}
+
+test "a setter's call on the receiver's later value comes with the assignment" {
+  expect put_example(
+    `v, _ := db.Get(""); db = other; err = db.Close(); if err != nil { kv.Encode(v) }`,
+    "DB.Get",
+  ).contains("db = other err = db.Close() if err != nil")
+}

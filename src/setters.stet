@@ -1,0 +1,102 @@
+// Finds the statements that set the errors that an example checks. Without them, one call's check
+// would seem to be another's.
+part of trim
+
+// Returns the setters that have to be shown if this statement is, along with `others`.
+fn Trimmer.setters_for(self, statement: Size, others: Set<Size>) -> List<Size> {
+  var setters = List<Size>()
+  for error in @errors_in(statement) {
+    if @checks(statement, error) and statement > @anchor {
+      setters.extend(@setters_of(error, statement))
+    }
+
+    if statement >= @anchor { continue }
+
+    // As far as the call, an error can be a placeholder, unless it's seen to be set above its
+    // check.
+    for other in @kept.keys() + others.keys() {
+      (above, below) = (min(statement, other), max(statement, other))
+      if above < below <= @anchor and @sets(above, error) and @checks(below, error) {
+        setters.extend(@setters_of(error, below))
+      }
+    }
+  }
+
+  setters + setters.flat_map(setter => @unshown_renewals(setter))
+}
+
+// Returns the nearest statement that can have set the error that's checked, and the nearest that
+// must have. Of the links, such as `err = wrap(err)` and `if err == nil { err = f() }`, which carry
+// an earlier error on, it returns one that's nearer still.
+fn Trimmer.setters_of(self, error: Size, check: Size) -> List<Size> {
+  function = @function
+  survey = @survey
+  is_deferred = @delay_of(check, waits: false) == :deferred
+  is_link = @sets(check, error)
+    or @mentions_inside(check, error)
+      .any(each => each.replaces and function.parent(each.statement) == check)
+  var setters = List<Size>(), has_nearest = false
+  for at, mention in reverse survey.before(error, check) {
+    setter = mention.statement
+    if not mention.replaces or @is_elsewhere(setter) { continue }
+
+    // A parameter has no setter, and a deferred check is of whichever error is set last.
+    if mention.defines and mention.reads_first { break }
+    if is_deferred and @delay_of(setter, waits: false) != :deferred { break }
+
+    always_runs = @is_in_line(setter) or @is_within(check, function.statements[setter].block)
+    if always_runs and (not mention.reads_first or setter == @anchor) {
+      if not @leads_to(setter, check) { continue }
+
+      // With a nearer one shown, the first of all can be left to a placeholder.
+      if at > 0 or setters.is_empty() { setters.push(setter) }
+      break
+    }
+
+    // One check that's a link doesn't bring another, since there may be any number.
+    is_in_check =
+      @is_check(mention) or (function.parent(setter) is some(parent) and @checks(parent, error))
+    carries_on = mention.reads_first or is_in_check
+    is_wanted = if carries_on {
+      setters.is_empty() and not (is_link and is_in_check)
+    } else {
+      not has_nearest
+    }
+
+    if is_wanted and @leads_to(setter, check) {
+      setters.push(setter)
+      has_nearest = not carries_on
+    }
+  }
+
+  setters
+}
+
+fn Trimmer.leads_to(self, first: Size, second: Size) -> Bool {
+  @survey.flow.reach_of(@function, first).has(@function.statements[second])
+}
+
+fn Trimmer.errors_in(self, statement: Size) -> List<Size> {
+  symbols_in(@function.statements[statement].pieces).filter(at => @function.symbols[at].is_error)
+}
+
+fn Trimmer.sets(self, statement: Size, error: Size) -> Bool {
+  @survey.mention(error, statement) is some(mention) and mention.replaces
+}
+
+// Whether the statement checks the error that it finds in this variable.
+fn Trimmer.checks(self, statement: Size, error: Size) -> Bool {
+  @survey.mention(error, statement) is some(mention) and @is_check(mention)
+}
+
+fn Trimmer.is_check(self, mention: Mention) -> Bool {
+  mention.reads_first and (mention.tests or @function.statements[mention.statement].kind == :branch)
+}
+
+fn Trimmer.mentions_inside(self, statement: Size, variable: Size) -> [Mention] {
+  statements = @function.statements
+  later = @survey.after(variable, statement)
+  later[
+    ..later.partition_point(each => statements[each.statement].end <= statements[statement].end)
+  ]
+}
