@@ -323,3 +323,231 @@ test "a later check is shown with the statement that set its error" with scenari
     + style("Style 1: 1 of 1 package (100%)", "Open → check error → DB.Close", "a/a.go:9", second)
   expect_report([a, b, c], "-f Open -f DB.Put", expected)
 }
+
+test "an error is followed past its first reader" with scenarios {
+  a = `
+    package a
+
+    import (
+      "example.com/kv"
+      "io"
+    )
+
+    func F(db *kv.DB) error {
+      _, err := db.Get("k")
+      if err == io.EOF {
+        return nil
+      }
+      if err != nil {
+        return err
+      }
+      return nil
+    }
+    `
+  b = `
+    package b
+
+    import (
+      "example.com/kv"
+      "log"
+    )
+
+    func F(db *kv.DB) error {
+      _, err := db.Get("k")
+      log.Print(err)
+      if err != nil {
+        return err
+      }
+      return nil
+    }
+    `
+  c = `
+    package c
+
+    import (
+      "example.com/kv"
+      "io"
+    )
+
+    func F(db *kv.DB) error {
+      _, err := db.Get("k")
+      if err == io.EOF {
+        return nil
+      }
+      return err
+    }
+    `
+  first = `
+    import (
+      "example.com/kv"
+      "io"
+    )
+
+    func example() error {
+      var db *kv.DB // placeholder
+
+      _, err := db.Get("k")
+      if err == io.EOF {
+        return nil
+      }
+      if err != nil {
+        return err
+      }
+      return nil
+    }
+    `
+  second = `
+    import (
+      "example.com/kv"
+      "io"
+    )
+
+    func example() error {
+      var db *kv.DB // placeholder
+
+      _, err := db.Get("k")
+      if err == io.EOF {
+        return nil
+      }
+      return err
+    }
+    `
+  third = `
+    import (
+      "example.com/kv"
+      "log"
+    )
+
+    func example() error {
+      var db *kv.DB // placeholder
+
+      _, err := db.Get("k")
+      log.Print(err)
+      if err != nil {
+        return err
+      }
+      return nil
+    }
+    `
+  expected = heading("DB.Get", "3 calls in 3 packages.")
+    + style("Style 1: 1 of 3 packages (33%)", "DB.Get → check error", "a/a.go:9", first)
+    + style(
+      "Style 2: 1 of 3 packages (33%)",
+      "DB.Get → check error → return error",
+      "c/c.go:9",
+      second,
+    )
+    + style(
+      "Style 3: 1 of 3 packages (33%)",
+      "DB.Get → pass error on → check error",
+      "b/b.go:9",
+      third,
+    )
+  expect_report([a, b, c], "-f DB.Get", expected)
+}
+
+test "an error is followed into a case, and until it's compared with nil or overwritten"
+    with scenarios {
+  a = `
+    package a
+
+    import (
+      "example.com/kv"
+      "io"
+    )
+
+    func F(db *kv.DB) error {
+      switch v, err := db.Get("k"); {
+      case err != nil:
+        return err
+      case v == nil:
+        return io.EOF
+      }
+      return nil
+    }
+    `
+  b = `
+    package b
+
+    import (
+      "example.com/kv"
+      "log"
+      "os"
+    )
+
+    func F(db *kv.DB) error {
+      err := db.Put("k")
+      log.Print(err)
+      err = os.Remove("x")
+      if err != nil {
+        return err
+      }
+      return nil
+    }
+    `
+  c = `
+    package c
+
+    import "example.com/kv"
+
+    func F(db *kv.DB) error {
+      err := db.Put("k")
+      if err != nil {
+        return err
+      }
+      println("saved")
+      return err
+    }
+    `
+  first = `
+    import "example.com/kv"
+
+    func example() error {
+      var db *kv.DB // placeholder
+
+      err := db.Put("k")
+      if err != nil {
+        return err
+      }
+      return nil
+    }
+    `
+  second = `
+    import (
+      "example.com/kv"
+      "log"
+    )
+
+    func example() error {
+      var db *kv.DB // placeholder
+
+      err := db.Put("k")
+      log.Print(err)
+      return nil
+    }
+    `
+  third = `
+    import (
+      "example.com/kv"
+      "io"
+    )
+
+    func example() error {
+      var db *kv.DB // placeholder
+
+      switch v, err := db.Get("k"); {
+      case err != nil:
+        return err
+      case v == nil:
+        return io.EOF
+      }
+      return nil
+    }
+    `
+  expected = heading("DB.Put", "2 calls in 2 packages.")
+    + style("Style 1: 1 of 2 packages (50%)", "DB.Put → check error", "c/c.go:6", first)
+    + style("Style 2: 1 of 2 packages (50%)", "DB.Put → pass error on", "b/b.go:10", second)
+    + heading("DB.Get", "1 call in 1 package.")
+    + style("Style 1: 1 of 1 package (100%)", "DB.Get → check error", "a/a.go:9", third)
+  expect_report([a, b, c], "-f DB.Get -f DB.Put", expected)
+}
