@@ -196,6 +196,20 @@ pub fn Flow.reach_of(self, function: Function, statement: Size) -> Reach {
 
 pub fn Reach.has(self, statement: Statement) -> Bool { covers(@spans, statement.end) }
 
+pub fn Reach.ends_before(self, statement: Statement) -> Bool {
+  @spans.all(span => span.to <= statement.end)
+}
+
+pub fn Reach.remove(edit self, other: Reach) {
+  for span in other.spans { @spans = without(@spans, span) }
+}
+
+// Removes everything as far as the end of a block.
+pub fn Reach.skip_block(edit self, function: Function, block: Size) {
+  last = function.blocks[block].statements.last() else return
+  @spans = without(@spans, Span { from: 0, to: function.statements[last].end + 1 })
+}
+
 // Returns the blocks whose last statement can be skipped by a jump from a block inside them.
 fn blocks_jumped_out_of(function: Function) -> Set<Size> {
   var blocks = Set<Size>()

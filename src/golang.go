@@ -541,13 +541,18 @@ func (w *writer) code(text string) { w.pieces = append(w.pieces, PieceCode{text}
 
 // Names
 
-// noteRoles records which of a node's parts it writes to.
+// noteRoles records which of a node's parts it writes to, or compares with nil.
 func (w *writer) noteRoles(node ast.Node) {
 	write := func(target ast.Expr, role Role) {
 		for part := range gotypes.Containers(target) {
 			w.roles[part] = RoleChange
 		}
 		w.roles[ast.Unparen(target)] = role
+	}
+	if compared, isEqual := gotypes.ComparedWithNil(w.info, node); compared != nil && isEqual {
+		w.roles[compared] = RoleIsNil
+	} else if compared != nil {
+		w.roles[compared] = RoleNotNil
 	}
 	switch n := node.(type) {
 	case *ast.AssignStmt:

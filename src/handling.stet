@@ -62,16 +62,50 @@ table control_step(kind: StatementKind, outcome: Outcome) -> Str? {
   _          | _             => none
 }
 
+// Follows an error until it's compared with nil, or overwritten. It's handled by its first reader,
+// and then by whatever checks or returns it.
 fn Trimmer.follow_error(edit self, variable: Size) {
-  if @function.statements[@anchor].kind == :branch { return }  // The anchor checks it.
+  function = @function
   survey = @survey
-  next = survey.after(variable, @anchor).first_where(each => not @is_elsewhere(each.statement))
-    else return
-  kind = @function.statements[next.statement].kind
+  anchor = function.statements[@anchor]
+  is_compared = survey.mention(variable, @anchor)?.compares_nil == true
+  var ahead = survey.flow.reach_of(function, @anchor)
+  var is_first = anchor.kind != :branch  // A branch checks the error of a call in its header.
+  var check_end: Offset = if is_first { 0 } else { anchor.end }
+  for mention in survey.after(variable, @anchor) {
+    at = mention.statement
+    statement = function.statements[at]
+    if ahead.ends_before(statement) or (is_compared and not is_first) { break }
+    if not ahead.has(statement) { continue }
+    is_in_check = statement.end <= check_end
+    whole = if function.is_part(at) {
+      function.parent(at) else panic("a part has a parent")
+    } else {
+      at
+    }
 
-  // `if err = wrap(err); err != nil` reads the old error, but with `err = f()` only the new one.
-  if not next.reads_first or not @keep(next.statement) { return }
-  @add_step(next.statement, control_step(kind, Outcome.of_error(next.tests)) else "pass error on")
+    // `if err = wrap(err); err != nil` reads the old error, but with `err = f()` only the new one.
+    is_check = @is_check(mention)
+    if mention.reads_first and (is_first or is_check or statement.kind == :returning) {
+      if is_first { _ = @keep(at) } else { @later_handlers.push(at) }
+      if is_check or not is_in_check {
+        @add_step(
+          at,
+          control_step(statement.kind, Outcome.of_error(mention.tests)) else "pass error on",
+        )
+      }
+
+      if is_check { check_end = max(check_end, function.statements[whole].end) }
+      is_first = false
+    }
+
+    // After `if err == io.EOF { err = nil }`, any other error is still there.
+    if mention.replaces and is_in_check {
+      ahead.skip_block(function, statement.block)
+    } else if mention.replaces or mention.compares_nil {
+      ahead.remove(survey.flow.reach_of(function, if mention.compares_nil { whole } else { at }))
+    }
+  }
 }
 
 // Shows each new thing that the library does with a value, how it's cleaned up, and its first use.
@@ -111,8 +145,17 @@ fn Trimmer.is_near(self, statement: Size) -> Bool {
 
 // Gives each kept statement its error check, and enough of its blocks to make sense.
 fn Trimmer.round_off(edit self) {
+  @round_off_from(0)
+
+  // These come last, since a block that already shows something isn't filled.
+  done = @kept.size
+  for statement in copy @later_handlers { _ = @bring(statement) }
+  @round_off_from(done)
+}
+
+fn Trimmer.round_off_from(edit self, start: Size) {
   // Statements that this keeps are added to the end of the set, and so get their own turn.
-  var done = 0
+  var done: Int = start
   while done < @kept.size {
     statement = @kept.key_at(done)
     done += 1

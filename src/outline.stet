@@ -65,8 +65,11 @@ pub table Role | defines: Bool | reads: Bool | writes: Bool | replaces: Bool {
   // As in x.field = 1, &x or x.Reset().
   change       | false         | true        | true         | false
   read         | false         | true        | false        | false
-  // It's read in a condition, such as x != nil or isEmpty(x).
+  // It's read in a condition, such as x > 0 or isEmpty(x).
   tested       | false         | true        | false        | false
+  // As in x == nil, or a switch on x that has a `case nil`.
+  is_nil       | false         | true        | false        | false
+  not_nil      | false         | true        | false        | false
 }
 
 // What a name stands for.

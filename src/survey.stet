@@ -11,6 +11,7 @@ pub data Mention {
   writes: Bool = false,
   replaces: Bool = false,
   tests: Bool = false,
+  compares_nil: Bool = false,
 }
 
 // How well a statement would read in an example, from best to worst.
@@ -41,7 +42,8 @@ pub fn Survey.of(function: Function) -> Survey {
       mention.reads = mention.reads or role.reads
       mention.writes = mention.writes or role.writes
       mention.replaces = mention.replaces or role.replaces
-      mention.tests = mention.tests or role == :tested
+      mention.tests = mention.tests or role is :tested | :is_nil | :not_nil
+      mention.compares_nil = mention.compares_nil or role is :is_nil | :not_nil
     }
   }
 

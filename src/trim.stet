@@ -5,7 +5,7 @@
 part preparation, handling, sequel, setters
 
 import ./flow { Call }
-import ./outline { Block, Function, Operation, StatementKind }
+import ./outline { Block, Function, Offset, Operation, StatementKind }
 import ./partners { Partner, Partners }
 import ./survey { Mention, Survey, symbols_in }
 
@@ -22,8 +22,9 @@ type Trimmer {
   steps: Map<Size, List<Text>> = Map(),
   shown_operations: Set<Text> = Set(),
   prepared: Set<Size> = Set(),
-  sequel: List<Call> = [],    // The calls of the partners that are shown.
-  has_brought: Bool = false,  // Whether `bring` has added anything.
+  sequel: List<Call> = [],          // The calls of the partners that are shown.
+  later_handlers: List<Size> = [],  // What checks or returns the error after its first reader.
+  has_brought: Bool = false,        // Whether `bring` has added anything.
 }
 
 // `call` is one of the operations of the statement `anchor`.

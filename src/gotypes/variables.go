@@ -5,6 +5,7 @@ import (
 	"go/token"
 	"go/types"
 	"iter"
+	"slices"
 	"strings"
 	"unicode"
 )
@@ -136,6 +137,36 @@ func IsCondition(info *types.Info, node ast.Node) bool {
 	expression, _ := node.(ast.Expr)
 	basic, ok := info.Types[expression].Type.(*types.Basic)
 	return ok && basic.Info()&types.IsBoolean != 0
+}
+
+// ComparedWithNil returns x for x == nil, for x != nil, or for a switch on x that has a `case nil`.
+func ComparedWithNil(info *types.Info, node ast.Node) (compared ast.Expr, isEqual bool) {
+	isNil := func(expression ast.Expr) bool {
+		name, _ := ast.Unparen(expression).(*ast.Ident)
+		return info.Uses[name] == types.Universe.Lookup("nil")
+	}
+	hasNilCase := func(body *ast.BlockStmt) bool {
+		return slices.ContainsFunc(body.List, func(s ast.Stmt) bool { return slices.ContainsFunc(s.(*ast.CaseClause).List, isNil) })
+	}
+	switch n := node.(type) {
+	case *ast.BinaryExpr:
+		if isNil(n.Y) {
+			return ast.Unparen(n.X), n.Op == token.EQL
+		} else if isNil(n.X) {
+			return ast.Unparen(n.Y), n.Op == token.EQL
+		}
+	case *ast.SwitchStmt:
+		if hasNilCase(n.Body) {
+			return ast.Unparen(n.Tag), true
+		}
+	case *ast.TypeSwitchStmt:
+		for part := range ast.Preorder(n.Assign) {
+			if assertion, ok := part.(*ast.TypeAssertExpr); ok && hasNilCase(n.Body) {
+				return ast.Unparen(assertion.X), true
+			}
+		}
+	}
+	return nil, false
 }
 
 // CouldDeclare reports whether a := would give one of its targets the type that it has, even with no
