@@ -551,3 +551,233 @@ test "an error is followed into a case, and until it's compared with nil or over
     + style("Style 1: 1 of 1 package (100%)", "DB.Get → check error", "a/a.go:9", third)
   expect_report([a, b, c], "-f DB.Get -f DB.Put", expected)
 }
+
+test "an error that's given to a missing package has its step" with scenarios {
+  a = `
+    package a
+
+    import (
+      "example.com/errs"
+      "example.com/kv"
+    )
+
+    func F(db *kv.DB) {
+      err := db.Put("k")
+      if errs.Failed(err) {
+        return
+      }
+    }
+    `
+  b = `
+    package b
+
+    import (
+      "example.com/errs"
+      "example.com/kv"
+    )
+
+    func F(db *kv.DB) error {
+      err := db.Put("k")
+      if err = errs.Wrap(err); err != nil {
+        return err
+      }
+      return nil
+    }
+    `
+  c = `
+    package c
+
+    import "example.com/kv"
+
+    func F(db *kv.DB) error {
+      err := db.Put("k")
+      if err != nil {
+        return err
+      }
+      return nil
+    }
+    `
+  d = `
+    package d
+
+    import (
+      "example.com/errs"
+      "example.com/kv"
+    )
+
+    func F(db *kv.DB) error {
+      err := db.Put("k")
+      return errs.Wrap(err)
+    }
+    `
+  e = `
+    package e
+
+    import "example.com/kv"
+
+    func F(db *kv.DB) error {
+      err := db.Put("k")
+      return err
+    }
+    `
+  f = `
+    package f
+
+    import (
+      "example.com/errs"
+      "example.com/kv"
+    )
+
+    func F(db *kv.DB) {
+      err := db.Put("k")
+      errs.Check(err)
+    }
+    `
+  g = `
+    package g
+
+    import (
+      "example.com/kv"
+      "log"
+    )
+
+    func F(db *kv.DB) {
+      err := db.Put("k")
+      log.Print(err)
+    }
+    `
+  h = `
+    package h
+
+    import "example.com/kv"
+
+    func F(db *kv.DB) {
+      db.Put("k")
+    }
+    `
+  first = `
+    import "example.com/kv"
+
+    func example() error {
+      var db *kv.DB // placeholder
+
+      err := db.Put("k")
+      if err != nil {
+        return err
+      }
+      return nil
+    }
+    `
+  second = `
+    import (
+      "example.com/kv"
+      "log"
+    )
+
+    func example() {
+      var db *kv.DB // placeholder
+
+      err := db.Put("k")
+      log.Print(err)
+    }
+    `
+  third = `
+    import "example.com/kv"
+
+    func example() error {
+      var db *kv.DB // placeholder
+
+      err := db.Put("k")
+      return err
+    }
+    `
+  fourth = `
+    import "example.com/kv"
+
+    func example() {
+      var db *kv.DB // placeholder
+
+      db.Put("k")
+    }
+    `
+  expected = heading("DB.Put", "8 calls in 8 packages.")
+    + style("Style 1: 3 of 8 packages (38%)", "DB.Put → check error", "c/c.go:6", first)
+    + style("Style 2: 2 of 8 packages (25%)", "DB.Put → pass error on", "g/g.go:9", second)
+    + style("Style 3: 2 of 8 packages (25%)", "DB.Put → return error", "e/e.go:6", third)
+    + style("Style 4: 1 of 8 packages (13%)", "DB.Put", "h/h.go:6", fourth)
+  expect_report([a, b, c, d, e, f, g, h], "-f DB.Put", expected)
+}
+
+test "a check that's left empty gives way to one that can be shown" with scenarios {
+  a = `
+    package a
+
+    import (
+      "example.com/errs"
+      "example.com/kv"
+    )
+
+    func F(db *kv.DB) error {
+      err := db.Put("k")
+      if err != nil {
+        return errs.Wrap(err)
+      }
+      return nil
+    }
+    `
+  b = `
+    package b
+
+    import (
+      "example.com/kv"
+      "fmt"
+    )
+
+    func F(db *kv.DB) error {
+      err := db.Put("k")
+      if err != nil {
+        return fmt.Errorf("put: %w", err)
+      }
+      return nil
+    }
+    `
+  first = `
+    import (
+      "example.com/kv"
+      "fmt"
+    )
+
+    func example() error {
+      var db *kv.DB // placeholder
+
+      err := db.Put("k")
+      if err != nil {
+        return fmt.Errorf("put: %w", err)
+      }
+      return nil
+    }
+    `
+  expected = heading("DB.Put", "2 calls in 2 packages.")
+    + style("Style 1: 2 of 2 packages (100%)", "DB.Put → check error", "b/b.go:9", first)
+  expect_report([a, b], "-f DB.Put", expected)
+}
+
+test "an example that can't show how its error is handled says so" with scenarios {
+  header = `import ("example.com/errs"; "example.com/kv")`
+  a = "package a; {header}; func F(db *kv.DB) error \{ err := db.Put(``); return errs.Wrap(err) }"
+  first = """
+    import "example.com/kv"
+
+    func example() error \{
+      var db *kv.DB // placeholder
+
+      // The source handles the error, but not all of that can be shown.
+      err := db.Put(``)
+      _ = err
+      return nil
+    }
+    """
+  expected = heading("DB.Put", "1 call in 1 package.")
+    + style("Style 1: 1 of 1 package (100%)", "DB.Put → return error", "a/a.go:1", first)
+  expect_report([a], "", expected)
+}
