@@ -1,5 +1,6 @@
 // Tests of whole kinds of error handling, each against a plain statement of what's right.
-import ./fixtures { trimmed }
+import server/scenarios { run_command, write_file }
+import ./fixtures { trimmed, with_code }
 
 const helpers = `
   type holder struct{ err error }
@@ -151,4 +152,89 @@ test "a statement that can't run after the call doesn't handle its error" {
   )
   statements = "var err error; for \{ switch \{ default: err = db.Close(); {exit} }; return err }"
   expect steps_of("DB.Close", statements).contains("return error") == is_reached
+}
+
+const errs = `
+  package errs
+  type Fault struct{ Cause error }
+  func Wrap(...any) error
+  func Failed(error) bool
+  func Code(error) int
+  func Check(error)
+  func Open() (int, error)
+  `
+
+// Expects the steps of DB.Close to be the same with and without errs, and its example to own up to
+// what it can't show.
+fn expect_same_without_errs(statements: Str) {
+  code = """
+    package a
+    import ("errors"; "example.com/kv"; "errs"; "fmt"; "io"; "log"; "os")
+    {helpers}
+    func f(db *kv.DB, s *holder, ok bool, all []error) error \{ {statements}; return nil }
+    """
+  with_code([("a/a.go", code)], () => {
+    missing = run_command("code -l example.com/kv -f DB.Close").stdout
+    write_file("code/errs/errs.go", errs)
+    present = run_command("code -l example.com/kv -f DB.Close").stdout
+    steps = present.lines().filter(line => line.starts_with("Steps: DB.Close → "))
+    expect steps.size == 1 and missing.lines().has(steps[0])
+    expect not present.contains("handles the error")
+    expect missing.contains("// The source handles the error") or missing.contains("No call in")
+  })
+}
+
+test "an error that's wrapped has the same step without the package that wraps it" with scenarios {
+  (statement, _) = each_use()
+  (before, error) = each(("err := db.Close();", "err"), ("", "db.Close()"))
+  expect_same_without_errs(before + statement.replace("ERROR", "errs.Wrap({error})"))
+}
+
+test "so has one that's handled in any other way, first or later" with scenarios {
+  call = each(
+    `err := db.Close()`,
+    `err := db.Close(); if err == io.EOF { return nil }`,
+    `_, err := errs.Open(); err = db.Close(); log.Print(err)`,
+  )
+  handling = each(
+    `if errs.Failed(err) { return nil }`,
+    `if err = errs.Wrap(err); err != nil { return err }`,
+    `if err = fmt.Errorf("%w", errs.Wrap(err)); err != nil { return err }`,
+    `if err != nil && errors.Is(errs.Wrap(err), io.EOF) { return err }`,
+    `if errs.Failed(nil) { if err != nil { return err } }`,
+    `if err != nil { return errs.Wrap(err) }`,
+    `if err != nil { return errs.Wrap() }`,
+    `if err != nil { errs.Check(err); return nil }`,
+    `if err != nil { log.Print(err); return errs.Wrap(err) }`,
+    `if err != nil { log.Fatal(errs.Wrap(err)) }`,
+    `if err != nil { errs.Check(nil) }`,
+    `if err == nil { use() } else { return errs.Wrap() }`,
+    `switch { case errs.Failed(err): return nil }`,
+    `switch { case errs.Code(err) == 1: return nil }`,
+    `switch { case err != nil: return errs.Wrap() }`,
+    `switch err { case errs.Wrap(): return nil }`,
+    `ok = errs.Failed(err)`,
+    `var failed bool = errs.Failed(err)`,
+    `failed := errs.Failed(err); if failed { return nil }`,
+    `use(!errs.Failed(err))`,
+    `func(bool) {}(errs.Failed(err))`,
+    `_ = struct{ failed bool }{failed: errs.Failed(err)}`,
+    `_ = func() bool { return errs.Failed(err) }`,
+    `return errs.Wrap(errs.Fault{Cause: err})`,
+    `return fmt.Errorf("%v", errs.Fault{Cause: err})`,
+  )
+  expect_same_without_errs("{call}; {handling}")
+}
+
+test "an example says nothing of what it leaves out that isn't the error's handling" {
+  statements = each(
+    `if err != nil { missing.Count(); log.Print(err); return err }`,
+    `if err != nil { return err } else { missing.Done() }`,
+    `if err != nil { return err }; return missing.Wrap(err)`,
+    `if err != nil { use(); use() }`,
+    `if err != nil { err = wrap(); missing.Log(err); return err }`,
+    `log.Print(err); missing.Log(err)`,
+    `err = missing.Do(); missing.Check(err)`,
+  )
+  expect not example_of("DB.Close", "err := db.Close(); {statements}").contains("handles")
 }
