@@ -21,7 +21,9 @@
 9. A package counts once toward a partner, however often it repeats it. A vendored copy never counts.
 10. Without `--styles`, no style is folded. With it, the styles that I'm shown are the first N of the full
     report, unchanged.
-11. An example never shows one call's error check as another's.
+11. A caller that checks, returns or passes on a call's error has that among its steps, whichever of its
+    other imports are missing.
+12. An example never shows one call's error check as another's.
 
 ## Other rules
 - A library is one package. The default is the one that most others in the folder import.
@@ -84,8 +86,14 @@
   steps and then to the alphabet, and never to the number of calls.
 - A package votes for Other if it uses any folded style, even if it also votes for one that's shown.
 - The N of `--styles` is decimal, may start with `+` or zeros, and has no upper limit.
-- A style's example is the one nearest its leading sequence, then the one that guesses fewest types,
-  then the one that names fewest of the caller's types and of other packages, and then the shortest.
+- A style's example is the one nearest its leading sequence, then one that shows all of its error's
+  handling, then the one that guesses fewest types, then the one that names fewest of the caller's types
+  and of other packages, and then the shortest.
+- Handling isn't all shown if a statement that gives the error a step can't be, or one inside its check
+  that reads it. Nor is it if the check is left empty or without its exit, because a statement there can't
+  be shown, as `continue outer` can't. The branch for a nil error doesn't count.
+- A missing package's result is taken for a condition if it's used as one. So `use(errs.Failed(err))`
+  checks the error if `use` takes a bool, and passes it on if it takes an `any`.
 - A call that can't be made into an example still votes. If a style has no other, the report says so,
   and gives a call's file and line.
 - A call has no example if that would need a type that its caller can't write or import, or both a

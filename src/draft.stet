@@ -10,7 +10,8 @@ pub data Draft {
   own_types: List<Text>,  // The calling package's types that it names.
   // How many of those it has, and packages other than the library and the standard ones.
   unfamiliar_count: Size,
-  guess_count: Size,  // How many of its placeholders have a guessed type.
+  guess_count: Size,     // How many of its placeholders have a guessed type.
+  hides_handling: Bool,  // It says that its source does more with the error than it can show.
   // How many variables come from nowhere or go nowhere: its placeholders and its unread results.
   loose_ends: Size,
 }
@@ -38,11 +39,11 @@ spec fn Plan.is_sound(self, symbols: [Symbol]) -> Bool {
 }
 
 // Returns none if a variable needs a placeholder, and its type can't be written.
-fn Plan.of(function: Function, kept: Set<Size>) -> Plan? {
+fn Plan.of(function: Function, kept: Set<Size>, hides_handling_of: Size?) -> Plan? {
   claim if result is some(plan) { plan.is_sound(function.symbols) }
 
   symbols = function.symbols
-  excerpt = Excerpt.of(function, kept)
+  excerpt = Excerpt.of(function, kept, hides_handling_of)
   variables = placeholders.needed_by(symbols, excerpt.body) catch _ { return none }
 
   var used = List<Size>(), seen = Set<Size>()
@@ -84,16 +85,16 @@ fn Plan.ending(self, follows_declarations: Bool) -> Text {
 }
 
 // Returns none if the statements name something that can't be declared.
-pub fn Draft.of(function: Function, kept: Set<Size>) -> Draft? {
+pub fn Draft.of(function: Function, kept: Set<Size>, hides_handling_of: Size? = none) -> Draft? {
   // The source ends with the placeholders and the statements of a sound plan.
   claim if result is some(draft) {
-    Plan.of(function, kept) is some(plan)
+    Plan.of(function, kept, hides_handling_of) is some(plan)
       and plan.is_sound(function.symbols)
       and any at in 0..=draft.source.size { plan.is_ending(draft.source.bytes[at..]) }
   }
 
   symbols = function.symbols
-  plan = try Plan.of(function, kept)
+  plan = try Plan.of(function, kept, hides_handling_of)
   Plan { excerpt, variables, used, names } = plan
   var imports = List<Text>(), own_types = List<Text>(), type_parameters = List<Text>()
   var declarations = "", local_types = ""
@@ -139,7 +140,14 @@ pub fn Draft.of(function: Function, kept: Set<Size>) -> Draft? {
   unfamiliar_count = used.count(at => symbols[at].kind is :own_type | :package(_, false))
   guess_count = variables.count(variable => variable.is_guess)
   loose_ends = variables.size + excerpt.unread_count
-  Draft { source, own_types, unfamiliar_count, guess_count, loose_ends }
+  Draft {
+    source,
+    own_types,
+    unfamiliar_count,
+    guess_count,
+    hides_handling: hides_handling_of is not none,
+    loose_ends,
+  }
 }
 
 // Adds the symbols that the pieces name to `used`, each after those that its declaration needs.

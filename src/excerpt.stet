@@ -12,6 +12,7 @@ pub data Excerpt {
 type Builder {
   function: read Function,
   kept: read Set<Size>,
+  hides_handling_of: Size?,
   marked: Set<Size> = Set(),  // The top-level statements that have `// ...` above them.
   read_symbols: Set<Size> = Set(),
   pieces: List<Piece> = [],
@@ -19,8 +20,9 @@ type Builder {
 }
 
 // A kept statement whose parent isn't kept moves to the top level. `kept` can't be empty.
-pub fn Excerpt.of(function: Function, kept: Set<Size>) -> Excerpt {
-  var builder = Builder { function, kept }
+// `hides_handling_of` is a statement whose error is handled by code that can't all be shown.
+pub fn Excerpt.of(function: Function, kept: Set<Size>, hides_handling_of: Size?) -> Excerpt {
+  var builder = Builder { function, kept, hides_handling_of }
   statements = kept.keys().sorted()
   for statement in statements {
     for piece in function.statements[statement].pieces {
@@ -117,6 +119,10 @@ fn Builder.add_each(edit self, statements: [Size], edit in_scope: List<Size>) {
   for statement in statements {
     if @kept.has(statement) {
       @pieces.push(:code(if @marked.has(statement) { "\n// ...\n" } else { "\n" }))
+      if statement == @hides_handling_of {
+        @pieces.push(:code("// The source handles the error, but not all of that can be shown.\n"))
+      }
+
       @add_statement(statement, edit in_scope)
     } else if not is_in_gap {
       @pieces.push(:code("\n// ..."))

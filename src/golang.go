@@ -176,6 +176,7 @@ func (f *callerFile) outlines(file *ast.File) (functions []Function) {
 		if f.callsLibrary(&ast.BlockStmt{List: body}) {
 			o := &outliner{callerFile: f, signature: signature, symbols: map[any]int{}, roots: map[*types.Var]int{}}
 			o.inferred = gotypes.InferredTypes(f.info, &ast.BlockStmt{List: body})
+			o.conditions = gotypes.UnknownConditions(f.info, &ast.BlockStmt{List: body}, signature.Results())
 			o.File = f.positions.Name()
 			o.addBlock(o.body(signature), nil, nodesOf(body))
 			functions = append(functions, o.Function)
@@ -232,6 +233,7 @@ type outliner struct {
 	Function
 	signature         *types.Signature
 	inferred          map[types.Object]types.Type
+	conditions        map[ast.Expr]bool  // Those that the type checker couldn't see.
 	symbols           map[any]int        // Positions in Symbols.
 	roots             map[*types.Var]int // The numbers that places start with.
 	starts            []token.Pos        // Where each statement starts.
@@ -337,6 +339,7 @@ type writer struct {
 	targets     map[ast.Expr][]ast.Expr // For the values ahead that are assigned or dropped.
 	named       map[ast.Expr]int        // The symbols of the names and stand-ins so far.
 	delayed     *ast.CallExpr           // The call, if this is a defer or a go statement.
+	success     ast.Node                // The latest branch that's taken when an error is nil.
 	isTesting   bool                    // The node that's being visited is in a condition.
 }
 
@@ -347,11 +350,13 @@ func (w *writer) visit(node ast.Node) {
 	start := len(w.pieces)
 	w.noteRoles(node)
 	maps.Insert(w.targets, gotypes.Targets(node))
-	if !w.isTesting && gotypes.IsCondition(w.info, node) {
+	w.success = cmp.Or(gotypes.SuccessBranch(w.info, node), w.success)
+	expression, isExpression := node.(ast.Expr)
+	if !w.isTesting && (gotypes.IsCondition(w.info, node) || w.conditions[expression]) {
 		w.isTesting = true
 		defer func() { w.isTesting = false }()
 	}
-	if expression, ok := node.(ast.Expr); ok && (w.guess(expression) || w.standIn(expression)) {
+	if isExpression && (w.guess(expression) || w.standIn(expression)) {
 		return
 	}
 	switch n := node.(type) {
@@ -440,7 +445,9 @@ func (w *writer) literal(literal *ast.CompositeLit) {
 }
 
 func (w *writer) block(kind BlockKind, from, to token.Pos, nodes []ast.Node) {
-	w.replace(from, to, PieceBlock{w.addBlock(kind, &w.index, nodes)})
+	block := w.addBlock(kind, &w.index, nodes)
+	w.Blocks[block].IsSuccess = w.success != nil && w.success.Pos() <= from && to <= w.success.End()
+	w.replace(from, to, PieceBlock{block})
 }
 
 // noteOperation records a node that uses another package. Its pieces began at start.
@@ -549,10 +556,8 @@ func (w *writer) noteRoles(node ast.Node) {
 		}
 		w.roles[ast.Unparen(target)] = role
 	}
-	if compared, isEqual := gotypes.ComparedWithNil(w.info, node); compared != nil && isEqual {
-		w.roles[compared] = RoleIsNil
-	} else if compared != nil {
-		w.roles[compared] = RoleNotNil
+	if compared := gotypes.ComparedWithNil(w.info, node); compared != nil {
+		w.roles[compared] = RoleNilTested
 	}
 	switch n := node.(type) {
 	case *ast.AssignStmt:
@@ -604,6 +609,16 @@ func markUpdates(assignment []Piece) {
 			isRead[name.Symbol] = true
 		} else if ok && isRead[name.Symbol] {
 			assignment[at] = PieceName{name.Symbol, RoleUpdate}
+		}
+	}
+
+	// An example doesn't read what's hidden, so there it's the hidden name that's marked.
+	isAssigned := map[int]bool{}
+	for at, piece := range assignment {
+		if name, ok := piece.(PieceName); ok && name.Role == RoleAssign {
+			isAssigned[name.Symbol] = true
+		} else if hidden, ok := piece.(PieceHidden); ok && isAssigned[hidden.Symbol] {
+			assignment[at] = PieceHidden{hidden.Symbol, RoleUpdate}
 		}
 	}
 }
@@ -666,8 +681,28 @@ func (w *writer) guess(argument ast.Expr) bool {
 	symbol := w.symbol(key, func() Symbol {
 		return w.guessed(gotypes.VariableName(gotypes.ArgumentName(argument, parameter)), SymbolKindStandIn{}, parameter.Type())
 	})
-	w.replace(argument.Pos(), argument.End(), PieceName{symbol, RoleRead})
+	w.replace(argument.Pos(), argument.End(), append(w.hiddenIn(argument), PieceName{symbol, RoleRead})...)
 	return true
+}
+
+// hiddenIn returns a hidden piece for each name and stand-in that an argument would have had.
+func (w *writer) hiddenIn(argument ast.Expr) (hidden []Piece) {
+	scratch := *w
+	scratch.pieces, scratch.wanted = nil, nil
+	ast.Inspect(argument, func(node ast.Node) bool {
+		expression, _ := node.(ast.Expr)
+		if gotypes.RootName(expression) == nil {
+			return true
+		}
+		scratch.visit(expression)
+		return false
+	})
+	for _, piece := range scratch.pieces {
+		if name, ok := piece.(PieceName); ok {
+			hidden = append(hidden, PieceHidden{name.Symbol, w.reading()})
+		}
+	}
+	return hidden
 }
 
 // comesFromOutside reports whether an expression is a receiver, a parameter or a global, or a field
@@ -693,8 +728,10 @@ func (w *writer) name(name *ast.Ident) {
 	case object != nil && object.Pkg() != nil && object.Pkg() != w.own: // It came by a dot import.
 		w.replace(name.Pos(), name.End(), w.reference(object)...)
 	default:
-		w.named[name] = w.symbolOf(object)
-		w.replace(name.Pos(), name.End(), PieceName{w.named[name], cmp.Or(w.roles[name], role)})
+		w.replace(name.Pos(), name.End(), PieceName{w.symbolOf(object), cmp.Or(w.roles[name], role)})
+		if object != nil { // All undefined names share a symbol.
+			w.named[name] = w.symbolOf(object)
+		}
 	}
 }
 

@@ -5,6 +5,7 @@ fn text_of(function: Function, pieces: [Piece]) -> Text {
   texts = pieces.map(piece => match piece {
     :code(text) => text
     :name(symbol, _) => function.symbols[symbol].name
+    :hidden(_, _) => ""
     :block(_) => "…"
   })
 

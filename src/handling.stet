@@ -27,17 +27,6 @@ fn Trimmer.handle(edit self, call: Operation) {
   for variable in values { @follow_value(variable) }
 }
 
-fn Trimmer.handle_error(edit self, call: Operation) {
-  kind = @function.statements[@anchor].kind
-  step = control_step(kind, Outcome.of_error(call.is_tested))
-  if call.error is some(:assigned(variables)) {
-    if step is some(own) { @add_step(@anchor, own) }
-    for variable in variables { @follow_error(variable) }
-  } else {
-    @add_step(@anchor, step else "pass error on")
-  }
-}
-
 // Returns the variables that a statement gives a new value.
 fn Trimmer.results_of(self, statement: Size) -> List<Size> {
   symbols_in(@function.statements[statement].pieces).filter(variable => {
@@ -60,52 +49,6 @@ table control_step(kind: StatementKind, outcome: Outcome) -> Str? {
   :returning | :error        => "return error"
   :branch    | :value        => "test result"
   _          | _             => none
-}
-
-// Follows an error until it's compared with nil, or overwritten. It's handled by its first reader,
-// and then by whatever checks or returns it.
-fn Trimmer.follow_error(edit self, variable: Size) {
-  function = @function
-  survey = @survey
-  anchor = function.statements[@anchor]
-  is_compared = survey.mention(variable, @anchor)?.compares_nil == true
-  var ahead = survey.flow.reach_of(function, @anchor)
-  var is_first = anchor.kind != :branch  // A branch checks the error of a call in its header.
-  var check_end: Offset = if is_first { 0 } else { anchor.end }
-  for mention in survey.after(variable, @anchor) {
-    at = mention.statement
-    statement = function.statements[at]
-    if ahead.ends_before(statement) or (is_compared and not is_first) { break }
-    if not ahead.has(statement) { continue }
-    is_in_check = statement.end <= check_end
-    whole = if function.is_part(at) {
-      function.parent(at) else panic("a part has a parent")
-    } else {
-      at
-    }
-
-    // `if err = wrap(err); err != nil` reads the old error, but with `err = f()` only the new one.
-    is_check = @is_check(mention)
-    if mention.reads_first and (is_first or is_check or statement.kind == :returning) {
-      if is_first { _ = @keep(at) } else { @later_handlers.push(at) }
-      if is_check or not is_in_check {
-        @add_step(
-          at,
-          control_step(statement.kind, Outcome.of_error(mention.tests)) else "pass error on",
-        )
-      }
-
-      if is_check { check_end = max(check_end, function.statements[whole].end) }
-      is_first = false
-    }
-
-    // After `if err == io.EOF { err = nil }`, any other error is still there.
-    if mention.replaces and is_in_check {
-      ahead.skip_block(function, statement.block)
-    } else if mention.replaces or mention.compares_nil {
-      ahead.remove(survey.flow.reach_of(function, if mention.compares_nil { whole } else { at }))
-    }
-  }
 }
 
 // Shows each new thing that the library does with a value, how it's cleaned up, and its first use.
@@ -149,7 +92,10 @@ fn Trimmer.round_off(edit self) {
 
   // These come last, since a block that already shows something isn't filled.
   done = @kept.size
-  for statement in copy @later_handlers { _ = @bring(statement) }
+  for handler in copy @handlers {
+    if handler.is_visible { _ = @bring(handler.statement) }
+  }
+
   @round_off_from(done)
 }
 

@@ -148,7 +148,7 @@ pub fn Names.text(self, pieces: [Piece]) -> Text {
   for piece in pieces {
     match piece {
       :code(code) => text.add(code)
-      :name(_, :implied) => {}
+      :name(_, :implied) | :hidden(_, _) => {}
       :name(symbol, _) => text.add(@of_symbol[symbol])
       :block(_) => panic("an excerpt's blocks have been filled in")
     }

@@ -43,7 +43,12 @@ pub type StatementKind =
   // A jump to a label, or a `fallthrough`. Only a `break` or a `continue` has a target.
   | far_jump(target: Size?)
 
-pub data Block { kind: BlockKind, owner: Size?, statements: List<Size> }
+pub data Block {
+  kind: BlockKind,
+  owner: Size?,
+  statements: List<Size>,
+  is_success: Bool,  // It's the branch of a check that's taken when an error is nil.
+}
 
 pub type BlockKind = code | clauses | elements | body(Results)
 
@@ -51,7 +56,12 @@ pub type BlockKind = code | clauses | elements | body(Results)
 pub data Results { types: List<Piece>, zero_values: List<Piece> }
 
 // A part of a statement's text. Comments are left out.
-pub type Piece = code(Text) | name(symbol: Size, role: Role) | block(Size)
+pub type Piece =
+  | code(Text)
+  | name(symbol: Size, role: Role)
+  // A name in an argument such as errs.Wrap(err), which a guessed placeholder stands for.
+  | hidden(symbol: Size, role: Role)
+  | block(Size)
 
 pub table Role | defines: Bool | reads: Bool | writes: Bool | replaces: Bool {
   declare      | true          | false       | true         | true
@@ -68,8 +78,7 @@ pub table Role | defines: Bool | reads: Bool | writes: Bool | replaces: Bool {
   // It's read in a condition, such as x > 0 or isEmpty(x).
   tested       | false         | true        | false        | false
   // As in x == nil, or a switch on x that has a `case nil`.
-  is_nil       | false         | true        | false        | false
-  not_nil      | false         | true        | false        | false
+  nil_tested   | false         | true        | false        | false
 }
 
 // What a name stands for.

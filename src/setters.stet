@@ -32,9 +32,9 @@ fn Trimmer.setters_of(self, error: Size, check: Size) -> List<Size> {
   function = @function
   survey = @survey
   is_deferred = @delay_of(check, waits: false) == :deferred
+  inside = @mentions_inside(check, survey.after(error, check))
   is_link = @sets(check, error)
-    or @mentions_inside(check, error)
-      .any(each => each.replaces and function.parent(each.statement) == check)
+    or inside.any(each => each.replaces and function.parent(each.statement) == check)
   var setters = List<Size>(), has_nearest = false
   for at, mention in reverse survey.before(error, check) {
     setter = mention.statement
@@ -93,9 +93,9 @@ fn Trimmer.is_check(self, mention: Mention) -> Bool {
   mention.reads_first and (mention.tests or @function.statements[mention.statement].kind == :branch)
 }
 
-fn Trimmer.mentions_inside(self, statement: Size, variable: Size) -> [Mention] {
+// Of a variable's mentions after a statement, returns those that are inside it.
+fn Trimmer.mentions_inside(self, statement: Size, later: [Mention]) -> [Mention] {
   statements = @function.statements
-  later = @survey.after(variable, statement)
   later[
     ..later.partition_point(each => statements[each.statement].end <= statements[statement].end)
   ]

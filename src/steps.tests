@@ -1,6 +1,8 @@
 // Tests of whole kinds of error handling, each against a plain statement of what's right.
 import server/scenarios { run_command, write_file }
-import ./fixtures { trimmed, with_code }
+import ./fixtures { outline_of, trimmed, with_code }
+import ./golang { Checker }
+import ./usage
 
 const helpers = `
   type holder struct{ err error }
@@ -226,10 +228,26 @@ test "so has one that's handled in any other way, first or later" with scenarios
   expect_same_without_errs("{call}; {handling}")
 }
 
+test "an error is followed even if a missing package leaves its variable's type unknown" {
+  (statements, steps) = each(
+    (`var err missing.Error; err = db.Close(); log.Print(err)`, "DB.Close, pass error on"),
+    (
+      `err := missing.Do(); err = db.Close(); switch { case err != nil: }; err = &os.File{}`,
+      "DB.Close, check error",
+    ),
+    (`undefined = db.Close(); if missing.Ready() {}`, "DB.Close, pass error on"),
+  )
+  var checker = Checker.new()
+  function = outline_of(edit checker, "func f(db *kv.DB) \{ {statements} }")
+  expect usage.usages_in("app", function, [], Map())[0].steps.join(", ") == steps
+}
+
 test "an example says nothing of what it leaves out that isn't the error's handling" {
   statements = each(
     `if err != nil { missing.Count(); log.Print(err); return err }`,
     `if err != nil { return err } else { missing.Done() }`,
+    `if err == nil { missing.Done() } else { return err }`,
+    `switch { case err == nil: return missing.Done() }`,
     `if err != nil { return err }; return missing.Wrap(err)`,
     `if err != nil { use(); use() }`,
     `if err != nil { err = wrap(); missing.Log(err); return err }`,

@@ -127,15 +127,15 @@ fn distance(a: [Text], b: [Text]) -> Int {
   row[b.size]
 }
 
-// Returns the calls that have a draft, the best example first: the most typical, then the one that
-// guesses fewest types, then the one that needs least of other people's code, and then the one with
-// least to read.
+// Returns the calls that have a draft, the best example first: the most typical, then one that
+// shows how its error is handled, then the one that guesses fewest types, then the one that needs
+// least of other people's code, and then the one with least to read.
 pub fn Style.candidates(self) -> List<Usage> {
   claim every usage in result { @usages.has(usage) }
 
   @usages.filter(usage => usage.draft is not none).sorted_by(usage => {
     draft = usage.draft else panic("those without one were filtered out")
     obscurity = (draft.guess_count, draft.unfamiliar_count, draft.effort())
-    (distance(@steps, usage.steps), obscurity, usage.file, usage.line)
+    (distance(@steps, usage.steps), draft.hides_handling, obscurity, usage.file, usage.line)
   })
 }

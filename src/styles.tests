@@ -4,8 +4,15 @@ import ./draft { Draft }
 fn steps_of(letters: Str) -> List<Text> { letters.char_list().map(letter => "{letter}") }
 
 fn call(package: Str, letters: Str, source: Str = "", unfamiliar_count: Size = 0) -> Usage {
-  draft =
-    Frozen.of(Draft { source, own_types: [], unfamiliar_count, guess_count: 0, loose_ends: 0 })
+  draft = Frozen.of(Draft {
+    source,
+    own_types: [],
+    unfamiliar_count,
+    guess_count: 0,
+    hides_handling: false,
+    loose_ends: 0,
+  })
+
   Usage { callee: "F", package, file: "{package}.go", line: 1, steps: steps_of(letters), draft }
 }
 
@@ -44,6 +51,17 @@ test "the example is typical before it's clear, and clear before it's short" {
   ]
   expect group(usages)[0].candidates().map(usage => usage.package)
     == ["short", "long", "private", "rare"]
+}
+
+test "a call that can't show its handling is the example only after those with the same steps" {
+  plain = call("hidden", "abcF", "1")
+  draft = plain.draft else panic("it has one")
+  usages = [
+    call("rare", "abxF", "1"),
+    Usage { ..plain, draft: Frozen.of(Draft { ..draft.value, hides_handling: true }) },
+    call("private", "abcF", "1\n2\n3", 1),
+  ]
+  expect group(usages)[0].candidates().map(usage => usage.package) == ["private", "hidden", "rare"]
 }
 
 // There are few of each, so that generated calls often overlap.

@@ -1,6 +1,6 @@
 // Facts about a function's statements that are worked out once, and shared by all of its calls.
 import ./flow { Flow }
-import ./outline { Function, Piece, Symbol }
+import ./outline { Function, Piece, Role, Symbol }
 
 // How one statement uses one variable, not counting the statements inside it.
 pub data Mention {
@@ -12,6 +12,7 @@ pub data Mention {
   replaces: Bool = false,
   tests: Bool = false,
   compares_nil: Bool = false,
+  is_hidden: Bool = false,  // A guessed placeholder stands for some of it.
 }
 
 // How well a statement would read in an example, from best to worst.
@@ -24,26 +25,23 @@ pub type Survey {
   pub readonly mentions: List<List<Mention>>,  // For each symbol, in source order.
   pub readonly clarity: List<Clarity>,         // For each statement.
   pub readonly flow: Flow,
+  // Like `mentions`, but with those that are hidden, and those of variables of no known type.
+  source_mentions: List<List<Mention>>,
 }
 
 pub fn Survey.of(function: Function) -> Survey {
   var mentions = List.filled(function.symbols.size, List<Mention>())
+  var source_mentions = List.filled(function.symbols.size, List<Mention>())
   for at, statement in function.statements {
     for piece in statement.pieces {
-      :name(symbol, role) = piece else continue
-      if not function.symbols[symbol].is_variable() { continue }
-      edit list = mentions[symbol]
-      if list.last()?.statement != at {
-        list.push(Mention { statement: at, reads_first: role.reads })
+      match piece {
+        :name(symbol, role) => {
+          if function.symbols[symbol].is_variable() { note(edit mentions[symbol], at, role) }
+          note(edit source_mentions[symbol], at, role)
+        }
+        :hidden(symbol, role) => note(edit source_mentions[symbol], at, role, is_hidden: true)
+        :code(_) | :block(_) => {}
       }
-
-      edit mention = list[list.size - 1]
-      mention.defines = mention.defines or role.defines
-      mention.reads = mention.reads or role.reads
-      mention.writes = mention.writes or role.writes
-      mention.replaces = mention.replaces or role.replaces
-      mention.tests = mention.tests or role is :tested | :is_nil | :not_nil
-      mention.compares_nil = mention.compares_nil or role is :is_nil | :not_nil
     }
   }
 
@@ -58,7 +56,23 @@ pub fn Survey.of(function: Function) -> Survey {
     }
   })
 
-  Survey { mentions, clarity, flow: Flow.of(function) }
+  Survey { mentions, source_mentions, clarity, flow: Flow.of(function) }
+}
+
+fn note(edit mentions: List<Mention>, statement: Size, role: Role, is_hidden: Bool = false) {
+  if mentions.last()?.statement != statement {
+    mentions.push(Mention { statement, reads_first: role.reads })
+  }
+
+  edit mention = mentions[mentions.size - 1]
+  mention.defines = mention.defines or role.defines
+  mention.reads = mention.reads or role.reads
+  mention.reads_first = mention.reads_first or (is_hidden and role == :update)
+  mention.writes = mention.writes or role.writes
+  mention.replaces = mention.replaces or role.replaces
+  mention.tests = mention.tests or role is :tested | :nil_tested
+  mention.compares_nil = mention.compares_nil or role == :nil_tested
+  mention.is_hidden = mention.is_hidden or is_hidden
 }
 
 fn needs_caller(function: Function, symbol: Symbol) -> Bool {
@@ -85,6 +99,12 @@ pub fn Survey.before(self, symbol: Size, statement: Size) -> [Mention] {
 
 pub fn Survey.after(self, symbol: Size, statement: Size) -> [Mention] {
   @mentions[symbol][@mentions[symbol].partition_point(each => each.statement <= statement)..]
+}
+
+// Returns what a statement and those after it do with a symbol, whether or not that can be shown.
+pub fn Survey.in_source_from(self, symbol: Size, statement: Size) -> [Mention] {
+  mentions = @source_mentions[symbol]
+  mentions[mentions.partition_point(each => each.statement < statement)..]
 }
 
 pub fn Survey.mention(self, symbol: Size, statement: Size) -> Mention? {

@@ -2,14 +2,19 @@
 //
 // The statement that holds the call is its anchor. The statements that enclose the anchor are left
 // out unless they matter, and what's kept from inside them moves up to the example's top level.
-part preparation, handling, sequel, setters
+part preparation, handling, failure, sequel, setters
 
 import ./flow { Call }
 import ./outline { Block, Function, Offset, Operation, StatementKind }
 import ./partners { Partner, Partners }
 import ./survey { Mention, Survey, symbols_in }
 
-pub data Trimmed { kept: List<Size>, steps: List<Text> }
+pub data Trimmed {
+  kept: List<Size>,
+  steps: List<Text>,
+  // The call's statement, if the source does something with its error that can't be shown.
+  hides_handling_of: Size?,
+}
 
 type Trimmer {
   function: read Function,
@@ -22,9 +27,9 @@ type Trimmer {
   steps: Map<Size, List<Text>> = Map(),
   shown_operations: Set<Text> = Set(),
   prepared: Set<Size> = Set(),
-  sequel: List<Call> = [],          // The calls of the partners that are shown.
-  later_handlers: List<Size> = [],  // What checks or returns the error after its first reader.
-  has_brought: Bool = false,        // Whether `bring` has added anything.
+  sequel: List<Call> = [],  // The calls of the partners that are shown.
+  handlers: List<Handler> = [],
+  has_brought: Bool = false,  // Whether `bring` has added anything.
 }
 
 // `call` is one of the operations of the statement `anchor`.
@@ -77,12 +82,13 @@ fn Trimmer.finish(self) -> Trimmed {
   // have statements from outside it: they'd return from a different function.
   literal =
     @path.find_where(each => @is_body(each) and not @kept.has(@function.parent(each) else each))
-  kept = @kept.keys().sorted().filter(each => {
-    literal is not some(at) or @is_within(each, @function.statements[@path[at]].block)
-  })
+  body = if literal is some(at) { @function.statements[@path[at]].block } else { 0 }
+  kept = @kept.keys().sorted().filter(each => @is_within(each, body))
 
+  // A statement that handles the error has its step even if it can't be shown.
   var steps = List<Text>(), sequel_start = 0
-  for statement in kept {
+  for statement in Set.of(@steps.keys() + [@anchor]).keys().sorted() {
+    if not @is_within(statement, body) { continue }
     for step in @steps.get(statement) else [] {
       // A step that came before the call was on another object, and can't stand for a partner's.
       is_partner = @sequel.any(each => each.statement == statement and step.words().has(each.name))
@@ -92,7 +98,8 @@ fn Trimmer.finish(self) -> Trimmed {
     if statement == @anchor { sequel_start = steps.size }
   }
 
-  Trimmed { kept, steps }
+  hides_handling = @handlers.any(each => @is_within(each.statement, body) and @is_cut_short(each))
+  Trimmed { kept, steps, hides_handling_of: if hides_handling { @anchor } else { none } }
 }
 
 fn Trimmer.is_body(self, statement: Size) -> Bool {

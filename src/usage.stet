@@ -3,7 +3,7 @@ import ./draft { Draft }
 import ./outline { Function, Line, Operation }
 import ./partners { Partners }
 import ./survey { Survey }
-import ./trim
+import ./trim { Trimmed }
 
 pub data Usage {
   callee: Text,
@@ -30,14 +30,21 @@ spec fn Usage.has_own_draft(self, function: Function, all_partners: Partners) ->
         and call.line == @line
         and @draft == draft_of(
           function,
-          trim.trim(function, Survey.of(function), anchor, call, all_partners).kept,
+          Cut.of(trim.trim(function, Survey.of(function), anchor, call, all_partners)),
         )
     }
   }
 }
 
-fn draft_of(function: Function, kept: [Size]) -> Frozen<Draft>? {
-  Frozen.of(try Draft.of(function, Set.of(kept)))
+// All of a trimmed call that its draft depends on.
+data Cut { kept: List<Size>, hides_handling_of: Size? }
+
+fn Cut.of(trimmed: Trimmed) -> Cut {
+  Cut { kept: trimmed.kept, hides_handling_of: trimmed.hides_handling_of }
+}
+
+fn draft_of(function: Function, cut: Cut) -> Frozen<Draft>? {
+  Frozen.of(try Draft.of(function, Set.of(cut.kept), cut.hides_handling_of))
 }
 
 // Returns a function's calls of the library, or only those of `wanted` if that names any.
@@ -63,21 +70,22 @@ pub fn usages_in(
     invariant every usage in usages { usage.has_own_draft(function, all_partners) }
 
     // A statement may have thousands of calls. Those that have the same excerpt share a draft.
-    var drafts = Map<List<Size>, Frozen<Draft>?>()
+    var drafts = Map<Cut, Frozen<Draft>?>()
     for call in statement.operations {
       invariant every usage in usages { usage.has_own_draft(function, all_partners) }
-      invariant every kept, draft in drafts { draft == draft_of(function, kept) }
+      invariant every cut, draft in drafts { draft == draft_of(function, cut) }
 
       if not call.is_library_call() or not (wanted.is_empty() or wanted.has(call.name)) { continue }
       trimmed = trim.trim(function, survey, anchor, call, all_partners)
-      if not drafts.has(trimmed.kept) { drafts[trimmed.kept] = draft_of(function, trimmed.kept) }
+      cut = Cut.of(trimmed)
+      if not drafts.has(cut) { drafts[cut] = draft_of(function, cut) }
       usages.push(Usage {
         callee: call.name,
         package,
         file: function.file,
         line: call.line,
         steps: trimmed.steps,
-        draft: drafts[trimmed.kept],
+        draft: drafts[cut],
       })
     }
   }

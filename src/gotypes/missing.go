@@ -5,8 +5,11 @@ package gotypes
 
 import (
 	"go/ast"
+	"go/token"
 	"go/types"
 	"iter"
+	"maps"
+	"slices"
 )
 
 func isKnown(t types.Type) bool { return t != nil && new(Library).Type(t).AreKnown() }
@@ -79,4 +82,79 @@ func InferredTypes(info *types.Info, code ast.Node) map[types.Object]types.Type 
 		}
 	}
 	return inferred
+}
+
+// UnknownConditions returns the expressions of no known type that have to be true or false, going by
+// their operators or by where they are. The code is the body of a function with these results.
+func UnknownConditions(info *types.Info, code ast.Node, results *types.Tuple) map[ast.Expr]bool {
+	conditions, variables := map[ast.Expr]bool{}, map[types.Object]bool{}
+	add := func(expressions ...ast.Expr) {
+		for _, expression := range expressions {
+			if expression = ast.Unparen(expression); expression != nil && isUnknown(info.TypeOf(expression)) {
+				conditions[expression] = true
+				if name, ok := expression.(*ast.Ident); ok && info.Uses[name] != nil {
+					variables[info.Uses[name]] = true
+				}
+			}
+		}
+	}
+	addFor := func(takers *types.Tuple, values []ast.Expr) {
+		for at := range min(takers.Len(), len(values)) {
+			if isBool(takers.At(at).Type()) {
+				add(values[at])
+			}
+		}
+	}
+	ast.Inspect(code, func(node ast.Node) bool {
+		switch n := node.(type) {
+		case *ast.FuncLit:
+			if signature, ok := info.TypeOf(n).(*types.Signature); ok {
+				add(slices.Collect(maps.Keys(UnknownConditions(info, n.Body, signature.Results())))...)
+			}
+			return false
+		case *ast.UnaryExpr:
+			if n.Op == token.NOT {
+				add(n, n.X)
+			}
+		case *ast.BinaryExpr:
+			switch n.Op {
+			case token.LAND, token.LOR:
+				add(n, n.X, n.Y)
+			case token.EQL, token.NEQ, token.LSS, token.LEQ, token.GTR, token.GEQ:
+				add(n)
+			}
+		case *ast.IfStmt:
+			add(n.Cond)
+		case *ast.ForStmt:
+			add(n.Cond)
+		case *ast.SwitchStmt:
+			for _, clause := range n.Body.List {
+				if n.Tag == nil {
+					add(clause.(*ast.CaseClause).List...)
+				}
+			}
+		case *ast.KeyValueExpr:
+			if key, ok := n.Key.(*ast.Ident); ok && IsMember(info.Uses[key]) && isBool(info.TypeOf(key)) {
+				add(n.Value)
+			}
+		case *ast.ReturnStmt:
+			addFor(results, n.Results)
+		case *ast.CallExpr:
+			if signature, ok := info.TypeOf(n.Fun).(*types.Signature); ok {
+				addFor(signature.Params(), n.Args)
+			}
+		}
+		return true
+	})
+	for node := range ast.Preorder(code) {
+		for value, targets := range Targets(node) {
+			if len(targets) == 1 {
+				name, _ := targets[0].(*ast.Ident)
+				if isBool(info.TypeOf(targets[0])) || variables[info.ObjectOf(name)] {
+					add(value)
+				}
+			}
+		}
+	}
+	return conditions
 }
