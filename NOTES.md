@@ -65,6 +65,10 @@
   no steps. Of a run like `if err == nil { err = f() }`, only the first and the last are shown. A
   deferred check needs none, since it's of whichever error is set last.
 - A check above the call, or in its statement, needs those only if the example sets its variable higher up.
+- If a result's method is first called in an early exit, and later outside it, the later call is shown and
+  gives the step: the first in a block around the call, or else the first of all. An early exit is a block
+  that ends with a `return`, a `panic` or a jump, and doesn't hold the call. One that's shown for another
+  reason keeps its own call. That goes for a result of any type, and for its fields, as in `r.Body.Close()`.
 - A method's object is the embedded field that has it, so `s.Lock()` and `s.Mutex.Unlock()` share one.
   A method of a private type is on the library's value that it's listed under.
 - An assignment makes a new object only if it can run between the two calls. `*a = v` and `a += v` count.

@@ -9,11 +9,11 @@ table Exit | code: Str                                        | reason: Str? {
   returned | `if n == # { return db.Close() }`                | none
   stopped  | `if n == # { db.Close(); panic(0) }`             | none
   cased    | `switch n { case #: db.Close(); return nil }`    | none
-  nested   | `if n == # { if db != nil { db.Close() }; return nil }` | none
+  nested   | `if n == # { if n > 9 { db.Close() }; return nil }` | none
   cleared  | `if n == # { db.Close(); db = nil; return nil }` | none
   other    | `err = os.Remove(""); if err != nil && n == # { db.Close(); return err }` | none
   put      | `if db.Put("", nil) != nil && n == # { db.Close(); return nil }` | "DB.Put"
-  scan     | `if n == # { db.Scan(""); if db != nil { db.Close() }; return nil }` | "DB.Scan"
+  scan     | `if n == # { db.Scan(""); if n > 9 { db.Close() }; return nil }` | "DB.Scan"
   joined   | `if n == # { return errors.Join(db.Update(nil), db.Close()) }` | "DB.Update"
 }
 
@@ -42,7 +42,7 @@ fn expect_closed(exits: [Exit], usual: Usual) {
   steps = example.lines()[0].split_text(", ").filter(step => step.contains("DB."))
   expect steps.join(", ") == (reasons + [usual.step]).join(", ")
   expect example.count("db.Close()") == reasons.size + 1
-  expect not example.contains("n < 0")
+  if not exits.is_empty() { expect not example.contains("n < 0") }
 }
 
 test "the usual Close is shown, and an early exit only with its own" (

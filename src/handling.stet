@@ -55,6 +55,7 @@ table control_step(kind: StatementKind, outcome: Outcome) -> Str? {
 fn Trimmer.follow_value(edit self, variable: Size) {
   var is_first = true, has_cleanup = false
   survey = @survey
+  usual_calls = @choose_usual_calls(variable)
   for mention in survey.after(variable, @anchor) {
     statement = mention.statement
     if @is_elsewhere(statement) { continue }
@@ -67,7 +68,9 @@ fn Trimmer.follow_value(edit self, variable: Size) {
       if @uses_library(statement) {
         if @is_new(statement) { _ = @show(statement) }
       } else if kind == :deferred {
-        has_cleanup = has_cleanup or @show(statement)
+        is_displaced =
+          @function.statements[statement].operations.any(each => @displaced.has(each.offset))
+        has_cleanup = has_cleanup or (not is_displaced and @show(statement))
       } else if is_first and control is some(step) {
         if @keep(statement) { @add_step(statement, step) }
       } else if is_first and survey.clarity[statement] == :plain and @is_near(statement) {
@@ -79,6 +82,8 @@ fn Trimmer.follow_value(edit self, variable: Size) {
 
     if mention.replaces { break }
   }
+
+  for statement in usual_calls { _ = @show(statement) }
 }
 
 // Whether the statement can be kept without any more around it.
@@ -109,7 +114,9 @@ fn Trimmer.round_off_from(edit self, start: Size) {
     function = @function
     errors = @errors_in(statement)
     for piece in function.statements[statement].pieces {
-      if piece is :block(block) { @fill(function.blocks[block], errors) }
+      :block(block) = piece else continue
+      @keep_displaced(block)
+      @fill(function.blocks[block], errors)
     }
   }
 }

@@ -2,7 +2,7 @@
 //
 // The statement that holds the call is its anchor. The statements that enclose the anchor are left
 // out unless they matter, and what's kept from inside them moves up to the example's top level.
-part preparation, handling, failure, sequel, setters
+part preparation, handling, failure, exits, sequel, setters
 
 import ./flow { Call }
 import ./outline { Block, Function, Offset, Operation, StatementKind }
@@ -28,6 +28,8 @@ type Trimmer {
   shown_operations: Set<Text> = Set(),
   prepared: Set<Size> = Set(),
   sequel: List<Call> = [],  // The calls of the partners that are shown.
+  // The calls in early exits that give way to a later one: each one's offset, and its statement.
+  displaced: Map<Offset, Size> = Map(),
   handlers: List<Handler> = [],
   has_brought: Bool = false,  // Whether `bring` has added anything.
 }
@@ -171,7 +173,7 @@ fn Trimmer.uses_library(self, statement: Size) -> Bool {
 // out repeats keeps it short, and gives a call the same steps however often it's repeated.
 fn Trimmer.is_new(self, statement: Size) -> Bool {
   @function.statements[statement].operations.any(each => {
-    each.is_library and not @shown_operations.has(each.name)
+    each.is_library and not @shown_operations.has(each.name) and not @displaced.has(each.offset)
   })
 }
 
@@ -194,7 +196,7 @@ fn Trimmer.add_steps(edit self, statement: Size, operations: [Operation]) {
     // packages tend to be one caller's helpers, and would give each caller a style of its own.
     is_support = if statement <= @anchor { operation.makes_object } else { delay is :deferred }
     is_step = operation.is_library or (operation.is_standard and is_support)
-    if not is_step { continue }
+    if not is_step or @displaced.has(operation.offset) { continue }
     @shown_operations.add(operation.name)
 
     prefix = match delay {
