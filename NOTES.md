@@ -56,8 +56,8 @@
   so does each later statement or `case` that checks or returns it. All of those are shown. A `return`
   inside a check gives no step, nor does one in another case of a switch that checks it.
 - Only what can run after the call handles its error, and an overwrite or a comparison ends the story only
-  for what can run after that. An overwrite inside a check, as in `if err == io.EOF { err = nil }`, ends it
-  only for the rest of its block.
+  for what can run after that. An overwrite that's inside a check and calls nothing, as in
+  `if err == io.EOF { err = nil }`, ends it only for the rest of its block.
 - An error that's used in the call's own statement has the step that it would if it were first put in a
   variable. So `err := wrap(db.Close())` and `errs[i] = db.Close()` pass it on, whatever comes next.
 - A check after the call is shown with the nearest statement that can have set its error, and the nearest

@@ -66,8 +66,8 @@ fn Trimmer.follow_error(edit self, error: Size) {
       is_first = false
     }
 
-    // After `if err == io.EOF { err = nil }`, any other error is still there.
-    if mention.replaces and is_in_check {
+    // After `if err == io.EOF { err = nil }`, any error that's left is still the call's.
+    if mention.replaces and is_in_check and not statement.has_call {
       ahead.skip_block(function, statement.block)
     } else if mention.replaces or mention.compares_nil {
       ahead.remove(survey.flow.reach_of(function, if mention.compares_nil { whole } else { at }))

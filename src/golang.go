@@ -390,6 +390,7 @@ func (w *writer) visit(node ast.Node) {
 	case *ast.CompositeLit:
 		w.literal(n)
 	case *ast.CallExpr:
+		w.Statements[w.index].HasCall = true
 		maps.Insert(w.wanted, gotypes.UnknownArguments(w.info, n, w.library))
 		w.visitParts(n, n.End())
 	case *ast.AssignStmt, *ast.RangeStmt:

@@ -17,6 +17,7 @@ pub data Statement {
   pieces: List<Piece>,
   operations: List<Operation>,  // In the order that they run. Those of its blocks aren't here.
   assignments: List<Assignment>,
+  has_call: Bool,  // Of any function, even one of the caller's or of a missing package.
   end: Offset,
 }
 

@@ -114,6 +114,7 @@ table Next   | code: Str                                         | first: Str?  
   nil_switch | `switch use(#); err { case nil: }`                | "check error"   | "check error"  | true
   rechecked  | `if err = wrap(err, #); ok {}`                    | "check error"   | "check error"  | true
   wrapped    | `err = wrap(err, #)`                              | "pass error on" | none           | true
+  retried    | `if isBad(err, #) { err = wrap() }`               | "check error"   | "check error"  | true
   replaced   | `err = wrap(#)`                                   | none            | none           | true
   maybe      | `if ok { err = wrap(#) }`                         | none            | none           | true
 }

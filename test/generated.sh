@@ -50,3 +50,15 @@ Often followed by Iterator.Key (1 package).
 Steps: DB.Scan → Iterator.Next → loop → Iterator.Key
 END
 test "$(wc -l < out)" -lt 130
+
+# One err that's set and checked over and over. No example has the whole run.
+rm -r code/turns code/loops
+open='func f(join func(a, b error) error, again error) error { db, err := kv.Open("", nil)'
+generate chain "$open" 'if err == nil { err = db.Put("&", nil) }' 'if err != nil { db.Close() }; return err }'
+generate joins "$open" 'if err = join(err, db.Put("&", nil)); err != nil { println() }' 'return err }'
+generate retries "$open" 'if err == again { err = db.Put("&", nil) }' 'return err }'
+generate exits "$open" 'if db.Put("&", nil) != nil { db.Close(); return again }' 'return db.Close() }'
+
+timeout 120 "$PROGRAM" code > out
+grep -qx '40,000 calls in 4 packages.' out
+test "$(wc -l < out)" -lt 400
