@@ -133,6 +133,17 @@ fn distance(a: [Text], b: [Text]) -> Int {
 pub fn Style.candidates(self) -> List<Usage> {
   claim every usage in result { @usages.has(usage) }
 
+  // No call that has a draft is passed over, and none that hides how its error is handled comes
+  // before one with the same steps that doesn't.
+  claim every usage in @usages { usage.draft is none or result.has(usage) }
+  claim every i, first in result {
+    every j, second in result {
+      if i < j and first.steps == second.steps and first.draft?.hides_handling == true {
+        second.draft?.hides_handling == true
+      }
+    }
+  }
+
   @usages.filter(usage => usage.draft is not none).sorted_by(usage => {
     draft = usage.draft else panic("those without one were filtered out")
     obscurity = (draft.guess_count, draft.unfamiliar_count, draft.effort())
