@@ -57,7 +57,7 @@ open='func f(join func(a, b error) error, again error) error { db, err := kv.Ope
 generate chain "$open" 'if err == nil { err = db.Put("&", nil) }' 'if err != nil { db.Close() }; return err }'
 generate joins "$open" 'if err = join(err, db.Put("&", nil)); err != nil { println() }' 'return err }'
 generate retries "$open" 'if err == again { err = db.Put("&", nil) }' 'return err }'
-generate exits "$open" 'if db.Put("&", nil) != nil { db.Close(); return again }' 'return db.Close() }'
+generate exits "$open" 'if db.Put("&", nil) != nil { db.Close(); return again }' 'return join(err, db.Close()) }'
 
 timeout 120 "$PROGRAM" code > out
 grep -qx '40,000 calls in 4 packages.' out
