@@ -1,8 +1,11 @@
 # Notes
 
 ## Open questions
-- **Does Other count a package once, if it uses several of the folded styles?** We say yes, by rule 2.
-  So Other can have fewer votes than those styles add up to, and its share is never over 100%.
+- **Is an error "overwritten" by `if err == io.EOF { err = nil }`?** We say no, since any other error is
+  still the call's, so a later check or `return err` is shown and gives its step. An overwrite that calls
+  something, or that's outside a check, does end the story, unless it's in an early exit.
+- **Should the errors of an example's other calls be followed too?** We say no. Open, in the example of
+  Put, brings just its first check, and there's no comment if that one is left empty.
 
 ## Rules that must always hold
 1. Every variable in an example is defined there, or is declared as a placeholder of the right type.
