@@ -100,12 +100,16 @@ fn Trimmer.can_bring(self, statement: Size) -> Bool { @needs_of(statement) is no
 
 fn Trimmer.needs_of(self, statement: Size) -> Set<Size>? {
   var needed = Set.of(@surroundings(statement)), done = 0
+  wanted_count = needed.size
   while done < needed.size {
     user = needed.key_at(done)
     done += 1
     if @kept.has(user) { continue }
     if @survey.clarity[user] == :unshowable { return none }
-    for setter in @setters_for(user, needed) { needed.extend(@surroundings(setter)) }
+    for setter in @setters_for(user, needed, is_wanted: done <= wanted_count) {
+      needed.extend(@surroundings(setter))
+    }
+
     for at in symbols_in(@function.statements[user].pieces) {
       if not @function.symbols[at].is_unwritable() or @survey.mention(at, @anchor) is not none {
         continue

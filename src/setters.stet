@@ -3,11 +3,12 @@
 part of trim
 
 // Returns the setters that have to be shown if this statement is, along with `others`.
-fn Trimmer.setters_for(self, statement: Size, others: Set<Size>) -> List<Size> {
+// `is_wanted` says that it's shown for its own sake, and not for another statement's.
+fn Trimmer.setters_for(self, statement: Size, others: Set<Size>, is_wanted: Bool) -> List<Size> {
   var setters = List<Size>()
   for error in @errors_in(statement) {
     if @checks(statement, error) and statement > @anchor {
-      setters.extend(@setters_of(error, statement))
+      setters.extend(@setters_of(error, statement, is_wanted))
     }
 
     if statement >= @anchor { continue }
@@ -17,7 +18,13 @@ fn Trimmer.setters_for(self, statement: Size, others: Set<Size>) -> List<Size> {
     for other in @kept.keys() + others.keys() {
       (above, below) = (min(statement, other), max(statement, other))
       if above < below <= @anchor and @sets(above, error) and @checks(below, error) {
-        setters.extend(@setters_of(error, below))
+        setters.extend(
+          @setters_of(
+            error,
+            below,
+            is_wanted: below == @anchor or (below == statement and is_wanted),
+          )
+        )
       }
     }
   }
@@ -28,7 +35,7 @@ fn Trimmer.setters_for(self, statement: Size, others: Set<Size>) -> List<Size> {
 // Returns the nearest statement that can have set the error that's checked, and the nearest that
 // must have. Of the links, such as `err = wrap(err)` and `if err == nil { err = f() }`, which carry
 // an earlier error on, it returns one that's nearer still.
-fn Trimmer.setters_of(self, error: Size, check: Size) -> List<Size> {
+fn Trimmer.setters_of(self, error: Size, check: Size, is_wanted: Bool) -> List<Size> {
   function = @function
   survey = @survey
   is_deferred = @delay_of(check, waits: false) == :deferred
@@ -53,17 +60,17 @@ fn Trimmer.setters_of(self, error: Size, check: Size) -> List<Size> {
       break
     }
 
-    // One check that's a link doesn't bring another, since there may be any number.
+    // A link that's only there for another check doesn't bring a third. There may be any number.
     is_in_check =
       @is_check(mention) or (function.parent(setter) is some(parent) and @checks(parent, error))
     carries_on = mention.reads_first or is_in_check
-    is_wanted = if carries_on {
-      setters.is_empty() and not (is_link and is_in_check)
+    is_needed = if carries_on {
+      setters.is_empty() and (is_wanted or not (is_link and is_in_check))
     } else {
       not has_nearest
     }
 
-    if is_wanted and @leads_to(setter, check) {
+    if is_needed and @leads_to(setter, check) {
       setters.push(setter)
       has_nearest = not carries_on
     }

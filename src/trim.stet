@@ -138,8 +138,9 @@ fn Trimmer.keep(edit self, statement: Size) -> Bool {
     return false
   }
 
-  setters =
-    needed.filter(each => not @kept.has(each)).flat_map(each => @setters_for(each, Set.of(needed)))
+  setters = needed
+    .filter(each => not @kept.has(each))
+    .flat_map(each => @setters_for(each, Set.of(needed), is_wanted: true))
   if not setters.all(each => @kept.has(each) or needed.has(each)) { return @bring(statement) }
   @kept.extend(needed)
   true

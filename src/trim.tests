@@ -613,3 +613,9 @@ test "a setter's call on the receiver's later value comes with the assignment" {
     "DB.Get",
   ).contains("db = other err = db.Close() if err != nil")
 }
+
+test "a check that also overwrites its error still comes with the link before it" {
+  link = `if err == nil { err = use(2) }`
+  check = `if err != nil { db.Close(); err = use(err) }`
+  expect put_example("err = db.PUT; if err != nil \{ return err }; {link}; {check}").contains(link)
+}
