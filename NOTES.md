@@ -1,12 +1,5 @@
 # Notes
 
-## Open questions
-- **Is an error "overwritten" by `if err == io.EOF { err = nil }`?** We say no, since any other error is
-  still the call's, so a later check or `return err` is shown and gives its step. An overwrite that calls
-  something, or that's outside a check, does end the story, unless it's in an early exit.
-- **Should the errors of an example's other calls be followed too?** We say no. Open, in the example of
-  Put, brings just its first check, and there's no comment if that one is left empty.
-
 ## Rules that must always hold
 1. Every variable in an example is defined there, or is declared as a placeholder of the right type.
    That type has a name that its caller can write. If it can't be known, the placeholder says that it
@@ -61,6 +54,8 @@
 - Only what can run after the call handles its error, and an overwrite or a comparison ends the story only
   for what can run after that. An overwrite that's inside a check and calls nothing, as in
   `if err == io.EOF { err = nil }`, ends it only for the rest of its block.
+- Only the call's own error is followed. Another call in the example brings just its first check, and
+  there's no comment if that one is left empty.
 - An error that's used in the call's own statement has the step that it would if it were first put in a
   variable. So `err := wrap(db.Close())` and `errs[i] = db.Close()` pass it on, whatever comes next.
 - A check after the call is shown with the nearest statement that can have set its error, and the nearest
