@@ -1,50 +1,6 @@
 // Whole reports on callers that finish the job that a method starts. These tests run the real main.
 import server/scenarios
-import ./fixtures { clean_report, title, with_code }
-
-const library = `
-  package kv
-
-  type DB struct{}
-  type Tx struct{}
-  type Iter struct{}
-  type Guard struct{}
-  type Group struct{}
-
-  func Open(path string) (*DB, error)            { return &DB{}, nil }
-  func (*DB) Begin() (*Tx, error)                { return &Tx{}, nil }
-  func (*DB) Scan(prefix string) *Iter           { return &Iter{} }
-  func (*DB) Put(key string, value []byte) error { return nil }
-  func (*DB) Sync() error                        { return nil }
-  func (*DB) Close() error                       { return nil }
-  func (*Tx) Put(key string, value []byte) error { return nil }
-  func (*Tx) Tag()                               {}
-  func (*Tx) Mark()                              {}
-  func (*Tx) Audit()                             {}
-  func (*Tx) Commit() error                      { return nil }
-  func (*Tx) Rollback() error                    { return nil }
-  func (*Iter) Next() bool                       { return false }
-  func (*Iter) Key() string                      { return "" }
-  func (*Iter) Err() error                       { return nil }
-  func (*Guard) Lock()                           {}
-  func (*Guard) Unlock()                         {}
-  func (*Group) Add(n int)                       {}
-  func (*Group) Done()                           {}
-  func (*Group) Wait()                           {}
-  `
-
-fn heading(name: Str, counts: Str, partners: Str = "") -> Text {
-  "\n## {name}\n\n{counts}\n" + if partners.is_empty() { "" } else { "\n{partners}\n" }
-}
-
-fn style(share: Str, steps: Str, origin: Str, example: Str) -> Text {
-  "\n### {share}\n\nSteps: {steps}\n\nFrom {origin}:\n\n"
-    + "```go\nimport \"example.com/kv\"\n\n{example}\n```\n"
-}
-
-fn expect_report(files: [(Text, Text)], options: Str, expected: Str) {
-  with_code([("kv/kv.go", library)] + files, () => expect clean_report(options) == title + expected)
-}
+import ./report_fixtures { expect_report, heading, style }
 
 test "a lock's example unlocks, and an early exit's Unlock gives way to the usual one"
     with scenarios {
@@ -116,7 +72,7 @@ test "a lock's example unlocks, and an early exit's Unlock gives way to the usua
   )
     + style("Style 1: 2 of 3 packages (67%)", "Guard.Lock → defer Guard.Unlock", "a/a.go:11", first)
     + style("Style 2: 1 of 3 packages (33%)", "Guard.Lock → Guard.Unlock", "b/b.go:6", second)
-  expect_report([("a/a.go", a), ("b/b.go", b), ("c/c.go", c)], "-f Guard.Lock", expected)
+  expect_report([a, b, c], "-f Guard.Lock", expected)
 }
 
 test "Lock doesn't follow Unlock where they take turns" with scenarios {
@@ -160,7 +116,7 @@ test "Lock doesn't follow Unlock where they take turns" with scenarios {
     + style("Style 1: 1 of 1 package (100%)", "Guard.Lock → Guard.Unlock", "a/a.go:6", first)
     + heading("Guard.Unlock", "2 calls in 1 package.")
     + style("Style 1: 1 of 1 package (100%)", "Guard.Lock → Guard.Unlock", "a/a.go:8", second)
-  expect_report([("a/a.go", a)], "", expected)
+  expect_report([a], "", expected)
 }
 
 test "a call on another object or in another branch doesn't follow" with scenarios {
@@ -249,11 +205,7 @@ test "a call on another object or in another branch doesn't follow" with scenari
   )
     + style("Style 1: 3 of 5 packages (60%)", "Guard.Lock", "b/b.go:11", first)
     + style("Style 2: 2 of 5 packages (40%)", "Guard.Lock → defer Guard.Unlock", "d/d.go:6", second)
-  expect_report(
-    [("a/a.go", a), ("b/b.go", b), ("c/c.go", c), ("d/d.go", d), ("e/e.go", e)],
-    "-f Guard.Lock",
-    expected,
-  )
+  expect_report([a, b, c, d, e], "-f Guard.Lock", expected)
 }
 
 test "a Put is followed by its Rollback and its Commit, but a Rollback by nothing" with scenarios {
@@ -327,7 +279,7 @@ test "a Put is followed by its Rollback and its Commit, but a Rollback by nothin
       "a/a.go:12",
       second,
     )
-  expect_report([("a/a.go", a)], "-f Tx.Put -f Tx.Rollback", expected)
+  expect_report([a], "-f Tx.Put -f Tx.Rollback", expected)
 }
 
 test "repeats and vendored copies don't make a partner" with scenarios {
@@ -402,11 +354,7 @@ test "repeats and vendored copies don't make a partner" with scenarios {
   expected = heading("DB.Put", "5 calls in 3 packages.", "Often followed by DB.Close (2 packages).")
     + style("Style 1: 2 of 3 packages (67%)", "DB.Put → DB.Close", "b/b.go:6", first)
     + style("Style 2: 1 of 3 packages (33%)", "DB.Put", "c/c.go:6", second)
-  expect_report(
-    [("a/a.go", a), ("b/b.go", b), ("c/c.go", c), ("c/vendor/example.com/cart/cart.go", cart)],
-    "-f DB.Put",
-    expected,
-  )
+  expect_report([a, b, c], "-f DB.Put", expected, [("c/vendor/example.com/cart/cart.go", cart)])
 }
 
 test "a later literal counts, but a call inside it is followed only there" with scenarios {
@@ -456,7 +404,7 @@ test "a later literal counts, but a call inside it is followed only there" with 
     )
     + heading("Group.Done", "1 call in 1 package.")
     + style("Style 1: 1 of 1 package (100%)", "defer Group.Done", "a/a.go:8", second)
-  expect_report([("a/a.go", a)], "-f Group.Add -f Group.Done", expected)
+  expect_report([a], "-f Group.Add -f Group.Done", expected)
 }
 
 test "three partners are shown, and an error check that isn't a step" with scenarios {
@@ -545,7 +493,7 @@ test "three partners are shown, and an error check that isn't a step" with scena
     )
     + heading("Open", "1 call in 1 package.")
     + style("Style 1: 1 of 1 package (100%)", "Open → check error → DB.Close", "b/b.go:11", third)
-  expect_report([("a/a.go", a), ("b/b.go", b)], "-f Tx.Put -f Open", expected)
+  expect_report([a, b], "-f Tx.Put -f Open", expected)
 }
 
 test "Err comes after the loop that Next drives" with scenarios {
@@ -602,5 +550,5 @@ test "Err comes after the loop that Next drives" with scenarios {
       "a/a.go:7",
       second,
     )
-  expect_report([("a/a.go", a)], "-f Iter.Err -f Iter.Next", expected)
+  expect_report([a], "-f Iter.Err -f Iter.Next", expected)
 }

@@ -49,14 +49,6 @@ pub fn clean_report(options: Str = "") -> Text {
   result.stdout.replace("\t", "  ")
 }
 
-pub const title = "# Examples of example.com/kv\n"
-
-// Returns what a report says of a function that's called once.
-pub fn lone_call(name: Str, steps: Str, origin: Str, example: Str) -> Text {
-  "\n## {name}\n\n1 call in 1 package.\n\n### Style 1: 1 of 1 package (100%)\n\n"
-    + "Steps: {steps}\n\nFrom {origin}:\n\n```go\n{example}\n```\n"
-}
-
 const paths: List<Text> = ["errors", "example.com/kv", "fmt", "io", "log", "os", "time"]
 
 fn source(path: Str, contents: [u8]) -> Source {

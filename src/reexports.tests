@@ -1,6 +1,7 @@
 // What a library re-exports is its own. These tests run the real main on a simulated machine.
 import server/scenarios { run_command, write_file }
-import ./fixtures { clean_report, lone_call, title, with_code }
+import ./fixtures { clean_report, with_code }
+import ./report_fixtures { lone_call, title }
 
 test "a call of a variable is a use, unlike a method of a public package's type" with scenarios {
   library = `

@@ -1,6 +1,7 @@
 // Which folders are packages, and under what paths. These tests run the real main.
 import server/scenarios
-import ./fixtures { clean_report, lone_call, title, with_code }
+import ./fixtures { clean_report, with_code }
+import ./report_fixtures { lone_call, title }
 
 // A file that calls Hash on line 6.
 fn hashing(package: Str, key: Str) -> Text {
