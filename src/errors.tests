@@ -1,6 +1,6 @@
 // Whole reports on callers that handle errors and clean up. These tests run the real main.
 import server/scenarios
-import ./report_fixtures { expect_report, heading, style }
+import ./report_fixtures { expect_report, heading, lone_call, style }
 
 test "an error that's dropped beside another call's isn't checked" with scenarios {
   a = `
@@ -814,4 +814,217 @@ test "an early exit's Close gives way to the usual one" with scenarios {
       second,
     )
   expect_report([a, b], "-f Open", expected)
+}
+
+test "an error is still followed after a check that sets it to nil" with scenarios {
+  a = `
+    package a
+
+    import (
+      "example.com/kv"
+      "io"
+    )
+
+    func F(db *kv.DB) error {
+      _, err := db.Get("k")
+      if err == io.EOF {
+        err = nil
+      }
+      if err != nil {
+        return err
+      }
+      return nil
+    }
+    `
+  example = `
+    import (
+      "example.com/kv"
+      "io"
+    )
+
+    func example() error {
+      var db *kv.DB // placeholder
+
+      _, err := db.Get("k")
+      if err == io.EOF {
+        err = nil
+      }
+      if err != nil {
+        return err
+      }
+      return nil
+    }
+    `
+  expect_report([a], "", lone_call("DB.Get", "DB.Get → check error", "a/a.go:9", example))
+}
+
+test "only the call's own error gets the comment" with scenarios {
+  a = `
+    package a
+
+    import (
+      "example.com/errs"
+      "example.com/kv"
+    )
+
+    func F() error {
+      db, err := kv.Open("p")
+      if err != nil {
+        return errs.Wrap(err)
+      }
+      return db.Put("k")
+    }
+    `
+  put = `
+    import "example.com/kv"
+
+    func example() error {
+      db, err := kv.Open("p")
+      if err != nil {
+        // ...
+      }
+      return db.Put("k")
+    }
+    `
+  open = `
+    import "example.com/kv"
+
+    func example() error {
+      // The source handles the error, but not all of that can be shown.
+      db, err := kv.Open("p")
+      if err != nil {
+        // ...
+      }
+      return db.Put("k")
+    }
+    `
+  expected = lone_call("DB.Put", "Open → DB.Put → return error", "a/a.go:13", put)
+    + lone_call("Open", "Open → check error → DB.Put", "a/a.go:9", open)
+  expect_report([a], "", expected)
+}
+
+test "of a run of conditional setters, only the first and the last are shown" with scenarios {
+  a = `
+    package a
+
+    import (
+      "example.com/kv"
+      "os"
+    )
+
+    func F(db *kv.DB) error {
+      err := db.Put("k")
+      if err == nil {
+        err = os.Remove("w")
+      }
+      if err == nil {
+        err = os.Remove("x")
+      }
+      if err == nil {
+        err = os.Remove("y")
+      }
+      if err == nil {
+        err = os.Remove("z")
+      }
+      if err != nil {
+        db.Close()
+        return err
+      }
+      return nil
+    }
+    `
+  example = `
+    import (
+      "example.com/kv"
+      "os"
+    )
+
+    func example() error {
+      var db *kv.DB // placeholder
+
+      err := db.Put("k")
+      if err == nil {
+        err = os.Remove("w")
+      }
+      if err == nil {
+        err = os.Remove("z")
+      }
+      if err != nil {
+        db.Close()
+        return err
+      }
+      return nil
+    }
+    `
+  steps = "DB.Put → check error → DB.Close"
+  expected =
+    lone_call("DB.Put", steps, "a/a.go:9", example, "Often followed by DB.Close (1 package).")
+  expect_report([a], "-f DB.Put", expected)
+}
+
+test "an early exit keeps its overwrite, or its call, from the check below it" with scenarios {
+  a = `
+    package a
+
+    import (
+      "example.com/kv"
+      "os"
+    )
+
+    func F(db *kv.DB, dry bool) error {
+      err := db.Put("k")
+      if dry {
+        err = os.Remove("x")
+        return nil
+      }
+      if err != nil {
+        return err
+      }
+      return nil
+    }
+    `
+  b = `
+    package b
+
+    import "example.com/kv"
+
+    func F(db *kv.DB, quick bool) (err error) {
+      if quick {
+        err = db.Close()
+        return nil
+      }
+      if err != nil {
+        return err
+      }
+      return nil
+    }
+    `
+  close = `
+    import "example.com/kv"
+
+    func example() error {
+      var err error // placeholder
+      var db *kv.DB // placeholder
+
+      err = db.Close()
+      _ = err
+      return nil
+    }
+    `
+  put = `
+    import "example.com/kv"
+
+    func example() error {
+      var db *kv.DB // placeholder
+
+      err := db.Put("k")
+      if err != nil {
+        return err
+      }
+      return nil
+    }
+    `
+  expected = lone_call("DB.Close", "DB.Close", "b/b.go:7", close)
+    + lone_call("DB.Put", "DB.Put → check error", "a/a.go:9", put)
+  expect_report([a, b], "", expected)
 }

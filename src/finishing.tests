@@ -1,6 +1,6 @@
 // Whole reports on callers that finish the job that a method starts. These tests run the real main.
 import server/scenarios
-import ./report_fixtures { expect_report, heading, style }
+import ./report_fixtures { expect_report, heading, lone_call, style }
 
 test "a lock's example unlocks, and an early exit's Unlock gives way to the usual one"
     with scenarios {
@@ -551,4 +551,35 @@ test "Err comes after the loop that Next drives" with scenarios {
       second,
     )
   expect_report([a], "-f Iter.Err -f Iter.Next", expected)
+}
+
+test "a partner's argument of a private type is defined above the call" with scenarios {
+  a = `
+    package a
+
+    import "example.com/kv"
+
+    func F(db *kv.DB) {
+      t := kv.NewToken()
+      db.Put("k")
+      println("put")
+      db.Sign(t)
+    }
+    `
+  example = `
+    import "example.com/kv"
+
+    func example() {
+      var db *kv.DB // placeholder
+
+      t := kv.NewToken()
+      db.Put("k")
+      // ...
+      db.Sign(t)
+    }
+    `
+  token = `package kv; type token struct{}; func NewToken() token; func (*DB) Sign(t token) {}`
+  partners = "Often followed by DB.Sign (1 package)."
+  expected = lone_call("DB.Put", "DB.Put → DB.Sign", "a/a.go:7", example, partners)
+  expect_report([a], "-f DB.Put", expected, [("kv/token.go", token)])
 }

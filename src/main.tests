@@ -1,6 +1,7 @@
 // These tests run the real main on a simulated machine.
 import server/scenarios { CommandResult, run_command, write_file }
 import ./fixtures { clean_report, with_code }
+import ./report_fixtures { lone_call, title, with_callers }
 
 fn refusal(message: Str) -> CommandResult {
   CommandResult { exit_code: 2, stderr: "usage-picker: {message}\n" }
@@ -537,4 +538,91 @@ test "an error that's wrapped in an if's header is checked" with scenarios {
 
     """
   with_code([("a/a.go", checks), ("b/b.go", drops)], () => expect clean_report() == expected)
+}
+
+test "the report on one function is printed even if another has no calls" with scenarios {
+  a = `
+    package a
+
+    import "example.com/kv"
+
+    type key string
+
+    const prefix = "user/"
+
+    func F(k key) int {
+      return kv.Hash(prefix + string(k))
+    }
+    `
+  example = `
+    import "example.com/kv"
+
+    // Types of the calling package: key.
+    func example() int {
+      const prefix = "user/"
+      var k key // placeholder
+
+      return kv.Hash(prefix + string(k))
+    }
+    `
+  with_callers([a], [], () => {
+    result = run_command("code --function Hash --function DB.Get")
+    expect result.stdout.replace("\t", "  ")
+      == title + lone_call("Hash", "Hash", "a/a.go:10", example)
+    expect result.exit_code == 1 and result.stderr.contains("DB.Get")
+  })
+}
+
+test "a package that only lends a constant can tie for the library" with scenarios {
+  a = `
+    package a
+
+    import (
+      "example.com/kv"
+      "example.com/other"
+    )
+
+    func F() {
+      kv.Hash(other.Key)
+    }
+    `
+  other: List<(Text, Text)> = [
+    ("other/go.mod", "module example.com/other"),
+    ("other/other.go", `package other; const Key = "k"`),
+  ]
+  with_callers([a], other, () => {
+    expect run_command("code") == refusal(
+      "example.com/kv and example.com/other have as many importers: choose one with --library"
+    )
+  })
+}
+
+test "an argument from a missing package is a guessed placeholder, with a warning" with scenarios {
+  a = `
+    package a
+
+    import (
+      "example.com/config"
+      "example.com/kv"
+    )
+
+    func F() int {
+      return kv.Hash(config.Name())
+    }
+    `
+  example = `
+    import "example.com/kv"
+
+    func example() int {
+      var key string // placeholder (guessed type)
+
+      return kv.Hash(key)
+    }
+    `
+  with_callers([a], [], () => {
+    result = run_command("code --library example.com/kv")
+    expect result.stdout.replace("\t", "  ")
+      == title + lone_call("Hash", "Hash", "a/a.go:9", example)
+    expect result.exit_code == 0 and result.stderr.contains("example.com/config")
+  })
 }
