@@ -9,20 +9,20 @@ fn Trimmer.choose_usual_calls(edit self, variable: Size) -> List<Size> {
   var chosen = List<Size>()
   calls = @method_calls(variable).filter(each => not @shown_operations.has(each.operation.name))
   for _, same in calls.group_by(each => (each.operation.name, each.operation.receiver else [])) {
-    at = same.find_where(each => @can_show(each.statement)) else continue
+    at = same.find_where(each => @can_be_usual(each.statement)) else continue
     exit = @exits_around(same[at].statement).first() else continue
 
     // The usual call may still be in an exit, if that's around the first one.
     later = same[at + 1..].filter(each => {
       @exits_around(each.statement)
           .all(other => other != exit and @is_within(same[at].statement, other))
-        and @can_show(each.statement)
+        and @can_be_usual(each.statement)
     })
 
     usual = later.min_by(
       each => (@exits_around(each.statement).size, not @is_in_line(each.statement))
     ) else continue
-    _ = @bring(usual.statement)
+    _ = @keep(usual.statement, :full)
     chosen.push(usual.statement)
     for each in same {
       if each.statement < usual.statement { @displaced[each.operation.offset] = each.statement }
@@ -58,8 +58,8 @@ fn Trimmer.method_calls(self, variable: Size) -> List<MethodCall> {
   calls
 }
 
-fn Trimmer.can_show(self, statement: Size) -> Bool {
-  not @misleads(statement) and @can_bring(statement)
+fn Trimmer.can_be_usual(self, statement: Size) -> Bool {
+  not @misleads(statement) and @can_keep(statement)
 }
 
 // Returns the blocks that end by leaving, and have this statement but not the call, innermost
@@ -79,7 +79,7 @@ fn Trimmer.exits_around(self, statement: Size) -> List<Size> {
 fn Trimmer.keep_displaced(edit self, block: Size) {
   for statement in @displaced.values() {
     if block == (@exits_around(statement).first() else @function.statements[statement].block) {
-      @add_filler(statement)
+      @keep_as_filler(statement)
     }
   }
 }

@@ -56,7 +56,7 @@ fn Trimmer.follow_error(edit self, error: Size) {
     if mention.reads_first and (is_first or is_check or statement.kind == :returning) {
       is_visible = not mention.is_hidden or survey.mention(error, at)?.reads_first == true
       @handlers.push(Handler { statement: at, error, is_check, is_visible })
-      if is_first and is_visible { _ = @keep(at) }  // The others wait for round_off.
+      if is_first and is_visible { _ = @keep(at, :bare) }  // The others wait for round_off.
       if is_check or not is_in_check {
         step = control_step(statement.kind, Outcome.of_error(mention.tests))
         @add_step(at, step else "pass error on")
@@ -110,5 +110,5 @@ fn Trimmer.has_hollow_branch(self, check: Size) -> Bool {
 }
 
 fn Trimmer.is_lost(self, statement: Size) -> Bool {
-  not @kept.has(statement) and not @can_bring(statement)
+  not @kept.has(statement) and not @can_keep(statement)
 }

@@ -66,15 +66,15 @@ fn Trimmer.follow_value(edit self, variable: Size) {
       is_test = kind == :branch and @results_of(statement).is_empty()
       control = if is_test or kind == :looping { control_step(kind, :value) } else { none }
       if @uses_library(statement) {
-        if @is_new(statement) { _ = @show(statement) }
+        if @is_new(statement) { _ = @keep_as_step(statement) }
       } else if kind == :deferred {
         is_displaced =
           @function.statements[statement].operations.any(each => @displaced.has(each.offset))
-        has_cleanup = has_cleanup or (not is_displaced and @show(statement))
+        has_cleanup = has_cleanup or (not is_displaced and @keep_as_step(statement))
       } else if is_first and control is some(step) {
-        if @keep(statement) { @add_step(statement, step) }
+        if @keep(statement, :bare) { @add_step(statement, step) }
       } else if is_first and survey.clarity[statement] == :plain and @is_near(statement) {
-        _ = @keep(statement)
+        _ = @keep(statement, :bare)
       }
 
       is_first = false
@@ -83,7 +83,7 @@ fn Trimmer.follow_value(edit self, variable: Size) {
     if mention.replaces { break }
   }
 
-  for statement in usual_calls { _ = @show(statement) }
+  for statement in usual_calls { _ = @keep_as_step(statement) }
 }
 
 // Whether the statement can be kept without any more around it.
@@ -98,7 +98,7 @@ fn Trimmer.round_off(edit self) {
   // These come last, since a block that already shows something isn't filled.
   done = @kept.size
   for handler in copy @handlers {
-    if handler.is_visible { _ = @bring(handler.statement) }
+    if handler.is_visible { _ = @keep(handler.statement, :full) }
   }
 
   @round_off_from(done)
@@ -130,7 +130,7 @@ fn Trimmer.keep_error_check(edit self, statement: Size) {
     if check.block != source.block or check.kind != :branch or not next.reads_first { continue }
 
     // One check that wraps its error doesn't bring another, since there may be any number.
-    if not (next.replaces and source.kind == :branch) { @keep_late(next.statement) }
+    if not (next.replaces and source.kind == :branch) { _ = @keep(next.statement, @support_so_far) }
   }
 }
 
@@ -140,11 +140,11 @@ fn Trimmer.fill(edit self, block: Block, errors: [Size]) {
   is_empty = not block.statements.any(each => @kept.has(each))
   if block.kind is :clauses | :elements {
     if not is_empty { return }
-    for each in block.statements.first_items(sample_size) { @add_filler(each) }
+    for each in block.statements.first_items(sample_size) { @keep_as_filler(each) }
     return
   }
 
-  if @function.statements[last].is_exit() { @add_filler(last) }
+  if @function.statements[last].is_exit() { @keep_as_filler(last) }
   if not is_empty { return }
 
   // An error check shows what's done with the error. Any other block shows itself if it's tiny.
@@ -153,17 +153,8 @@ fn Trimmer.fill(edit self, block: Block, errors: [Size]) {
   })
 
   if report is some(statement) and @function.statements[statement].kind == :simple {
-    @add_filler(statement)
+    @keep_as_filler(statement)
   } else if block.statements.size == 1 and @survey.clarity[last] == :plain {
-    @add_filler(last)
+    @keep_as_filler(last)
   }
-}
-
-fn Trimmer.add_filler(edit self, statement: Size) {
-  if not @misleads(statement) { @keep_late(statement) }
-}
-
-// What rounds off a partner or a loop mustn't cost the call its example, any more than they may.
-fn Trimmer.keep_late(edit self, statement: Size) {
-  _ = if @has_brought { @bring(statement) } else { @keep(statement) }
 }

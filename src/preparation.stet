@@ -39,7 +39,7 @@ fn Trimmer.show_history(edit self, variable: Size, user: Size, is_direct: Bool) 
     if starts_afresh {
       is_origin_stale = true
     } else if @uses_library(statement) {
-      if @is_new(statement) and @show(statement) { shown.push(statement) }
+      if @is_new(statement) and @keep_as_step(statement) { shown.push(statement) }
     } else if mention.writes {
       plain_changes.push(statement)
     }
@@ -47,12 +47,16 @@ fn Trimmer.show_history(edit self, variable: Size, user: Size, is_direct: Bool) 
 
   first = origin else return shown
   if @function.symbols[variable].declaration is none {
-    if @show_anyway(first) { shown.push(first) }  // It can't be a placeholder.
+    // It can't be a placeholder, so its origin is kept even if that would mislead.
+    if @keep(first, :bare) {
+      @add_steps(first, @function.statements[first].operations)
+      shown.push(first)
+    }
   } else if @is_new(first) and not is_origin_stale {
-    if @show(first) { shown.push(first) }
+    if @keep_as_step(first) { shown.push(first) }
   } else if is_direct and not is_origin_stale and @is_simple_story(first, plain_changes) {
     for statement in [first] + plain_changes {
-      if @show(statement) { shown.push(statement) }
+      if @keep_as_step(statement) { shown.push(statement) }
     }
   }
 

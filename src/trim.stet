@@ -2,7 +2,7 @@
 //
 // The statement that holds the call is its anchor. The statements that enclose the anchor are left
 // out unless they matter, and what's kept from inside them moves up to the example's top level.
-part preparation, handling, failure, exits, sequel, setters
+part keeping, preparation, handling, failure, exits, sequel, setters
 
 import ./flow { Call }
 import ./outline { Block, Function, Offset, Operation, StatementKind }
@@ -31,7 +31,9 @@ type Trimmer {
   // The calls in early exits that give way to a later one: each one's offset, and its statement.
   displaced: Map<Offset, Size> = Map(),
   handlers: List<Handler> = [],
-  has_brought: Bool = false,  // Whether `bring` has added anything.
+  // The most that any statement has been kept with, which is what rounding off then uses. So what
+  // rounds off a partner or a loop can't cost the call its example, any more than they can.
+  support_so_far: Support = :bare,
 }
 
 // `call` is one of the operations of the statement `anchor`.
@@ -130,42 +132,6 @@ fn Trimmer.is_in_line(self, statement: Size) -> Bool {
   @top_of(statement) == statement and not @is_elsewhere(statement)
 }
 
-// Keeps a statement, and the ones that it needs around it. Returns false, and keeps nothing, if
-// any of those can't be shown.
-fn Trimmer.keep(edit self, statement: Size) -> Bool {
-  needed = @surroundings(statement)
-  if needed.any(each => not @kept.has(each) and @survey.clarity[each] == :unshowable) {
-    return false
-  }
-
-  setters = needed
-    .filter(each => not @kept.has(each))
-    .flat_map(each => @setters_for(each, Set.of(needed), is_wanted: true))
-  if not setters.all(each => @kept.has(each) or needed.has(each)) { return @bring(statement) }
-  @kept.extend(needed)
-  true
-}
-
-fn Trimmer.surroundings(self, statement: Size) -> List<Size> {
-  var needed = List<Size>()
-  @add_surroundings(statement, edit needed)
-  if @function.statements[statement].kind is :jump(target) {
-    @add_surroundings(target, edit needed)
-  }
-
-  needed
-}
-
-fn Trimmer.add_surroundings(self, statement: Size, edit needed: List<Size>) {
-  needed.push(statement)
-
-  // Inside a statement that's kept, the call stays as deep as it was.
-  if @path.find(statement) is some(at) { needed.extend(@path[..at]) }
-  if @top_of(statement) != statement or @function.is_part(statement) {
-    @add_surroundings(@function.parent(statement) else panic("it's nested"), edit needed)
-  }
-}
-
 fn Trimmer.uses_library(self, statement: Size) -> Bool {
   @function.statements[statement].operations.any(each => each.is_library)
 }
@@ -176,17 +142,6 @@ fn Trimmer.is_new(self, statement: Size) -> Bool {
   @function.statements[statement].operations.any(each => {
     each.is_library and not @shown_operations.has(each.name) and not @displaced.has(each.offset)
   })
-}
-
-// Keeps a statement and makes steps of its operations, unless it would mislead.
-fn Trimmer.show(edit self, statement: Size) -> Bool {
-  not @misleads(statement) and @show_anyway(statement)
-}
-
-fn Trimmer.show_anyway(edit self, statement: Size) -> Bool {
-  if not @keep(statement) { return false }
-  @add_steps(statement, @function.statements[statement].operations)
-  true
 }
 
 fn Trimmer.add_steps(edit self, statement: Size, operations: [Operation]) {
