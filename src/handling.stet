@@ -1,8 +1,5 @@
-// Follows a call's results on to the statements that handle them, and rounds off what's been kept.
+// Follows a call's results on to the statements that handle them.
 part of trim
-
-// How many of a switch's cases, or of a long literal's elements, give an idea of the rest.
-const sample_size = 3
 
 fn Trimmer.handle(edit self, call: Operation) {
   function = @function
@@ -89,72 +86,4 @@ fn Trimmer.follow_value(edit self, variable: Size) {
 // Whether the statement can be kept without any more around it.
 fn Trimmer.is_near(self, statement: Size) -> Bool {
   @is_in_line(statement) or (@function.parent(statement) is some(parent) and @kept.has(parent))
-}
-
-// Gives each kept statement its error check, and enough of its blocks to make sense.
-fn Trimmer.round_off(edit self) {
-  @round_off_from(0)
-
-  // These come last, since a block that already shows something isn't filled.
-  done = @kept.size
-  for handler in copy @handlers {
-    if handler.is_visible { _ = @keep(handler.statement, :full) }
-  }
-
-  @round_off_from(done)
-}
-
-fn Trimmer.round_off_from(edit self, start: Size) {
-  // Statements that this keeps are added to the end of the set, and so get their own turn.
-  var done: Int = start
-  while done < @kept.size {
-    statement = @kept.key_at(done)
-    done += 1
-    @keep_error_check(statement)
-    function = @function
-    errors = @errors_in(statement)
-    for piece in function.statements[statement].pieces {
-      :block(block) = piece else continue
-      @keep_displaced(block)
-      @fill(function.blocks[block], errors)
-    }
-  }
-}
-
-fn Trimmer.keep_error_check(edit self, statement: Size) {
-  for variable in @results_of(statement) {
-    if not @function.symbols[variable].is_error { continue }
-    next = @survey.after(variable, statement).first() else continue
-    check = @function.statements[next.statement]
-    source = @function.statements[statement]
-    if check.block != source.block or check.kind != :branch or not next.reads_first { continue }
-
-    // One check that wraps its error doesn't bring another, since there may be any number.
-    if not (next.replaces and source.kind == :branch) { _ = @keep(next.statement, @support_so_far) }
-  }
-}
-
-// `errors` is the error variables that the block's own statement names.
-fn Trimmer.fill(edit self, block: Block, errors: [Size]) {
-  last = block.statements.last() else return
-  is_empty = not block.statements.any(each => @kept.has(each))
-  if block.kind is :clauses | :elements {
-    if not is_empty { return }
-    for each in block.statements.first_items(sample_size) { @keep_as_filler(each) }
-    return
-  }
-
-  if @function.statements[last].is_exit() { @keep_as_filler(last) }
-  if not is_empty { return }
-
-  // An error check shows what's done with the error. Any other block shows itself if it's tiny.
-  report = block.statements.first_where(each => {
-    errors.any(error => @survey.mention(error, each) is not none)
-  })
-
-  if report is some(statement) and @function.statements[statement].kind == :simple {
-    @keep_as_filler(statement)
-  } else if block.statements.size == 1 and @survey.clarity[last] == :plain {
-    @keep_as_filler(last)
-  }
 }

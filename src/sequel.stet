@@ -19,7 +19,7 @@ fn Trimmer.choose_sequel(edit self, candidates: [Partner]) {
 fn Trimmer.show_sequel(edit self) {
   sequel = copy @sequel
   @show_calls(sequel)
-  for call in sequel { @bring_error_check(call) }
+  for call in sequel { @keep_partners_check(call) }
 }
 
 // Shows the loop, such as `for it.Next()`, whose method has this call as a partner.
@@ -45,19 +45,6 @@ fn Trimmer.show_calls(edit self, calls: [Call]) {
     @add_steps(statement, function.statements[statement].operations.filter(operation => {
       calls.any(each => each.offset == operation.offset)
     }))
-  }
-}
-
-// The check may be outside the partner's block, as after `if err == nil { err = tx.Commit() }`.
-fn Trimmer.bring_error_check(edit self, call: Call) {
-  function = @function
-  survey = @survey
-  if function.statements[call.statement].kind == :branch { return }  // It checks that itself.
-  for variable in @results_of(call.statement) {
-    if not function.symbols[variable].is_error { continue }
-    later = survey.after(variable, call.statement)
-    next = later.first_where(each => call.can_reach(function, each.statement)) else continue
-    if @is_check(next) { _ = @keep(next.statement, :full) }
   }
 }
 

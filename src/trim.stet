@@ -2,7 +2,7 @@
 //
 // The statement that holds the call is its anchor. The statements that enclose the anchor are left
 // out unless they matter, and what's kept from inside them moves up to the example's top level.
-part keeping, preparation, handling, failure, exits, sequel, setters
+part keeping, preparation, handling, failure, exits, sequel, setters, rounding
 
 import ./flow { Call }
 import ./outline { Block, Function, Offset, Operation, StatementKind }
