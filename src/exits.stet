@@ -37,7 +37,7 @@ fn Trimmer.choose_usual_calls(edit self, variable: Size) -> List<Size> {
 fn Trimmer.method_calls(self, variable: Size) -> List<MethodCall> {
   function = @function
   survey = @survey
-  var calls = List<MethodCall>(), ahead = survey.flow.reach_of(function, @anchor)
+  var calls = List<MethodCall>(), ahead = survey.reach_after(function, @anchor)
   for mention in survey.after(variable, @anchor) {
     statement = function.statements[mention.statement]
     if ahead.ends_before(statement) { break }
@@ -51,7 +51,7 @@ fn Trimmer.method_calls(self, variable: Size) -> List<MethodCall> {
     }
 
     if mention.replaces {
-      ahead.remove(survey.flow.reach_of(function, mention.statement))
+      ahead.remove(survey.reach_after(function, mention.statement))
     }
   }
 

@@ -36,7 +36,7 @@ fn Trimmer.follow_error(edit self, error: Size) {
   survey = @survey
   anchor = function.statements[@anchor]
   mentions = survey.in_source_from(error, @anchor)
-  var ahead = survey.flow.reach_of(function, @anchor)
+  var ahead = survey.reach_after(function, @anchor)
   var is_first = anchor.kind != :branch  // A branch checks the error of a call in its header.
   var check_end: Offset = if is_first { 0 } else { anchor.end }
   for mention in mentions[1..] {
@@ -70,7 +70,7 @@ fn Trimmer.follow_error(edit self, error: Size) {
     if mention.replaces and is_in_check and not statement.has_call {
       ahead.skip_block(function, statement.block)
     } else if mention.replaces or mention.compares_nil {
-      ahead.remove(survey.flow.reach_of(function, if mention.compares_nil { whole } else { at }))
+      ahead.remove(survey.reach_after(function, if mention.compares_nil { whole } else { at }))
     }
   }
 }

@@ -54,7 +54,8 @@ fn Trimmer.keep_check_below(edit self, statement: Size) {
 fn Trimmer.keep_partners_check(edit self, call: Call) {
   function = @function
   if function.statements[call.statement].kind == :branch { return }  // It checks that itself.
-  for mention in @first_checks(call.statement, later => call.can_reach(function, later)) {
+  ahead = call.reach(function)
+  for mention in @first_checks(call.statement, later => ahead.has(function.statements[later])) {
     _ = @keep(mention.statement, :full)
   }
 }

@@ -53,7 +53,7 @@ fn Trimmer.setters_of(self, error: Size, check: Size, is_wanted: Bool) -> List<S
 
     always_runs = @is_in_line(setter) or @is_within(check, function.statements[setter].block)
     if always_runs and (not mention.reads_first or setter == @anchor) {
-      if not @leads_to(setter, check) { continue }
+      if not @can_run_after(check, setter) { continue }
 
       // With a nearer one shown, the first of all can be left to a placeholder.
       if at > 0 or setters.is_empty() { setters.push(setter) }
@@ -70,7 +70,7 @@ fn Trimmer.setters_of(self, error: Size, check: Size, is_wanted: Bool) -> List<S
       not has_nearest
     }
 
-    if is_needed and @leads_to(setter, check) {
+    if is_needed and @can_run_after(check, setter) {
       setters.push(setter)
       has_nearest = not carries_on
     }
@@ -79,8 +79,8 @@ fn Trimmer.setters_of(self, error: Size, check: Size, is_wanted: Bool) -> List<S
   setters
 }
 
-fn Trimmer.leads_to(self, first: Size, second: Size) -> Bool {
-  @survey.flow.reach_of(@function, first).has(@function.statements[second])
+fn Trimmer.can_run_after(self, later: Size, earlier: Size) -> Bool {
+  @survey.reach_after(@function, earlier).has(@function.statements[later])
 }
 
 fn Trimmer.errors_in(self, statement: Size) -> List<Size> {

@@ -1,6 +1,7 @@
 // Facts about a function's statements that are worked out once, and shared by all of its calls.
 import ./flow { Flow }
 import ./outline { Function, Piece, Role, Symbol }
+import ./reach { Jumps, Reach }
 
 // How one statement uses one variable, not counting the statements inside it.
 pub data Mention {
@@ -25,6 +26,7 @@ pub type Survey {
   pub readonly mentions: List<List<Mention>>,  // For each symbol, in source order.
   pub readonly clarity: List<Clarity>,         // For each statement.
   pub readonly flow: Flow,
+  jumps: Jumps,
   // Like `mentions`, but with those that are hidden, and those of variables of no known type.
   source_mentions: List<List<Mention>>,
 }
@@ -56,7 +58,7 @@ pub fn Survey.of(function: Function) -> Survey {
     }
   })
 
-  Survey { mentions, source_mentions, clarity, flow: Flow.of(function) }
+  Survey { mentions, source_mentions, clarity, flow: Flow.of(function), jumps: Jumps.of(function) }
 }
 
 fn note(edit mentions: List<Mention>, statement: Size, role: Role, is_hidden: Bool = false) {
@@ -110,4 +112,8 @@ pub fn Survey.in_source_from(self, symbol: Size, statement: Size) -> [Mention] {
 pub fn Survey.mention(self, symbol: Size, statement: Size) -> Mention? {
   next = try @mentions[symbol].get(@before(symbol, statement).size)
   if next.statement == statement { next } else { none }
+}
+
+pub fn Survey.reach_after(self, function: Function, statement: Size) -> Reach {
+  Reach.after_statement(function, statement, @jumps)
 }
