@@ -17,7 +17,7 @@ fn Trimmer.handle(edit self, call: Operation) {
   is_unused = values.is_empty() and chain.any(each => each.error == :dropped)
   if failing is none
       and not (is_unused and statement.kind == :branch)
-      and control_step(statement.kind, :value) is some(step) {
+      and value_step(statement.kind) is some(step) {
     @add_step(@anchor, step)
   }
 
@@ -31,21 +31,11 @@ fn Trimmer.results_of(self, statement: Size) -> List<Size> {
   })
 }
 
-// What a statement gets from a call.
-type Outcome = value | error | tested_error
-
-fn Outcome.of_error(is_tested: Bool) -> Outcome {
-  if is_tested { :tested_error } else { :error }
-}
-
-// The step, if any, that a statement of this kind takes with it.
-table control_step(kind: StatementKind, outcome: Outcome) -> Str? {
-  :looping   | _             => "loop"
-  _          | :tested_error => "check error"
-  :branch    | :error        => "check error"
-  :returning | :error        => "return error"
-  :branch    | :value        => "test result"
-  _          | _             => none
+// The step, if any, that a statement of this kind takes with a result that isn't an error.
+table value_step(kind: StatementKind) -> Str? {
+  :looping => "loop"
+  :branch  => "test result"
+  else     => none
 }
 
 // Shows each new thing that the library does with a value, how it's cleaned up, and its first use.
@@ -61,7 +51,7 @@ fn Trimmer.follow_value(edit self, variable: Size) {
 
       // `if err := use(value); err != nil` tests the outcome of that use, and not the value.
       is_test = kind == :branch and @results_of(statement).is_empty()
-      control = if is_test or kind == :looping { control_step(kind, :value) } else { none }
+      control = if is_test or kind == :looping { value_step(kind) } else { none }
       if @uses_library(statement) {
         if @is_new(statement) { _ = @keep_as_step(statement) }
       } else if kind == :deferred {

@@ -145,6 +145,10 @@ pub fn Symbol.is_unwritable(self) -> Bool {
 // Whether control never passes from this statement to the next.
 pub fn Statement.is_exit(self) -> Bool { @kind is :returning | :stopping | :jump(_) | :far_jump(_) }
 
+// Whether the statement checks an error that it reads. It does if that's in a condition, or
+// anywhere in the header of a branch.
+pub fn Statement.checks_error(self, is_tested: Bool) -> Bool { is_tested or @kind == :branch }
+
 // Returns the statement that this one is directly inside.
 pub fn Function.parent(self, statement: Size) -> Size? {
   @blocks[@statements[statement].block].owner

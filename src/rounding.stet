@@ -66,7 +66,7 @@ fn Trimmer.first_checks(self, statement: Size, counts: fn(Size) -> Bool) -> List
   @results_of(statement).filter_map(variable => {
     if not @function.symbols[variable].is_error { return none }
     next = try @survey.after(variable, statement).first_where(each => counts(each.statement))
-    if @is_check(next) { next } else { none }
+    if next.is_check(@function) { next } else { none }
   })
 }
 

@@ -61,8 +61,8 @@ fn Trimmer.setters_of(self, error: Size, check: Size, is_wanted: Bool) -> List<S
     }
 
     // A link that's only there for another check doesn't bring a third. There may be any number.
-    is_in_check =
-      @is_check(mention) or (function.parent(setter) is some(parent) and @checks(parent, error))
+    is_in_check = mention.is_check(@function)
+      or (function.parent(setter) is some(parent) and @checks(parent, error))
     carries_on = mention.reads_first or is_in_check
     is_needed = if carries_on {
       setters.is_empty() and (is_wanted or not (is_link and is_in_check))
@@ -93,11 +93,7 @@ fn Trimmer.sets(self, statement: Size, error: Size) -> Bool {
 
 // Whether the statement checks the error that it finds in this variable.
 fn Trimmer.checks(self, statement: Size, error: Size) -> Bool {
-  @survey.mention(error, statement) is some(mention) and @is_check(mention)
-}
-
-fn Trimmer.is_check(self, mention: Mention) -> Bool {
-  mention.reads_first and (mention.tests or @function.statements[mention.statement].kind == :branch)
+  @survey.mention(error, statement) is some(mention) and mention.is_check(@function)
 }
 
 // Of a variable's mentions after a statement, returns those that are inside it.

@@ -16,6 +16,11 @@ pub data Mention {
   is_hidden: Bool = false,  // A guessed placeholder stands for some of it.
 }
 
+// Whether the statement checks the error that it finds in the variable.
+pub fn Mention.is_check(self, function: Function) -> Bool {
+  @reads_first and function.statements[@statement].checks_error(@tests)
+}
+
 // How well a statement would read in an example, from best to worst.
 pub type Clarity =
   | plain

@@ -2,8 +2,9 @@
 //
 // The statement that holds the call is its anchor. The statements that enclose the anchor are left
 // out unless they matter, and what's kept from inside them moves up to the example's top level.
-part keeping, preparation, handling, failure, exits, sequel, setters, rounding
+part keeping, preparation, handling, exits, sequel, rounding, error_steps, setters, error_gaps
 
+import ./error_trail { Reader, Trail }
 import ./flow { Call }
 import ./outline { Block, Function, Offset, Operation, StatementKind }
 import ./partners { Partner, Partners }
