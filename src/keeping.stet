@@ -56,7 +56,7 @@ fn Trimmer.is_unshowable(self, statement: Size) -> Bool {
 fn Trimmer.lack_setters(self, wanted: [Size]) -> Bool {
   wanted.any(each => {
     not @kept.has(each)
-      and @setters_for(each, Set.of(wanted), is_wanted: true)
+      and @setters_for(each, Set.of(wanted), :own_sake)
         .any(setter => not @kept.has(setter) and not wanted.has(setter))
   })
 }
@@ -73,10 +73,8 @@ fn Trimmer.with_full_support(self, wanted: [Size]) -> Set<Size>? {
     if @is_unshowable(user) { return none }
 
     // A check that's only here as support gets fewer setters, or it could draw in a whole run.
-    for setter in @setters_for(user, needed, is_wanted: wanted.has(user)) {
-      needed.extend(@surroundings(setter))
-    }
-
+    purpose: Purpose = if wanted.has(user) { :own_sake } else { :support }
+    for setter in @setters_for(user, needed, purpose) { needed.extend(@surroundings(setter)) }
     needed.extend(try @definitions_for(user))
   }
 

@@ -2,7 +2,7 @@
 //
 // The statement that holds the call is its anchor. The statements that enclose the anchor are left
 // out unless they matter, and what's kept from inside them moves up to the example's top level.
-part keeping, preparation, handling, exits, sequel, rounding, error_steps, setters, error_gaps
+part keeping, preparation, handling, exits, sequel, rounding, error_steps, error_setters, error_gaps
 
 import ./error_trail { Reader, Trail }
 import ./flow { Call }
@@ -130,7 +130,7 @@ fn Trimmer.is_elsewhere(self, statement: Size) -> Bool {
 
 // Whether the statement runs whenever the call does, jumps aside.
 fn Trimmer.is_in_line(self, statement: Size) -> Bool {
-  @top_of(statement) == statement and not @is_elsewhere(statement)
+  @open_blocks.has(@function.statements[statement].block) and not @is_elsewhere(statement)
 }
 
 fn Trimmer.uses_library(self, statement: Size) -> Bool {
