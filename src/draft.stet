@@ -1,5 +1,5 @@
 // Makes an excerpt into Go source that stands by itself, with its imports and placeholders.
-import ./excerpt { Excerpt }
+import ./excerpt { Cut, Excerpt }
 import ./names { Names, were_alike }
 import ./outline { Function, Piece, Symbol }
 import ./placeholders { Placeholder }
@@ -39,11 +39,11 @@ spec fn Plan.is_sound(self, symbols: [Symbol]) -> Bool {
 }
 
 // Returns none if a variable needs a placeholder, and its type can't be written.
-fn Plan.of(function: Function, kept: Set<Size>, hides_handling_of: Size?) -> Plan? {
+fn Plan.of(function: Function, cut: Cut) -> Plan? {
   claim if result is some(plan) { plan.is_sound(function.symbols) }
 
   symbols = function.symbols
-  excerpt = Excerpt.of(function, kept, hides_handling_of)
+  excerpt = Excerpt.of(function, cut)
   variables = placeholders.needed_by(symbols, excerpt.body) catch _ { return none }
 
   var used = List<Size>(), seen = Set<Size>()
@@ -85,16 +85,16 @@ fn Plan.ending(self, follows_declarations: Bool) -> Text {
 }
 
 // Returns none if the statements name something that can't be declared.
-pub fn Draft.of(function: Function, kept: Set<Size>, hides_handling_of: Size? = none) -> Draft? {
+pub fn Draft.of(function: Function, cut: Cut) -> Draft? {
   // The source ends with the placeholders and the statements of a sound plan.
   claim if result is some(draft) {
-    Plan.of(function, kept, hides_handling_of) is some(plan)
+    Plan.of(function, cut) is some(plan)
       and plan.is_sound(function.symbols)
       and any at in 0..=draft.source.size { plan.is_ending(draft.source.bytes[at..]) }
   }
 
   symbols = function.symbols
-  plan = try Plan.of(function, kept, hides_handling_of)
+  plan = try Plan.of(function, cut)
   Plan { excerpt, variables, used, names } = plan
   var imports = List<Text>(), own_types = List<Text>(), type_parameters = List<Text>()
   var declarations = "", local_types = ""
@@ -145,7 +145,7 @@ pub fn Draft.of(function: Function, kept: Set<Size>, hides_handling_of: Size? = 
     own_types,
     unfamiliar_count,
     guess_count,
-    hides_handling: hides_handling_of is not none,
+    hides_handling: cut.hides_handling_of is not none,
     loose_ends,
   }
 }

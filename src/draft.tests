@@ -5,7 +5,7 @@ import ./usage
 // Makes an example of the statements at these positions, counting in source order.
 fn example_of(kept: [Size], code: Str) -> Text? {
   var checker = Checker.new()
-  draft = try Draft.of(outline_of(edit checker, code), Set.of(kept))
+  draft = try Draft.of(outline_of(edit checker, code), Cut { kept })
   checker.format(draft.source, "app", draft.own_types).replace("\t", "  ").trim_end()
 }
 
@@ -278,7 +278,7 @@ test "each name keeps its variable and its type, whatever is left out" (steps: L
   (code, kept) = generate(steps)
   var checker = Checker.new()
   function = outline_of(edit checker, code)
-  drafts = [Draft.of(function, Set.of(kept))]
+  drafts = [Draft.of(function, Cut { kept })]
     + usage.usages_in("app", function, [], Map()).map(each => each.draft?.value)
   for each_draft in drafts {
     draft = each_draft else panic("every type here can be written: {code}")

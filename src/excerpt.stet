@@ -1,6 +1,13 @@
 // Strings some of a function's statements together as the body of a new function.
 import ./outline { Function, Piece, Results }
 
+// What an example takes from its function. Two calls with one cut have one example.
+pub data Cut {
+  kept: List<Size>,  // The statements, in source order. There's at least one.
+  // The call's statement, if the source does something with its error that can't be shown.
+  hides_handling_of: Size? = none,
+}
+
 pub data Excerpt {
   body: List<Piece>,  // It has no :block pieces.
   results: List<Piece>,
@@ -11,46 +18,38 @@ pub data Excerpt {
 
 type Builder {
   function: read Function,
-  kept: read Set<Size>,
-  hides_handling_of: Size?,
+  cut: read Cut,
+  kept: read Set<Size>,       // The cut's statements, for looking up.
   marked: Set<Size> = Set(),  // The top-level statements that have `// ...` above them.
   read_symbols: Set<Size> = Set(),
   pieces: List<Piece> = [],
   unread_count: Size = 0,
 }
 
-// A kept statement whose parent isn't kept moves to the top level. `kept` can't be empty.
-// `hides_handling_of` is a statement whose error is handled by code that can't all be shown.
-pub fn Excerpt.of(function: Function, kept: Set<Size>, hides_handling_of: Size?) -> Excerpt {
-  var builder = Builder { function, kept, hides_handling_of }
-  statements = kept.keys().sorted()
-  for statement in statements {
+// A kept statement whose parent isn't kept moves to the top level.
+pub fn Excerpt.of(function: Function, cut: Cut) -> Excerpt {
+  kept = Set.of(cut.kept)
+  var builder = Builder { function, cut, kept }
+  for statement in cut.kept {
     for piece in function.statements[statement].pieces {
       :name(symbol, role) = piece else continue
       if role.reads { builder.read_symbols.add(symbol) }
     }
   }
 
-  top = statements.filter(each => not (function.parent(each) is some(parent) and kept.has(parent)))
+  top = cut.kept.filter(each => not (function.parent(each) is some(parent) and kept.has(parent)))
   builder.marked = Set.of(top[1..].filter(each => {
     builder.calls_method(each) and function.previous(each) is some(before) and not kept.has(before)
   }))
 
-  results = results_around(function, top[0])
-  outer_variables = builder.add_lines(top, assigned_only(function, statements), results)
+  :body(results) = function.blocks[function.body_around(top[0])].kind else panic("it's a body")
+  outer_variables = builder.add_lines(top, assigned_only(function, cut.kept), results)
   Excerpt {
     body: builder.pieces,
     results: results.types,
     outer_variables,
     unread_count: builder.unread_count,
   }
-}
-
-// Returns what the innermost function or literal around a statement returns.
-fn results_around(function: Function, statement: Size) -> Results {
-  block = function.blocks[function.statements[statement].block]
-  if block.kind is :body(results) { return results }
-  results_around(function, block.owner else panic("the outermost block is a body"))
 }
 
 // Returns the variables that these statements assign to, but don't declare.
@@ -119,7 +118,7 @@ fn Builder.add_each(edit self, statements: [Size], edit in_scope: List<Size>) {
   for statement in statements {
     if @kept.has(statement) {
       @pieces.push(:code(if @marked.has(statement) { "\n// ...\n" } else { "\n" }))
-      if statement == @hides_handling_of {
+      if statement == @cut.hides_handling_of {
         @pieces.push(:code("// The source handles the error, but not all of that can be shown.\n"))
       }
 

@@ -78,8 +78,7 @@ pub fn trimmed(name: Str, code: Str, has_partners: Bool = false) -> Text {
     else panic("it was just found")
   sightings = if has_partners { partners.sightings_in("app", function) } else { [] }
   found = trim.trim(function, Survey.of(function), anchor, call, partners.choose(sightings))
-  draft =
-    Draft.of(function, Set.of(found.kept), found.hides_handling_of) else panic("it has no example")
+  draft = Draft.of(function, found.cut) else panic("it has no example")
   example = checker.format(draft.source, "app", draft.own_types).replace("\t", "  ").trim_end()
   "{found.steps.join(", ")}\nfunc {example.cut_text("func ").1 else ""}"
 }

@@ -5,17 +5,13 @@
 part keeping, preparation, handling, exits, sequel, rounding, error_steps, error_setters, error_gaps
 
 import ./error_trail { Reader, Trail }
+import ./excerpt { Cut }
 import ./flow { Call }
 import ./outline { Block, Function, Offset, Operation, StatementKind }
 import ./partners { Partner, Partners }
 import ./survey { Mention, Survey, symbols_in }
 
-pub data Trimmed {
-  kept: List<Size>,
-  steps: List<Text>,
-  // The call's statement, if the source does something with its error that can't be shown.
-  hides_handling_of: Size?,
-}
+pub data Trimmed { cut: Cut, steps: List<Text> }
 
 type Trimmer {
   function: read Function,
@@ -104,7 +100,8 @@ fn Trimmer.finish(self) -> Trimmed {
   }
 
   hides_handling = @handlers.any(each => @is_within(each.statement, body) and @is_cut_short(each))
-  Trimmed { kept, steps, hides_handling_of: if hides_handling { @anchor } else { none } }
+  cut = Cut { kept, hides_handling_of: if hides_handling { @anchor } else { none } }
+  Trimmed { cut, steps }
 }
 
 fn Trimmer.is_body(self, statement: Size) -> Bool {

@@ -1,9 +1,10 @@
 // One call of a library function, as it's counted and shown.
 import ./draft { Draft }
+import ./excerpt { Cut }
 import ./outline { Function, Line, Operation }
 import ./partners { Partners }
 import ./survey { Survey }
-import ./trim { Trimmed }
+import ./trim
 
 pub data Usage {
   callee: Text,
@@ -30,21 +31,14 @@ spec fn Usage.has_own_draft(self, function: Function, all_partners: Partners) ->
         and call.line == @line
         and @draft == draft_of(
           function,
-          Cut.of(trim.trim(function, Survey.of(function), anchor, call, all_partners)),
+          trim.trim(function, Survey.of(function), anchor, call, all_partners).cut,
         )
     }
   }
 }
 
-// All of a trimmed call that its draft depends on.
-data Cut { kept: List<Size>, hides_handling_of: Size? }
-
-fn Cut.of(trimmed: Trimmed) -> Cut {
-  Cut { kept: trimmed.kept, hides_handling_of: trimmed.hides_handling_of }
-}
-
 fn draft_of(function: Function, cut: Cut) -> Frozen<Draft>? {
-  Frozen.of(try Draft.of(function, Set.of(cut.kept), cut.hides_handling_of))
+  Frozen.of(try Draft.of(function, cut))
 }
 
 // Returns a function's calls of the library, or only those of `wanted` if that names any.
@@ -69,7 +63,7 @@ pub fn usages_in(
   for anchor, statement in function.statements {
     invariant every usage in usages { usage.has_own_draft(function, all_partners) }
 
-    // A statement may have thousands of calls. Those that have the same excerpt share a draft.
+    // A statement may have thousands of calls. Those that have the same cut share a draft.
     var drafts = Map<Cut, Frozen<Draft>?>()
     for call in statement.operations {
       invariant every usage in usages { usage.has_own_draft(function, all_partners) }
@@ -77,7 +71,7 @@ pub fn usages_in(
 
       if not call.is_library_call() or not (wanted.is_empty() or wanted.has(call.name)) { continue }
       trimmed = trim.trim(function, survey, anchor, call, all_partners)
-      cut = Cut.of(trimmed)
+      cut = trimmed.cut
       if not drafts.has(cut) { drafts[cut] = draft_of(function, cut) }
       usages.push(Usage {
         callee: call.name,
