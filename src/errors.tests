@@ -2,211 +2,6 @@
 import server/scenarios
 import ./report_fixtures { expect_report, heading, lone_call, style }
 
-test "an error that's dropped beside another call's isn't checked" with scenarios {
-  a = `
-    package a
-
-    import (
-      "example.com/kv"
-      "os"
-    )
-
-    func F(db *kv.DB) error {
-      _, err := db.Put("k"), os.Remove("x")
-      if err != nil {
-        return err
-      }
-      return nil
-    }
-    `
-  b = `package b; import "example.com/kv"; func F(db *kv.DB) { db.Put("k") }`
-  first = `
-    import "example.com/kv"
-
-    func example() {
-      var db *kv.DB // placeholder
-
-      db.Put("k")
-    }
-    `
-  expected = heading("DB.Put", "2 calls in 2 packages.")
-    + style("Style 1: 2 of 2 packages (100%)", "DB.Put", "b/b.go:1", first)
-  expect_report([a, b], "-f DB.Put", expected)
-}
-
-test "an error that's handed on in the call's own statement has a step" with scenarios {
-  a = `
-    package a
-
-    import (
-      "errors"
-      "example.com/kv"
-      "os"
-    )
-
-    func F(db *kv.DB) {
-      if errors.Is(db.Close(), os.ErrClosed) {
-        panic("twice")
-      }
-    }
-    `
-  b = `
-    package b
-
-    import (
-      "example.com/kv"
-      "log"
-    )
-
-    func F(db *kv.DB) {
-      log.Fatal(db.Close())
-    }
-    `
-  c = `
-    package c
-
-    import (
-      "example.com/kv"
-      "log"
-    )
-
-    func F(db *kv.DB) {
-      err := db.Close()
-      log.Fatal(err)
-    }
-    `
-  d = `
-    package d
-
-    import (
-      "errors"
-      "example.com/kv"
-    )
-
-    func F(db *kv.DB, err error) error {
-      return errors.Join(err, db.Close())
-    }
-    `
-  e = `
-    package e
-
-    import "example.com/kv"
-
-    func F(db *kv.DB) {
-      db.Close()
-    }
-    `
-  first = `
-    import (
-      "example.com/kv"
-      "log"
-    )
-
-    func example() {
-      var db *kv.DB // placeholder
-
-      log.Fatal(db.Close())
-    }
-    `
-  second = `
-    import "example.com/kv"
-
-    func example() {
-      var db *kv.DB // placeholder
-
-      db.Close()
-    }
-    `
-  third = `
-    import (
-      "errors"
-      "example.com/kv"
-      "os"
-    )
-
-    func example() {
-      var db *kv.DB // placeholder
-
-      if errors.Is(db.Close(), os.ErrClosed) {
-        panic("twice")
-      }
-    }
-    `
-  fourth = `
-    import (
-      "errors"
-      "example.com/kv"
-    )
-
-    func example() error {
-      var err error // placeholder
-      var db *kv.DB // placeholder
-
-      return errors.Join(err, db.Close())
-    }
-    `
-  expected = heading("DB.Close", "5 calls in 5 packages.")
-    + style("Style 1: 2 of 5 packages (40%)", "DB.Close → pass error on", "b/b.go:9", first)
-    + style("Style 2: 1 of 5 packages (20%)", "DB.Close", "e/e.go:6", second)
-    + style("Style 3: 1 of 5 packages (20%)", "DB.Close → check error", "a/a.go:10", third)
-    + style("Style 4: 1 of 5 packages (20%)", "DB.Close → return error", "d/d.go:9", fourth)
-  expect_report([a, b, c, d, e], "-f DB.Close", expected)
-}
-
-test "a result that's handed on has a step only if it's an error" with scenarios {
-  a = `
-    package a
-
-    import (
-      "example.com/kv"
-      "fmt"
-    )
-
-    func F(db *kv.DB) {
-      fmt.Println(db.Get("k"))
-    }
-    `
-  b = `
-    package b
-
-    import (
-      "example.com/kv"
-      "fmt"
-    )
-
-    func F() {
-      fmt.Println(kv.Hash("k"))
-    }
-    `
-  first = `
-    import (
-      "example.com/kv"
-      "fmt"
-    )
-
-    func example() {
-      var db *kv.DB // placeholder
-
-      fmt.Println(db.Get("k"))
-    }
-    `
-  second = `
-    import (
-      "example.com/kv"
-      "fmt"
-    )
-
-    func example() {
-      fmt.Println(kv.Hash("k"))
-    }
-    `
-  expected = heading("DB.Get", "1 call in 1 package.")
-    + style("Style 1: 1 of 1 package (100%)", "DB.Get → pass error on", "a/a.go:9", first)
-    + heading("Hash", "1 call in 1 package.")
-    + style("Style 1: 1 of 1 package (100%)", "Hash", "b/b.go:9", second)
-  expect_report([a, b], "-f DB.Get -f Hash", expected)
-}
-
 test "a later check is shown with the statement that set its error" with scenarios {
   a = `
     package a
@@ -515,162 +310,6 @@ test "an error is followed into a case, and until it's compared with nil or over
     + heading("DB.Get", "1 call in 1 package.")
     + style("Style 1: 1 of 1 package (100%)", "DB.Get → check error", "a/a.go:9", third)
   expect_report([a, b, c], "-f DB.Get -f DB.Put", expected)
-}
-
-test "an error that's given to a missing package has its step" with scenarios {
-  a = `
-    package a
-
-    import (
-      "example.com/errs"
-      "example.com/kv"
-    )
-
-    func F(db *kv.DB) {
-      err := db.Put("k")
-      if errs.Failed(err) {
-        return
-      }
-    }
-    `
-  b = `
-    package b
-
-    import (
-      "example.com/errs"
-      "example.com/kv"
-    )
-
-    func F(db *kv.DB) error {
-      err := db.Put("k")
-      if err = errs.Wrap(err); err != nil {
-        return err
-      }
-      return nil
-    }
-    `
-  c = `
-    package c
-
-    import "example.com/kv"
-
-    func F(db *kv.DB) error {
-      err := db.Put("k")
-      if err != nil {
-        return err
-      }
-      return nil
-    }
-    `
-  d = `
-    package d
-
-    import (
-      "example.com/errs"
-      "example.com/kv"
-    )
-
-    func F(db *kv.DB) error {
-      err := db.Put("k")
-      return errs.Wrap(err)
-    }
-    `
-  e = `
-    package e
-
-    import "example.com/kv"
-
-    func F(db *kv.DB) error {
-      err := db.Put("k")
-      return err
-    }
-    `
-  f = `
-    package f
-
-    import (
-      "example.com/errs"
-      "example.com/kv"
-    )
-
-    func F(db *kv.DB) {
-      err := db.Put("k")
-      errs.Check(err)
-    }
-    `
-  g = `
-    package g
-
-    import (
-      "example.com/kv"
-      "log"
-    )
-
-    func F(db *kv.DB) {
-      err := db.Put("k")
-      log.Print(err)
-    }
-    `
-  h = `
-    package h
-
-    import "example.com/kv"
-
-    func F(db *kv.DB) {
-      db.Put("k")
-    }
-    `
-  first = `
-    import "example.com/kv"
-
-    func example() error {
-      var db *kv.DB // placeholder
-
-      err := db.Put("k")
-      if err != nil {
-        return err
-      }
-      return nil
-    }
-    `
-  second = `
-    import (
-      "example.com/kv"
-      "log"
-    )
-
-    func example() {
-      var db *kv.DB // placeholder
-
-      err := db.Put("k")
-      log.Print(err)
-    }
-    `
-  third = `
-    import "example.com/kv"
-
-    func example() error {
-      var db *kv.DB // placeholder
-
-      err := db.Put("k")
-      return err
-    }
-    `
-  fourth = `
-    import "example.com/kv"
-
-    func example() {
-      var db *kv.DB // placeholder
-
-      db.Put("k")
-    }
-    `
-  expected = heading("DB.Put", "8 calls in 8 packages.")
-    + style("Style 1: 3 of 8 packages (38%)", "DB.Put → check error", "c/c.go:6", first)
-    + style("Style 2: 2 of 8 packages (25%)", "DB.Put → pass error on", "g/g.go:9", second)
-    + style("Style 3: 2 of 8 packages (25%)", "DB.Put → return error", "e/e.go:6", third)
-    + style("Style 4: 1 of 8 packages (13%)", "DB.Put", "h/h.go:6", fourth)
-  expect_report([a, b, c, d, e, f, g, h], "-f DB.Put", expected)
 }
 
 test "a check that's left empty gives way to one that can be shown" with scenarios {

@@ -82,3 +82,37 @@ pub fn trimmed(name: Str, code: Str, has_partners: Bool = false) -> Text {
   example = checker.format(draft.source, "app", draft.own_types).replace("\t", "  ").trim_end()
   "{found.steps.join(", ")}\nfunc {example.cut_text("func ").1 else ""}"
 }
+
+pub const helpers = `
+  type holder struct{ err error }
+  func use(...any)
+  func wrap(...any) error
+  func isBad(...any) bool
+  `
+
+// Returns the steps and the example of the last call of `name` in these statements.
+pub fn example_of(name: Str, statements: Str) -> Text {
+  parameters = "db *kv.DB, s *holder, ok bool, all []error"
+  trimmed(name, "{helpers}\nfunc f({parameters}) (last error) \{\n{statements}\nreturn nil\n}")
+}
+
+pub fn steps_of(name: Str, statements: Str) -> Text { example_of(name, statements).lines()[0] }
+
+// A statement that overwrites err, and the step for an earlier error if OLD reads that.
+pub fn each_overwrite() -> (Text, Text) {
+  (statement, step) = each(
+    (`if SET; err != nil { panic("") }`, "check error"),
+    (`if db == nil {} else if SET; err != nil { panic("") }`, "check error"),
+    (`if SET; err != nil { panic("") } else if err = wrap(err); err != nil {}`, "check error"),
+    (`switch SET; { case err != nil: panic("") }`, "check error"),
+    (`switch SET; err { case nil: panic("") }`, "check error"),
+    (`switch SET; err.(type) { case nil: panic("") }`, "check error"),
+    (`if OLD != nil { panic("") } else if err = wrap(nil); err != nil {}`, "check error"),
+    (`for SET; err != nil; { panic("") }`, "loop"),
+    (`for ; OLD != nil; err = wrap(nil) { panic("") }`, "loop"),
+    (`for _, err = range list(OLD) { panic("") }`, "loop"),
+    (`SET; if err != nil { panic("") }`, "pass error on"),
+  )
+  assignment = each("err = wrap(OLD)", "_, err = 0, OLD", "(err) = wrap(wrap(OLD))")
+  (statement.replace("SET", assignment), step)
+}

@@ -1,6 +1,6 @@
 // These tests run the real main on a simulated machine.
 import server/scenarios { CommandResult, run_command, write_file }
-import ./fixtures { clean_report, with_code }
+import ./fixtures { with_code }
 import ./report_fixtures { lone_call, title, with_callers }
 
 fn refusal(message: Str) -> CommandResult {
@@ -474,70 +474,6 @@ test "a file of package documentation is ignored, as the go command ignores it" 
       expect result.stderr == "" and origins(result.stdout) == ["Hash", "a/main.go:1"]
     },
   )
-}
-
-test "an error that's wrapped in an if's header is checked" with scenarios {
-  checks = `
-    package a
-
-    import "example.com/kv"
-
-    func Save(db *kv.DB, wrap func(error) error) error {
-      err := db.Put("k", nil)
-      if err = wrap(err); err != nil {
-        return err
-      }
-      return nil
-    }
-    `
-  drops =
-    "package b\n\nimport \"example.com/kv\"\n\nfunc Save(db *kv.DB) \{\n\tdb.Put(\"k\", nil)\n}"
-  expected = """
-    # Examples of example.com/kv
-
-    ## DB.Put
-
-    2 calls in 2 packages.
-
-    ### Style 1: 1 of 2 packages (50%)
-
-    Steps: DB.Put
-
-    From b/b.go:6:
-
-    ```go
-    import "example.com/kv"
-
-    func example() \{
-      var db *kv.DB // placeholder
-
-      db.Put("k", nil)
-    }
-    ```
-
-    ### Style 2: 1 of 2 packages (50%)
-
-    Steps: DB.Put → check error
-
-    From a/a.go:6:
-
-    ```go
-    import "example.com/kv"
-
-    func example() error \{
-      var db *kv.DB              // placeholder
-      var wrap func(error) error // placeholder
-
-      err := db.Put("k", nil)
-      if err = wrap(err); err != nil \{
-        return err
-      }
-      return nil
-    }
-    ```
-
-    """
-  with_code([("a/a.go", checks), ("b/b.go", drops)], () => expect clean_report() == expected)
 }
 
 test "the report on one function is printed even if another has no calls" with scenarios {

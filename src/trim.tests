@@ -1,4 +1,4 @@
-import ./fixtures { trimmed }
+import ./fixtures { each_overwrite, trimmed }
 
 test "what prepares the arguments is kept, and the rest isn't" {
   code = `
@@ -284,43 +284,6 @@ test "variables of a missing type that have one name each get a placeholder" {
   expect trimmed("Hash", code).count("// placeholder") == 2
 }
 
-test "an error that's thrown away isn't said to be checked" {
-  code = `func f(db *kv.DB) { if v, _ := db.Get(""); v != nil { log.Print(v) } }`
-  expect trimmed("DB.Get", code).lines()[0] == "DB.Get, test result"
-}
-
-test "a test of an error is a check, wherever it's written" {
-  place = each(
-    `if CONDITION { panic("") }`,
-    `if db == nil {} else if CONDITION { panic("") }`,
-    `switch { case CONDITION: panic("") }`,
-    `return CONDITION`,
-    `failed := CONDITION; log.Print(failed)`,
-  )
-  condition = each("ERROR != nil", "db != nil && ERROR == nil", "isBad(ERROR)")
-  (before, error) = each(("err := db.Close();", "err"), ("", "db.Close()"))
-  body = place.replace("CONDITION", condition.replace("ERROR", error))
-  code = "func isBad(error) bool; func f(db *kv.DB) bool \{ {before} {body}; return true }"
-  expect trimmed("DB.Close", code).lines()[0] == "DB.Close, check error"
-}
-
-test "the steps mention an error just when the caller does something with it" {
-  (body, is_handled) = each(
-    (`CALL; log.Print(v, err)`, true),
-    (`if CALL; v == nil || err != nil { panic("") }`, true),
-    (`switch CALL; { case v == nil, err != nil: panic("") }`, true),
-    (`CALL; log.Print(v); err = wrap(err); return err`, true),
-    (`CALL; log.Print(v); err = nil; return err`, false),
-    (`CALL; log.Print(v); if err = wrap(nil); err != nil { panic("") }`, false),
-  )
-  call =
-    each(`v, err := db.Get("")`, `v, err = db.Get("")`, `v, _ := db.Get("")`, `v, _ = db.Get("")`)
-  written = body.replace("CALL", call)
-  code = "func wrap(error) error; func f(db *kv.DB, v []byte, err error) error \{ \{ {written} }; return nil }"
-  expect trimmed("DB.Get", code).lines()[0].contains("error")
-    == (is_handled and call.contains("err"))
-}
-
 test "an argument of a go statement isn't said to run in the goroutine" {
   code = `func work(int); func f() { go work(kv.Hash("")) }`
   expect trimmed("Hash", code).lines()[0] == "Hash"
@@ -347,42 +310,6 @@ test "a step says defer or go just when the call waits, wherever the statement i
   if not call.starts_with("func() ") {
     expect trimmed("DB.Scan", code).lines()[0] == "Open, {step}"
   }
-}
-
-// A statement that overwrites err, and the step for an earlier error if OLD reads that.
-fn each_overwrite() -> (Text, Text) {
-  (statement, step) = each(
-    (`if SET; err != nil { panic("") }`, "check error"),
-    (`if db == nil {} else if SET; err != nil { panic("") }`, "check error"),
-    (`if SET; err != nil { panic("") } else if err = wrap(err); err != nil {}`, "check error"),
-    (`switch SET; { case err != nil: panic("") }`, "check error"),
-    (`switch SET; err { case nil: panic("") }`, "check error"),
-    (`switch SET; err.(type) { case nil: panic("") }`, "check error"),
-    (`if OLD != nil { panic("") } else if err = wrap(nil); err != nil {}`, "check error"),
-    (`for SET; err != nil; { panic("") }`, "loop"),
-    (`for ; OLD != nil; err = wrap(nil) { panic("") }`, "loop"),
-    (`for _, err = range list(OLD) { panic("") }`, "loop"),
-    (`SET; if err != nil { panic("") }`, "pass error on"),
-  )
-  assignment = each("err = wrap(OLD)", "_, err = 0, OLD", "(err) = wrap(wrap(OLD))")
-  (statement.replace("SET", assignment), step)
-}
-
-test "an error that's overwritten has a step just when it's read first" {
-  (written, step) = each_overwrite()
-  is_read = each(true, false)
-  variable = each("err", "s.err")
-  next = written.replace("OLD", if is_read { "err" } else { "other" })
-  body = "err = db.Close(); {next}".replace("err", variable)
-  code = """
-    type server struct\{ err error }
-    func wrap(error) error
-    func list(error) []error
-    func f(db *kv.DB, s *server, err, other error) \{ {body} }
-    """
-  example = trimmed("DB.Close", code)
-  expect example.lines()[0] == if is_read { "DB.Close, {step}" } else { "DB.Close" }
-  expect example.contains("panic") == is_read
 }
 
 test "a preparing statement brings a check that overwrites its error, if that's read first" {
