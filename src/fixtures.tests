@@ -116,3 +116,21 @@ pub fn each_overwrite() -> (Text, Text) {
   assignment = each("err = wrap(OLD)", "_, err = 0, OLD", "(err) = wrap(wrap(OLD))")
   (statement.replace("SET", assignment), step)
 }
+
+// Returns the steps and the statements of the example of the last DB.Put, on one line.
+pub fn put_example(statements: Str, name: Str = "DB.Put") -> Text {
+  code = """
+    type node struct\{ db *kv.DB; next *node }
+    var token = kv.NewToken(0)
+    func use(...any) error
+    func f(db, other *kv.DB, it *kv.Iterator, n *node, ok bool, err error) error \{
+      {statements.replace("PUT", `Put("", nil)`)}
+      return nil
+    }
+    """
+  lines = trimmed(name, code, has_partners: true).lines().map(line => line.trim())
+  body = lines[2..lines.size - 1].filter(
+    line => not line.is_empty() and not line.contains("// placeholder")
+  )
+  "{lines[0]}: {body.join(" ").trim_suffix(" return nil").replace(`Put("", nil)`, "PUT")}"
+}

@@ -1,4 +1,4 @@
-import ./fixtures { each_overwrite, trimmed }
+import ./fixtures { each_overwrite, put_example, trimmed }
 
 test "what prepares the arguments is kept, and the rest isn't" {
   code = `
@@ -335,24 +335,6 @@ test "checks that each add to one error aren't all in every example" {
   expect trimmed("DB.Put", code).count("if err") == 1
 }
 
-// Returns the steps and the statements of the example of the last DB.Put, on one line.
-fn put_example(statements: Str, name: Str = "DB.Put") -> Text {
-  code = """
-    type node struct\{ db *kv.DB; next *node }
-    var token = kv.NewToken(0)
-    func use(...any) error
-    func f(db, other *kv.DB, it *kv.Iterator, n *node, ok bool, err error) error \{
-      {statements.replace("PUT", `Put("", nil)`)}
-      return nil
-    }
-    """
-  lines = trimmed(name, code, has_partners: true).lines().map(line => line.trim())
-  body = lines[2..lines.size - 1].filter(
-    line => not line.is_empty() and not line.contains("// placeholder")
-  )
-  "{lines[0]}: {body.join(" ").trim_suffix(" return nil").replace(`Put("", nil)`, "PUT")}"
-}
-
 test "a partner is shown once: the first in a block around the call, or else the first of all" {
   (statements, example) = each(
     (`db.PUT; db.Scan("1"); db.Scan("2")`, `db.PUT db.Scan("1")`),
@@ -496,53 +478,4 @@ test "such a call is still shown with the assignment that tells the two apart" {
     func f(db *kv.DB, pick func([]byte, error) *kv.DB) { db = pick(db.Get("")); db.Close() }
     `
   expect trimmed("DB.Close", code).starts_with("DB.Get, DB.Close\n")
-}
-
-test "a later check comes with what can have set its error, and with no more" {
-  (setters, shown) = each(
-    (`err = use(1); err = use(2)`, `err = use(2)`),
-    (`err = use(1); if ok { err = use(2) }`, `err = use(1) if ok { err = use(2) }`),
-    (`err = use(1); if ok { err = use(2); return nil }`, `err = use(1)`),
-    (`err = use(1); err = use(err, 2); err = use(err, 3)`, `err = use(1) err = use(err, 3)`),
-    (
-      "err = use(1)" + `; if err == nil { err = use(2) }`.repeat(9),
-      "err = use(1)" + ` if err == nil { err = use(2) }`.repeat(2),
-    ),
-    (
-      `err = use(1); for { err = use(2); if ok { break }; return nil }`,
-      `err = use(1) for { err = use(2) // ... return nil }`,
-    ),
-  )
-  expect put_example("err = db.PUT; {setters}; if err != nil \{ db.Close() }")
-    == "DB.Put, DB.Close: err = db.PUT {shown} if err != nil \{ db.Close() }"
-}
-
-test "a check whose setter can't be shown is left out, and the next call is taken" {
-  setter = each(`err = missing.Do()`, `err = use(token)`, `if missing.Ready() { err = use() }`)
-  statements = "db.PUT; {setter}; if err != nil \{ db.Close() }"
-  expect put_example(statements) == "DB.Put: db.PUT"
-  expect put_example("{statements}; if ok \{ db.Close() }")
-    == "DB.Put, DB.Close: db.PUT if ok \{ db.Close() }"
-}
-
-test "a deferred check needs no setter, and nor does one of a parameter or a placeholder" {
-  expect put_example(`db.PUT; err = use(); defer func() { if err != nil { db.Close() } }()`)
-    == "DB.Put, defer DB.Close: db.PUT defer func() \{ if err != nil \{ db.Close() } }()"
-  expect put_example(`use(func(err error) { db.PUT; if err != nil { db.Close() } })`)
-    == "DB.Put, DB.Close: db.PUT if err != nil \{ db.Close() }"
-  expect put_example(`err = use(); if err == nil && db.PUT == nil {}`)
-    == "DB.Put, check error: if err == nil && db.PUT == nil \{ }"
-}
-
-test "a setter's call on the receiver's later value comes with the assignment" {
-  expect put_example(
-    `v, _ := db.Get(""); db = other; err = db.Close(); if err != nil { kv.Encode(v) }`,
-    "DB.Get",
-  ).contains("db = other err = db.Close() if err != nil")
-}
-
-test "a check that also overwrites its error still comes with the link before it" {
-  link = `if err == nil { err = use(2) }`
-  check = `if err != nil { db.Close(); err = use(err) }`
-  expect put_example("err = db.PUT; if err != nil \{ return err }; {link}; {check}").contains(link)
 }
