@@ -1,5 +1,8 @@
+// Which calls follow which.
+import server/scenarios
 import ./fixtures { outline_of }
 import ./golang { Checker }
+import ./report_fixtures { expect_report, heading, style }
 
 // Outlines a function that has these statements. In them, x.A() is short for x.Get(""), and so on.
 fn outlined(statements: Str) -> Function {
@@ -121,4 +124,187 @@ test "where two methods take turns on an object, only their first order counts" 
 
 test "a jump with nowhere to go doesn't stop the calls from being read" {
   expect pairs_in("x.A(); x.B(); {each("break", "continue", "break out", "goto out")}") == "AB"
+}
+
+test "Lock doesn't follow Unlock where they take turns" with scenarios {
+  a = `
+    package a
+
+    import "example.com/kv"
+
+    func Twice(g *kv.Guard) {
+      g.Lock()
+      println("one")
+      g.Unlock()
+      g.Lock()
+      println("two")
+      g.Unlock()
+    }
+    `
+  first = `
+    func example() {
+      var g *kv.Guard // placeholder
+
+      g.Lock()
+      // ...
+      g.Unlock()
+    }
+    `
+  second = `
+    func example() {
+      var g *kv.Guard // placeholder
+
+      g.Lock()
+      // ...
+      g.Unlock()
+    }
+    `
+  expected = heading(
+    "Guard.Lock",
+    "2 calls in 1 package.",
+    "Often followed by Guard.Unlock (1 package).",
+  )
+    + style("Style 1: 1 of 1 package (100%)", "Guard.Lock → Guard.Unlock", "a/a.go:6", first)
+    + heading("Guard.Unlock", "2 calls in 1 package.")
+    + style("Style 1: 1 of 1 package (100%)", "Guard.Lock → Guard.Unlock", "a/a.go:8", second)
+  expect_report([a], "", expected)
+}
+
+test "a call on another object or in another branch doesn't follow" with scenarios {
+  a = `
+    package a
+
+    import "example.com/kv"
+
+    type account struct{ mutex kv.Guard }
+
+    func Hand(from, to *account) {
+      from.mutex.Lock()
+      to.mutex.Unlock()
+    }
+    `
+  b = `
+    package b
+
+    import "example.com/kv"
+
+    type node struct {
+      mu   kv.Guard
+      next *node
+    }
+
+    func Walk(n *node) {
+      n.mu.Lock()
+      n = n.next
+      n.mu.Unlock()
+    }
+    `
+  c = `
+    package c
+
+    import "example.com/kv"
+
+    func Toggle(guard *kv.Guard, on bool) {
+      if on {
+        guard.Lock()
+      } else {
+        guard.Unlock()
+      }
+    }
+    `
+  d = `
+    package d
+
+    import "example.com/kv"
+
+    func Say(g *kv.Guard) {
+      g.Lock()
+      defer g.Unlock()
+      println("hello")
+    }
+    `
+  e = `
+    package e
+
+    import "example.com/kv"
+
+    func Say(guard *kv.Guard) {
+      guard.Lock()
+      defer guard.Unlock()
+      println("hello")
+    }
+    `
+  first = `
+    func example() {
+      var mu kv.Guard // placeholder
+
+      mu.Lock()
+    }
+    `
+  second = `
+    func example() {
+      var g *kv.Guard // placeholder
+
+      g.Lock()
+      defer g.Unlock()
+    }
+    `
+  expected = heading(
+    "Guard.Lock",
+    "5 calls in 5 packages.",
+    "Often followed by Guard.Unlock (2 packages).",
+  )
+    + style("Style 1: 3 of 5 packages (60%)", "Guard.Lock", "b/b.go:11", first)
+    + style("Style 2: 2 of 5 packages (40%)", "Guard.Lock → defer Guard.Unlock", "d/d.go:6", second)
+  expect_report([a, b, c, d, e], "-f Guard.Lock", expected)
+}
+
+test "a later literal counts, but a call inside it is followed only there" with scenarios {
+  a = `
+    package a
+
+    import "example.com/kv"
+
+    func Run(group *kv.Group, work func()) {
+      group.Add(1)
+      go func() {
+        defer group.Done()
+        work()
+      }()
+      group.Wait()
+    }
+    `
+  first = `
+    func example() {
+      var group *kv.Group // placeholder
+
+      group.Add(1)
+      go func() {
+        defer group.Done()
+        // ...
+      }()
+      group.Wait()
+    }
+    `
+  second = `
+    func example() {
+      var group *kv.Group // placeholder
+
+      defer group.Done()
+    }
+    `
+  expected = heading(
+    "Group.Add",
+    "1 call in 1 package.",
+    "Often followed by Group.Done (1 package), Group.Wait (1 package).",
+  )
+    + style(
+      "Style 1: 1 of 1 package (100%)",
+      "Group.Add → go Group.Done → Group.Wait",
+      "a/a.go:6",
+      first,
+    )
+    + heading("Group.Done", "1 call in 1 package.")
+    + style("Style 1: 1 of 1 package (100%)", "defer Group.Done", "a/a.go:8", second)
+  expect_report([a], "-f Group.Add -f Group.Done", expected)
 }

@@ -1,6 +1,7 @@
-// These tests run the real main on a simulated machine.
+// Which methods are listed as a method's partners. These tests run the real main.
 import server/scenarios
 import ./fixtures { clean_report, with_code }
+import ./report_fixtures { expect_report, heading, style }
 
 // Returns a file of the package in this folder, with a function for each of these bodies.
 fn caller(folder: Str, bodies: [Str]) -> (Text, Text) {
@@ -95,4 +96,79 @@ test "an example is the same with or without --function" with scenarios {
     expect narrowed.contains("Steps: Iterator.Next → Iterator.Key")
     expect clean_report().starts_with(narrowed)
   })
+}
+
+test "repeats and vendored copies don't make a partner" with scenarios {
+  a = `
+    package a
+
+    import "example.com/kv"
+
+    func One(db *kv.DB) {
+      db.Put("k", nil)
+      db.Sync()
+      db.Close()
+    }
+
+    func Two(db *kv.DB) {
+      db.Put("k", nil)
+      db.Sync()
+      db.Close()
+    }
+
+    func Three(db *kv.DB) {
+      db.Put("k", nil)
+      db.Sync()
+      db.Close()
+    }
+    `
+  b = `
+    package b
+
+    import "example.com/kv"
+
+    func Save(db *kv.DB) {
+      db.Put("b", nil)
+      db.Close()
+    }
+    `
+  c = `
+    package c
+
+    import "example.com/kv"
+
+    func Save(db *kv.DB) {
+      db.Put("c", nil)
+    }
+    `
+  cart = `
+    package cart
+
+    import "example.com/kv"
+
+    func Save(db *kv.DB) {
+      db.Put("k", nil)
+      db.Sync()
+      db.Close()
+    }
+    `
+  first = `
+    func example() {
+      var db *kv.DB // placeholder
+
+      db.Put("b", nil)
+      db.Close()
+    }
+    `
+  second = `
+    func example() {
+      var db *kv.DB // placeholder
+
+      db.Put("c", nil)
+    }
+    `
+  expected = heading("DB.Put", "5 calls in 3 packages.", "Often followed by DB.Close (2 packages).")
+    + style("Style 1: 2 of 3 packages (67%)", "DB.Put → DB.Close", "b/b.go:6", first)
+    + style("Style 2: 1 of 3 packages (33%)", "DB.Put", "c/c.go:6", second)
+  expect_report([a, b, c], "-f DB.Put", expected, [("c/vendor/example.com/cart/cart.go", cart)])
 }

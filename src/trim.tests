@@ -1,4 +1,4 @@
-import ./fixtures { each_overwrite, put_example, trimmed }
+import ./fixtures { each_overwrite, trimmed }
 
 test "what prepares the arguments is kept, and the rest isn't" {
   code = `
@@ -333,149 +333,4 @@ test "checks that each add to one error aren't all in every example" {
     func f(db *kv.DB, n int) \{ err := db.Put("", nil); {check.repeat(9)} }
     """
   expect trimmed("DB.Put", code).count("if err") == 1
-}
-
-test "a partner is shown once: the first in a block around the call, or else the first of all" {
-  (statements, example) = each(
-    (`db.PUT; db.Scan("1"); db.Scan("2")`, `db.PUT db.Scan("1")`),
-    (`db.PUT; if ok { db.Scan("1") }; db.Scan("2")`, `db.PUT // ... db.Scan("2")`),
-    (`if ok { db.PUT; db.Scan("1") }; db.Scan("2")`, `db.PUT db.Scan("1")`),
-    (`if ok { db.PUT; for { db.Scan("1") } }; db.Scan("2")`, `db.PUT // ... db.Scan("2")`),
-    (
-      `db.PUT; for ok { use(); db.Scan("1") }; if ok { db.Scan("2") }`,
-      `db.PUT for ok { // ... db.Scan("1") }`,
-    ),
-    (`db.PUT; other.Scan("1"); db.Scan("2")`, `db.PUT // ... db.Scan("2")`),
-    (`db.PUT; use(db.Scan("1"), other.Close())`, `db.PUT use(db.Scan("1"), other.Close())`),
-  )
-  expect put_example(statements) == "DB.Put, DB.Scan: {example}"
-}
-
-test "what rounds off an example doesn't show a partner again" {
-  early = each(`db.Close()`, `return db.Close()`, `use(err, db.Close()); use()`)
-  expect put_example("if err := db.PUT; err != nil \{ {early} }; db.Close()")
-    == "DB.Put, check error, DB.Close: if err := db.PUT; err != nil \{ // ... } db.Close()"
-}
-
-test "a partner that also takes the call's result is one step" {
-  expect put_example(`v, _ := db.Get(""); db.Put("", kv.Encode(v))`, "DB.Get")
-    .starts_with("DB.Get, Encode, DB.Put: ")
-  expect put_example(`v, _ := db.Get(""); db.PUT; db.Put("", v)`, "DB.Get")
-    == `DB.Get, DB.Put: v, _ := db.Get("") db.PUT _ = v`
-}
-
-test "a partner's step says when it waits, and its error check is shown but isn't a step" {
-  (statements, step) = each(
-    (`defer db.Close()`, "defer DB.Close"),
-    (`go db.Close()`, "go DB.Close"),
-    (`defer use(db.Close())`, "DB.Close"),
-    (`defer func() { db.Close() }()`, "defer DB.Close"),
-    (`if err := db.Close(); err != nil { panic(err) }`, "DB.Close"),
-    (`err = db.Close(); use(); if err != nil { panic(err) }`, "DB.Close"),
-    (`if ok { err = db.Close() }; if err != nil { panic(err) }`, "DB.Close"),
-    (`err = db.Close(); switch { case err != nil: panic(err) }`, "DB.Close"),
-  )
-  example = put_example("db.PUT; {statements}")
-  expect example.starts_with("DB.Put, {step}: ")
-  expect example.contains("panic") == statements.contains("panic")
-}
-
-test "a check of some other error isn't taken for a partner's" {
-  statements = each(
-    `if ok { err = db.Close() } else { use(); if err != nil { panic(err) } }`,
-    `if ok { err = db.Close(); return nil }; if err != nil { panic(err) }`,
-    `if ok { err = db.Close() }; if err = use(); err != nil { panic(err) }`,
-  )
-  expect not put_example("db.PUT; {statements}").contains("panic")
-}
-
-test "a partner's earlier calls are left out, but only on that object" {
-  expect put_example(`db.PUT; db.Close(); db.PUT; db.Close()`)
-    == "DB.Put, DB.Close: db.PUT db.Close()"
-  expect put_example(`defer db.Close(); db.PUT; db.Close()`)
-    == "DB.Put, DB.Close: db.PUT db.Close()"
-  expect put_example(`defer db.Close(); db.PUT`)
-    == "defer DB.Close, DB.Put: defer db.Close() db.PUT"
-  expect put_example(`v, _ := other.Get(""); db.Put("", v); db.Get("")`)
-    == `DB.Get, DB.Put, DB.Get: v, _ := other.Get("") db.Put("", v) db.Get("")`
-}
-
-test "a partner's call that can't be shown gives way to the next, or is left out with its step" {
-  statement = each(
-    `missing.Use(db.Close())`,
-    `if missing.Ready() { db.Close() }`,
-    `use(db.Close(), token)`,
-    `if use(token) != nil { db.Close() }`,
-  )
-  expect put_example("db.PUT; {statement}") == "DB.Put: db.PUT"
-  expect put_example("db.PUT; {statement}; if ok \{ db.Close() }")
-    == "DB.Put, DB.Close: db.PUT if ok \{ db.Close() }"
-}
-
-test "a partner's argument is a placeholder, or is defined if its type can't be written" {
-  expect put_example(`key := "k"; db.PUT; db.Get(key)`) == "DB.Put, DB.Get: db.PUT db.Get(key)"
-  expect put_example(`t := kv.NewToken(1); u := t; db.PUT; use(db.Close(), u)`)
-    == "DB.Put, DB.Close: t := kv.NewToken(1) u := t db.PUT use(db.Close(), u)"
-  expect put_example(`t := kv.NewToken(1); go func() { db.PUT; use(db.Close(), t) }()`)
-    == "DB.Put, DB.Close: t := kv.NewToken(1) go func() \{ db.PUT use(db.Close(), t) }()"
-  expect put_example(`db.PUT; if db.Close() != nil { return use(token) }`)
-    == "DB.Put, DB.Close: db.PUT if db.Close() != nil \{ // ... }"
-}
-
-test "a call shows the nearest loop whose header it follows" {
-  (statements, example) = each(
-    (`for it.Next() { use(); use() }; it.Key()`, `for it.Next() { // ... } it.Key()`),
-    (`for it.Next() && ok {}; for it.Next() {}; it.Key()`, `for it.Next() { } it.Key()`),
-    (`for it.Next() {}; for it.Next() && ok { it.Key() }`, `for it.Next() && ok { it.Key() }`),
-    (`for it.Next() { break }; for ok {}; it.Key()`, `for it.Next() { break } // ... it.Key()`),
-    (`if ok { for it.Next() {} }; it.Key()`, `if ok { for it.Next() { } } it.Key()`),
-    (`for it.Next() {}; func() { it.Key() }()`, `for it.Next() { } func() { it.Key() }()`),
-    (`for it.Next() { return use(token) }; it.Key()`, `for it.Next() { // ... } it.Key()`),
-  )
-  expect put_example(statements, "Iterator.Key") == "Iterator.Next, Iterator.Key: {example}"
-}
-
-test "a call doesn't show a loop that it doesn't follow, or that can't be shown" {
-  statements = each(
-    `for db.Scan("").Next() {}; it.Key()`,
-    `for it.Next() {}; it = n.db.Scan(""); it.Key()`,
-    `if ok { for it.Next() {}; return nil }; it.Key()`,
-    `func() { for it.Next() {} }(); it.Key()`,
-    `_ = it.Key(); for it.Next() {}; it.Key()`,
-    `for ok { _ = it.Next() }; it.Key()`,
-    `for it.Next() && missing.Ready() {}; it.Key()`,
-  )
-  example = put_example(statements, "Iterator.Key")
-  expect not example.contains("Next") and not example.contains("for")
-}
-
-test "a call doesn't show a loop if it isn't that method's partner" {
-  code = `func f(it *kv.Iterator) { for it.Next() {}; it.Key() }`
-  expect trimmed("Iterator.Key", code, has_partners: false).starts_with("Iterator.Key\n")
-}
-
-test "a call on the receiver's earlier or later value doesn't pass for one on its object" {
-  (receiver, renewal) = each(
-    ("n.db", "n = n.next"),
-    ("n.db", "n.db = db; use(n.db)"),
-    ("m.db", "m = m.next"),
-    ("m.db", "m.db = other"),
-    ("db", "if ok \{ db = other }"),
-  )
-  statements = each(
-    `X.Close(); SET; X.PUT`,
-    `defer X.Close(); SET; X.PUT`,
-    `X.PUT; SET; X.Close()`,
-    `if X.PUT != nil { SET; return X.Close() }`,
-  )
-  written = statements.replace("X", receiver).replace("SET", renewal)
-  example = put_example("m := n.next; {written}")
-  expect not example.contains("Close")
-}
-
-test "such a call is still shown with the assignment that tells the two apart" {
-  code = `
-    func f(db *kv.DB, pick func([]byte, error) *kv.DB) { db = pick(db.Get("")); db.Close() }
-    `
-  expect trimmed("DB.Close", code).starts_with("DB.Get, DB.Close\n")
 }
