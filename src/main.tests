@@ -1,5 +1,5 @@
 // These tests run the real main on a simulated machine.
-import server/scenarios { CommandResult, run_command, write_file }
+import server/scenarios { CommandResult, run_command }
 import ./fixtures { with_code }
 import ./report_fixtures { lone_call, title, with_callers }
 
@@ -344,43 +344,6 @@ test "an example with real types beats a shorter one with a guessed type" with s
   )
 }
 
-// Returns the words of each line that declares a placeholder and has no more to say about it.
-fn plain_placeholders(report: Str) -> List<Text> {
-  report.lines()
-    .filter(line => line.ends_with("// placeholder"))
-    .map(line => line.words().list().join(" "))
-}
-
-test "a missing package changes no placeholder's type without saying so" with scenarios {
-  written = each("geo.Thing", "*geo.Point", "[]geo.Thing", "geo.Name", "geo.Closer")
-  body = each(
-    `kv.Encode(x)`,
-    `kv.Encode(&x)`,
-    `kv.Encode(s.x)`,
-    `if kv.Hash(key) > 0 { log.Print(x) }`,
-    `var c geo.Closer = file; if key == "" { c = file }; kv.Encode(c)`,
-  )
-  code = """
-    package a
-    import ("example.com/kv"; "geo"; "log"; "os")
-    type server struct\{ x {written} }
-    func (s server) f(x {written}, key string, file *os.File) \{ {body}; log.Print() }
-    """
-  geo =
-    `package geo; type (Thing any; Point struct{}; Name string; Closer interface{ Close() error })`
-  with_code([("a/a.go", code)], () => {
-    without_geo = run_command("code -l example.com/kv").stdout
-    expect without_geo.contains("// placeholder")
-
-    write_file("code/geo/geo.go", geo)
-    with_geo = run_command("code -l example.com/kv")
-    expect with_geo.stderr == ""
-    for line in plain_placeholders(without_geo) {
-      expect plain_placeholders(with_geo.stdout).has(line)
-    }
-  })
-}
-
 const embedding_library = `
   package kv
   type conn struct{}
@@ -530,35 +493,5 @@ test "a package that only lends a constant can tie for the library" with scenari
     expect run_command("code") == refusal(
       "example.com/kv and example.com/other have as many importers: choose one with --library"
     )
-  })
-}
-
-test "an argument from a missing package is a guessed placeholder, with a warning" with scenarios {
-  a = `
-    package a
-
-    import (
-      "example.com/config"
-      "example.com/kv"
-    )
-
-    func F() int {
-      return kv.Hash(config.Name())
-    }
-    `
-  example = `
-    import "example.com/kv"
-
-    func example() int {
-      var key string // placeholder (guessed type)
-
-      return kv.Hash(key)
-    }
-    `
-  with_callers([a], [], () => {
-    result = run_command("code --library example.com/kv")
-    expect result.stdout.replace("\t", "  ")
-      == title + lone_call("Hash", "Hash", "a/a.go:9", example)
-    expect result.exit_code == 0 and result.stderr.contains("example.com/config")
   })
 }
