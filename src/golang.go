@@ -2,167 +2,63 @@
 package main
 
 import (
-	"bytes"
 	"cmp"
-	"errors"
 	"fmt"
 	"go/ast"
-	"go/build"
-	"go/format"
-	"go/parser"
 	"go/token"
 	"go/types"
-	"io"
 	"maps"
-	"path"
 	"regexp"
 	"slices"
-	"strconv"
-	"strings"
 
+	"usagepicker/src/gocheck"
 	"usagepicker/src/gotypes"
 )
 
-type Checker struct {
-	fset     *token.FileSet
-	packages map[string]*types.Package
-	standard map[*types.Package]bool
-}
+type Checker struct{ *gocheck.Checker }
 
-func NewChecker() *Checker {
-	return &Checker{token.NewFileSet(), map[string]*types.Package{"unsafe": types.Unsafe}, map[*types.Package]bool{}}
-}
+func NewChecker() *Checker { return &Checker{gocheck.NewChecker()} }
 
-func Imports(files []SourceFile) []string {
-	var paths []string
-	for _, file := range files {
-		if !isBuilt(file) {
-			continue
-		}
-		// A syntax error is reported later, when the whole file is parsed.
-		parsed, _ := parser.ParseFile(token.NewFileSet(), file.Name, file.Contents, parser.ImportsOnly)
-		for _, spec := range parsed.Imports {
-			if imported, err := strconv.Unquote(spec.Path.Value); err == nil {
-				paths = append(paths, validText(imported))
-			}
-		}
-	}
-	slices.Sort(paths)
-	return slices.Compact(paths)
-}
+func Imports(files []SourceFile) []string { return gocheck.Imports(convertAll(files, toFile)) }
 
 func (c *Checker) Declare(source Source) Problems {
-	_, problems := c.check(source, nil)
-	return problems
+	return Problems(c.CheckDeclarations(toSource(source)))
 }
 
 func (c *Checker) Analyze(source Source, library string) Analysis {
-	info := &types.Info{
-		Types:      map[ast.Expr]types.TypeAndValue{},
-		Defs:       map[*ast.Ident]types.Object{},
-		Uses:       map[*ast.Ident]types.Object{},
-		Implicits:  map[ast.Node]types.Object{},
-		Instances:  map[*ast.Ident]types.Instance{},
-		Selections: map[*ast.SelectorExpr]*types.Selection{},
-	}
-	files, problems := c.check(source, info)
-	analysis := Analysis{Problems: problems}
-	own, called := c.packages[source.Path], gotypes.NewLibrary(c.packages[library])
-	for _, file := range files {
-		positions := c.fset.File(file.FileStart)
-		at := slices.IndexFunc(source.Files, func(f SourceFile) bool { return f.Name == positions.Name() })
-		in := &callerFile{c, info, own, called, called.SeenFrom(source.Path), positions, source.Files[at].Contents}
-		analysis.Functions = append(analysis.Functions, in.outlines(file)...)
+	checked, problems := c.CheckAll(toSource(source))
+	analysis := Analysis{Problems: Problems(problems)}
+	called := gotypes.NewLibrary(c.Package(library))
+	for _, file := range checked.Files {
+		in := &callerFile{c.Checker, checked.Info, checked.Package, called, called.SeenFrom(source.Path), file.Positions, file.Text}
+		analysis.Functions = append(analysis.Functions, in.outlines(file.Syntax)...)
 	}
 	return analysis
 }
 
 func (c *Checker) Format(source, caller string, ownTypes []string) (string, error) {
-	const clause = "package example\n\n"
-	formatted, err := format.Source([]byte(clause + source))
-	if err != nil {
-		return "", err
-	}
-	file, err := parser.ParseFile(c.fset, "example.go", formatted, parser.SkipObjectResolution)
-	if err != nil {
-		return "", err
-	}
-
-	// With the caller's path it can use private fields, yet it sees none of the caller's variables.
-	example := types.NewPackage(caller, "example")
-	for _, name := range ownTypes {
-		example.Scope().Insert(c.packages[caller].Scope().Lookup(name))
-	}
-	config := types.Config{Importer: importer(func(path string) *types.Package {
-		if found := c.packages[path]; found != nil && gotypes.MayImport(caller, found) {
-			return found
-		}
-		return nil
-	})}
-	if err := types.NewChecker(&config, c.fset, example, nil).Files([]*ast.File{file}); err != nil {
-		return "", err
-	}
-	return strings.TrimPrefix(string(formatted), clause), nil
+	return c.FormatExample(source, caller, ownTypes)
 }
 
-func isBuilt(file SourceFile) bool {
-	context := build.Default
-	context.CgoEnabled = true // A file that imports C is always read, so its fallback mustn't be.
-	context.OpenFile = func(string) (io.ReadCloser, error) {
-		return io.NopCloser(bytes.NewReader(file.Contents)), nil
-	}
-	if matches, err := context.MatchFile("", path.Base(file.Name)); err == nil && !matches {
-		return false
-	}
-	// A damaged file is let through, so that the parser can say what's wrong with it.
-	parsed, err := parser.ParseFile(token.NewFileSet(), file.Name, file.Contents, parser.PackageClauseOnly)
-	return err != nil || parsed.Name.Name != "documentation"
+func toSource(source Source) gocheck.Source {
+	return gocheck.Source{Path: source.Path, Files: convertAll(source.Files, toFile), Imports: source.Imports, IsStandard: source.IsStandard}
 }
 
-// check parses and checks a package. It looks inside functions only if there's an info to fill.
-func (c *Checker) check(source Source, info *types.Info) (files []*ast.File, problems Problems) {
-	for _, file := range source.Files {
-		if !isBuilt(file) {
-			continue
-		}
-		const mode = parser.ParseComments | parser.SkipObjectResolution
-		parsed, err := parser.ParseFile(c.fset, file.Name, file.Contents, mode)
-		if err != nil {
-			problems.Syntax = append(problems.Syntax, validText(err.Error()))
-			continue
-		}
-		files = append(files, parsed)
-	}
+func toFile(file SourceFile) gocheck.SourceFile { return gocheck.SourceFile(file) }
 
-	config := types.Config{
-		IgnoreFuncBodies: info == nil,
-		FakeImportC:      true,
-		Importer:         importer(func(path string) *types.Package { return c.packages[source.Imports[path]] }),
-		Error:            func(err error) { problems.Typing = append(problems.Typing, validText(err.Error())) },
+func convertAll[From, To any](items []From, convert func(From) To) []To {
+	converted := make([]To, len(items))
+	for at, item := range items {
+		converted[at] = convert(item)
 	}
-	if checked, _ := config.Check(source.Path, c.fset, files, info); len(files) > 0 {
-		c.packages[source.Path], c.standard[checked] = checked, source.IsStandard
-	}
-	return files, problems
+	return converted
 }
-
-type importer func(path string) *types.Package
-
-func (find importer) Import(path string) (*types.Package, error) {
-	if found := find(path); found != nil {
-		return found, nil
-	}
-	return nil, errors.New("it's missing, or the imports form a cycle")
-}
-
-// validText mends text that may quote a damaged file, since Stet takes only UTF-8.
-func validText(text string) string { return strings.ToValidUTF8(text, "\uFFFD") }
 
 // Outlining functions
 
 // A callerFile is a checked file that may call the library.
 type callerFile struct {
-	checker   *Checker
+	checker   *gocheck.Checker
 	info      *types.Info
 	own       *types.Package
 	library   *gotypes.Library
@@ -466,7 +362,7 @@ func (w *writer) noteOperation(node ast.Node, start int) {
 				Name:        w.library.CalleeName(w.info, n),
 				Kind:        OperationKindCall,
 				IsLibrary:   w.library.IsCalledBy(w.info, n),
-				IsStandard:  w.checker.standard[callee.Pkg()],
+				IsStandard:  w.checker.IsStandard(callee.Pkg()),
 				IsTested:    w.isTesting,
 				Waits:       n == w.delayed,
 				MakesObject: gotypes.MakesObject(callee),
@@ -820,10 +716,10 @@ func (o *outliner) symbol(key any, describe func() Symbol) int {
 
 func (o *outliner) packageSymbol(imported *types.Package) int {
 	return o.symbol(imported, func() Symbol {
-		if o.checker.packages[imported.Path()] != imported {
+		if o.checker.Package(imported.Path()) != imported {
 			return Symbol{Kind: SymbolKindUnknown{}}
 		}
-		isFamiliar := imported == o.library.Package || o.checker.standard[imported]
+		isFamiliar := imported == o.library.Package || o.checker.IsStandard(imported)
 		return Symbol{Name: imported.Name(), Kind: SymbolKindPackage{imported.Path(), isFamiliar}}
 	})
 }
