@@ -1,4 +1,4 @@
-// Package gotypes answers small questions about checked Go code, for golang.go.
+// Package gotypes answers small questions about checked Go code.
 package gotypes
 
 import (

@@ -43,7 +43,7 @@ func (l *Library) addAlias(alias *types.Alias) {
 	if next, ok := alias.Rhs().(*types.Alias); ok && isInternal(next.Obj()) {
 		l.homes[next.Obj().Pkg()] = true
 	}
-	if target := declaredName(alias); isInternal(target) && isKnown(types.Unalias(alias)) {
+	if target := declaredName(alias); isInternal(target) && canSpell(types.Unalias(alias)) {
 		l.aliases, l.homes[target.Pkg()] = append(l.aliases, alias), true
 		l.addFields(target.Type(), target.Pkg())
 	}

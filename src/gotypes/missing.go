@@ -12,7 +12,20 @@ import (
 	"slices"
 )
 
-func isKnown(t types.Type) bool { return t != nil && new(Library).Type(t).AreKnown() }
+// canSpell reports whether a variable could be declared with this type. It's false for what's
+// unresolved, but also for an untyped value such as nil, and for several results.
+func canSpell(t types.Type) bool { return t != nil && new(Library).Type(t).AreKnown() }
+
+// isUnresolved reports whether the type checker failed to find a type, or some part of it.
+func isUnresolved(t types.Type) bool {
+	switch t := t.(type) {
+	case *types.Basic:
+		return t.Kind() == types.Invalid
+	case *types.Tuple:
+		return false
+	}
+	return !canSpell(t)
+}
 
 // UnknownArguments yields each argument of a call that has no known type, with the parameter that
 // takes it.
@@ -27,7 +40,7 @@ func UnknownArguments(info *types.Info, call *ast.CallExpr, library *Library) it
 			return
 		}
 		for at, argument := range call.Args {
-			if !isUnknown(info.TypeOf(argument)) {
+			if !isUnresolved(info.TypeOf(argument)) {
 				continue
 			}
 			parameter := parameters.At(min(at, parameters.Len()-1))
@@ -35,22 +48,11 @@ func UnknownArguments(info *types.Info, call *ast.CallExpr, library *Library) it
 			if isList && isVariadic && at >= parameters.Len()-1 && !call.Ellipsis.IsValid() {
 				parameter = types.NewParam(parameter.Pos(), parameter.Pkg(), parameter.Name(), list.Elem())
 			}
-			if isKnown(parameter.Type()) && !yield(argument, parameter) {
+			if canSpell(parameter.Type()) && !yield(argument, parameter) {
 				return
 			}
 		}
 	}
-}
-
-// isUnknown differs from !isKnown for an untyped value such as nil, and for several results.
-func isUnknown(t types.Type) bool {
-	switch t := t.(type) {
-	case *types.Basic:
-		return t.Kind() == types.Invalid
-	case *types.Tuple:
-		return false
-	}
-	return !isKnown(t)
 }
 
 // ArgumentName chooses a name for an argument's placeholder.
@@ -76,7 +78,7 @@ func InferredTypes(info *types.Info, code ast.Node) map[types.Object]types.Type 
 		for at, target := range assignment.Lhs {
 			name, _ := target.(*ast.Ident)
 			variable, assigned := info.Uses[name], AssignedType(info, assignment, at)
-			if variable != nil && !isKnown(variable.Type()) && isKnown(assigned) {
+			if variable != nil && !canSpell(variable.Type()) && canSpell(assigned) {
 				inferred[variable] = assigned
 			}
 		}
@@ -90,7 +92,7 @@ func UnknownConditions(info *types.Info, code ast.Node, results *types.Tuple) ma
 	conditions, variables := map[ast.Expr]bool{}, map[types.Object]bool{}
 	add := func(expressions ...ast.Expr) {
 		for _, expression := range expressions {
-			if expression = ast.Unparen(expression); expression != nil && isUnknown(info.TypeOf(expression)) {
+			if expression = ast.Unparen(expression); expression != nil && isUnresolved(info.TypeOf(expression)) {
 				conditions[expression] = true
 				if name, ok := expression.(*ast.Ident); ok && info.Uses[name] != nil {
 					variables[info.Uses[name]] = true

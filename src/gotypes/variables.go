@@ -5,7 +5,6 @@ import (
 	"go/token"
 	"go/types"
 	"iter"
-	"slices"
 	"strings"
 	"unicode"
 )
@@ -132,73 +131,6 @@ func IsBlank(target ast.Expr) bool {
 	return ok && name.Name == "_"
 }
 
-// IsCondition reports whether a node is an expression that's true or false.
-func IsCondition(info *types.Info, node ast.Node) bool {
-	expression, _ := node.(ast.Expr)
-	return isBool(info.Types[expression].Type)
-}
-
-func isBool(t types.Type) bool {
-	basic, ok := t.(*types.Basic)
-	return ok && basic.Info()&types.IsBoolean != 0
-}
-
-// ComparedWithNil returns x for x == nil, for x != nil, or for a switch on x that has a `case nil`.
-func ComparedWithNil(info *types.Info, node ast.Node) ast.Expr {
-	isNil := func(expression ast.Expr) bool {
-		name, _ := ast.Unparen(expression).(*ast.Ident)
-		return info.Uses[name] == types.Universe.Lookup("nil")
-	}
-	hasNilCase := func(body *ast.BlockStmt) bool {
-		return slices.ContainsFunc(body.List, func(s ast.Stmt) bool { return slices.ContainsFunc(s.(*ast.CaseClause).List, isNil) })
-	}
-	switch n := node.(type) {
-	case *ast.BinaryExpr:
-		if isNil(n.Y) {
-			return ast.Unparen(n.X)
-		} else if isNil(n.X) {
-			return ast.Unparen(n.Y)
-		}
-	case *ast.SwitchStmt:
-		if hasNilCase(n.Body) {
-			return ast.Unparen(n.Tag)
-		}
-	case *ast.TypeSwitchStmt:
-		for part := range ast.Preorder(n.Assign) {
-			if assertion, ok := part.(*ast.TypeAssertExpr); ok && hasNilCase(n.Body) {
-				return ast.Unparen(assertion.X)
-			}
-		}
-	}
-	return nil
-}
-
-// SuccessBranch returns the body of `if err == nil`, the else of `if err != nil`, or a `case err == nil`.
-func SuccessBranch(info *types.Info, node ast.Node) ast.Node {
-	var condition ast.Expr
-	var ifEqual, ifNot ast.Node
-	switch n := node.(type) {
-	case *ast.IfStmt:
-		condition, ifEqual, ifNot = n.Cond, n.Body, n.Else
-	case *ast.CaseClause:
-		if len(n.List) == 1 {
-			condition, ifEqual = n.List[0], n
-		}
-	}
-	comparison, ok := ast.Unparen(condition).(*ast.BinaryExpr)
-	if !ok {
-		return nil
-	}
-	compared := ComparedWithNil(info, comparison)
-	if compared == nil || isKnown(info.TypeOf(compared)) && !IsError(info.TypeOf(compared)) {
-		return nil
-	}
-	if comparison.Op == token.EQL {
-		return ifEqual
-	}
-	return ifNot
-}
-
 // CouldDeclare reports whether a := would give one of its targets the type that it has, even with no
 // earlier declaration. That's so of the err in most lines like `x, err := f()`.
 func CouldDeclare(info *types.Info, assignment *ast.AssignStmt, at int) bool {
@@ -215,7 +147,7 @@ func CouldDeclare(info *types.Info, assignment *ast.AssignStmt, at int) bool {
 		}
 	}
 	assigned := AssignedType(info, assignment, at)
-	return isKnown(assigned) && (!isKnown(reused.Type()) || types.Identical(assigned, reused.Type()))
+	return canSpell(assigned) && (!canSpell(reused.Type()) || types.Identical(assigned, reused.Type()))
 }
 
 // EmbeddedField returns the last of a package's embedded fields that a selection passes through,
@@ -223,11 +155,8 @@ func CouldDeclare(info *types.Info, assignment *ast.AssignStmt, at int) bool {
 func EmbeddedField(selection *types.Selection, owner *types.Package) (last *types.Var, way []int) {
 	t, path := selection.Recv(), selection.Index()
 	for _, at := range path[:len(path)-1] {
-		if pointer, ok := t.Underlying().(*types.Pointer); ok {
-			t = pointer.Elem()
-		}
-		record, ok := t.Underlying().(*types.Struct)
-		if !ok || record.Field(at).Pkg() != owner {
+		record := fieldsOf(t)
+		if record == nil || record.Field(at).Pkg() != owner {
 			break
 		}
 		last, t, way = record.Field(at), record.Field(at).Type(), append(way, at)
