@@ -10,6 +10,7 @@ import (
 	"maps"
 	"regexp"
 	"slices"
+	"strings"
 
 	"usagepicker/src/gocheck"
 	"usagepicker/src/gotypes"
@@ -70,12 +71,7 @@ type callerFile struct {
 func (f *callerFile) outlines(file *ast.File) (functions []Function) {
 	add := func(signature *types.Signature, body ...ast.Stmt) {
 		if f.callsLibrary(&ast.BlockStmt{List: body}) {
-			o := &outliner{callerFile: f, signature: signature, symbols: map[any]int{}, roots: map[*types.Var]int{}}
-			o.inferred = gotypes.InferredTypes(f.info, &ast.BlockStmt{List: body})
-			o.conditions = gotypes.UnknownConditions(f.info, &ast.BlockStmt{List: body}, signature.Results())
-			o.File = f.positions.Name()
-			o.addBlock(o.body(signature), nil, nodesOf(body))
-			functions = append(functions, o.Function)
+			functions = append(functions, f.outline(signature, &ast.BlockStmt{List: body}))
 		}
 	}
 	for _, declaration := range file.Decls {
@@ -126,71 +122,65 @@ func nodesOf(statements []ast.Stmt) (nodes []ast.Node) {
 // An outliner builds the outline of one function.
 type outliner struct {
 	*callerFile
-	Function
-	signature         *types.Signature
-	inferred          map[types.Object]types.Type
-	conditions        map[ast.Expr]bool  // Those that the type checker couldn't see.
-	symbols           map[any]int        // Positions in Symbols.
-	roots             map[*types.Var]int // The numbers that places start with.
-	starts            []token.Pos        // Where each statement starts.
-	results           *types.Tuple       // Those of the function or literal that's being visited.
-	breaks, continues int                // The statements that `break` and `continue` would leave.
+	signature  *types.Signature
+	conditions map[ast.Expr]bool // Those that the type checker couldn't see.
+	symbols    *symbolTable
+	places     placeNumbers
+	statements []Statement
+	starts     []token.Pos // Where each statement starts.
+	blocks     []Block
 }
 
-func (o *outliner) addBlock(kind BlockKind, owner *int, nodes []ast.Node) int {
-	block := len(o.Blocks)
-	o.Blocks = append(o.Blocks, Block{Kind: kind, Owner: owner})
+// exits says where the statements that leave a block would lead.
+type exits struct {
+	results           *types.Tuple // Those of the innermost function or literal.
+	breaks, continues int          // The statements that `break` and `continue` would leave.
+}
+
+func (f *callerFile) outline(signature *types.Signature, body *ast.BlockStmt) Function {
+	o := &outliner{
+		callerFile: f,
+		signature:  signature,
+		conditions: gotypes.UnknownConditions(f.info, body, signature.Results()),
+		symbols:    &symbolTable{callerFile: f, inferred: gotypes.InferredTypes(f.info, body), byKey: map[any]int{}},
+		places:     placeNumbers{},
+	}
+	results := signature.Results()
+	o.addBlock(Block{Kind: BlockKindBody{o.symbols.results(results)}}, nodesOf(body.List), exits{results: results})
+	return Function{File: f.positions.Name(), Symbols: o.symbols.list, Statements: o.statements, Blocks: o.blocks}
+}
+
+// addBlock adds a block with these statements, and returns its position.
+func (o *outliner) addBlock(block Block, nodes []ast.Node, around exits) int {
+	at := len(o.blocks)
+	o.blocks = append(o.blocks, block)
 	for _, node := range nodes {
-		o.Blocks[block].Statements = append(o.Blocks[block].Statements, len(o.Statements))
-		o.addStatement(block, node)
+		o.blocks[at].Statements = append(o.blocks[at].Statements, len(o.statements))
+		o.addStatement(at, node, around)
 	}
-	return block
+	return at
 }
 
-func (o *outliner) addStatement(block int, node ast.Node) {
-	w := &writer{
-		outliner: o, node: node, index: len(o.Statements), copied: node.Pos(),
-		roles: map[ast.Expr]Role{}, wanted: map[ast.Expr]*types.Var{}, targets: map[ast.Expr][]ast.Expr{}, named: map[ast.Expr]int{},
-	}
-	o.Statements = append(o.Statements, Statement{Kind: o.kindOf(node), Block: block, End: o.positions.Offset(node.End())})
+func (o *outliner) addStatement(block int, node ast.Node, around exits) {
+	// Its place is taken first, since it comes before the statements inside it.
+	index := len(o.statements)
+	o.statements = append(o.statements, Statement{Kind: o.kindOf(node, around), Block: block, End: o.positions.Offset(node.End())})
 	o.starts = append(o.starts, node.Pos())
 
-	breaks, continues := o.breaks, o.continues
-	switch n := node.(type) {
-	case *ast.DeferStmt:
-		w.delayed = n.Call
-	case *ast.GoStmt:
-		w.delayed = n.Call
+	switch node.(type) {
 	case *ast.ForStmt, *ast.RangeStmt:
-		o.breaks, o.continues = w.index, w.index
+		around.breaks, around.continues = index, index
 	case *ast.SwitchStmt, *ast.TypeSwitchStmt, *ast.SelectStmt:
-		o.breaks = w.index
-	case *ast.ValueSpec:
-		w.code("var ")
+		around.breaks = index
 	}
-	w.visit(node)
-	w.copyTo(node.End())
-	if _, isElement := node.(ast.Expr); isElement {
-		w.code(",")
-	}
-	o.breaks, o.continues = breaks, continues
+	v := o.visitStatement(index, node, around)
 
-	statement := &o.Statements[w.index]
-	statement.Pieces, statement.Operations, statement.Assignments = w.pieces, w.operations, w.assignments
+	statement := &o.statements[index]
+	statement.Pieces = v.cutter.pieces
+	statement.Operations, statement.Assignments, statement.HasCall = v.recorder.operations, v.recorder.assignments, v.recorder.hasCall
 }
 
-func (o *outliner) place(place gotypes.Place) *[]int {
-	if place.Root == nil {
-		return nil
-	}
-	if _, found := o.roots[place.Root]; !found {
-		o.roots[place.Root] = len(o.roots)
-	}
-	numbers := append([]int{o.roots[place.Root]}, place.Fields...)
-	return &numbers
-}
-
-func (o *outliner) kindOf(node ast.Node) StatementKind {
+func (o *outliner) kindOf(node ast.Node, around exits) StatementKind {
 	switch n := node.(type) {
 	case *ast.DeferStmt:
 		return StatementKindDeferred{}
@@ -205,9 +195,9 @@ func (o *outliner) kindOf(node ast.Node) StatementKind {
 	case *ast.BranchStmt:
 		switch {
 		case n.Label == nil && n.Tok == token.BREAK:
-			return StatementKindJump{o.breaks}
+			return StatementKindJump{around.breaks}
 		case n.Label == nil && n.Tok == token.CONTINUE:
-			return StatementKindJump{o.continues}
+			return StatementKindJump{around.continues}
 		case n.Tok != token.GOTO && o.info.Uses[n.Label] != nil:
 			labeled, _ := slices.BinarySearch(o.starts, o.info.Uses[n.Label].Pos())
 			return StatementKindFarJump{&labeled}
@@ -221,116 +211,163 @@ func (o *outliner) kindOf(node ast.Node) StatementKind {
 	return StatementKindSimple{}
 }
 
-// A writer cuts the text of one statement into pieces.
-type writer struct {
+// Visiting a statement
+
+// A visitor walks the syntax of one statement. Its namer says what each name stands for, its cutter
+// puts those pieces into the text, and its recorder notes the operations and the assignments.
+type visitor struct {
 	*outliner
-	node        ast.Node
-	index       int
-	copied      token.Pos // The text before this has been dealt with.
-	pieces      []Piece
-	operations  []Operation
-	assignments []Assignment
-	roles       map[ast.Expr]Role       // For the names ahead that aren't just read.
-	wanted      map[ast.Expr]*types.Var // For arguments whose own type is unknown, their parameters.
-	targets     map[ast.Expr][]ast.Expr // For the values ahead that are assigned or dropped.
-	named       map[ast.Expr]int        // The symbols of the names and stand-ins so far.
-	delayed     *ast.CallExpr           // The call, if this is a defer or a go statement.
-	success     ast.Node                // The latest branch that's taken when an error is nil.
-	isTesting   bool                    // The node that's being visited is in a condition.
+	index     int // The statement's position.
+	around    exits
+	namer     *namer
+	cutter    *cutter
+	recorder  *recorder
+	success   ast.Node // The latest branch that's taken when an error is nil.
+	isTesting bool     // The node that's being visited is in a condition.
 }
 
 // A literal with more elements than this is made a block, so that an example can leave some out.
 const shortLiteral = 4
 
-func (w *writer) visit(node ast.Node) {
-	start := len(w.pieces)
-	w.noteRoles(node)
-	maps.Insert(w.targets, gotypes.Targets(node))
-	w.success = cmp.Or(gotypes.SuccessBranch(w.info, node), w.success)
+// visitStatement returns a visitor that has finished with a statement.
+func (o *outliner) visitStatement(index int, statement ast.Node, around exits) *visitor {
+	v := &visitor{outliner: o, index: index, around: around, namer: newNamer(o.symbols, o.places, o.signature)}
+	v.cutter = &cutter{positions: o.positions, text: o.text, copied: statement.Pos()}
+	v.recorder = newRecorder(o.callerFile, o.places, v.namer, statement)
+	if _, isVariable := statement.(*ast.ValueSpec); isVariable {
+		v.cutter.add(PieceCode{"var "})
+	}
+	v.visit(statement)
+	v.cutter.copyTo(statement.End())
+	if _, isElement := statement.(ast.Expr); isElement {
+		v.cutter.add(PieceCode{","})
+	}
+	return v
+}
+
+func (v *visitor) visit(node ast.Node) {
+	start := len(v.cutter.pieces)
+	v.namer.enter(node)
+	v.recorder.enter(node)
+	v.success = cmp.Or(gotypes.SuccessBranch(v.info, node), v.success)
 	expression, isExpression := node.(ast.Expr)
-	if !w.isTesting && (gotypes.IsCondition(w.info, node) || w.conditions[expression]) {
-		w.isTesting = true
-		defer func() { w.isTesting = false }()
+	if !v.isTesting && (gotypes.IsCondition(v.info, node) || v.conditions[expression]) {
+		v.isTesting = true
+		defer func() { v.isTesting = false }()
 	}
-	if isExpression && (w.guess(expression) || w.standIn(expression)) {
-		return
+	if isExpression {
+		if pieces, end := v.namer.substitute(expression, v.reading()); pieces != nil {
+			v.cutter.replace(expression.Pos(), end, pieces...)
+			return
+		}
 	}
+	v.visitByKind(node)
+	switch node.(type) {
+	case *ast.AssignStmt, *ast.RangeStmt:
+		markUpdates(v.cutter.pieces[start:])
+	}
+	v.recorder.leave(node, start, len(v.cutter.pieces), v.isTesting)
+}
+
+func (v *visitor) visitByKind(node ast.Node) {
 	switch n := node.(type) {
 	case *ast.Ident:
-		w.name(n)
+		v.name(n)
 	case *ast.SelectorExpr:
-		w.selector(n)
+		v.visit(n.X)
+		if v.info.Uses[n.Sel] == nil {
+			v.name(n.Sel)
+		}
 	case *ast.BranchStmt: // A label isn't a symbol.
 	case *ast.ReturnStmt:
-		w.returning(n)
+		v.returning(n)
 	case *ast.BasicLit:
-		w.replace(n.Pos(), n.End(), PieceCode{gotypes.Printable(n)})
+		v.cutter.replace(n.Pos(), n.End(), PieceCode{gotypes.Printable(n)})
 	case *ast.BlockStmt:
-		w.block(BlockKindCode{}, n.Lbrace+1, n.Rbrace, nodesOf(n.List))
+		v.block(Block{Kind: BlockKindCode{}}, n.Lbrace+1, n.Rbrace, nodesOf(n.List), v.around)
 	case *ast.CaseClause:
-		w.clause(n, n.Colon, n.Body)
+		v.clause(n, n.Colon, n.Body)
 	case *ast.CommClause:
-		w.clause(n, n.Colon, n.Body)
+		v.clause(n, n.Colon, n.Body)
 	case *ast.SwitchStmt:
-		w.clauses(n, n.Body)
+		v.clauses(n, n.Body)
 	case *ast.TypeSwitchStmt:
-		w.clauses(n, n.Body)
+		v.clauses(n, n.Body)
 	case *ast.SelectStmt:
-		w.clauses(n, n.Body)
+		v.clauses(n, n.Body)
 	case *ast.FuncLit:
-		w.visit(n.Type)
-		signature, _ := w.info.TypeOf(n).(*types.Signature)
-		outer := w.results
-		w.block(w.body(cmp.Or(signature, new(types.Signature))), n.Body.Lbrace+1, n.Body.Rbrace, nodesOf(n.Body.List))
-		w.results = outer
+		v.function(n)
 	case *ast.CompositeLit:
-		w.literal(n)
-	case *ast.CallExpr:
-		w.Statements[w.index].HasCall = true
-		maps.Insert(w.wanted, gotypes.UnknownArguments(w.info, n, w.library))
-		w.visitParts(n, n.End())
-	case *ast.AssignStmt, *ast.RangeStmt:
-		w.visitParts(n, n.End())
-		markUpdates(w.pieces[start:])
+		v.literal(n)
 	default:
-		w.visitParts(n, n.End())
+		v.visitParts(n, n.End())
 	}
-	w.noteOperation(node, start)
-	w.noteAssignments(node)
 }
 
 // visitParts visits the children of a node that start before end.
-func (w *writer) visitParts(node ast.Node, end token.Pos) {
+func (v *visitor) visitParts(node ast.Node, end token.Pos) {
 	ast.Inspect(node, func(child ast.Node) bool {
 		if child != node && child != nil && child.Pos() < end {
-			w.visit(child)
+			v.visit(child)
 		}
 		return child == node
 	})
 }
 
-func (w *writer) clauses(statement ast.Stmt, body *ast.BlockStmt) {
-	w.visitParts(statement, body.Lbrace)
-	w.block(BlockKindClauses{}, body.Lbrace+1, body.Rbrace, nodesOf(body.List))
-}
-
-func (w *writer) clause(clause ast.Stmt, colon token.Pos, body []ast.Stmt) {
-	w.visitParts(clause, colon)
-	if variable := w.info.Implicits[clause]; variable != nil {
-		w.pieces = append(w.pieces, PieceName{w.symbolOf(variable), RoleImplied})
+// reading returns the role of a name that's only read.
+func (v *visitor) reading() Role {
+	if v.isTesting {
+		return RoleTested
 	}
-	w.block(BlockKindCode{}, colon+1, clause.End(), nodesOf(body))
+	return RoleRead
 }
 
-func (w *writer) literal(literal *ast.CompositeLit) {
-	w.visitParts(literal, literal.Lbrace)
-	if len(literal.Elts) <= shortLiteral || !gotypes.CanOmitElements(w.info, literal, w.library) {
+func (v *visitor) name(name *ast.Ident) {
+	if pieces := v.namer.name(name, v.reading()); pieces != nil {
+		v.cutter.replace(name.Pos(), name.End(), pieces...)
+	}
+}
+
+// returning spells out a bare return, since an example's results have no names.
+func (v *visitor) returning(statement *ast.ReturnStmt) {
+	v.visitParts(statement, statement.End())
+	if len(statement.Results) == 0 {
+		v.cutter.copyTo(statement.End())
+		v.cutter.add(v.symbols.namedResults(v.around.results)...)
+	}
+}
+
+func (v *visitor) clauses(statement ast.Stmt, body *ast.BlockStmt) {
+	v.visitParts(statement, body.Lbrace)
+	v.block(Block{Kind: BlockKindClauses{}}, body.Lbrace+1, body.Rbrace, nodesOf(body.List), v.around)
+}
+
+func (v *visitor) clause(clause ast.Stmt, colon token.Pos, body []ast.Stmt) {
+	v.visitParts(clause, colon)
+	if variable := v.info.Implicits[clause]; variable != nil {
+		v.cutter.add(PieceName{v.symbols.of(variable), RoleImplied})
+	}
+	v.block(Block{Kind: BlockKindCode{}}, colon+1, clause.End(), nodesOf(body), v.around)
+}
+
+func (v *visitor) function(literal *ast.FuncLit) {
+	v.visit(literal.Type)
+	signature, _ := v.info.TypeOf(literal).(*types.Signature)
+	inside := v.around
+	inside.results = cmp.Or(signature, new(types.Signature)).Results()
+	body := Block{Kind: BlockKindBody{v.symbols.results(inside.results)}}
+	v.block(body, literal.Body.Lbrace+1, literal.Body.Rbrace, nodesOf(literal.Body.List), inside)
+}
+
+func (v *visitor) literal(literal *ast.CompositeLit) {
+	v.visitParts(literal, literal.Lbrace)
+	if len(literal.Elts) <= shortLiteral || !gotypes.CanOmitElements(v.info, literal, v.library) {
 		for at, element := range literal.Elts {
 			// Only the caller's very package may set its private fields without their keys.
-			if field := gotypes.UnkeyedField(w.info, literal, at); field != nil && field.Pkg() == w.own {
-				w.replace(element.Pos(), element.Pos(), PieceCode{field.Name() + ": "})
+			if field := gotypes.UnkeyedField(v.info, literal, at); field != nil && field.Pkg() == v.own {
+				v.cutter.replace(element.Pos(), element.Pos(), PieceCode{field.Name() + ": "})
 			}
-			w.visit(element)
+			v.visit(element)
 		}
 		return
 	}
@@ -338,60 +375,133 @@ func (w *writer) literal(literal *ast.CompositeLit) {
 	for _, element := range literal.Elts {
 		elements = append(elements, element)
 	}
-	w.block(BlockKindElements{}, literal.Lbrace+1, literal.Rbrace, elements)
+	v.block(Block{Kind: BlockKindElements{}}, literal.Lbrace+1, literal.Rbrace, elements, v.around)
 }
 
-func (w *writer) block(kind BlockKind, from, to token.Pos, nodes []ast.Node) {
-	block := w.addBlock(kind, &w.index, nodes)
-	w.Blocks[block].IsSuccess = w.success != nil && w.success.Pos() <= from && to <= w.success.End()
-	w.replace(from, to, PieceBlock{block})
+// block outlines a block of the statement, and puts it in the place of its text.
+func (v *visitor) block(block Block, from, to token.Pos, nodes []ast.Node, inside exits) {
+	owner := v.index
+	block.Owner = &owner
+	block.IsSuccess = v.success != nil && v.success.Pos() <= from && to <= v.success.End()
+	v.cutter.replace(from, to, PieceBlock{v.addBlock(block, nodes, inside)})
 }
 
-// noteOperation records a node that uses another package. Its pieces began at start.
-func (w *writer) noteOperation(node ast.Node, start int) {
+// Cutting text
+
+// A cutter cuts the text of one statement into pieces, from its start to its end.
+type cutter struct {
+	positions *token.File
+	text      []byte
+	copied    token.Pos // The text before this has been dealt with.
+	pieces    []Piece
+}
+
+// add adds pieces that stand for none of the text.
+func (c *cutter) add(pieces ...Piece) { c.pieces = append(c.pieces, pieces...) }
+
+// replace puts pieces in the place of a stretch of the text.
+func (c *cutter) replace(from, to token.Pos, pieces ...Piece) {
+	c.copyTo(from)
+	c.add(pieces...)
+	c.copied = to
+}
+
+// These can't match inside a string, since a visitor replaces every literal.
+var (
+	comments   = regexp.MustCompile(`//.*|/\*(?s:.*?)\*/`)
+	blankLines = regexp.MustCompile(`\s*\n\s*`)
+)
+
+// copyTo adds the text as far as end, less its comments and blank lines.
+func (c *cutter) copyTo(end token.Pos) {
+	if end <= c.copied {
+		return
+	}
+	text := string(c.text[c.positions.Offset(c.copied):c.positions.Offset(end)])
+	if strings.ContainsAny(text, "/\n") { // Most text has neither, and the patterns are slow.
+		text = blankLines.ReplaceAllString(comments.ReplaceAllString(text, " "), "\n")
+	}
+	c.add(PieceCode{text})
+	c.copied = end
+}
+
+// Recording operations
+
+// A recorder notes one statement's uses of other packages, and its assignments.
+type recorder struct {
+	*callerFile
+	places      placeNumbers
+	namer       *namer
+	statement   ast.Node
+	targets     map[ast.Expr][]ast.Expr // For the values ahead that are assigned or dropped.
+	operations  []Operation
+	assignments []Assignment
+	hasCall     bool
+}
+
+func newRecorder(file *callerFile, places placeNumbers, names *namer, statement ast.Node) *recorder {
+	return &recorder{callerFile: file, places: places, namer: names, statement: statement, targets: map[ast.Expr][]ast.Expr{}}
+}
+
+// enter comes before a node's parts are visited.
+func (r *recorder) enter(node ast.Node) { maps.Insert(r.targets, gotypes.Targets(node)) }
+
+// leave records a node whose parts have been visited, and made the pieces from start to end.
+func (r *recorder) leave(node ast.Node, start, end int, isTested bool) {
 	note := func(at token.Pos, operation Operation) {
 		// A //line comment could name a line that isn't in this file, so those are ignored.
-		operation.Line = w.positions.PositionFor(at, false).Line
-		operation.Offset, operation.Start, operation.End = w.positions.Offset(at), start, len(w.pieces)
-		w.operations = append(w.operations, operation)
+		operation.Line = r.positions.PositionFor(at, false).Line
+		operation.Offset, operation.Start, operation.End = r.positions.Offset(at), start, end
+		r.operations = append(r.operations, operation)
 	}
 	switch n := node.(type) {
 	case *ast.CallExpr:
-		if callee := w.library.Callee(w.info, n); callee != nil && callee.Pkg() != w.own {
-			operation := Operation{
-				Name:        w.library.CalleeName(w.info, n),
-				Kind:        OperationKindCall,
-				IsLibrary:   w.library.IsCalledBy(w.info, n),
-				IsStandard:  w.checker.IsStandard(callee.Pkg()),
-				IsTested:    w.isTesting,
-				Waits:       n == w.delayed,
-				MakesObject: gotypes.MakesObject(callee),
-			}
-			if gotypes.CanFail(callee) {
-				operation.Error = w.errorFate(n, callee.Signature().Results())
-			}
-			if operation.IsLibrary {
-				operation.Receiver = w.place(w.library.ObjectOf(w.info, n))
-			}
-			note(n.Lparen, operation)
+		r.hasCall = true
+		if callee := r.library.Callee(r.info, n); callee != nil && callee.Pkg() != r.own {
+			note(n.Lparen, r.call(n, callee, isTested))
 		}
 	case *ast.CompositeLit:
-		if name := w.library.NameOf(w.info.TypeOf(n)); name != nil {
+		if name := r.library.NameOf(r.info.TypeOf(n)); name != nil {
 			note(n.Lbrace, Operation{Name: name.Name(), Kind: OperationKindLiteral, IsLibrary: true})
 		}
 	case *ast.AssignStmt:
 		for _, target := range n.Lhs {
 			selector, _ := target.(*ast.SelectorExpr)
-			if field := w.info.Selections[selector]; field != nil && w.library.HasField(field.Obj()) {
+			if field := r.info.Selections[selector]; field != nil && r.library.HasField(field.Obj()) {
 				note(n.TokPos, Operation{Name: selector.Sel.Name, Kind: OperationKindSetField, IsLibrary: true})
 			}
 		}
 	}
+	r.noteAssignments(node)
+}
+
+func (r *recorder) call(call *ast.CallExpr, callee *types.Func, isTested bool) Operation {
+	operation := Operation{
+		Name:        r.library.CalleeName(r.info, call),
+		Kind:        OperationKindCall,
+		IsLibrary:   r.library.IsCalledBy(r.info, call),
+		IsStandard:  r.checker.IsStandard(callee.Pkg()),
+		IsTested:    isTested,
+		MakesObject: gotypes.MakesObject(callee),
+	}
+	switch s := r.statement.(type) {
+	case *ast.DeferStmt:
+		operation.Waits = call == s.Call
+	case *ast.GoStmt:
+		operation.Waits = call == s.Call
+	}
+	if gotypes.CanFail(callee) {
+		operation.Error = r.errorFate(call, callee.Signature().Results())
+	}
+	if operation.IsLibrary {
+		operation.Receiver = r.places.of(r.library.ObjectOf(r.info, call))
+	}
+	return operation
 }
 
 // errorFate says what the statement does with the error of a call that has these results.
-func (w *writer) errorFate(call *ast.CallExpr, results *types.Tuple) ErrorFate {
-	targets, isWhole := w.targets[call]
+func (r *recorder) errorFate(call *ast.CallExpr, results *types.Tuple) ErrorFate {
+	targets, isWhole := r.targets[call]
 	if !isWhole {
 		return ErrorFateUsed{}
 	}
@@ -400,7 +510,7 @@ func (w *writer) errorFate(call *ast.CallExpr, results *types.Tuple) ErrorFate {
 	}
 	var variables []int
 	for at, target := range targets {
-		if symbol, ok := w.named[ast.Unparen(target)]; ok && gotypes.IsError(results.At(at).Type()) {
+		if symbol, ok := r.namer.named[ast.Unparen(target)]; ok && gotypes.IsError(results.At(at).Type()) {
 			variables = append(variables, symbol)
 		}
 	}
@@ -410,57 +520,199 @@ func (w *writer) errorFate(call *ast.CallExpr, results *types.Tuple) ErrorFate {
 	return ErrorFateAssigned{variables}
 }
 
-func (w *writer) noteAssignments(node ast.Node) {
-	for place, done := range gotypes.Assigned(w.info, node) {
-		if loop, ok := w.node.(*ast.ForStmt); ok && node == loop.Post {
+func (r *recorder) noteAssignments(node ast.Node) {
+	for place, done := range gotypes.Assigned(r.info, node) {
+		if loop, ok := r.statement.(*ast.ForStmt); ok && node == loop.Post {
 			done = loop.End()
 		}
-		w.assignments = append(w.assignments, Assignment{*w.place(place), w.positions.Offset(done)})
+		r.assignments = append(r.assignments, Assignment{*r.places.of(place), r.positions.Offset(done)})
 	}
 }
 
-// replace puts pieces in the place of a stretch of the text.
-func (w *writer) replace(from, to token.Pos, pieces ...Piece) {
-	w.copyTo(from)
-	w.pieces = append(w.pieces, pieces...)
-	w.copied = to
-}
+// placeNumbers has the number that each variable's places start with, in one function.
+type placeNumbers map[*types.Var]int
 
-// These can't match inside a string, since visit replaces every literal.
-var (
-	comments   = regexp.MustCompile(`//.*|/\*(?s:.*?)\*/`)
-	blankLines = regexp.MustCompile(`\s*\n\s*`)
-)
-
-func (w *writer) copyTo(end token.Pos) {
-	if end <= w.copied {
-		return
+// of returns nil for an expression that isn't a place.
+func (roots placeNumbers) of(place gotypes.Place) *[]int {
+	if place.Root == nil {
+		return nil
 	}
-	text := string(w.text[w.positions.Offset(w.copied):w.positions.Offset(end)])
-	w.code(blankLines.ReplaceAllString(comments.ReplaceAllString(text, " "), "\n"))
-	w.copied = end
+	if _, found := roots[place.Root]; !found {
+		roots[place.Root] = len(roots)
+	}
+	numbers := append([]int{roots[place.Root]}, place.Fields...)
+	return &numbers
 }
 
-func (w *writer) code(text string) { w.pieces = append(w.pieces, PieceCode{text}) }
+// Naming expressions
 
-// Names
+// A namer says which symbol each of one statement's names stands for, and in what role. Its methods
+// take `reading`, which is the role of a name that's only read there.
+type namer struct {
+	*callerFile
+	symbols   *symbolTable
+	places    placeNumbers
+	signature *types.Signature        // That of the function that the statement is in.
+	roles     map[ast.Expr]Role       // For the names ahead that aren't just read.
+	wanted    map[ast.Expr]*types.Var // For arguments whose own type is unknown, their parameters.
+	named     map[ast.Expr]int        // The symbols of the names and stand-ins so far.
+}
+
+func newNamer(symbols *symbolTable, places placeNumbers, signature *types.Signature) *namer {
+	return &namer{symbols.callerFile, symbols, places, signature, map[ast.Expr]Role{}, map[ast.Expr]*types.Var{}, map[ast.Expr]int{}}
+}
+
+// enter notes what a node says about its parts, before they're visited.
+func (n *namer) enter(node ast.Node) {
+	noteRoles(n.info, node, n.roles)
+	if call, ok := node.(*ast.CallExpr); ok {
+		maps.Insert(n.wanted, gotypes.UnknownArguments(n.info, call, n.library))
+	}
+}
+
+// name returns the pieces for a name, or nil if it's to stay as text.
+func (n *namer) name(name *ast.Ident, reading Role) []Piece {
+	object, role := n.info.Uses[name], reading
+	if object == nil {
+		defined, isDefinition := n.info.Defs[name]
+		if name.Name == "_" || isDefinition && defined == nil {
+			return nil // The second is a type switch's variable, which each case declares.
+		}
+		object, role = defined, RoleDeclare
+	}
+	switch {
+	case gotypes.IsMember(object):
+		return nil
+	case object != nil && object.Pkg() != nil && object.Pkg() != n.own: // It came by a dot import.
+		return n.symbols.reference(object)
+	}
+	symbol := n.symbols.of(object)
+	if object != nil { // All undefined names share a symbol.
+		n.named[name] = symbol
+	}
+	return []Piece{PieceName{symbol, cmp.Or(n.roles[name], role)}}
+}
+
+// substitute returns a variable to take the place of an expression, as far as end. The pieces are nil
+// if the expression can stay.
+func (n *namer) substitute(expression ast.Expr, reading Role) (pieces []Piece, end token.Pos) {
+	if guessed := n.guess(expression, reading); guessed != nil {
+		return guessed, expression.End()
+	}
+	return n.standIn(expression, reading)
+}
+
+// standIn substitutes for an expression that means nothing outside the caller.
+func (n *namer) standIn(expression ast.Expr, reading Role) (pieces []Piece, end token.Pos) {
+	variable := func(end token.Pos, place gotypes.Place, name string, t types.Type, role Role) ([]Piece, token.Pos) {
+		key := [2]string{types.ExprString(expression), types.TypeString(t, nil)}
+		if place.Root != nil { // A field is the same one, however many embedded ones are written.
+			key[0] = fmt.Sprint(*n.places.of(place))
+		}
+		symbol := n.symbols.intern(key, func() Symbol { return n.symbols.variable(gotypes.VariableName(name), SymbolKindStandIn{}, t) })
+		if end == expression.End() {
+			n.named[expression] = symbol
+		}
+		return []Piece{PieceName{symbol, cmp.Or(role, reading)}}, end
+	}
+
+	if name, ok := gotypes.WithoutTypeArguments(expression).(*ast.Ident); ok {
+		if function, ok := n.info.Uses[name].(*types.Func); ok && function.Pkg() == n.own {
+			return variable(expression.End(), gotypes.Place{}, name.Name, cmp.Or(n.info.Instances[name].Type, function.Type()), RoleRead)
+		}
+	}
+	selector, _ := expression.(*ast.SelectorExpr)
+	selection := n.info.Selections[selector]
+	if selection == nil || !n.comesFromOutside(selector.X) {
+		return nil, token.NoPos
+	}
+	if selection.Obj().Pkg() == n.own {
+		return variable(selector.End(), gotypes.PlaceOf(n.info, selector), selector.Sel.Name, cmp.Or(n.info.TypeOf(selector), selection.Type()), n.roles[selector])
+	}
+	if field, path := gotypes.EmbeddedField(selection, n.own); field != nil {
+		return variable(selector.X.End(), gotypes.PlaceOf(n.info, selector.X).Within(path), field.Name(), field.Type(), n.roles[selector.X])
+	}
+	return nil, token.NoPos
+}
+
+// guess substitutes a variable of the parameter's type for an argument whose own type is unknown.
+func (n *namer) guess(argument ast.Expr, reading Role) []Piece {
+	variable, _ := argument.(*ast.Ident)
+	parameter := n.wanted[argument]
+	if parameter == nil || n.symbols.inferred[n.info.Uses[variable]] != nil || n.callsLibrary(argument) {
+		return nil
+	}
+	var key any = argument // Two calls or literals are two values, even if they're written alike.
+	if root := gotypes.RootName(argument); root != nil {
+		key = [3]any{n.info.Uses[root], types.ExprString(argument), types.TypeString(parameter.Type(), nil)}
+	}
+	symbol := n.symbols.intern(key, func() Symbol {
+		return n.symbols.guessed(gotypes.VariableName(gotypes.ArgumentName(argument, parameter)), SymbolKindStandIn{}, parameter.Type())
+	})
+	return append(n.hiddenIn(argument, reading), PieceName{symbol, RoleRead})
+}
+
+// hiddenIn returns a hidden piece for each name and stand-in in an argument that a guess replaces.
+// The example won't have them, but an error is still followed into errs.Wrap(err).
+func (n *namer) hiddenIn(argument ast.Expr, reading Role) (hidden []Piece) {
+	ast.Inspect(argument, func(node ast.Node) bool {
+		chain, _ := node.(ast.Expr)
+		if gotypes.RootName(chain) == nil {
+			return true
+		}
+		for _, piece := range n.namesIn(chain, reading) {
+			if name, ok := piece.(PieceName); ok {
+				hidden = append(hidden, PieceHidden{name.Symbol, reading})
+			}
+		}
+		return false
+	})
+	return hidden
+}
+
+// namesIn returns the pieces for the names in a or a.b.c, without the text between them.
+func (n *namer) namesIn(chain ast.Expr, reading Role) []Piece {
+	if pieces, _ := n.standIn(chain, reading); pieces != nil {
+		return pieces
+	}
+	selector, ok := chain.(*ast.SelectorExpr)
+	if !ok {
+		return n.name(chain.(*ast.Ident), reading)
+	}
+	pieces := n.namesIn(selector.X, reading)
+	if n.info.Uses[selector.Sel] == nil {
+		pieces = append(pieces, n.name(selector.Sel, reading)...)
+	}
+	return pieces
+}
+
+// comesFromOutside reports whether an expression is a receiver, a parameter or a global, or a field
+// of one. The fields of a local variable are left alone, since an example may show it being made.
+func (n *namer) comesFromOutside(expression ast.Expr) bool {
+	variable, ok := n.info.Uses[gotypes.RootName(expression)].(*types.Var)
+	return ok && (variable.Parent() == n.own.Scope() ||
+		variable == n.signature.Recv() ||
+		slices.Contains(slices.Collect(n.signature.Params().Variables()), variable))
+}
+
+// Roles
 
 // noteRoles records which of a node's parts it writes to, or compares with nil.
-func (w *writer) noteRoles(node ast.Node) {
+func noteRoles(info *types.Info, node ast.Node, roles map[ast.Expr]Role) {
 	write := func(target ast.Expr, role Role) {
 		for part := range gotypes.Containers(target) {
-			w.roles[part] = RoleChange
+			roles[part] = RoleChange
 		}
-		w.roles[ast.Unparen(target)] = role
+		roles[ast.Unparen(target)] = role
 	}
-	if compared := gotypes.ComparedWithNil(w.info, node); compared != nil {
-		w.roles[compared] = RoleNilTested
+	if compared := gotypes.ComparedWithNil(info, node); compared != nil {
+		roles[compared] = RoleNilTested
 	}
 	switch n := node.(type) {
 	case *ast.AssignStmt:
 		for at, target := range n.Lhs {
 			switch {
-			case n.Tok == token.DEFINE && gotypes.CouldDeclare(w.info, n, at):
+			case n.Tok == token.DEFINE && gotypes.CouldDeclare(info, n, at):
 				write(target, RoleDeclare)
 			case n.Tok == token.DEFINE || n.Tok == token.ASSIGN:
 				write(target, RoleAssign)
@@ -481,14 +733,14 @@ func (w *writer) noteRoles(node ast.Node) {
 		}
 	case *ast.ExprStmt:
 		// A method whose results are dropped must be called for what it does.
-		if receiver := gotypes.Receiver(w.info, n.X); receiver != nil {
+		if receiver := gotypes.Receiver(info, n.X); receiver != nil {
 			write(receiver, RoleChange)
 		}
 	case *ast.CallExpr:
-		if receiver := gotypes.Receiver(w.info, n); receiver != nil && gotypes.GivesNoValue(w.info, n) {
+		if receiver := gotypes.Receiver(info, n); receiver != nil && gotypes.GivesNoValue(info, n) {
 			write(receiver, RoleChange)
 		}
-		if buffer := gotypes.FilledBuffer(w.info, n); buffer != nil {
+		if buffer := gotypes.FilledBuffer(info, n); buffer != nil {
 			write(buffer, RoleChange)
 		}
 	case *ast.Field:
@@ -520,215 +772,45 @@ func markUpdates(assignment []Piece) {
 	}
 }
 
-// reading returns the role of a name that's only read.
-func (w *writer) reading() Role {
-	if w.isTesting {
-		return RoleTested
-	}
-	return RoleRead
+// Symbols
+
+// A symbolTable has what the names in one function stand for, and spells types with those symbols.
+type symbolTable struct {
+	*callerFile
+	inferred map[types.Object]types.Type // For variables of no known type.
+	list     []Symbol
+	byKey    map[any]int // Positions in the list.
 }
 
-// standIn puts a variable in the place of an expression that means nothing outside the caller, and
-// reports whether it did.
-func (w *writer) standIn(expression ast.Expr) bool {
-	replace := func(end token.Pos, place gotypes.Place, name string, t types.Type, role Role) bool {
-		key := [2]string{types.ExprString(expression), types.TypeString(t, nil)}
-		if place.Root != nil { // A field is the same one, however many embedded ones are written.
-			key[0] = fmt.Sprint(*w.place(place))
-		}
-		symbol := w.symbol(key, func() Symbol { return w.variable(gotypes.VariableName(name), SymbolKindStandIn{}, t) })
-		w.replace(expression.Pos(), end, PieceName{symbol, cmp.Or(role, w.reading())})
-		if end == expression.End() {
-			w.named[expression] = symbol
-		}
-		return true
-	}
-
-	if name, ok := gotypes.WithoutTypeArguments(expression).(*ast.Ident); ok {
-		if function, ok := w.info.Uses[name].(*types.Func); ok && function.Pkg() == w.own {
-			return replace(expression.End(), gotypes.Place{}, name.Name, cmp.Or(w.info.Instances[name].Type, function.Type()), RoleRead)
-		}
-	}
-	selector, _ := expression.(*ast.SelectorExpr)
-	selection := w.info.Selections[selector]
-	if selection == nil || !w.comesFromOutside(selector.X) {
-		return false
-	}
-	if selection.Obj().Pkg() == w.own {
-		return replace(selector.End(), gotypes.PlaceOf(w.info, selector), selector.Sel.Name, cmp.Or(w.info.TypeOf(selector), selection.Type()), w.roles[selector])
-	}
-	if field, path := gotypes.EmbeddedField(selection, w.own); field != nil {
-		return replace(selector.X.End(), gotypes.PlaceOf(w.info, selector.X).Within(path), field.Name(), field.Type(), w.roles[selector.X])
-	}
-	return false
-}
-
-// guess puts a variable of the parameter's type in the place of an argument whose own type is
-// unknown, and reports whether it did.
-func (w *writer) guess(argument ast.Expr) bool {
-	variable, _ := argument.(*ast.Ident)
-	parameter := w.wanted[argument]
-	if parameter == nil || w.inferred[w.info.Uses[variable]] != nil || w.callsLibrary(argument) {
-		return false
-	}
-	var key any = argument // Two calls or literals are two values, even if they're written alike.
-	if root := gotypes.RootName(argument); root != nil {
-		key = [3]any{w.info.Uses[root], types.ExprString(argument), types.TypeString(parameter.Type(), nil)}
-	}
-	symbol := w.symbol(key, func() Symbol {
-		return w.guessed(gotypes.VariableName(gotypes.ArgumentName(argument, parameter)), SymbolKindStandIn{}, parameter.Type())
-	})
-	w.replace(argument.Pos(), argument.End(), append(w.hiddenIn(argument), PieceName{symbol, RoleRead})...)
-	return true
-}
-
-// hiddenIn returns a hidden piece for each name and stand-in that an argument would have had.
-func (w *writer) hiddenIn(argument ast.Expr) (hidden []Piece) {
-	scratch := *w
-	scratch.pieces, scratch.wanted = nil, nil
-	ast.Inspect(argument, func(node ast.Node) bool {
-		expression, _ := node.(ast.Expr)
-		if gotypes.RootName(expression) == nil {
-			return true
-		}
-		scratch.visit(expression)
-		return false
-	})
-	for _, piece := range scratch.pieces {
-		if name, ok := piece.(PieceName); ok {
-			hidden = append(hidden, PieceHidden{name.Symbol, w.reading()})
-		}
-	}
-	return hidden
-}
-
-// comesFromOutside reports whether an expression is a receiver, a parameter or a global, or a field
-// of one. The fields of a local variable are left alone, since an example may show it being made.
-func (w *writer) comesFromOutside(expression ast.Expr) bool {
-	variable, ok := w.info.Uses[gotypes.RootName(expression)].(*types.Var)
-	return ok && (variable.Parent() == w.own.Scope() ||
-		variable == w.signature.Recv() ||
-		slices.Contains(slices.Collect(w.signature.Params().Variables()), variable))
-}
-
-func (w *writer) name(name *ast.Ident) {
-	object, role := w.info.Uses[name], w.reading()
-	if object == nil {
-		defined, isDefinition := w.info.Defs[name]
-		if name.Name == "_" || isDefinition && defined == nil {
-			return // The second is a type switch's variable, which each case declares.
-		}
-		object, role = defined, RoleDeclare
-	}
-	switch {
-	case gotypes.IsMember(object):
-	case object != nil && object.Pkg() != nil && object.Pkg() != w.own: // It came by a dot import.
-		w.replace(name.Pos(), name.End(), w.reference(object)...)
-	default:
-		w.replace(name.Pos(), name.End(), PieceName{w.symbolOf(object), cmp.Or(w.roles[name], role)})
-		if object != nil { // All undefined names share a symbol.
-			w.named[name] = w.symbolOf(object)
-		}
-	}
-}
-
-func (w *writer) selector(selector *ast.SelectorExpr) {
-	w.visit(selector.X)
-	if w.info.Uses[selector.Sel] == nil {
-		w.name(selector.Sel)
-	}
-}
-
-// returning spells out a bare return, since an example's results have no names.
-func (w *writer) returning(statement *ast.ReturnStmt) {
-	w.visitParts(statement, statement.End())
-	if len(statement.Results) > 0 {
-		return
-	}
-	w.copyTo(statement.End())
-	for at := range w.results.Len() {
-		w.code(separator(at))
-		if result := w.results.At(at); result.Name() == "_" {
-			w.pieces = append(w.pieces, w.zeroValue(result.Type())...)
-		} else {
-			w.pieces = append(w.pieces, w.reference(result)...)
-		}
-	}
-}
-
-func separator(at int) string {
-	if at == 0 {
-		return " "
-	}
-	return ", "
-}
-
-// body describes the function whose body is visited next.
-func (o *outliner) body(signature *types.Signature) BlockKind {
-	o.results = signature.Results()
-	var results Results
-	for at := range o.results.Len() {
-		t := o.results.At(at).Type()
-		results.Types = append(append(results.Types, PieceCode{separator(at)}), o.spell(o.visible.Type(t))...)
-		results.ZeroValues = append(append(results.ZeroValues, PieceCode{separator(at)}), o.zeroValue(t)...)
-	}
-	return BlockKindBody{results}
-}
-
-func (o *outliner) zeroValue(t types.Type) []Piece { return o.spell(o.visible.ZeroValue(t)) }
-
-// spell turns words into pieces.
-func (o *outliner) spell(words gotypes.Words) (pieces []Piece) {
-	for _, word := range words {
-		switch {
-		case word.IsInvalid:
-			pieces = append(pieces, PieceName{o.symbolOf(nil), RoleRead})
-		case word.Object == nil || gotypes.IsMember(word.Object):
-			pieces = append(pieces, PieceCode{word.Text})
-		default:
-			pieces = append(pieces, o.reference(word.Object)...)
-		}
-	}
-	return pieces
-}
-
-// reference returns the pieces that name an object, from whatever package.
-func (o *outliner) reference(object types.Object) []Piece {
-	if object.Pkg() == nil || object.Pkg() == o.own {
-		return []Piece{PieceName{o.symbolOf(object), RoleRead}}
-	}
-	return []Piece{PieceName{o.packageSymbol(object.Pkg()), RoleRead}, PieceCode{"." + object.Name()}}
-}
-
-// symbol returns the position of the symbol that has this key, and adds it if it's new.
-func (o *outliner) symbol(key any, describe func() Symbol) int {
-	at, found := o.symbols[key]
+// intern returns the position of the symbol that has this key, and adds it if it's new.
+func (s *symbolTable) intern(key any, describe func() Symbol) int {
+	at, found := s.byKey[key]
 	if !found {
 		// Its place is taken first, since a type's declaration may name that type.
-		at = len(o.Symbols)
-		o.symbols[key] = at
-		o.Symbols = append(o.Symbols, Symbol{})
+		at = len(s.list)
+		s.byKey[key] = at
+		s.list = append(s.list, Symbol{})
 		described := describe()
-		o.Symbols[at] = described
+		s.list[at] = described
 	}
 	return at
 }
 
-func (o *outliner) packageSymbol(imported *types.Package) int {
-	return o.symbol(imported, func() Symbol {
-		if o.checker.Package(imported.Path()) != imported {
+func (s *symbolTable) ofPackage(imported *types.Package) int {
+	return s.intern(imported, func() Symbol {
+		if s.checker.Package(imported.Path()) != imported {
 			return Symbol{Kind: SymbolKindUnknown{}}
 		}
-		isFamiliar := imported == o.library.Package || o.checker.IsStandard(imported)
+		isFamiliar := imported == s.library.Package || s.checker.IsStandard(imported)
 		return Symbol{Name: imported.Name(), Kind: SymbolKindPackage{imported.Path(), isFamiliar}}
 	})
 }
 
-func (o *outliner) symbolOf(object types.Object) int {
+func (s *symbolTable) of(object types.Object) int {
 	if name, ok := object.(*types.PkgName); ok {
-		return o.packageSymbol(name.Imported())
+		return s.ofPackage(name.Imported())
 	}
-	return o.symbol(object, func() Symbol {
+	return s.intern(object, func() Symbol {
 		switch {
 		case object == nil:
 			return Symbol{Kind: SymbolKindUnknown{}}
@@ -737,42 +819,97 @@ func (o *outliner) symbolOf(object types.Object) int {
 		}
 		switch object := object.(type) {
 		case *types.Const:
-			return o.declared(object.Name(), SymbolKindConstant{}, o.visible.Constant(object))
+			return s.declared(object.Name(), SymbolKindConstant{}, s.visible.Constant(object))
 		case *types.TypeName:
-			if object.Parent() == o.own.Scope() {
+			if object.Parent() == s.own.Scope() {
 				return Symbol{Name: object.Name(), Kind: SymbolKindOwnType{}}
 			}
 			if parameter, ok := object.Type().(*types.TypeParam); ok && !object.IsAlias() {
-				return o.declared(object.Name(), SymbolKindTypeParameter{}, o.visible.Type(parameter.Constraint()))
+				return s.declared(object.Name(), SymbolKindTypeParameter{}, s.visible.Type(parameter.Constraint()))
 			}
-			return o.declared(object.Name(), SymbolKindLocalType{}, o.visible.Definition(object))
+			return s.declared(object.Name(), SymbolKindLocalType{}, s.visible.Definition(object))
 		}
-		if inferred := o.inferred[object]; inferred != nil {
-			return o.guessed(object.Name(), SymbolKindVariable{}, inferred)
+		if inferred := s.inferred[object]; inferred != nil {
+			return s.guessed(object.Name(), SymbolKindVariable{}, inferred)
 		}
-		return o.variable(object.Name(), SymbolKindVariable{}, object.Type())
+		return s.variable(object.Name(), SymbolKindVariable{}, object.Type())
 	})
 }
 
-func (o *outliner) variable(name string, kind SymbolKind, t types.Type) Symbol {
-	symbol := o.declared(name, kind, o.visible.Type(t))
+func (s *symbolTable) variable(name string, kind SymbolKind, t types.Type) Symbol {
+	symbol := s.declared(name, kind, s.visible.Type(t))
 	symbol.IsError = gotypes.IsError(t)
 	return symbol
 }
 
-func (o *outliner) guessed(name string, kind SymbolKind, t types.Type) Symbol {
-	symbol := o.variable(name, kind, t)
+func (s *symbolTable) guessed(name string, kind SymbolKind, t types.Type) Symbol {
+	symbol := s.variable(name, kind, t)
 	symbol.IsGuess = true
 	return symbol
 }
 
-func (o *outliner) declared(name string, kind SymbolKind, words gotypes.Words) Symbol {
+func (s *symbolTable) declared(name string, kind SymbolKind, words gotypes.Words) Symbol {
 	switch {
 	case !words.AreKnown():
 		return Symbol{Name: name, Kind: SymbolKindUnknown{}}
-	case !words.AreVisibleFrom(o.own):
+	case !words.AreVisibleFrom(s.own):
 		return Symbol{Name: name, Kind: kind}
 	}
-	declaration := o.spell(words)
+	declaration := s.spell(words)
 	return Symbol{Name: name, Kind: kind, Declaration: &declaration}
+}
+
+func (s *symbolTable) zeroValue(t types.Type) []Piece { return s.spell(s.visible.ZeroValue(t)) }
+
+// spell turns words into pieces.
+func (s *symbolTable) spell(words gotypes.Words) (pieces []Piece) {
+	for _, word := range words {
+		switch {
+		case word.IsInvalid:
+			pieces = append(pieces, PieceName{s.of(nil), RoleRead})
+		case word.Object == nil || gotypes.IsMember(word.Object):
+			pieces = append(pieces, PieceCode{word.Text})
+		default:
+			pieces = append(pieces, s.reference(word.Object)...)
+		}
+	}
+	return pieces
+}
+
+// reference returns the pieces that name an object, from whatever package.
+func (s *symbolTable) reference(object types.Object) []Piece {
+	if object.Pkg() == nil || object.Pkg() == s.own {
+		return []Piece{PieceName{s.of(object), RoleRead}}
+	}
+	return []Piece{PieceName{s.ofPackage(object.Pkg()), RoleRead}, PieceCode{"." + object.Name()}}
+}
+
+// results describes what a function returns.
+func (s *symbolTable) results(variables *types.Tuple) (results Results) {
+	for at := range variables.Len() {
+		t := variables.At(at).Type()
+		results.Types = append(append(results.Types, separator(at)), s.spell(s.visible.Type(t))...)
+		results.ZeroValues = append(append(results.ZeroValues, separator(at)), s.zeroValue(t)...)
+	}
+	return results
+}
+
+// namedResults returns the values that a bare return stands for.
+func (s *symbolTable) namedResults(variables *types.Tuple) (pieces []Piece) {
+	for at := range variables.Len() {
+		pieces = append(pieces, separator(at))
+		if result := variables.At(at); result.Name() == "_" {
+			pieces = append(pieces, s.zeroValue(result.Type())...)
+		} else {
+			pieces = append(pieces, s.reference(result)...)
+		}
+	}
+	return pieces
+}
+
+func separator(at int) Piece {
+	if at == 0 {
+		return PieceCode{" "}
+	}
+	return PieceCode{", "}
 }
