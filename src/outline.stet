@@ -1,5 +1,7 @@
 // What Go's type checker found out about one of a caller's functions. It's flat, so that any of its
 // statements can be left out. A number here is a position in one of the Function's lists.
+//
+// gooutline/outline.go has these types too, so a change here is also made there and in golang.go.
 
 // A function, or a variable that's declared outside any function.
 pub data Function {
