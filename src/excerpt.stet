@@ -116,7 +116,8 @@ fn Builder.add_lines(
 fn Builder.add_each(edit self, statements: [Size], edit in_scope: List<Size>) {
   var is_in_gap = false
   for statement in statements {
-    if @kept.has(statement) {
+    is_kept = @kept.has(statement)
+    if is_kept {
       @pieces.push(:code(if @marked.has(statement) { "\n// ...\n" } else { "\n" }))
       if statement == @cut.hides_handling_of {
         @pieces.push(:code("// The source handles the error, but not all of that can be shown.\n"))
@@ -127,7 +128,7 @@ fn Builder.add_each(edit self, statements: [Size], edit in_scope: List<Size>) {
       @pieces.push(:code("\n// ..."))
     }
 
-    is_in_gap = not @kept.has(statement)
+    is_in_gap = not is_kept
   }
 }
 
